@@ -1,0 +1,53 @@
+// A tiny school for the tests of the rules. Its year runs from September 2027 to August 2028.
+import time { Date }
+import ./calendar { Month, Weekday, month_of }
+import ./child { Child, Step }
+import ./school { Band, Room, School }
+
+pub const sep: Month = 2027 * 12 + 8
+pub const oct: Month = sep + 1
+pub const nov: Month = sep + 2
+pub const dec: Month = sep + 3
+pub const jan: Month = sep + 4
+pub const feb: Month = sep + 5
+pub const mar: Month = sep + 6
+
+pub fn date(text: Str) -> Date { Date.parse(text) else panic("that isn't a date") }
+
+pub fn month(text: Str) -> Month { month_of(date("{text}-01")) }
+
+// Each step is a month and a room.
+pub fn child(
+  name: Str,
+  born: Str,
+  steps: [(Month, Size)],
+  days: List<Weekday> = [:thursday],
+) -> Child {
+  Child {
+    id: 0,
+    name,
+    born: date(born),
+    days,
+    steps: steps.map(step => Step { month: step.0, room: step.1 }),
+  }
+}
+
+// Each room has one teacher.
+pub fn school_of(children: [Child], capacity: Int = 1) -> School {
+  School {
+    name: "Test School",
+    first_month: sep,
+    bands: [
+      Band { from_age: 0, ratio: 2 },
+      Band { from_age: 24, ratio: 4 },
+      Band { from_age: 36, ratio: 8 },
+    ],
+    longest_chain: 3,
+    rooms: [
+      Room { id: 0, name: "Twos", from_age: 18, until_age: 42, capacity, teachers: [1; 5] },
+      Room { id: 1, name: "Threes", from_age: 30, until_age: 54, capacity, teachers: [1; 5] },
+      Room { id: 2, name: "Fours", from_age: 42, until_age: 72, capacity, teachers: [1; 5] },
+    ],
+    children: List.filled_by(children.size, id => Child { ..children[id], id }),
+  }
+}
