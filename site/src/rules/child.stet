@@ -47,6 +47,10 @@ pub fn Child.step_in(self, month: Month) -> Size? {
 
 pub fn Child.room_in(self, month: Month) -> Size? { @steps[try @step_in(month)].room }
 
+pub fn Child.attends(self, room: Size, month: Month, weekday: Weekday) -> Bool {
+  @days.has(weekday) and @room_in(month) == room
+}
+
 // Gives one step a new month, and pushes its neighbors only as far as keeps a month in each room.
 // Returns none if that would change a promised date.
 pub fn Child.redated(self, at: Size, month: Month) -> Child? {

@@ -1,0 +1,39 @@
+// What "age, capacity and ratio hold" means, said plainly, one calendar day at a time. None of this
+// runs in the page. The code that does run is proved to agree with it, so keep the two apart.
+import time { Date }
+import ./calendar { Month, Weekday, age_on, falls_on }
+import ./school { School }
+
+pub spec fn holds_on(
+  school: School,
+  room: Size,
+  month: Month,
+  weekday: Weekday,
+  date: Date,
+) -> Bool {
+  require room < school.rooms.size
+
+  limits = school.rooms[room]
+  present = school.children.count(child => child.attends(room, month, weekday))
+
+  // Meeting every child's own ratio is the same as meeting the youngest's.
+  present <= limits.capacity and every child in school.children {
+    if child.attends(room, month, weekday) {
+      limits.from_age <= age_on(child.born, date) < limits.until_age
+        and present <= limits.teachers[Int(weekday)] * school.ratio_at(age_on(child.born, date))
+    }
+  }
+}
+
+// The rules hold in every room on every weekday, from the first of this month to the year's end.
+pub spec fn holds_from(school: School, from: Month) -> Bool {
+  every month in from..school.end_month() {
+    every room in 0..school.rooms.size {
+      every weekday: Weekday {
+        every date: Date {
+          if falls_on(date, month, weekday) { holds_on(school, room, month, weekday, date) }
+        }
+      }
+    }
+  }
+}

@@ -1,0 +1,113 @@
+// Counts heads and finds trouble. The same children come on all of a month's Thursdays, so it's
+// enough to look at the first of them, when they're youngest, and the last, when they're oldest.
+import time { Date }
+import ./calendar { Month, Weekday, age_on, falls_on, first_date, last_date }
+import ./child { Child }
+import ./daily { holds_from, holds_on }
+import ./school { School }
+
+// One room, on one weekday, for one month.
+pub data Session { room: Size, month: Month, weekday: Weekday }
+
+pub type Fault = too_young | too_old | over_capacity | over_ratio
+
+pub data Trouble { session: Session, fault: Fault }
+
+pub fn Session.has(self, child: Child) -> Bool { child.attends(@room, @month, @weekday) }
+
+pub fn Session.first_date(self) -> Date { first_date(@month, @weekday) }
+
+pub fn Session.last_date(self) -> Date { last_date(@month, @weekday) }
+
+pub data Tally {
+  present: Size,
+  youngest: Int,  // This is an age in months, on the session's first day.
+  oldest: Int,    // And this is one on its last.
+}
+
+// Returns none if nobody comes.
+pub fn tally(school: School, session: Session) -> Tally? {
+  claim is_tally_of(result, school.children, session)
+
+  (first, last) = (session.first_date(), session.last_date())
+  var found: Tally? = none
+  for at, child in school.children {
+    invariant is_tally_of(found, school.children[..at], session)
+
+    if not session.has(child) { continue }
+    (youngest, oldest) = (age_on(child.born, first), age_on(child.born, last))
+    so_far = found else Tally { present: 0, youngest, oldest }
+    found = Tally {
+      present: so_far.present + 1,
+      youngest: min(so_far.youngest, youngest),
+      oldest: max(so_far.oldest, oldest),
+    }
+  }
+
+  found
+}
+
+spec fn is_tally_of(found: Tally?, children: [Child], session: Session) -> Bool {
+  counted = found else return children.count(child => session.has(child)) == 0
+  (first, last) = (session.first_date(), session.last_date())
+  counted.present == children.count(child => session.has(child))
+    and any child in children {
+      session.has(child) and age_on(child.born, first) == counted.youngest
+    }
+    and any child in children {
+      session.has(child) and age_on(child.born, last) == counted.oldest
+    }
+    and every child in children {
+      if session.has(child) {
+        counted.youngest <= age_on(child.born, first) and age_on(child.born, last) <= counted.oldest
+      }
+    }
+}
+
+// How many children the session's teachers may take, when the youngest is this old.
+pub fn staffed_places(school: School, session: Session, youngest: Int) -> Int {
+  school.rooms[session.room].teachers[Int(session.weekday)] * school.ratio_at(youngest)
+}
+
+// How many more children could come, if none were in a younger band than those already there. It's
+// negative when there are too many. An empty room is counted at the youngest age that it takes.
+pub fn free_places(school: School, session: Session) -> Int {
+  room = school.rooms[session.room]
+  counted = tally(school, session)
+  places = min(room.capacity, staffed_places(school, session, counted?.youngest else room.from_age))
+  places - (counted?.present else 0)
+}
+
+// If several things are wrong, this is the first of them.
+pub fn fault_in(school: School, session: Session) -> Fault? {
+  require session.room < school.rooms.size
+  claim (result is none) == every date: Date {
+    if falls_on(date, session.month, session.weekday) {
+      holds_on(school, session.room, session.month, session.weekday, date)
+    }
+  }
+
+  room = school.rooms[session.room]
+  counted = try tally(school, session)
+  if counted.youngest < room.from_age { return :too_young }
+  if counted.oldest >= room.until_age { return :too_old }
+  if counted.present > room.capacity { return :over_capacity }
+  if counted.present > staffed_places(school, session, counted.youngest) { return :over_ratio }
+  none
+}
+
+// The earliest trouble from this month to the year's end.
+pub fn first_trouble(school: School, from: Month) -> Trouble? {
+  claim (result is none) == holds_from(school, from)
+
+  for month in from..school.end_month() {
+    for room in 0..school.rooms.size {
+      for weekday in Weekday.all {
+        session = Session { room, month, weekday }
+        if fault_in(school, session) is some(fault) { return Trouble { session, fault } }
+      }
+    }
+  }
+
+  none
+}
