@@ -1,0 +1,81 @@
+// The gate that every suggestion goes through. The search may propose any plan, but the page can
+// only offer a Chain, and only `Chain.checked` makes one.
+import ./calendar { Month }
+import ./child { Child, Step }
+import ./daily { holds_from }
+import ./school { School }
+import ./sessions { first_trouble }
+
+// `open` is the first month that hasn't begun.
+pub type Chain { pub readonly before: School, pub readonly after: School, pub readonly open: Month }
+  claim holds_from(@after, @open)
+  claim only_redates(@before, @after, @open)
+
+// Whether the planner may give this step another month. It may never change a start.
+pub fn may_redate(child: Child, at: Size, month: Month, open: Month) -> Bool {
+  at > 0 and not child.steps[at].is_promised and child.steps[at].month >= open and month >= open
+}
+
+// Nothing about the child differs but months that the planner may change.
+pub fn may_become(before: Child, after: Child, open: Month) -> Bool {
+  after == Child { ..before, steps: after.steps }
+    and after.steps.size == before.steps.size
+    and every at in 0..before.steps.size {
+      (was, now) = (before.steps[at], after.steps[at])
+      now == was
+        or (now == Step { ..was, month: now.month } and may_redate(before, at, now.month, open))
+    }
+}
+
+// A newcomer may follow the children who were there.
+fn only_redates(before: School, after: School, open: Month) -> Bool {
+  (after.name == before.name and after.first_month == before.first_month)
+    and (after.rooms == before.rooms and after.bands == before.bands)
+    and after.longest_chain == before.longest_chain
+    and after.children.size >= before.children.size
+    and every at in 0..before.children.size {
+      may_become(before.children[at], after.children[at], open)
+    }
+}
+
+pub fn Chain.checked(before: School, after: School, open: Month) -> Chain? {
+  claim (result is not none) == (holds_from(after, open) and only_redates(before, after, open))
+  claim if result is some(chain) {
+    chain.before == before and chain.after == after and chain.open == open
+  }
+
+  if first_trouble(after, open) is not none or not only_redates(before, after, open) { return none }
+  Chain { before, after, open }
+}
+
+// Makes all of the chain's changes, or none if it was worked out for another plan or another month.
+pub fn Chain.apply(self, edit school: School, open: Month) -> Bool {
+  claim result == (old school == @before and open == @open)
+  claim identical(school, if result { @after } else { old school })
+
+  if school != @before or open != @open { return false }
+  school = @after
+  true
+}
+
+// What a family can count on, whichever chain the director accepts.
+pub proof fn no_family_is_let_down(chain: Chain, at: Size, month: Month) {
+  require at < chain.before.children.size
+
+  spec was = chain.before.children[at]
+  spec now = chain.after.children[at]
+
+  // The child keeps every day of care.
+  claim now.days == was.days and now.is_enrolled(month) == was.is_enrolled(month)
+
+  // The child is in the promised room in the promised month, and not before it.
+  claim every step in was.steps {
+    if step.is_promised and was.is_enrolled(month) {
+      (if month == step.month { now.room_in(month) == step.room })
+        and (if month < step.month { now.room_in(month) != step.room })
+    }
+  }
+
+  // The past stays as it was.
+  claim if month < chain.open { now.room_in(month) == was.room_in(month) }
+}
