@@ -1,8 +1,8 @@
-import ./fixtures { child, school_of, sep, oct, nov, dec }
+import ./fixtures { child_named, school_of, sep, oct, nov, dec }
 
 // Ada's move is the only thing that differs between these plans.
 fn moving_in(month: Month, is_promised: Bool = false) -> School {
-  var ada = child("Ada", "2024-10-10", [(sep, 0), (month, 1)])
+  var ada = child_named("Ada", "2024-10-10", [(sep, 0), (month, 1)])
   ada.steps[1].is_promised = is_promised
   school_of([ada])
 }

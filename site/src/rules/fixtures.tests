@@ -17,7 +17,7 @@ pub fn date(text: Str) -> Date { Date.parse(text) else panic("that isn't a date"
 pub fn month(text: Str) -> Month { month_of(date("{text}-01")) }
 
 // Each step is a month and a room.
-pub fn child(
+pub fn child_named(
   name: Str,
   born: Str,
   steps: [(Month, Size)],

@@ -1,10 +1,10 @@
-import ./fixtures { child, school_of, sep, oct, nov, dec }
+import ./fixtures { child_named, school_of, sep, oct, nov, dec }
 
 fn thursdays(room: Size, month: Month) -> Session { Session { room, month, weekday: :thursday } }
 
 test "children on different days share a place" {
-  ada = child("Ada", "2025-03-10", [(sep, 0)])
-  ben = child("Ben", "2025-03-10", [(oct, 0)], days: [:monday])
+  ada = child_named("Ada", "2025-03-10", [(sep, 0)])
+  ben = child_named("Ben", "2025-03-10", [(oct, 0)], days: [:monday])
   expect first_trouble(school_of([ada, ben]), sep) is none
 
   both = school_of([ada, Child { ..ben, days: [:monday, :thursday] }])
@@ -12,8 +12,8 @@ test "children on different days share a place" {
 }
 
 test "the youngest child present sets the ratio" {
-  ada = child("Ada", "2025-03-10", [(sep, 0)], days: [:monday, :thursday])
-  baby = child("Cy", "2025-10-14", [(sep, 0)])
+  ada = child_named("Ada", "2025-03-10", [(sep, 0)], days: [:monday, :thursday])
+  baby = child_named("Cy", "2025-10-14", [(sep, 0)])
   school = school_of([ada, ada, baby], capacity: 6)
   expect fault_in(school, thursdays(0, oct)) == :over_ratio
   expect free_places(school, thursdays(0, oct)) == -1
@@ -33,11 +33,11 @@ test "ages count on the days that a child really comes" {
 }
 
 fn fault_for(born: Str) -> Fault? {
-  fault_in(school_of([child("Ada", born, [(oct, 0)])]), thursdays(0, oct))
+  fault_in(school_of([child_named("Ada", born, [(oct, 0)])]), thursdays(0, oct))
 }
 
 test "a room with no teacher takes nobody" {
-  var school = school_of([child("Ada", "2025-03-10", [(dec, 0)])])
+  var school = school_of([child_named("Ada", "2025-03-10", [(dec, 0)])])
   school.rooms[0].teachers[Int(Weekday.thursday)] = 0
   expect free_places(school, thursdays(0, nov)) == 0
   expect first_trouble(school, sep) == Trouble { session: thursdays(0, dec), fault: :over_ratio }

@@ -1,0 +1,37 @@
+// Which rooms suit a child's age, and when they would usually move up.
+import time { Date }
+import ./calendar { Month, age_on, first_date, last_date, month_of }
+import ./child { Child, Step, Steps }
+import ./school { Room, School }
+
+pub fn is_too_young(child: Child, room: Room, month: Month) -> Bool {
+  child.days.any(weekday => age_on(child.born, first_date(month, weekday)) < room.from_age)
+}
+
+pub fn is_too_old(child: Child, room: Room, month: Month) -> Bool {
+  child.days.any(weekday => age_on(child.born, last_date(month, weekday)) >= room.until_age)
+}
+
+pub fn suits(child: Child, room: Room, month: Month) -> Bool {
+  not is_too_young(child, room, month) and not is_too_old(child, room, month)
+}
+
+// A child usually moves halfway through the ages that two rooms share, which leaves the planner
+// some months to spare on either side.
+pub fn usual_move(born: Date, from: Room, to: Room) -> Month {
+  month_of(born) + max((to.from_age + from.until_age) / 2, to.from_age) + 1
+}
+
+// The steps of a child who starts in this room, and goes on through the older ones.
+pub fn usual_path(school: School, born: Date, start: Month, first_room: Size) -> Steps {
+  var latest = Step { month: start, room: first_room }
+  var steps: List<Step> = [latest]
+  for room in first_room + 1..school.rooms.size {
+    (from, to) = (school.rooms[latest.room], school.rooms[room])
+    if to.until_age <= from.until_age { continue }
+    latest = Step { month: max(usual_move(born, from, to), latest.month + 1), room }
+    steps.push(latest)
+  }
+
+  steps
+}

@@ -1,0 +1,140 @@
+// Looks for the fewest moves that clear a year of trouble. Nothing here is trusted, since
+// chain.stet checks what it finds.
+//
+// Adding a child to a session never helps it. So any plan that works takes somebody out of the
+// earliest session that's in trouble, by moving them up sooner or moving them in later. The search
+// tries each of those, and goes on from whichever plan has disturbed the fewest families.
+import ./ages { is_too_old, is_too_young, suits }
+import ./calendar { Month }
+import ./chain { may_become }
+import ./child { Child }
+import ./school { School }
+import ./sessions { Trouble, first_trouble }
+
+// The search runs as the director types, so it gives up after this many plans.
+const most_plans = 400
+
+// Here, a child is known by their position in the school's list. A newcomer's own dates are new
+// anyway, so changing them doesn't count as a move.
+pub data Search { school: School, open: Month, newcomer: Size? = none }
+
+// One way to take a child out of a session that's in trouble: give this step this month.
+pub data Link { trouble: Trouble, child: Size, step: Size, month: Month }
+
+pub type Hindrance = promised | too_young | too_old | fixed
+
+pub type Outcome = found(List<Link>) | impossible | gave_up
+
+pub fn Link.is_sooner(self) -> Bool { @month == @trouble.session.month }
+
+pub fn Search.run(self, budget: Int = most_plans) -> Outcome {
+  var waiting = Heap<Draft>(), seen = Set<List<Shift>>()
+  waiting.push(Draft { cost: (0, 0), links: [] }, is_cheaper)
+
+  for _ in 0..budget {
+    draft = waiting.pop(is_cheaper) else return :impossible
+    plan = @plan_after(draft.links)
+    trouble = first_trouble(plan, @open) else return :found(draft.links)
+
+    for link in ways_out(plan, trouble) {
+      if @hindrance(plan, link) is not none { continue }
+      links = draft.links + [link]
+      (cost, shifts) = (@cost(links), @shifts(links))
+      if cost.0 > @school.longest_chain or seen.has(shifts) { continue }
+      seen.add(shifts)
+      waiting.push(Draft { cost, links }, is_cheaper)
+    }
+  }
+
+  :gave_up
+}
+
+data Draft { cost: (Int, Int), links: List<Link> }
+
+fn is_cheaper(a: Draft, b: Draft) -> Bool { a.cost < b.cost }
+
+// Every link that would take someone out of the session, whether or not it's allowed.
+pub fn ways_out(plan: School, trouble: Trouble) -> List<Link> {
+  session = trouble.session
+  is_about_age = trouble.fault is :too_young | :too_old
+  var links: List<Link> = []
+  for at, child in plan.children {
+    if not session.has(child) { continue }
+    if is_about_age and suits(child, plan.rooms[session.room], session.month) { continue }
+    step = child.step_in(session.month) else panic("a child who attends is enrolled")
+    if step + 1 < child.steps.size {
+      links.push(Link { trouble, child: at, step: step + 1, month: session.month })
+    }
+
+    if step > 0 {
+      links.push(Link { trouble, child: at, step, month: session.month + 1 })
+    }
+  }
+
+  links
+}
+
+// Why the link can't be added to the plan. Age comes first, so that a promise is only blamed when
+// the child is the right age to move.
+pub fn Search.hindrance(self, plan: School, link: Link) -> Hindrance? {
+  (child, month) = (plan.children[link.child], link.trouble.session.month)
+  if link.is_sooner() {
+    if is_too_young(child, plan.rooms[child.steps[link.step].room], month) { return :too_young }
+  } else if is_too_old(child, plan.rooms[child.steps[link.step - 1].room], month) {
+    return :too_old
+  }
+
+  moved = child.redated(link.step, link.month) else return :promised
+  original = @school.children[link.child]
+  if may_become(original, moved, @open) and not turns_back(original, child, moved) {
+    none
+  } else {
+    :fixed
+  }
+}
+
+// A date only ever gets further from where it began, which is why a search ends.
+fn turns_back(original: Child, current: Child, next: Child) -> Bool {
+  any at in 0..original.steps.size {
+    (was, now, then) = (original.steps[at].month, current.steps[at].month, next.steps[at].month)
+    not (was <= now <= then or was >= now >= then)
+  }
+}
+
+pub fn Search.plan_after(self, links: [Link]) -> School {
+  children = List.filled_by(@school.children.size, at => @child_after(at, links))
+  School { ..@school, children }
+}
+
+fn Search.child_after(self, at: Size, links: [Link]) -> Child {
+  var child = @school.children[at]
+  for link in links {
+    if link.child == at {
+      child = child.redated(link.step, link.month) else panic("a link broke a promise")
+    }
+  }
+
+  child
+}
+
+// A step that has ended up this many months later, or sooner if it's negative.
+data Shift { child: Size, step: Size, months: Int }
+
+fn Search.shifts(self, links: [Link]) -> List<Shift> {
+  var shifts: List<Shift> = []
+  for at, child in @school.children {
+    if not links.any(link => link.child == at) { continue }
+    for step, now in @child_after(at, links).steps {
+      months = now.month - child.steps[step].month
+      if months != 0 { shifts.push(Shift { child: at, step, months }) }
+    }
+  }
+
+  shifts
+}
+
+// How many moves the links change, and then by how many months in all.
+pub fn Search.cost(self, links: [Link]) -> (Int, Int) {
+  shifts = @shifts(links)
+  (shifts.count(shift => shift.child != @newcomer), shifts.sum(shift => shift.months.abs()))
+}
