@@ -58,6 +58,23 @@ pub fn Chain.apply(self, edit school: School, open: Month) -> Bool {
   true
 }
 
+// A move whose month the chain changes. `child` and `step` are positions.
+pub data Change { child: Size, step: Size, from: Month, to: Month }
+
+pub fn Chain.changes(self) -> List<Change> {
+  var changes: List<Change> = []
+  for at, child in @before.children {
+    for step, was in child.steps {
+      to = @after.children[at].steps[step].month
+      if to != was.month {
+        changes.push(Change { child: at, step, from: was.month, to })
+      }
+    }
+  }
+
+  changes
+}
+
 // What a family can count on, whichever chain the director accepts.
 pub proof fn no_family_is_let_down(chain: Chain, at: Size, month: Month) {
   require at < chain.before.children.size

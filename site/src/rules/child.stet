@@ -69,5 +69,5 @@ pub fn Child.redated(self, at: Size, month: Month) -> Child? {
     steps.push(Step { ..step, month: try Month.of(pushed) })
   }
 
-  Child { ..self, steps }
+  Child { ..copy self, steps }
 }

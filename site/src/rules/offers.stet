@@ -1,0 +1,80 @@
+// Whether a new child can start in a given month.
+import ./ages { suits, usual_path }
+import ./calendar { Month }
+import ./chain { Chain }
+import ./child { Birthday, Child, Days, Name }
+import ./school { School }
+import ./search { Link, Search }
+
+pub data Applicant { name: Name, born: Birthday, days: Days }
+
+// Being a Chain, an offer's plan keeps every rule. `links` are the search's reasons for its moves.
+pub type Offer {
+  pub readonly applicant: Applicant,
+  pub readonly start: Month,
+  pub readonly chain: Chain,
+  pub readonly links: List<Link>,
+}
+  claim enrolls(@chain, @applicant, @start)
+
+// The chain adds just this child, on all of their days, from a month that's still ahead.
+fn enrolls(chain: Chain, applicant: Applicant, start: Month) -> Bool {
+  if chain.after.children.size != chain.before.children.size + 1 { return false }
+  added = chain.after.children[chain.before.children.size]
+  (added.name == applicant.name and added.born == applicant.born and added.days == applicant.days)
+    and (added.steps[0].month == start and added.last_month is none)
+    and chain.open <= start < chain.after.end_month()
+}
+
+pub fn Offer.newcomer(self) -> Child { @chain.after.children[@chain.before.children.size] }
+
+pub type Verdict = offer(Offer) | blocked | undecided
+
+pub fn verdict_for(school: School, applicant: Applicant, start: Month, open: Month) -> Verdict {
+  claim if result is :offer(offer) {
+    offer.applicant == applicant
+      and offer.start == start
+      and offer.chain.before == school
+      and offer.chain.open == open
+  }
+
+  var plans: List<(Search, List<Link>)> = [], gave_up = false
+  for search in ways_in(school, applicant, start, open) {
+    match search.run() {
+      :found(links) => plans.push((search, links))
+      :gave_up => gave_up = true
+      :impossible => {}
+    }
+  }
+
+  (search, links) = plans.min_by(plan => plan.0.cost(plan.1)) else {
+    return if gave_up { :undecided } else { :blocked }
+  }
+
+  chain = Chain.checked(school, search.plan_after(links), open) else return :undecided
+  if not enrolls(chain, applicant, start) { return :blocked }
+  :offer(Offer { applicant, start, chain, links })
+}
+
+// A search for each room that the applicant is the right age to start in, youngest first.
+pub fn ways_in(school: School, applicant: Applicant, start: Month, open: Month) -> List<Search> {
+  var searches: List<Search> = []
+  for at, room in school.rooms {
+    newcomer = applicant.placed(school, start, at)
+    if not suits(newcomer, room, start) { continue }
+    joined = School { ..school, children: school.children + [newcomer] }
+    searches.push(Search { school: joined, open, newcomer: school.children.size })
+  }
+
+  searches
+}
+
+pub fn Applicant.placed(self, school: School, start: Month, room: Size) -> Child {
+  Child {
+    id: (school.children.map(child => child.id).max() else 0) + 1,
+    name: @name,
+    born: @born,
+    days: @days,
+    steps: usual_path(school, @born, start, room),
+  }
+}

@@ -1,0 +1,54 @@
+import ./fixtures { child_named, date, school_of, sep, oct, nov, dec, jan, feb, mar }
+import ./sample { sample_school }
+
+fn juno() -> Applicant {
+  Applicant { name: "Juno", born: date("2025-08-14"), days: [:monday, :thursday] }
+}
+
+fn offer_for(school: School, applicant: Applicant, start: Month) -> Offer? {
+  :offer(offer) = verdict_for(school, applicant, start, sep) else return none
+  offer
+}
+
+test "in the sample, Juno can start in December with two moves, or in January with none" {
+  school = sample_school(sep - 1)
+  moves = [sep, oct, nov, dec, jan].map(
+    start => offer_for(school, juno(), start).map(offer => offer.chain.changes().size)
+  )
+  expect moves == [none, none, none, 2, 0]
+
+  offer = offer_for(school, juno(), dec) else panic("there's no offer")
+  changes = offer.chain.changes()
+    .map(change => ("{school.children[change.child].name}", change.from, change.to))
+  expect changes == [("Ada", jan, dec), ("Cleo", feb, dec)]
+}
+
+test "a place that's free now isn't offered if it's spoken for in the year's last month" {
+  older = [child_named("Cy", "2024-10-10", [(sep, 1)]), child_named("Di", "2023-10-10", [(sep, 2)])]
+  bea = child_named("Bea", "2026-06-10", [(sep + 11, 0)])
+  expect offer_for(school_of(older), juno(), oct) is not none
+  expect offer_for(school_of([older[0], older[1], bea]), juno(), oct) is none
+}
+
+test "a newcomer's own move can change without counting toward the chain" {
+  school = School { ..school_of([child_named("Bea", "2026-06-10", [(mar, 0)])]), longest_chain: 0 }
+  offer = offer_for(school, juno(), oct) else panic("there's no offer")
+  expect offer.newcomer().steps[1].month == mar and offer.chain.changes().is_empty()
+}
+
+test "a child whom two rooms suit starts in the one that moves nobody" {
+  school = school_of([child_named("Ada", "2025-01-10", [(sep, 0), (mar, 1)])], capacity: 2)
+  var narrow = copy school
+  narrow.rooms[0].capacity = 1
+  older = Applicant { ..juno(), born: date("2025-01-10") }
+  expect offer_for(school, older, oct)?.newcomer().room_in(oct) == 0
+  expect offer_for(narrow, older, oct)?.newcomer().room_in(oct) == 1
+}
+
+test "no start is offered to a child who's too young, in a month that has begun, or after the year" {
+  empty = school_of([])
+  expect offer_for(empty, Applicant { ..juno(), born: date("2026-05-10") }, nov) is none
+  expect offer_for(empty, Applicant { ..juno(), born: date("2026-05-10") }, dec) is not none
+  expect verdict_for(empty, juno(), oct, nov) is :blocked
+  expect verdict_for(empty, juno(), sep + 12, sep) is :blocked
+}
