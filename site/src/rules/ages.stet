@@ -22,6 +22,16 @@ pub fn usual_move(born: Date, from: Room, to: Room) -> Month {
   month_of(born) + max((to.from_age + from.until_age) / 2, to.from_age) + 1
 }
 
+pub fn usual_room(school: School, born: Date, month: Month) -> Size {
+  var at = 0
+  while at + 1 < school.rooms.size
+      and usual_move(born, school.rooms[at], school.rooms[at + 1]) <= month {
+    at += 1
+  }
+
+  at
+}
+
 // The steps of a child who starts in this room, and goes on through the older ones.
 pub fn usual_path(school: School, born: Date, start: Month, first_room: Size) -> Steps {
   var latest = Step { month: start, room: first_room }

@@ -1,19 +1,20 @@
 // Whether a new child can start in a given month.
-import ./ages { suits, usual_path }
+import ./ages { suits, usual_path, usual_room }
 import ./calendar { Month }
 import ./chain { Chain }
 import ./child { Birthday, Child, Days, Name }
+import ./reasons { Blockage, Reason, blockage_of, reasons_for }
 import ./school { School }
 import ./search { Link, Search }
 
 pub data Applicant { name: Name, born: Birthday, days: Days }
 
-// Being a Chain, an offer's plan keeps every rule. `links` are the search's reasons for its moves.
+// Being a Chain, an offer's plan keeps every rule.
 pub type Offer {
   pub readonly applicant: Applicant,
   pub readonly start: Month,
   pub readonly chain: Chain,
-  pub readonly links: List<Link>,
+  pub readonly reasons: List<Reason>,
 }
   claim enrolls(@chain, @applicant, @start)
 
@@ -47,23 +48,30 @@ pub fn verdict_for(school: School, applicant: Applicant, start: Month, open: Mon
     }
   }
 
-  (search, links) = plans.min_by(plan => plan.0.cost(plan.1)) else {
+  (search, links) = plans.min_by(plan => plan.0.cost(plan.1).0) else {
     return if gave_up { :undecided } else { :blocked }
   }
 
   chain = Chain.checked(school, search.plan_after(links), open) else return :undecided
   if not enrolls(chain, applicant, start) { return :blocked }
-  :offer(Offer { applicant, start, chain, links })
+  :offer(Offer { applicant, start, chain, reasons: reasons_for(search, links) })
 }
 
-// A search for each room that the applicant is the right age to start in, youngest first.
+// What stands in the way of a start that's blocked. It's none if no room suits the applicant's age.
+pub fn blockage_for(school: School, applicant: Applicant, start: Month, open: Month) -> Blockage? {
+  blockage_of(try ways_in(school, applicant, start, open).first())
+}
+
+// A search for each room that the applicant is the right age to start in, their usual room first.
 pub fn ways_in(school: School, applicant: Applicant, start: Month, open: Month) -> List<Search> {
+  usual = usual_room(school, applicant.born, start)
   var searches: List<Search> = []
   for at, room in school.rooms {
     newcomer = applicant.placed(school, start, at)
     if not suits(newcomer, room, start) { continue }
     joined = School { ..school, children: school.children + [newcomer] }
-    searches.push(Search { school: joined, open, newcomer: school.children.size })
+    search = Search { school: joined, open, newcomer: school.children.size }
+    searches.insert(if at == usual { 0 } else { searches.size }, search)
   }
 
   searches

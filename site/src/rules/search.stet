@@ -56,11 +56,10 @@ fn is_cheaper(a: Draft, b: Draft) -> Bool { a.cost < b.cost }
 // Every link that would take someone out of the session, whether or not it's allowed.
 pub fn ways_out(plan: School, trouble: Trouble) -> List<Link> {
   session = trouble.session
-  is_about_age = trouble.fault is :too_young | :too_old
   var links: List<Link> = []
   for at, child in plan.children {
     if not session.has(child) { continue }
-    if is_about_age and suits(child, plan.rooms[session.room], session.month) { continue }
+    if trouble.is_about_age() and suits(child, plan.rooms[session.room], session.month) { continue }
     step = child.step_in(session.month) else panic("a child who attends is enrolled")
     if step + 1 < child.steps.size {
       links.push(Link { trouble, child: at, step: step + 1, month: session.month })
@@ -106,7 +105,7 @@ pub fn Search.plan_after(self, links: [Link]) -> School {
   School { ..@school, children }
 }
 
-fn Search.child_after(self, at: Size, links: [Link]) -> Child {
+pub fn Search.child_after(self, at: Size, links: [Link]) -> Child {
   var child = @school.children[at]
   for link in links {
     if link.child == at {

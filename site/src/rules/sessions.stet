@@ -13,6 +13,8 @@ pub type Fault = too_young | too_old | over_capacity | over_ratio
 
 pub data Trouble { session: Session, fault: Fault }
 
+pub fn Trouble.is_about_age(self) -> Bool { @fault is :too_young | :too_old }
+
 pub fn Session.has(self, child: Child) -> Bool { child.attends(@room, @month, @weekday) }
 
 pub fn Session.first_date(self) -> Date { first_date(@month, @weekday) }
@@ -62,6 +64,10 @@ spec fn is_tally_of(found: Tally?, children: [Child], session: Session) -> Bool 
         counted.youngest <= age_on(child.born, first) and age_on(child.born, last) <= counted.oldest
       }
     }
+}
+
+pub fn youngest_in(school: School, session: Session) -> Child? {
+  school.children.filter(child => session.has(child)).max_by(child => child.born)
 }
 
 // How many children the session's teachers may take, when the youngest is this old.

@@ -1,0 +1,108 @@
+// Why each link of a chain is needed, and where a chain that doesn't work comes to a stop.
+import ./school { School }
+import ./search { Hindrance, Link, Search, ways_out }
+import ./sessions { Session, Trouble, first_trouble }
+
+// `claimant` has come into a session and put it in trouble, and `link` would take someone out.
+// `plan` is the year as it stood at that point.
+pub data Reason { plan: School, trouble: Trouble, claimant: Size?, link: Link? }
+
+pub fn reasons_for(search: Search, links: [Link]) -> List<Reason> {
+  List.filled_by(links.size, at => {
+    link = links[at]
+    Reason {
+      plan: search.plan_after(links[..at]),
+      trouble: link.trouble,
+      claimant: claimant_of(search, links[..at], link.trouble.session),
+      link,
+    }
+  })
+}
+
+fn claimant_of(search: Search, links: [Link], session: Session) -> Size? {
+  if cause_of(search, links, session) is some(at) { return links[at].child }
+  newcomer = try search.newcomer
+  if session.has(search.child_after(newcomer, links)) { newcomer } else { none }
+}
+
+// The position of the latest link that brought into the session someone who's still there.
+fn cause_of(search: Search, links: [Link], session: Session) -> Size? {
+  for at, link in reverse links {
+    was_there = session.has(search.child_after(link.child, links[..at]))
+    if not was_there and session.has(search.child_after(link.child, links)) { return at }
+  }
+
+  none
+}
+
+pub type Ending =
+  | hindered(Link, Hindrance)
+  | nobody_can_move
+  | too_long  // The chain works, but has more moves than the house rules allow.
+
+// The first reason is the newcomer's, and each of the others is caused by the one before it.
+// `plan` is the year at the point where the chain stops.
+pub data Blockage { reasons: List<Reason>, ending: Ending, plan: School }
+
+// The search has tried many chains. This follows the one that a director would think of first,
+// which takes the smallest move each time.
+pub fn blockage_of(search: Search) -> Blockage {
+  var links: List<Link> = []
+  loop {
+    plan = search.plan_after(links)
+    trouble = first_trouble(plan, search.open) else return Blockage {
+      reasons: causes(search, links, Size.of(links.size - 1)),
+      ending: :too_long,
+      plan,
+    }
+
+    claimant = claimant_of(search, links, trouble.session)
+    nearest = nearest_way_out(search, plan, trouble, claimant)
+    var ending = Ending.nobody_can_move
+    if nearest is some(link) {
+      hindrance = search.hindrance(plan, link) else {
+        links.push(link)
+        continue
+      }
+
+      ending = :hindered(link, hindrance)
+    }
+
+    earlier = causes(search, links, cause_of(search, links, trouble.session))
+    return Blockage {
+      reasons: earlier + [Reason { plan, trouble, claimant, link: nearest }],
+      ending,
+      plan,
+    }
+  }
+}
+
+// The reasons that led to the link at this position. Trouble that was mended on the way is left
+// out.
+fn causes(search: Search, links: [Link], last: Size?) -> List<Reason> {
+  at = last else return []
+  earlier = causes(search, links, cause_of(search, links[..at], links[at].trouble.session))
+  earlier + [reasons_for(search, links)[at]]
+}
+
+// A move that's allowed comes first, and then one that the director could ask a family about.
+table rank(hindrance: Hindrance?) -> Int {
+  none             => 0
+  some(:promised)  => 1
+  some(:too_young) => 2
+  some(:too_old)   => 3
+  some(:fixed)     => 4
+}
+
+fn nearest_way_out(search: Search, plan: School, trouble: Trouble, claimant: Size?) -> Link? {
+  worth_telling = ways_out(plan, trouble).filter(link => match search.hindrance(plan, link) {
+    none => true
+    some(:fixed) => false
+    some(_) => link.child != claimant or trouble.is_about_age()
+  })
+
+  worth_telling.min_by(link => {
+    months = link.month - plan.children[link.child].steps[link.step].month
+    (rank(search.hindrance(plan, link)), months.abs())
+  })
+}

@@ -1,0 +1,167 @@
+// Tells a chain in the director's words, whether it works or is blocked.
+import ../rules/calendar { age_on }
+import ../rules/chain { Chain, Change }
+import ../rules/reasons { Blockage, Reason }
+import ../rules/school { School }
+import ../rules/search { Hindrance, Link }
+import ../rules/sessions { Session, staffed_places, youngest_in }
+import ./phrases { age_text, month_from, month_name }
+
+pub data Line { lead: Text, detail: Text }
+
+// A line for each move, in the order in which they make room for each other.
+pub fn chain_lines(chain: Chain, reasons: [Reason]) -> List<Line> {
+  changes = chain.changes().sorted_by(change => reason_at(reasons, change))
+  changes.map(change => Line {
+    lead: change_text(chain.after, change),
+    detail: purpose(reasons[reason_at(reasons, change)], change),
+  })
+}
+
+// A step that was only pushed along has no link of its own, and takes its neighbor's.
+fn reason_at(reasons: [Reason], change: Change) -> Size {
+  reasons.find_where(
+    reason => reason.link?.child == change.child and reason.link?.step == change.step
+  )
+    else reasons.find_where(reason => reason.link?.child == change.child)
+    else panic("a move has no reason")
+}
+
+fn change_text(plan: School, change: Change) -> Text {
+  child = plan.children[change.child]
+  room = plan.rooms[child.steps[change.step].room]
+  (to, from) = (month_from(plan.first_month, change.to), month_from(plan.first_month, change.from))
+  "{child.name} moves to {room.name} in {to}, not {from}."
+}
+
+fn purpose(reason: Reason, change: Change) -> Text {
+  session = reason.trouble.session
+  (name, room) = (reason.plan.children[change.child].name, reason.plan.rooms[session.room].name)
+  if reason.trouble.fault == :too_young { return "{name} would have been too young for {room}." }
+  if reason.trouble.fault == :too_old { return "{name} is outgrowing {room}." }
+
+  for_whom = if reason.claimant is some(at) and at != change.child {
+    " for {reason.plan.children[at].name}"
+  } else {
+    ""
+  }
+
+  "That makes room{for_whom} in {room} on {session.weekday.label}s."
+}
+
+pub fn blockage_lines(blockage: Blockage) -> List<Line> {
+  var lines: List<Line> = []
+  for at, reason in blockage.reasons {
+    cause = if at > 0 { blockage.reasons[at - 1].link } else { none }
+    lines.push(if cause is some(link) { knock_on(link, reason) } else { first_need(reason) })
+  }
+
+  lines + [
+    match blockage.ending {
+      :hindered(link, hindrance) => dead_end(blockage.plan, link, hindrance)
+      :nobody_can_move => nobody_can_move
+      :too_long => Line {
+        lead: "The whole chain is too long.",
+        detail: "The house rules allow {blockage.plan.longest_chain.with_noun("move", "moves")}.",
+      }
+    },
+  ]
+}
+
+const nobody_can_move = Line {
+  lead: "Nobody there has a move that would help.",
+  detail: "The planner never changes a start or a leaving date.",
+}
+
+fn first_need(reason: Reason) -> Line {
+  need = if reason.trouble.is_about_age() {
+    "another room"
+  } else if holder_of(reason) is some(holder) {
+    "{holder}’s place"
+  } else {
+    "a place in {reason.plan.rooms[reason.trouble.session.room].name}"
+  }
+
+  Line { lead: "{claimant_of(reason)} needs {need}.", detail: trouble_text(reason) }
+}
+
+fn knock_on(cause: Link, reason: Reason) -> Line {
+  if reason.trouble.is_about_age() { return first_need(reason) }
+
+  session = reason.trouble.session
+  (name, room) = (claimant_of(reason), reason.plan.rooms[session.room].name)
+  wish = if cause.is_sooner() { "move until" } else { "stay longer unless" }
+  whose = if holder_of(reason) is some(holder) { "That would be {holder}’s place. " } else { "" }
+
+  Line {
+    lead: "{name} can’t {wish} {room} has a {session.weekday.label} free.",
+    detail: "{whose}{trouble_text(reason)}",
+  }
+}
+
+fn claimant_of(reason: Reason) -> Text {
+  reason.plan.children[reason.claimant else return "Somebody"].name
+}
+
+fn holder_of(reason: Reason) -> Text? {
+  link = try reason.link
+  if link.child == reason.claimant { none } else { "{reason.plan.children[link.child].name}" }
+}
+
+fn trouble_text(reason: Reason) -> Text {
+  session = reason.trouble.session
+  (room, month) = (reason.plan.rooms[session.room], month_name(session.month))
+  present = reason.plan.children.count(child => session.has(child)).with_noun("child", "children")
+  crowd = "{room.name} would have {present} on {session.weekday.label}s in {month}"
+  match reason.trouble.fault {
+    :too_young => "{claimant_of(reason)} would be too young for {room.name} in {month}."
+    :too_old => "{claimant_of(reason)} would be too old for {room.name} in {month}."
+    :over_capacity => "{crowd}, and has {room.capacity.with_noun("place", "places")}."
+    :over_ratio => "{crowd}. {ratio_text(reason.plan, session)}"
+  }
+}
+
+fn ratio_text(plan: School, session: Session) -> Text {
+  teachers = plan.rooms[session.room].teachers[Int(session.weekday)]
+  if teachers == 0 { return "It has no teacher that day." }
+
+  youngest = youngest_in(plan, session) else panic("an empty room can't be over its ratio")
+  age = age_on(youngest.born, session.first_date())
+  staff = teachers.with_noun("teacher", "teachers")
+  "With {youngest.name} there, at {age_text(age)}, {staff} can take {staffed_places(plan, session, age)}."
+}
+
+fn dead_end(plan: School, link: Link, hindrance: Hindrance) -> Line {
+  (child, month) = (plan.children[link.child], month_name(link.trouble.session.month))
+  (from, to) =
+    (plan.rooms[child.steps[link.step - 1].room], plan.rooms[child.steps[link.step].room])
+  match hindrance {
+    :promised => broken_promise(plan, link)
+    :too_young => Line {
+      lead: "{child.name} is too young for {to.name} in {month}.",
+      detail: "It takes children from {age_text(to.from_age)}.",
+    }
+    :too_old => Line {
+      lead: "{child.name} is too old to stay in {from.name} in {month}.",
+      detail: "It takes children under {age_text(from.until_age)}.",
+    }
+    :fixed => nobody_can_move
+  }
+}
+
+// The promise may be on the link's own step, or on one that it would push along.
+fn broken_promise(plan: School, link: Link) -> Line {
+  child = plan.children[link.child]
+  found = if link.is_sooner() {
+    child.steps[..link.step + 1].last_where(step => step.is_promised)
+  } else {
+    child.steps[link.step..].first_where(step => step.is_promised)
+  }
+
+  promise = found else panic("no promise is in the way")
+  (room, month) = (plan.rooms[promise.room].name, month_from(plan.first_month, promise.month))
+  Line {
+    lead: "{child.name}’s move to {room} is promised for {month}.",
+    detail: "Promised dates never move automatically.",
+  }
+}

@@ -1,0 +1,70 @@
+import ../rules/calendar { Month }
+import ../rules/fixtures { child_named, date, school_of, sep, oct, dec, jan, mar }
+import ../rules/offers { Applicant, blockage_for, verdict_for }
+import ../rules/sample { sample_school }
+
+fn juno(born: Str = "2025-08-14") -> Applicant {
+  Applicant { name: "Juno", born: date(born), days: [:monday, :thursday] }
+}
+
+fn told(lines: [Line]) -> List<Text> { lines.map(line => "{line.lead} {line.detail}") }
+
+fn why_not(school: School, applicant: Applicant, start: Month) -> List<Text> {
+  expect verdict_for(school, applicant, start, sep) is :blocked
+  told(blockage_lines(blockage_for(school, applicant, start, sep) else panic("no room suits")))
+}
+
+test "a blocked start is traced from the newcomer to the promise that stops it" {
+  expect why_not(sample_school(sep - 1), juno(), oct) == [
+    "Juno needs Ada’s place. Robins would have 9 children on Thursdays in October, and has 8 places.",
+    "Ada can’t move until Finches has a Thursday free. That would be Ben’s place. Finches would have 9 children on Thursdays in October, and has 8 places.",
+    "Ben’s move to Owls is promised for January. Promised dates never move automatically.",
+  ]
+}
+
+test "each move of a chain says whom it makes room for" {
+  :offer(offer) = verdict_for(sample_school(sep - 1), juno(), dec, sep) else panic("no offer")
+  expect told(chain_lines(offer.chain, offer.reasons)) == [
+    "Ada moves to Finches in December, not January. That makes room for Juno in Robins on Thursdays.",
+    "Cleo moves to Owls in December, not February. That makes room for Ada in Finches on Thursdays.",
+  ]
+}
+
+test "a young newcomer is blocked by the ratio that she'd bring" {
+  twos = [
+    child_named("Ada", "2025-06-10", [(sep, 0), (mar, 1)]),
+    child_named("Ben", "2025-05-10", [(sep, 0), (jan, 1)]),
+  ]
+  expect why_not(school_of(twos, capacity: 6), juno(born: "2026-01-14"), oct) == [
+    "Juno needs Ben’s place. Twos would have 3 children on Thursdays in October. With Juno there, at 1y 8m, 1 teacher can take 2.",
+    "Ben is too young for Threes in October. It takes children from 2y 6m.",
+  ]
+}
+
+test "a day that could be freed isn't blamed for one that can't" {
+  mondays = child_named("Mo", "2024-10-10", [(sep, 0), (jan, 1)], days: [:monday])
+  thursdays = child_named("Thea", "2025-06-10", [(sep, 0)])
+  expect why_not(school_of([mondays, thursdays]), juno(), oct) == [
+    "Juno needs a place in Twos. Twos would have 2 children on Thursdays in October, and has 1 place.",
+    "Nobody there has a move that would help. The planner never changes a start or a leaving date.",
+  ]
+}
+
+test "holding a child back stops when they outgrow their room" {
+  rising = child_named("Ada", "2023-08-10", [(sep, 1), (dec, 2)])
+  expect why_not(school_of([rising]), juno(born: "2023-01-14"), oct) == [
+    "Juno needs Ada’s place. Fours would have 2 children on Thursdays in February, and has 1 place.",
+    "Ada is too old to stay in Threes in February. It takes children under 4y 6m.",
+  ]
+}
+
+test "a newcomer who'd outgrow the oldest room is told so" {
+  expect why_not(school_of([]), juno(born: "2022-03-14"), oct)[0]
+    == "Juno needs another room. Juno would be too old for Fours in March."
+}
+
+test "a chain that's over the house rules' limit says so" {
+  school = School { ..sample_school(sep - 1), longest_chain: 1 }
+  expect why_not(school, juno(), dec).last()
+    == "The whole chain is too long. The house rules allow 1 move."
+}
