@@ -19,6 +19,10 @@ pub fn month_of(date: Date) -> Month { date.year * 12 + date.month - 1 }
 
 pub fn first_of(month: Month) -> Date { Date { year: month / 12, month: month % 12 + 1, day: 1 } }
 
+pub fn months_from(first: Month, until: Month) -> List<Month> {
+  List.filled_by(max(0, until - first), later => Month(first + later))
+}
+
 pub fn falls_on(date: Date, month: Month, weekday: Weekday) -> Bool {
   month_of(date) == month and date.weekday() == Int(weekday) + 1
 }

@@ -1,7 +1,7 @@
 // The whole plan: the rooms, the house rules and the children. It's one value, which is what gets
 // saved and undone. It may have trouble in it, since the director can plan whatever she likes.
 import json { Json }
-import ./calendar { Month }
+import ./calendar { Month, months_from }
 import ./child { Child, Name }
 
 pub const months_in_year = 12
@@ -58,6 +58,8 @@ fn are_distinct(ids: [Int]) -> Bool { Set.of(ids).size == ids.size }
 
 // The first month after the year.
 pub fn School.end_month(self) -> Month { @first_month + months_in_year }
+
+pub fn School.months(self) -> List<Month> { months_from(@first_month, @end_month()) }
 
 pub fn School.ratio_at(self, age: Int) -> Ratio {
   claim every band in @bands {

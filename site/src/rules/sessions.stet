@@ -75,15 +75,6 @@ pub fn staffed_places(school: School, session: Session, youngest: Int) -> Int {
   school.rooms[session.room].teachers[Int(session.weekday)] * school.ratio_at(youngest)
 }
 
-// How many more children could come, if none were in a younger band than those already there. It's
-// negative when there are too many. An empty room is counted at the youngest age that it takes.
-pub fn free_places(school: School, session: Session) -> Int {
-  room = school.rooms[session.room]
-  counted = tally(school, session)
-  places = min(room.capacity, staffed_places(school, session, counted?.youngest else room.from_age))
-  places - (counted?.present else 0)
-}
-
 // If several things are wrong, this is the first of them.
 pub fn fault_in(school: School, session: Session) -> Fault? {
   require session.room < school.rooms.size

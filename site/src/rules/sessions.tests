@@ -1,3 +1,4 @@
+import ./figures { figures_for }
 import ./fixtures { child_named, school_of, sep, oct, nov, dec }
 
 fn thursdays(room: Size, month: Month) -> Session { Session { room, month, weekday: :thursday } }
@@ -16,11 +17,12 @@ test "the youngest child present sets the ratio" {
   baby = child_named("Cy", "2025-10-14", [(sep, 0)])
   school = school_of([ada, ada, baby], capacity: 6)
   expect fault_in(school, thursdays(0, oct)) == :over_ratio
-  expect free_places(school, thursdays(0, oct)) == -1
+  expect figures_for(school, thursdays(0, oct)).free() == -1
+  expect figures_for(school, thursdays(0, oct)).places_lost == 2
 
   // Cy is away on Mondays, and is two by November.
-  expect free_places(school, Session { room: 0, month: oct, weekday: :monday }) == 2
-  expect free_places(school, thursdays(0, nov)) == 1
+  expect figures_for(school, Session { room: 0, month: oct, weekday: :monday }).free() == 2
+  expect figures_for(school, thursdays(0, nov)).free() == 1
   expect first_trouble(school, nov) is none
 }
 
@@ -39,6 +41,6 @@ fn fault_for(born: Str) -> Fault? {
 test "a room with no teacher takes nobody" {
   var school = school_of([child_named("Ada", "2025-03-10", [(dec, 0)])])
   school.rooms[0].teachers[Int(Weekday.thursday)] = 0
-  expect free_places(school, thursdays(0, nov)) == 0
+  expect figures_for(school, thursdays(0, nov)).free() == 0
   expect first_trouble(school, sep) == Trouble { session: thursdays(0, dec), fault: :over_ratio }
 }

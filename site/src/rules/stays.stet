@@ -1,0 +1,62 @@
+// Lays a room's year out in lines, as the timetable draws it.
+import ./ages { suits }
+import ./calendar { Month }
+import ./child { Child, Step }
+import ./school { School }
+
+// The months of the year that one child spends in one room. `until` is the first month after them.
+pub data Stay { child: Child, step: Size, from: Month, until: Month, line: Size = 0 }
+
+// The stays are in the order of the school's children, which an edit doesn't change.
+pub fn stays_in(school: School, room: Size) -> List<Stay> {
+  var stays = school.children.filter_map(child => stay_of(school, child, room))
+  by_arrival =
+    List.filled_by(stays.size, at => at).sorted_by(at => (stays[at].from, stays[at].child.born))
+
+  var line_ends: List<Stay> = []
+  for at in by_arrival {
+    line = line_for(stays[at], line_ends)
+    stays[at].line = line
+    if line == line_ends.size { line_ends.push(stays[at]) } else { line_ends[line] = stays[at] }
+  }
+
+  stays
+}
+
+fn stay_of(school: School, child: Child, room: Size) -> Stay? {
+  // A name runs across just the months in which the child is in the room.
+  claim every month in school.first_month..school.end_month() {
+    (child.room_in(month) == room) == (result is some(stay) and stay.from <= month < stay.until)
+  }
+
+  step = try child.steps.find_where(step => step.room == room)
+  from: Month = max(child.steps[step].month, school.first_month)
+  var until = school.end_month()
+  if child.steps.get(step + 1) is some(next) and next.month < until { until = next.month }
+  if child.last_month is some(last) and last < until { until = last + 1 }
+  if from < until { Stay { child, step, from, until } } else { none }
+}
+
+// A child follows on from whoever has just left and shares the most days, so that a line reads as
+// one place being handed on.
+fn line_for(stay: Stay, line_ends: [Stay]) -> Size {
+  free =
+    List.filled_by(line_ends.size, line => line).filter(line => line_ends[line].until <= stay.from)
+  best = free.min_by(line => {
+    last = line_ends[line]
+    (-last.until, -last.child.days.count(weekday => stay.child.days.has(weekday)))
+  })
+
+  best else line_ends.size
+}
+
+// The move up that ends this stay, if that's how it ends.
+pub fn Stay.move(self) -> Step? {
+  next = try @child.steps.get(@step + 1)
+  if next.month == @until and @child.is_enrolled(@until) { next } else { none }
+}
+
+pub fn Stay.wrong_age_months(self, school: School) -> List<Month> {
+  room = school.rooms[@child.steps[@step].room]
+  school.months().filter(month => @from <= month < @until and not suits(@child, room, month))
+}

@@ -1,0 +1,61 @@
+.stay {
+  position: absolute;
+  top: calc(var(--line) * var(--line-height) + 0.15rem);
+  left: calc(var(--from) * 100% / 12);
+  width: calc(var(--months) * 100% / 12);
+  height: var(--line-height);
+  display: flex;
+  align-items: end;
+}
+
+@media (prefers-reduced-motion: no-preference) {
+  .stay { transition: top 0.2s, left 0.2s, width 0.2s, opacity 0.2s; }
+}
+
+/* This is the line that the name stands on. */
+.stay::after {
+  content: "";
+  position: absolute;
+  inset: auto 0.2rem 0 0.35rem;
+  height: 0.45rem;
+  border-bottom: 1px solid var(--input);
+  pointer-events: none;
+}
+
+.stay.ends::after { border-right: 2px solid var(--foreground); }
+.stay:hover::after { border-color: var(--foreground); }
+
+.name {
+  position: relative;
+  display: flex;
+  flex: 1;
+  gap: 0.4rem;
+  align-items: baseline;
+  justify-content: start;
+  min-width: 0;
+  height: 100%;
+  min-height: 0;
+  padding: 0.2rem 0 0 0.35rem;
+  border-radius: 0;
+  font-size: 0.8125rem;
+  line-height: 1rem;
+  white-space: nowrap;
+}
+
+.name > :first-child { min-width: min(2.2rem, 100%); overflow: hidden; text-align: left; text-overflow: ellipsis; }
+.days { display: inline-grid; grid-template-columns: repeat(5, 0.95em); font-size: 0.72em; text-align: center; color: var(--muted-foreground); }
+
+/* A stay of one month has room for a name alone. */
+.brief .days { display: none; }
+
+.wrong-age {
+  position: absolute;
+  inset-block: 0.15rem 0;
+  left: calc(var(--at) * 100% / var(--months));
+  width: calc(100% / var(--months));
+  border-bottom: 3px solid var(--destructive-fill);
+  background: var(--destructive-soft);
+}
+
+.move { position: relative; display: grid; flex: none; place-items: end center; width: 1.25rem; height: 100%; padding-bottom: 0.15rem; }
+.move :global(svg) { width: 0.75rem; height: 0.75rem; stroke-width: 2.5; }

@@ -1,0 +1,46 @@
+.timetable {
+  --margin: 7rem;
+  --line-height: 1.25rem;
+  min-width: 54rem;
+  padding-right: 1.25rem;
+  font-variant-numeric: tabular-nums;
+}
+
+.strip { display: grid; grid-template-columns: var(--margin) repeat(12, minmax(0, 1fr)); }
+.week { display: grid; grid-template-columns: repeat(5, minmax(0, 1fr)); text-align: center; }
+.month { padding: 0 0.2rem; border-left: 1px solid var(--hairline); }
+.begun { background: repeating-linear-gradient(135deg, var(--hairline) 0 1px, transparent 1px 6px); }
+
+/* The months and the rooms' names stay in sight as the year scrolls. */
+.margin { position: sticky; left: 0; z-index: 3; padding: 0 0.4rem 0 1.5rem; background: var(--background); }
+.months { position: sticky; top: 0; z-index: 4; background: var(--background); box-shadow: 0 1px 0 var(--foreground); }
+.months .month { padding-block: 0.5rem 0.2rem; }
+.months p { margin: 0; padding-left: 0.15rem; font-size: 0.875rem; white-space: nowrap; }
+.months small { font-size: 0.6875rem; color: var(--muted-foreground); }
+.months .week { font-size: 0.5625rem; color: var(--muted-foreground); }
+
+.room { border-top: 1px solid var(--foreground); break-inside: avoid; }
+.room:last-of-type { border-bottom: 1px solid var(--foreground); }
+.margin h2 { margin: 0.45rem 0 0.2rem; font-size: 1.0625rem; overflow-wrap: anywhere; }
+.margin p { margin: 0; font-size: 0.6875rem; line-height: 1.45; color: var(--muted-foreground); }
+
+.lines {
+  position: relative;
+  grid-column: 2 / -1;
+  min-height: calc(var(--lines) * var(--line-height) + 0.8rem);
+  background: linear-gradient(to right, var(--hairline) 1px, transparent 1px) 0 0 / calc(100% / 12) 100%;
+}
+
+.nobody { margin: 1.75rem 0.5rem; font-size: 0.8125rem; color: var(--muted-foreground); }
+
+.figures { font-size: 0.6875rem; line-height: 1rem; border-top: 1px solid var(--hairline); }
+.figures, .figures .margin { background: var(--muted); }
+.figures .margin { display: grid; padding-block: 0.15rem; color: var(--muted-foreground); }
+.figures .month { display: block; padding-block: 0.15rem; border-radius: 0; font: inherit; }
+.figures .month:hover, .figures .month[aria-current="true"] { background: var(--accent); }
+.week > span { letter-spacing: -0.04em; white-space: nowrap; }
+.figures .week { font-weight: 700; }
+.full { font-weight: 400; color: var(--muted-foreground); }
+.over { color: var(--destructive-foreground); background: var(--destructive-fill); }
+.ratio { display: block; padding-left: 0.2rem; text-align: left; white-space: nowrap; color: var(--muted-foreground); }
+.ratio.costly { font-weight: 700; letter-spacing: -0.03em; color: var(--foreground); }

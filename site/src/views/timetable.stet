@@ -1,0 +1,90 @@
+// The year: a block for each room, with names running across the months and its figures below.
+import ../rules/calendar { Month, Weekday }
+import ../rules/figures { Figures, week_of }
+import ../rules/school { Room, School }
+import ../rules/stays { stays_in }
+import ../state/plan
+import ../words/phrases { age_text, month_name, short_month }
+import ./stay_line { StayLine }
+
+pub view Timetable(school: School) {
+  <div class="timetable">
+    <div class="months strip">
+      <div class="margin"></div>
+      for month in school.months() {
+        <div class="month" class.begun={month < plan.open}>
+          <p>
+            <b>{short_month(month)}</b>
+            if month == school.first_month or month % 12 == 0 { <small>" {month / 12}"</small> }
+          </p>
+          <div class="week" aria-hidden="true">
+            for weekday in Weekday.all { <span>{weekday.letter}</span> }
+          </div>
+        </div>
+      }
+    </div>
+    for at, room in school.rooms { <RoomBlock school={school} room={room} at={at}/> }
+  </div>
+}
+
+view RoomBlock(school: School, room: Room, at: Size) {
+  live stays = stays_in(school, at)
+  live line_count = (@stays.map(stay => stay.line).max() else 0) + 1
+
+  <section class="room" aria-label={room.name}>
+    <div class="strip">
+      <RoomHeading room={room}/>
+      <div class="lines" style.--lines="{@line_count}">
+        for stay in @stays key stay.child.id { <StayLine school={school} stay={stay}/> }
+        if @stays.is_empty() { <p class="nobody">"Nobody is in this room this year."</p> }
+      </div>
+    </div>
+    <div class="figures strip">
+      <div class="margin"><span>"Places free"</span><span>"Strictest ratio"</span></div>
+      for month in school.months() {
+        <MonthFigures room={room} month={month} week={week_of(school, at, month)}/>
+      }
+    </div>
+  </section>
+}
+
+view RoomHeading(room: Room) {
+  <div class="margin">
+    <h2>{room.name}</h2>
+    <p>"{age_text(room.from_age)} to {age_text(room.until_age)}"</p>
+    <p>{room.capacity.with_noun("place", "places")}</p>
+    <p>{teachers_text(room)}</p>
+  </div>
+}
+
+fn teachers_text(room: Room) -> Text {
+  counts = room.teachers.sorted()
+  if counts[0] == counts[4] {
+    counts[0].with_noun("teacher", "teachers")
+  } else {
+    "{counts[0]}–{counts[4]} teachers"
+  }
+}
+
+view MonthFigures(room: Room, month: Month, week: List<Figures>) {
+  live ratio = week.filter_map(day => day.ratio).min()
+  live lost = week.filter(day => day.ratio == @ratio).map(day => day.places_lost).max() else 0
+
+  <button
+    class="plain month"
+    class.begun={month < plan.open}
+    aria-label="{room.name} in {month_name(month)}"
+  >
+    <span class="week">
+      for day in week key day.weekday {
+        <span class.full={day.free() == 0} class.over={day.free() < 0}>
+          if day.free() < 0 { "−{-day.free()}" } else { "{day.free()}" }
+        </span>
+      }
+    </span>
+    <span class="ratio" class.costly={@lost > 0}>
+      if @ratio is some(ratio) { "1:{ratio}" } else { "–" }
+      if @lost > 0 { " costs {@lost}" }
+    </span>
+  </button>
+}
