@@ -1,5 +1,6 @@
 import ./state/plan
 import ./views/timetable { Timetable }
+import ./views/trial_panel { TrialPanel }
 import ./words/phrases { month_and_year }
 
 view Page() {
@@ -13,5 +14,6 @@ view Page() {
       </hgroup>
     </header>
     <main><Timetable school={plan.school}/></main>
+    <aside class="panel"><TrialPanel/></aside>
   </div>
 }

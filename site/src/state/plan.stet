@@ -4,6 +4,7 @@ import storage
 import time
 import ../rules/calendar { Month, month_of }
 import ../rules/sample { sample_school }
+import ../rules/sessions { first_trouble }
 
 pub var this_month = month_now()
 
@@ -13,6 +14,8 @@ pub live school = @store.value
 
 // The first month of the year that hasn't begun. Nothing before it is offered or moved.
 pub live open: Month = max(@school.first_month, @this_month + 1)
+
+pub live has_trouble = first_trouble(@school, @open) is not none
 
 fn month_now() -> Month {
   now = Clock.now()

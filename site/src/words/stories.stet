@@ -1,6 +1,7 @@
 // Tells a chain in the director's words, whether it works or is blocked.
 import ../rules/calendar { age_on }
 import ../rules/chain { Chain, Change }
+import ../rules/offers { Offer }
 import ../rules/reasons { Blockage, Reason }
 import ../rules/school { School }
 import ../rules/search { Hindrance, Link }
@@ -8,6 +9,21 @@ import ../rules/sessions { Session, staffed_places, youngest_in }
 import ./phrases { age_text, month_from, month_name }
 
 pub data Line { lead: Text, detail: Text }
+
+// The newcomer's own year, and then the moves that it depends on.
+pub fn offer_lines(offer: Offer) -> List<Line> {
+  (plan, child) = (offer.chain.after, offer.newcomer())
+  later = child.steps[1..].filter(step => step.month < plan.end_month())
+  onward = later.map(step => " Moves to {plan.rooms[step.room].name} in {month_name(step.month)}.")
+  moves = chain_lines(offer.chain, offer.reasons)
+  alone = if moves.is_empty() { " Nobody else’s dates change." } else { "" }
+  start = Line {
+    lead: "{child.name} starts in {plan.rooms[child.steps[0].room].name} in {month_name(offer.start)}.",
+    detail: "Every day holds through {month_name(plan.end_month() - 1)}.{onward.join("")}{alone}",
+  }
+
+  [start] + moves
+}
 
 // A line for each move, in the order in which they make room for each other.
 pub fn chain_lines(chain: Chain, reasons: [Reason]) -> List<Line> {

@@ -1,0 +1,88 @@
+// The earliest start that works, and what blocks the one that was asked for.
+import ../rules/calendar { age_on, first_of }
+import ../rules/offers { Applicant, Offer }
+import ../state/plan
+import ../state/trial { Inquiry }
+import ../words/phrases { age_text, month_name }
+import ../words/stories { blockage_lines, offer_lines }
+import ./controls { ChainLines }
+
+pub view Answer() {
+  if plan.open >= plan.school.end_month() {
+    <section><p>"This year has no months left to offer. Move it on under House rules."</p></section>
+  } else if plan.has_trouble {
+    <section>
+      <h2 class="verdict" role="status">"Mend the year first."</h2>
+      <p>"A start is offered only when every room keeps the rules through to the year’s end."</p>
+    </section>
+  } else if trial.applicant is some(applicant) {
+    <section class="offer">
+      <h2 class="verdict" role="status">{headline()}</h2>
+      if trial.offer is some(offer) { <OfferDetails offer={offer}/> }
+      <OtherChoices/>
+    </section>
+    if trial.verdict is not some(:offer(_)) { <WhyNot applicant={applicant}/> }
+  } else {
+    <section>
+      <p class="muted">"Give a birthday and at least one day, to see the earliest start."</p>
+    </section>
+  }
+}
+
+fn headline() -> Text {
+  is_unsure =
+    trial.outlook.any(prospect => prospect.month >= trial.wanted and prospect.verdict is :undecided)
+  match trial.offer?.start {
+    some(start) if start == trial.wanted => "Yes, from {month_name(start)}."
+    some(start) if is_unsure => "{month_name(start)} works."
+    some(start) => "Not until {month_name(start)}."
+    none if is_unsure => "No start found."
+    none => "Nothing from {month_name(trial.wanted)} on."
+  }
+}
+
+view OfferDetails(offer: Offer) {
+  <ChainLines lines={offer_lines(offer)}/>
+}
+
+view OtherChoices() {
+  if trial.first_without_moves is some(month) and month != trial.offer?.start {
+    <p class="hint">
+      "Or move nobody, and "
+      <button class="link" on.click={trial.ask(Inquiry { ..trial.inquiry, wanted: month })}>
+        "start in {month_name(month)}"
+      </button>
+      "."
+    </p>
+  }
+  if not trial.alternatives.is_empty() {
+    <p class="hint">
+      "Or start in {month_name(trial.wanted)} on "
+      for at, days in trial.alternatives key at {
+        if at > 0 { " or " }
+        <button class="link" on.click={trial.ask(Inquiry { ..trial.inquiry, days })}>
+          {days.map(day => day.short).join("+")}
+        </button>
+      }
+      "."
+    </p>
+  }
+}
+
+view WhyNot(applicant: Applicant) {
+  live month = month_name(trial.wanted)
+
+  <section class="why-not">
+    <h3>"Why not {@month}?"</h3>
+    if trial.blockage is some(blockage) {
+      <ChainLines lines={blockage_lines(blockage)} is_blocked={true}/>
+    } else if trial.verdict is some(:undecided) {
+      <p>"There were too many chains to try them all, and none that was tried works."</p>
+    } else {
+      age = age_text(age_on(applicant.born, first_of(trial.wanted)))
+      <p>
+        "{applicant.name} is {age} on {@month} 1, and isn’t the right age for any room through that month."
+      </p>
+    }
+  </section>
+}

@@ -1,0 +1,28 @@
+// Small parts that several panels share.
+import ../rules/calendar { Weekday }
+import ../words/stories { Line }
+
+pub view DayPicker(days: [Weekday], on.pick: List<Weekday>) {
+  <fieldset>
+    <legend>"Days"</legend>
+    <div class="day-picker">
+      for day in Weekday.all {
+        <button
+          type="button"
+          aria-label={day.label}
+          aria-pressed={days.has(day)}
+          on.click={on.pick(Weekday.all.filter(other => days.has(other) != (other == day)))}
+        >
+          {day.short}
+        </button>
+      }
+    </div>
+  </fieldset>
+}
+
+// A chain is drawn like the stops on a railway line, and a blocked one ends at a buffer.
+pub view ChainLines(lines: [Line], is_blocked: Bool = false) {
+  <ol class="chain" class.blocked={is_blocked}>
+    for at, line in lines key at { <li><b>{line.lead}</b>" "<span>{line.detail}</span></li> }
+  </ol>
+}

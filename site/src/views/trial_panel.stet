@@ -1,0 +1,73 @@
+// The question that a family asks. answer.stet has the reply.
+import ../rules/calendar { Month }
+import ../rules/offers { Verdict }
+import ../state/plan
+import ../state/trial { Inquiry }
+import ../words/phrases { month_name, short_month }
+import ./answer { Answer }
+import ./controls { DayPicker }
+
+pub view TrialPanel() {
+  // A date is tied to a var of its own, so that it can be half typed.
+  var born = trial.inquiry.born
+
+  <section class="question">
+    <div class="pair">
+      <label>
+        "Name"
+        <input
+          autocomplete="off"
+          value={trial.inquiry.name}
+          on.input={trial.ask(Inquiry { ..trial.inquiry, name: value })}
+        />
+      </label>
+      <label>
+        "Born"
+        <input
+          type="date"
+          value={edit @born}
+          on.input={trial.ask(Inquiry { ..trial.inquiry, born: @born })}
+        />
+      </label>
+    </div>
+    <DayPicker
+      days={trial.inquiry.days}
+      on.pick={trial.ask(Inquiry { ..trial.inquiry, days: value })}
+    />
+    <fieldset>
+      <legend>"From"</legend>
+      <div class="starts">
+        for month in plan.school.months() { <StartButton month={month}/> }
+      </div>
+    </fieldset>
+  </section>
+  <Answer/>
+}
+
+view StartButton(month: Month) {
+  live verdict = trial.outlook.first_where(prospect => prospect.month == month)?.verdict
+  live summary = if month < plan.open { "begun" } else { summary_of(@verdict) }
+
+  <button
+    type="button"
+    class="plain"
+    class.blocked={@verdict is some(:blocked)}
+    aria-label="From {month_name(month)}"
+    aria-description={@summary}
+    aria-pressed={month == trial.wanted}
+    disabled={month < plan.open}
+    on.click={trial.ask(Inquiry { ..trial.inquiry, wanted: month })}
+  >
+    <b>{short_month(month)}</b>
+    <small>{@summary}</small>
+  </button>
+}
+
+fn summary_of(verdict: Verdict?) -> Text {
+  match verdict else return "–" {
+    :blocked => "blocked"
+    :undecided => "unsure"
+    :offer(offer) if offer.chain.changes().is_empty() => "open"
+    :offer(offer) => offer.chain.changes().size.with_noun("move", "moves")
+  }
+}
