@@ -14,7 +14,8 @@
 h1, h2 { font-weight: 700; letter-spacing: -0.02em; }
 
 .planner { display: grid; grid-template: auto minmax(0, 1fr) / minmax(0, 1fr) 23.5rem; height: 100dvh; }
-.planner > main { overflow: auto; isolation: isolate; scroll-padding: 4rem 1rem 1rem 7rem; }
+.planner > main { display: flex; flex-direction: column; }
+.sheet { flex: 1; overflow: auto; isolation: isolate; scroll-padding: 2.75rem 1rem 1rem 7rem; }
 
 .masthead {
   grid-column: 1 / -1;
@@ -28,11 +29,13 @@ h1, h2 { font-weight: 700; letter-spacing: -0.02em; }
 
 .masthead hgroup { display: flex; flex-wrap: wrap; gap: 0 0.9rem; align-items: baseline; }
 .masthead h1 { font-size: 1.25rem; overflow-wrap: anywhere; }
+.masthead .tools { display: flex; gap: 0.15rem; margin-left: auto; }
 
 /* The side panel's screens are in several files, and share these. */
 .panel { overflow: auto; border-left: 1px solid var(--foreground); background: var(--card); }
 .panel section { display: grid; grid-template-columns: minmax(0, 1fr); gap: 0.65rem; padding: 0.9rem 1.25rem; }
 .panel section + section { border-top: 1px solid var(--border); }
+.panel section > header { display: flex; gap: 0.5rem; align-items: center; justify-content: space-between; }
 .panel h2 { font-size: 1.5rem; line-height: 1.15; overflow-wrap: anywhere; }
 .panel h3 { font-size: 0.9375rem; font-weight: 700; }
 .panel :is(h2, h3, p) { margin: 0; }
@@ -42,5 +45,7 @@ legend { margin-bottom: 0.2rem; padding: 0; font-weight: 500; }
 fieldset { display: block; min-width: 0; margin: 0; padding: 0; border: 0; }
 input, select { min-width: 0; font-size: 0.875rem; }
 .pair { display: grid; grid-template-columns: repeat(2, minmax(0, 1fr)); gap: 0.65rem; align-items: start; }
+.choices { display: flex; flex-wrap: wrap; gap: 0.5rem; }
+.choices .primary { flex: 1; }
 .hint { font-size: 0.75rem; line-height: 1.4; color: var(--muted-foreground); }
 .link { font-size: inherit; color: var(--foreground); text-decoration: underline; text-underline-offset: 0.15em; }

@@ -1,19 +1,44 @@
+// A preschool's year, room by room, and whether a new child fits into it.
+import widgets/shortcuts { Command }
+import widgets/toasts
+import widgets/tooltips
+import ./state/dragging
 import ./state/plan
+import ./state/screen
+import ./views/footnotes { Footnotes }
+import ./views/masthead { Masthead }
 import ./views/timetable { Timetable }
 import ./views/trial_panel { TrialPanel }
-import ./words/phrases { month_and_year }
+
+type Shortcut = undo | redo | back_out
+
+const commands = [
+  Command { id: Shortcut.undo, label: "Undo", keys: "mod+z" },
+  Command { id: Shortcut.redo, label: "Redo", keys: "mod+shift+z" },
+  Command { id: Shortcut.back_out, label: "Back out", keys: "escape" },
+]
+
+fn run(shortcut: Shortcut) {
+  match shortcut {
+    :undo => plan.undo_change()
+    :redo => plan.redo_change()
+    :back_out => if dragging.moved is none { screen.end_preview() } else { dragging.cancel() }
+  }
+}
 
 view Page() {
-  <div class="planner">
-    <header class="masthead">
-      <hgroup>
-        <h1>{plan.school.name}</h1>
-        <p>
-          "{month_and_year(plan.school.first_month)} to {month_and_year(plan.school.end_month() - 1)}"
-        </p>
-      </hgroup>
-    </header>
-    <main><Timetable school={plan.school}/></main>
+  var listener = shortcuts.Listener()
+
+  <div class="planner" on.keydown={if @listener.press(event, commands) is some(id) { run(id) }}>
+    <Masthead/>
+    <main>
+      <div class="sheet">
+        <Timetable school={screen.previewed else dragging.moved else plan.school}/>
+      </div>
+      <Footnotes/>
+    </main>
     <aside class="panel"><TrialPanel/></aside>
+    <tooltips.Tooltips/>
+    <toasts.ToastList/>
   </div>
 }

@@ -15,3 +15,6 @@ pub fn ratio(tab: BrowserTab, room_in_month: Str) -> Text {
 pub fn has_line(tab: BrowserTab, label: Str) -> Bool {
   tab.count(css(".stay [aria-label='{label}']")) == 1
 }
+
+// Everything that's drawn on the timetable, to tell whether any of it has changed.
+pub fn whole_timetable(tab: BrowserTab) -> List<Text> { tab.texts(css(".room")) }

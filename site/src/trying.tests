@@ -1,5 +1,6 @@
-import test_tabs { BrowserTab, css, open_tab }
+import test_tabs { BrowserTab, css, open_tab, wait }
 import ./app
+import ./reading { free, has_line, ratio, whole_timetable }
 
 with test_tabs
 
@@ -53,4 +54,87 @@ test "a baby waits until she's old enough for a room" {
   expect tab.has_text(css(".why-not"), "Pip is 3m on October 1")
   tab.type("Born", "2027-11-15")
   expect verdict(tab) == "Nothing from October on."
+}
+
+test "a preview shows the whole chain, and changes nothing" {
+  tab = open_tab("/")
+  before = whole_timetable(tab)
+  tab.click("Preview")
+  expect has_line(tab, "Juno in Robins, December to August")
+  expect has_line(tab, "Ada in Finches, December to August")
+  expect ratio(tab, "Owls in December") == "1:8 costs 4"
+
+  // Juno gains nine months, Ada one and Cleo two.
+  expect tab.count(css(".gained")) == 12
+  expect tab.stored(:local, "school") is none
+  tab.press("escape")
+  expect whole_timetable(tab) == before
+}
+
+test "a blocked chain can be shown, with the day that stops it in red" {
+  tab = open_tab("/")
+  tab.click("Show me")
+  expect has_line(tab, "Juno in Robins, October to August")
+  expect free(tab, "Finches in October") == "2 1 3 −1 3"
+  expect tab.count(css(".over")) == 3
+  tab.click("End preview")
+  expect tab.count(css(".over")) == 0
+}
+
+test "a chain is accepted whole, undone whole and redone whole" {
+  tab = open_tab("/")
+  before = whole_timetable(tab)
+  tab.click("Preview")
+  previewed = whole_timetable(tab)
+  tab.click("Accept start and 2 moves")
+  expect whole_timetable(tab) == previewed and tab.count(css(".gained")) == 0
+  expect verdict(tab) == "Juno is on the timetable."
+
+  tab.click("Undo")
+  expect whole_timetable(tab) == before and tab.is_disabled("Undo")
+  expect tab.is_visible("Undid Juno’s start and 2 moves.")
+  expect verdict(tab) == "Not until December."
+
+  tab.press("ctrl+shift+z")
+  tab.reload()
+  expect whole_timetable(tab) == previewed
+}
+
+test "a place that's been accepted isn't offered again, even in another tab" {
+  (tab, other) = (open_tab("/"), open_tab("/"))
+  other.type("Name", "Twin")
+  tab.click("Accept start and 2 moves")
+
+  // Felix is next in line, but he'd break the ratio in Finches on Fridays.
+  expect other.texts(css(".offer .chain b"))[1..] == [
+    "Nell moves to Finches in December, not March.",
+    "Emil moves to Owls in December, not March.",
+  ]
+  expect has_line(other, "Juno in Robins, December to August")
+
+  // The first tab can't undo its way past what the second one does.
+  other.click("Thursday")
+  other.click("Accept start")
+  expect tab.is_disabled("Undo")
+}
+
+test "an offer isn't applied over a change that this tab hasn't heard of" {
+  (tab, other) = (open_tab("/"), open_tab("/", browser: "other"))
+  other.click("Mon+Fri")
+  other.click("Accept start")
+  tab.store(:local, "school", other.stored(:local, "school"), is_heard: false)
+  tab.click("Accept start and 2 moves")
+  expect whole_timetable(tab) == whole_timetable(other)
+}
+
+test "months that have begun aren't offered" {
+  first_visit = open_tab("/")
+  first_visit.click("Accept start and 2 moves")
+  first_visit.click("Undo")
+  first_visit.close()
+
+  // That brings the date to December 6.
+  wait(280 * 24h)
+  tab = open_tab("/")
+  expect tab.is_disabled("From December") and verdict(tab) == "Yes, from January."
 }

@@ -1,6 +1,6 @@
 // Lays a room's year out in lines, as the timetable draws it.
 import ./ages { suits }
-import ./calendar { Month }
+import ./calendar { Month, months_from }
 import ./child { Child, Step }
 import ./school { School }
 
@@ -58,5 +58,22 @@ pub fn Stay.move(self) -> Step? {
 
 pub fn Stay.wrong_age_months(self, school: School) -> List<Month> {
   room = school.rooms[@child.steps[@step].room]
-  school.months().filter(month => @from <= month < @until and not suits(@child, room, month))
+  months_from(@from, @until).filter(month => not suits(@child, room, month))
+}
+
+// The months of this stay that the child doesn't spend in its room under another plan.
+pub fn Stay.months_gained_over(self, before: School) -> List<Month> {
+  was = before.child(@child.id)
+  months_from(@from, @until).filter(month => was?.room_in(month) != @child.steps[@step].room)
+}
+
+// The first and last months that this stay's move can be dragged to, or none if it's promised or
+// past. The stay keeps a month on the timetable, and the child's other dates aren't pushed.
+pub fn Stay.drag_limits(self, school: School, open: Month) -> (Int, Int)? {
+  step = try @move()
+  if step.is_promised or step.month < open { return none }
+
+  var latest: Int = min(school.end_month(), @child.last_month else school.end_month())
+  if @child.steps.get(@step + 2) is some(next) { latest = min(latest, next.month - 1) }
+  (max(open, @from + 1), latest)
 }

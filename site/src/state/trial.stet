@@ -27,7 +27,14 @@ pub live wanted: Month = min(max(@inquiry.wanted, plan.open), plan.school.end_mo
 
 pub live applicant = applicant_in(@inquiry)
 
-pub live outlook: List<Prospect> = if @applicant is some(applicant) and not plan.has_trouble {
+// The form keeps its question after an offer is accepted, so that Undo brings the offer back.
+pub live enrolled = plan.school.children.first_where(
+  child => child.name == @applicant?.name and child.born == @applicant?.born
+)
+
+live can_offer = @enrolled is none and not plan.has_trouble
+
+pub live outlook: List<Prospect> = if @can_offer and @applicant is some(applicant) {
   outlook_for(plan.school, applicant, plan.open)
 } else {
   []

@@ -2,14 +2,22 @@
 import ../rules/calendar { age_on, first_of }
 import ../rules/offers { Applicant, Offer }
 import ../state/plan
+import ../state/screen
 import ../state/trial { Inquiry }
-import ../words/phrases { age_text, month_name }
+import ../words/phrases { age_text, month_and_year, month_name }
 import ../words/stories { blockage_lines, offer_lines }
-import ./controls { ChainLines }
+import ./controls { ChainLines, PreviewButton }
 
 pub view Answer() {
   if plan.open >= plan.school.end_month() {
     <section><p>"This year has no months left to offer. Move it on under House rules."</p></section>
+  } else if trial.enrolled is some(child) {
+    <section>
+      <h2 class="verdict" role="status">"{child.name} is on the timetable."</h2>
+      <p>
+        "{child.name} starts in {month_and_year(child.steps[0].month)}. Change the name to try another child."
+      </p>
+    </section>
   } else if plan.has_trouble {
     <section>
       <h2 class="verdict" role="status">"Mend the year first."</h2>
@@ -42,7 +50,19 @@ fn headline() -> Text {
 }
 
 view OfferDetails(offer: Offer) {
+  live moves = offer.chain.changes().size.with_noun("move", "moves")
+  live and_moves = if offer.chain.changes().is_empty() { "" } else { " and {@moves}" }
+
+  fn accept() {
+    plan.accept(offer.chain, "{offer.applicant.name}’s start{@and_moves}")
+    screen.end_preview()
+  }
+
   <ChainLines lines={offer_lines(offer)}/>
+  <div class="choices">
+    <PreviewButton kind={:offer}>"Preview"</PreviewButton>
+    <button class="primary" on.click={accept()}>"Accept start{@and_moves}"</button>
+  </div>
 }
 
 view OtherChoices() {
@@ -73,7 +93,12 @@ view WhyNot(applicant: Applicant) {
   live month = month_name(trial.wanted)
 
   <section class="why-not">
-    <h3>"Why not {@month}?"</h3>
+    <header>
+      <h3>"Why not {@month}?"</h3>
+      if trial.blockage is not none {
+        <PreviewButton kind={:blockage} class="small">"Show me"</PreviewButton>
+      }
+    </header>
     if trial.blockage is some(blockage) {
       <ChainLines lines={blockage_lines(blockage)} is_blocked={true}/>
     } else if trial.verdict is some(:undecided) {

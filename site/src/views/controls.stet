@@ -1,5 +1,6 @@
 // Small parts that several panels share.
 import ../rules/calendar { Weekday }
+import ../state/screen { Preview }
 import ../words/stories { Line }
 
 pub view DayPicker(days: [Weekday], on.pick: List<Weekday>) {
@@ -25,4 +26,10 @@ pub view ChainLines(lines: [Line], is_blocked: Bool = false) {
   <ol class="chain" class.blocked={is_blocked}>
     for at, line in lines key at { <li><b>{line.lead}</b>" "<span>{line.detail}</span></li> }
   </ol>
+}
+
+pub view PreviewButton(kind: Preview, children: view(), ...button) {
+  <button aria-pressed={screen.preview == kind} on.click={screen.toggle_preview(kind)} ...>
+    children()
+  </button>
 }

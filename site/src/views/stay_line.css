@@ -9,7 +9,7 @@
 }
 
 @media (prefers-reduced-motion: no-preference) {
-  .stay { transition: top 0.2s, left 0.2s, width 0.2s, opacity 0.2s; }
+  .stay:not(.changed) { transition: top 0.2s, left 0.2s, width 0.2s; }
 }
 
 /* This is the line that the name stands on. */
@@ -48,14 +48,29 @@
 /* A stay of one month has room for a name alone. */
 .brief .days { display: none; }
 
-.wrong-age {
+.changed .name { font-weight: 700; }
+.stay.changed::after { inset-inline: 0; border-bottom: 2px solid var(--foreground); }
+.faded .name { opacity: 0.5; }
+.faded::after { opacity: 0.4; }
+
+.gained, .wrong-age {
   position: absolute;
   inset-block: 0.15rem 0;
   left: calc(var(--at) * 100% / var(--months));
   width: calc(100% / var(--months));
-  border-bottom: 3px solid var(--destructive-fill);
-  background: var(--destructive-soft);
+  background: var(--accent);
 }
 
-.move { position: relative; display: grid; flex: none; place-items: end center; width: 1.25rem; height: 100%; padding-bottom: 0.15rem; }
-.move :global(svg) { width: 0.75rem; height: 0.75rem; stroke-width: 2.5; }
+.wrong-age { box-shadow: 0 2px 0 var(--destructive-fill); background: var(--destructive-soft); }
+
+.connector {
+  --baseline: calc((var(--line) + 1) * var(--line-height) + 0.15rem);
+  position: absolute;
+  z-index: 1;
+  left: calc(var(--at) * 100% / 12 - 1px);
+  border-left: 2px solid var(--foreground);
+  pointer-events: none;
+}
+
+.arriving { top: -1px; height: calc(var(--baseline) + 1px); }
+.leaving { top: calc(var(--baseline) - 2px); bottom: calc(-1 * var(--figures-height)); }

@@ -1,21 +1,30 @@
 // One child's line across the months that they spend in a room.
-import icons { Icon }
 import ../rules/calendar { Weekday }
 import ../rules/school { School }
 import ../rules/stays { Stay }
+import ../state/plan
+import ../state/screen
 import ../words/phrases { days_text, month_span }
+import ./move_handle { MoveHandle }
 
 pub view StayLine(school: School, stay: Stay) {
   live room = school.rooms[stay.child.steps[stay.step].room]
+  live is_changed = plan.school.child(stay.child.id) != stay.child
 
+  if @is_changed { <Connectors school={school} stay={stay}/> }
   <div
     class="stay"
+    class.changed={@is_changed}
+    class.faded={screen.previewed is not none and not @is_changed}
     class.brief={stay.until - stay.from == 1}
     class.ends={not stay.child.is_enrolled(stay.until)}
     style.--line="{stay.line}"
     style.--from="{stay.from - school.first_month}"
     style.--months="{stay.until - stay.from}"
   >
+    for month in stay.months_gained_over(plan.school) {
+      <span class="gained" style.--at="{month - stay.from}"></span>
+    }
     for month in stay.wrong_age_months(school) {
       <span class="wrong-age" style.--at="{month - stay.from}"></span>
     }
@@ -28,11 +37,27 @@ pub view StayLine(school: School, stay: Stay) {
       <DayMarks days={stay.child.days}/>
     </button>
     if stay.move() is some(step) {
-      <span class="move" class.promised={step.is_promised}>
-        <Icon name={if step.is_promised { icons.lock } else { icons.arrow_down }}/>
-      </span>
+      <MoveHandle school={school} stay={stay} step={step}/>
     }
   </div>
+}
+
+// Half of each drop from one room to the next is drawn by the stay at either end of it.
+view Connectors(school: School, stay: Stay) {
+  if stay.step > 0 and stay.from > school.first_month {
+    <span
+      class="connector arriving"
+      style.--line="{stay.line}"
+      style.--at="{stay.from - school.first_month}"
+    ></span>
+  }
+  if stay.move() is not none and stay.until < school.end_month() {
+    <span
+      class="connector leaving"
+      style.--line="{stay.line}"
+      style.--at="{stay.until - school.first_month}"
+    ></span>
+  }
 }
 
 pub view DayMarks(days: [Weekday]) {

@@ -1,6 +1,7 @@
 .timetable {
   --margin: 7rem;
   --line-height: 1.25rem;
+  --figures-height: 2.4rem;
   min-width: 54rem;
   padding-right: 1.25rem;
   font-variant-numeric: tabular-nums;
@@ -33,7 +34,7 @@
 
 .nobody { margin: 1.75rem 0.5rem; font-size: 0.8125rem; color: var(--muted-foreground); }
 
-.figures { font-size: 0.6875rem; line-height: 1rem; border-top: 1px solid var(--hairline); }
+.figures { height: var(--figures-height); font-size: 0.6875rem; line-height: 1rem; border-top: 1px solid var(--hairline); }
 .figures, .figures .margin { background: var(--muted); }
 .figures .margin { display: grid; padding-block: 0.15rem; color: var(--muted-foreground); }
 .figures .month { display: block; padding-block: 0.15rem; border-radius: 0; font: inherit; }

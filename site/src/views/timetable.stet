@@ -31,7 +31,7 @@ view RoomBlock(school: School, room: Room, at: Size) {
   live stays = stays_in(school, at)
   live line_count = (@stays.map(stay => stay.line).max() else 0) + 1
 
-  <section class="room" aria-label={room.name}>
+  <section class="room" id="room-{at}" aria-label={room.name}>
     <div class="strip">
       <RoomHeading room={room}/>
       <div class="lines" style.--lines="{@line_count}">

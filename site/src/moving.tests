@@ -1,0 +1,64 @@
+import test_tabs { BrowserTab, css, open_tab }
+import ./app
+import ./reading { free, has_line, ratio, whole_timetable }
+
+with test_tabs
+
+// Holds Hugo's move over the first of December.
+fn drag_hugo(tab: BrowserTab) {
+  tab.point_at("Hugo’s move to Robins", 10.0, 9.0)
+  tab.pointer_down()
+  tab.point_at("Wrens in January", 2.0, 5.0)
+  tab.point_at("Wrens in December", 2.0, 5.0)
+}
+
+test "dragging a move shows its cost on the way, and is one step to undo" {
+  tab = open_tab("/")
+  before = whole_timetable(tab)
+  drag_hugo(tab)
+  expect ratio(tab, "Robins in December") == "1:3 costs 2"
+  expect free(tab, "Robins in December") == "−1 −1 −1 −3 −1"
+  expect tab.is_disabled("Undo")
+
+  tab.pointer_up()
+  expect has_line(tab, "Hugo in Robins, December to August")
+  tab.click("Undo")
+  expect whole_timetable(tab) == before and tab.is_disabled("Undo")
+}
+
+test "Escape lets go of a drag" {
+  tab = open_tab("/")
+  before = whole_timetable(tab)
+  drag_hugo(tab)
+  tab.press("escape")
+  tab.point_at("Wrens in November", 2.0, 5.0)
+  tab.pointer_up()
+  expect whole_timetable(tab) == before and tab.is_disabled("Undo")
+}
+
+test "an undo in the middle of a drag isn't overwritten by the drop" {
+  tab = open_tab("/")
+  before = whole_timetable(tab)
+  tab.press_in("Otis’s move to Finches", "left")
+  drag_hugo(tab)
+  tab.press("ctrl+z")
+  tab.pointer_up()
+  expect whole_timetable(tab) == before
+}
+
+test "the arrow keys move a date, as far as the stay's first month" {
+  tab = open_tab("/")
+  for _ in 0..6 { tab.press_in("Hugo’s move to Robins", "left") }
+  expect has_line(tab, "Hugo in Wrens, September")
+
+  // He's 21 months old on October 12.
+  expect tab.count(css(".wrong-age")) == 1
+}
+
+test "a promised move has no handle, and nor does any move in a preview" {
+  tab = open_tab("/")
+  expect tab.count(css("[role=slider][aria-label^=Cleo]")) == 1
+  expect tab.count(css("[role=slider][aria-label^=Ben]")) == 0
+  tab.click("Preview")
+  expect tab.count(css("[role=slider]")) == 0
+}

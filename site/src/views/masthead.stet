@@ -1,0 +1,22 @@
+import icons { Icon }
+import ../state/plan
+import ../words/phrases { month_and_year }
+
+pub view Masthead() {
+  <header class="masthead">
+    <hgroup>
+      <h1>{plan.school.name}</h1>
+      <p>
+        "{month_and_year(plan.school.first_month)} to {month_and_year(plan.school.end_month() - 1)}"
+      </p>
+    </hgroup>
+    <div class="tools">
+      <button class="ghost small" disabled={not plan.can_undo} on.click={plan.undo_change()}>
+        <Icon name={icons.undo_2}/>"Undo"
+      </button>
+      <button class="ghost small" disabled={not plan.can_redo} on.click={plan.redo_change()}>
+        <Icon name={icons.redo_2}/>"Redo"
+      </button>
+    </div>
+  </header>
+}
