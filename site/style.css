@@ -49,3 +49,9 @@ input, select { min-width: 0; font-size: 0.875rem; }
 .choices .primary { flex: 1; }
 .hint { font-size: 0.75rem; line-height: 1.4; color: var(--muted-foreground); }
 .link { font-size: inherit; color: var(--foreground); text-decoration: underline; text-underline-offset: 0.15em; }
+
+[role="tablist"] { gap: 1.25rem; margin: 0; }
+[role="tab"] { padding-inline: 0; }
+[role="tabpanel"] { margin: 0; padding: 0; }
+.panel [role="tablist"] { position: sticky; top: 0; z-index: 2; padding-inline: 1.25rem; background: var(--card); }
+.count { padding: 0 0.35em; border-radius: var(--radius); font-size: 0.75rem; color: var(--destructive-foreground); background: var(--destructive-fill); }

@@ -8,7 +8,7 @@ import ./state/screen
 import ./views/footnotes { Footnotes }
 import ./views/masthead { Masthead }
 import ./views/timetable { Timetable }
-import ./views/trial_panel { TrialPanel }
+import ./views/side_panel { SidePanel }
 
 type Shortcut = undo | redo | back_out
 
@@ -37,7 +37,7 @@ view Page() {
       </div>
       <Footnotes/>
     </main>
-    <aside class="panel"><TrialPanel/></aside>
+    <SidePanel/>
     <tooltips.Tooltips/>
     <toasts.ToastList/>
   </div>

@@ -62,3 +62,24 @@ test "a promised move has no handle, and nor does any move in a preview" {
   tab.click("Preview")
   expect tab.count(css("[role=slider]")) == 0
 }
+
+test "trouble is listed, holds up offers, and can be mended by a chain" {
+  tab = open_tab("/")
+  before = whole_timetable(tab)
+  for _ in 0..4 { tab.press_in("Hugo’s move to Robins", "left") }
+  expect tab.is_visible("Mend the year first.") and tab.count(css(".offer")) == 0
+
+  tab.click("4 problems")
+  expect tab.texts(css(".problems li")) == [
+    "Hugo is too young for Robins. October. It takes children from 1y 9m.",
+    "Robins is over its ratio on Mondays, Tuesdays, Wednesdays and Thursdays. October. Hugo sets it at 1:3, so the teachers can take 6.",
+    "Robins is over its ratio on all five days. November to December. Hugo sets it at 1:3, so the teachers can take 6.",
+    "Robins is over its ratio on Wednesdays, Thursdays and Fridays. January. Hugo sets it at 1:3, so the teachers can take 6.",
+  ]
+
+  expect tab.texts(css(".chain b")) == ["Hugo moves to Robins in February, not October."]
+  tab.click("Preview")
+  expect whole_timetable(tab) == before
+  tab.click("Accept 1 move")
+  expect whole_timetable(tab) == before and tab.is_visible("The year holds.")
+}

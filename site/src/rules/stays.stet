@@ -77,3 +77,14 @@ pub fn Stay.drag_limits(self, school: School, open: Month) -> (Int, Int)? {
   if @child.steps.get(@step + 2) is some(next) { latest = min(latest, next.month - 1) }
   (max(open, @from + 1), latest)
 }
+
+pub fn first_room_changed(before: School, after: School) -> Size? {
+  for room in 0..after.rooms.size {
+    (was, now) = (stays_in(before, room), stays_in(after, room))
+    if was.map(stay => (stay.from, stay.until)) != now.map(stay => (stay.from, stay.until)) {
+      return room
+    }
+  }
+
+  none
+}

@@ -1,8 +1,18 @@
 // What the director is looking at.
 import ../rules/school { School }
+import ../rules/stays { first_room_changed }
+import ./plan
 import ./trial
+import ./trouble
 
-pub type Preview = offer | blockage
+pub table Tab | label: Str {
+  trial       | "Try a child"
+  trouble     | "Trouble"
+}
+
+pub type Preview = offer | blockage | mend
+
+pub var tab = Tab.trial
 
 // Only the kind of preview is kept. Its plan follows the school and the question.
 pub var preview: Preview? = none
@@ -11,12 +21,19 @@ pub live previewed: School? = match @preview {
   none => none
   some(:offer) => trial.offer?.chain.after
   some(:blockage) => trial.blockage?.plan
+  some(:mend) => trouble.mend?.chain.after
+}
+
+pub fn show_tab(chosen: Tab) {
+  @tab = chosen
+  end_preview()
 }
 
 pub fn toggle_preview(kind: Preview) {
   @preview = if @preview == kind { none } else { kind }
-  newcomer = @previewed?.children.last() else return
-  Window.scroll_to("room-{newcomer.steps[0].room}")
+  after = @previewed else return
+  room = first_room_changed(plan.school, after) else return
+  Window.scroll_to("room-{room}")
 }
 
 pub fn end_preview() { @preview = none }

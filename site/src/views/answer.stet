@@ -22,6 +22,9 @@ pub view Answer() {
     <section>
       <h2 class="verdict" role="status">"Mend the year first."</h2>
       <p>"A start is offered only when every room keeps the rules through to the year’s end."</p>
+      <div class="choices">
+        <button on.click={screen.show_tab(:trouble)}>"See the trouble"</button>
+      </div>
     </section>
   } else if trial.applicant is some(applicant) {
     <section class="offer">

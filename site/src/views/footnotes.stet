@@ -4,6 +4,7 @@ import ../state/screen { Preview }
 
 table caption(preview: Preview) -> Str {
   :offer    => "The year with this offer. The shaded months are new."
+  :mend     => "The year, mended. The shaded months are new."
   :blockage => "The chain as far as it goes. It stops at the red."
 }
 

@@ -1,5 +1,7 @@
 import icons { Icon }
 import ../state/plan
+import ../state/screen
+import ../state/trouble
 import ../words/phrases { month_and_year }
 
 pub view Masthead() {
@@ -11,6 +13,11 @@ pub view Masthead() {
       </p>
     </hgroup>
     <div class="tools">
+      if plan.has_trouble {
+        <button class="danger small" on.click={screen.show_tab(:trouble)}>
+          {trouble.problems.size.with_noun("problem", "problems")}
+        </button>
+      }
       <button class="ghost small" disabled={not plan.can_undo} on.click={plan.undo_change()}>
         <Icon name={icons.undo_2}/>"Undo"
       </button>

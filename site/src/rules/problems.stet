@@ -1,0 +1,86 @@
+// The year's trouble, gathered into a list that's short enough to read, and a chain that mends it.
+import ./ages { is_too_old, is_too_young }
+import ./calendar { Month, Weekday, months_from }
+import ./chain { Chain }
+import ./figures { Figures, week_of }
+import ./reasons { Reason, reasons_for }
+import ./school { School }
+import ./search { Search }
+import ./sessions { Session, youngest_in }
+
+pub type Cause =
+  | too_young(child: Size)
+  | too_old(child: Size)
+  | no_teacher
+  | over_capacity(present: Int)
+  | over_ratio(youngest: Text, ratio: Int, places: Int)
+
+// `days` is empty if the cause is a child's age.
+pub data Problem { room: Size, cause: Cause, days: List<Weekday>, from: Month, through: Month }
+
+pub fn problems_in(school: School, open: Month) -> List<Problem> {
+  var problems: List<Problem> = []
+  for month in months_from(open, school.end_month()) {
+    for room in 0..school.rooms.size {
+      for found in age_problems(school, room, month) + crowding_problems(school, room, month) {
+        if problems.find_where(earlier => earlier.goes_on_as(found)) is some(at) {
+          problems[at].through = month
+        } else {
+          problems.push(found)
+        }
+      }
+    }
+  }
+
+  problems
+}
+
+fn Problem.goes_on_as(self, next: Problem) -> Bool {
+  @through + 1 == next.from and @room == next.room and @cause == next.cause and @days == next.days
+}
+
+fn age_problems(school: School, room: Size, month: Month) -> List<Problem> {
+  var causes: List<Cause> = []
+  for at, child in school.children {
+    if child.room_in(month) != room { continue }
+    if is_too_young(child, school.rooms[room], month) { causes.push(:too_young(at)) }
+    if is_too_old(child, school.rooms[room], month) { causes.push(:too_old(at)) }
+  }
+
+  causes.map(cause => Problem { room, cause, days: [], from: month, through: month })
+}
+
+fn crowding_problems(school: School, room: Size, month: Month) -> List<Problem> {
+  var problems: List<Problem> = []
+  for day in week_of(school, room, month).filter(day => day.free() < 0) {
+    cause = crowding_cause(school, Session { room, month, weekday: day.weekday }, day)
+    if problems.find_where(other => other.cause == cause) is some(at) {
+      problems[at].days.push(day.weekday)
+    } else {
+      problems.push(Problem { room, cause, days: [day.weekday], from: month, through: month })
+    }
+  }
+
+  problems
+}
+
+fn crowding_cause(school: School, session: Session, day: Figures) -> Cause {
+  if day.places == school.rooms[session.room].capacity { return :over_capacity(day.present) }
+  if day.places == 0 { return :no_teacher }
+
+  (some(youngest), some(ratio)) =
+    (youngest_in(school, session), day.ratio) else panic("a crowded room is empty")
+  :over_ratio(youngest.name, ratio, day.places)
+}
+
+pub data Mend { chain: Chain, reasons: List<Reason> }
+
+// It's none if the search finds no chain that clears all of the trouble.
+pub fn mend_for(school: School, open: Month) -> Mend? {
+  search = Search { school, open }
+  :found(links) = search.run() else return none
+  Mend {
+    chain: try Chain.checked(school, search.plan_after(links), open),
+    reasons: reasons_for(search, links),
+  }
+}
