@@ -55,3 +55,4 @@ input, select { min-width: 0; font-size: 0.875rem; }
 [role="tabpanel"] { margin: 0; padding: 0; }
 .panel [role="tablist"] { position: sticky; top: 0; z-index: 2; padding-inline: 1.25rem; background: var(--card); }
 .count { padding: 0 0.35em; border-radius: var(--radius); font-size: 0.75rem; color: var(--destructive-foreground); background: var(--destructive-fill); }
+.panel > nav { padding: 0.3rem 0.6rem; border-bottom: 1px solid var(--border); }

@@ -22,7 +22,11 @@ fn run(shortcut: Shortcut) {
   match shortcut {
     :undo => plan.undo_change()
     :redo => plan.redo_change()
-    :back_out => if dragging.moved is none { screen.end_preview() } else { dragging.cancel() }
+    :back_out => if dragging.moved is none {
+      screen.show_tab(screen.tab)
+    } else {
+      dragging.cancel()
+    }
   }
 }
 

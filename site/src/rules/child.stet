@@ -54,6 +54,12 @@ pub fn Child.attends(self, room: Size, month: Month, weekday: Weekday) -> Bool {
 // Gives one step a new month, and pushes its neighbors only as far as keeps a month in each room.
 // Returns none if that would change a promised date.
 pub fn Child.redated(self, at: Size, month: Month) -> Child? {
+  claim if result is some(moved) {
+    moved.steps.size == @steps.size and every i, step in @steps {
+      if step.is_promised { moved.steps[i] == step }
+    }
+  }
+
   var steps: List<Step> = []
   for i, step in @steps {
     limit = month + i - at

@@ -30,7 +30,7 @@ pub fn pull_to(month: Month) {
 
 pub fn drop() {
   if @drag is some(held) and @moved is some(school) and school.child(held.child_id) is some(child) {
-    plan.change(school, "the change to {child.name}’s move")
+    plan.change_child(child, "move")
   }
 
   cancel()

@@ -6,6 +6,8 @@ import extra/undo
 import widgets/toasts
 import ../rules/calendar { Month, month_of }
 import ../rules/chain { Chain }
+import ../rules/child { Child }
+import ../rules/edits { with_child }
 import ../rules/sample { sample_school }
 import ../rules/school { School }
 import ../rules/sessions { first_trouble }
@@ -43,6 +45,10 @@ pub fn change(after: School, description: Str) {
   })
 
   if is_current { remember(before, description) } else { toasts.show(overtaken, kind: :error) }
+}
+
+pub fn change_child(child: Child, what: Str) {
+  change(with_child(@school, child), "the change to {child.name}’s {what}")
 }
 
 pub fn accept(chain: Chain, description: Str) {

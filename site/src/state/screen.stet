@@ -12,7 +12,11 @@ pub table Tab | label: Str {
 
 pub type Preview = offer | blockage | mend
 
+// Something on the timetable that's been opened, in place of the tabs. It's known by its id.
+pub type Detail = child(Int)
+
 pub var tab = Tab.trial
+pub var detail: Detail? = none
 
 // Only the kind of preview is kept. Its plan follows the school and the question.
 pub var preview: Preview? = none
@@ -26,8 +30,17 @@ pub live previewed: School? = match @preview {
 
 pub fn show_tab(chosen: Tab) {
   @tab = chosen
+  @detail = none
   end_preview()
 }
+
+pub fn open_detail(chosen: Detail) {
+  @detail = chosen
+  end_preview()
+  Window.focus("back")
+}
+
+pub fn close_detail() { @detail = none }
 
 pub fn toggle_preview(kind: Preview) {
   @preview = if @preview == kind { none } else { kind }

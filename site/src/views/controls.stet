@@ -1,7 +1,18 @@
 // Small parts that several panels share.
+import unicode
+import widgets/toasts
 import ../rules/calendar { Weekday }
+import ../rules/child { Name }
 import ../state/screen { Preview }
 import ../words/stories { Line }
+
+pub view NameField(name: Text, on.rename: Name, label: Str = "Name") {
+  fn rename(typed: Str) {
+    on.rename(Name.of(unicode.trim(typed)) else return toasts.show("A name can’t be blank."))
+  }
+
+  <label>{label} <input autocomplete="off" value={name} on.change={rename(value)}/></label>
+}
 
 pub view DayPicker(days: [Weekday], on.pick: List<Weekday>) {
   <fieldset>

@@ -1,30 +1,51 @@
+import icons { Icon }
 import widgets/tabs
+import ../state/plan
 import ../state/screen { Tab }
 import ../state/trouble
+import ./child_panel { ChildPanel }
 import ./trial_panel { TrialPanel }
 import ./trouble_panel { TroublePanel }
 
+// An undo may take away whatever is open, and then the tabs come back.
 pub view SidePanel() {
-  <aside class="panel">
-    <tabs.Tabs
-      id="side"
-      aria-label="Planning"
-      items={Tab.all}
-      selected={screen.tab}
-      on.select={screen.show_tab(value)}
-    >
-      view label(tab) {
-        {tab.label}
-        if tab == :trouble and not trouble.problems.is_empty() {
-          " "<span class="count">"{trouble.problems.size}"</span>
-        }
-      }
-    </tabs.Tabs>
-    <tabs.Panel id="side">
-      match screen.tab {
-        :trial => <TrialPanel/>
-        :trouble => <TroublePanel/>
-      }
-    </tabs.Panel>
+  <aside class="panel" id="panel" tabindex="-1">
+    if screen.detail is some(:child(id)) and plan.school.child(id) is some(child) {
+      <BackButton/>
+      <ChildPanel key={id} child={child}/>
+    } else {
+      <PlanningTabs/>
+    }
   </aside>
+}
+
+view BackButton() {
+  <nav>
+    <button id="back" class="ghost small" on.click={screen.close_detail()}>
+      <Icon name={icons.arrow_left}/>"Back"
+    </button>
+  </nav>
+}
+
+view PlanningTabs() {
+  <tabs.Tabs
+    id="side"
+    aria-label="Planning"
+    items={Tab.all}
+    selected={screen.tab}
+    on.select={screen.show_tab(value)}
+  >
+    view label(tab) {
+      {tab.label}
+      if tab == :trouble and plan.has_trouble {
+        " "<span class="count">"{trouble.problems.size}"</span>
+      }
+    }
+  </tabs.Tabs>
+  <tabs.Panel id="side">
+    match screen.tab {
+      :trial => <TrialPanel/>
+      :trouble => <TroublePanel/>
+    }
+  </tabs.Panel>
 }

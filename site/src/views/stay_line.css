@@ -9,7 +9,7 @@
 }
 
 @media (prefers-reduced-motion: no-preference) {
-  .stay:not(.changed) { transition: top 0.2s, left 0.2s, width 0.2s; }
+  .stay:not(.traced) { transition: top 0.2s, left 0.2s, width 0.2s; }
 }
 
 /* This is the line that the name stands on. */
@@ -48,8 +48,8 @@
 /* A stay of one month has room for a name alone. */
 .brief .days { display: none; }
 
-.changed .name { font-weight: 700; }
-.stay.changed::after { inset-inline: 0; border-bottom: 2px solid var(--foreground); }
+.traced .name { font-weight: 700; opacity: 1; }
+.stay.traced::after { inset-inline: 0; border-bottom: 2px solid var(--foreground); }
 .faded .name { opacity: 0.5; }
 .faded::after { opacity: 0.4; }
 

@@ -10,11 +10,12 @@ import ./move_handle { MoveHandle }
 pub view StayLine(school: School, stay: Stay) {
   live room = school.rooms[stay.child.steps[stay.step].room]
   live is_changed = plan.school.child(stay.child.id) != stay.child
+  live is_traced = @is_changed or screen.detail == :child(stay.child.id)
 
-  if @is_changed { <Connectors school={school} stay={stay}/> }
+  if @is_traced { <Connectors school={school} stay={stay}/> }
   <div
     class="stay"
-    class.changed={@is_changed}
+    class.traced={@is_traced}
     class.faded={screen.previewed is not none and not @is_changed}
     class.brief={stay.until - stay.from == 1}
     class.ends={not stay.child.is_enrolled(stay.until)}
@@ -32,6 +33,8 @@ pub view StayLine(school: School, stay: Stay) {
       class="plain name"
       aria-label="{stay.child.name} in {@room.name}, {month_span(stay.from, stay.until - 1)}"
       aria-description={days_text(stay.child.days)}
+      disabled={plan.school.child(stay.child.id) is none}
+      on.click={screen.open_detail(:child(stay.child.id))}
     >
       <span>{stay.child.name}</span>
       <DayMarks days={stay.child.days}/>

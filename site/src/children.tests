@@ -1,0 +1,87 @@
+import test_tabs { css, open_tab }
+import ./app
+import ./reading { free, has_line, whole_timetable }
+
+with test_tabs
+
+test "releasing Ben's promise opens October, and promising Ada's move closes it again" {
+  tab = open_tab("/")
+  tab.click("Ben in Finches, September to December")
+  expect tab.is_disabled("Moves to Owls")
+  tab.click("Promised: move to Owls")
+  tab.click("Back")
+  expect tab.is_visible("Yes, from October.")
+  expect tab.is_visible("Ben moves to Owls in October, not January.")
+
+  tab.click("Ada in Robins, September to December")
+  tab.click("Promised: move to Finches")
+  tab.press("escape")
+  expect tab.is_visible("Ada’s move to Finches is promised for January.")
+}
+
+test "each month for a move says what it would do" {
+  tab = open_tab("/")
+  tab.click("Ada in Robins, September to December")
+  expect tab.texts(css(".move option"))[1..8] == [
+    "Oct 2027, at 2y 9m: trouble",
+    "Nov 2027, at 2y 10m: trouble",
+    "Dec 2027, at 2y 11m: trouble",
+    "Jan 2028, at 3y: works",
+    "Feb 2028, at 3y 1m: works",
+    "Mar 2028, at 3y 2m: works",
+    "Apr 2028, at 3y 3m: too late",
+  ]
+
+  tab.type("Moves to Finches", "Mar 2028, at 3y 2m: works")
+  expect has_line(tab, "Ada in Finches, March to August")
+  tab.type("Moves to Finches", "Not planned")
+  expect has_line(tab, "Ada in Robins, September to August") and tab.count(css(".wrong-age")) == 6
+}
+
+test "a child's days, start and last month change the free places" {
+  tab = open_tab("/")
+  tab.click("Wes in Robins, September to August")
+  tab.click("Thursday")
+  expect free(tab, "Robins in September") == "2 1 2 1 3"
+  tab.type("Starts", "October 2027")
+  expect free(tab, "Robins in September") == "2 2 2 1 4"
+  tab.type("Last month", "November 2027")
+  expect has_line(tab, "Wes in Robins, October to November")
+  tab.type("First room", "Wrens")
+  expect has_line(tab, "Wes in Wrens, October") and has_line(tab, "Wes in Robins, November")
+}
+
+test "a blank name, half a birthday, no days, and a start that pushes a promise are turned down" {
+  tab = open_tab("/")
+  tab.click("Iris in Wrens, September to March")
+  tab.type("Name", "  ")
+  tab.type("Born", "0020-03-16")
+  tab.type("Starts", "April 2028")
+  expect tab.is_visible("That would disturb a promised move.")
+  expect tab.value("Name") == "Iris" and tab.value("Born") == "2026-03-16"
+  expect tab.is_disabled("Undo")
+
+  for day in ["Monday", "Tuesday", "Thursday"] { tab.click(day) }
+  expect tab.texts(css(".day-picker [aria-pressed=true]")) == ["Thu"]
+}
+
+test "a name that's being typed goes to its own child, and the fields follow an undo" {
+  tab = open_tab("/")
+  before = whole_timetable(tab)
+  tab.click("Ada in Robins, September to December")
+  tab.type("Name", "Adaeze")
+  tab.click("Wes in Robins, September to August")
+  expect has_line(tab, "Adaeze in Robins, September to December") and tab.value("Name") == "Wes"
+
+  tab.type("Born", "2026-08-20")
+  tab.press("enter")
+  expect tab.count(css(".wrong-age")) == 9
+  tab.click("Undo")
+  expect tab.value("Born") == "2025-08-20"
+
+  tab.click("Remove Wes")
+  expect tab.is_visible("Yes, from October.")
+  tab.click("Undo")
+  tab.click("Undo")
+  expect whole_timetable(tab) == before
+}

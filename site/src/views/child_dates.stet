@@ -1,0 +1,142 @@
+// A child's start, their moves and their last month.
+import widgets/toasts
+import ../rules/ages { is_too_old, is_too_young }
+import ../rules/calendar { Month, age_on, first_of, month_of, months_from }
+import ../rules/child { Child }
+import ../rules/edits { with_child, with_first_room, with_move }
+import ../rules/school { Room }
+import ../rules/sessions { first_trouble }
+import ../state/plan
+import ../words/phrases { age_text, month_and_year, short_month }
+
+pub view ChildDates(child: Child) {
+  <section>
+    <Start child={child}/>
+    for at, room in plan.school.rooms {
+      if at > child.steps[0].room { <Move child={child} room={room} at={at}/> }
+    }
+    <p class="hint">
+      "The planner never changes a promised date. To change one yourself, untick it first."
+    </p>
+    <LastMonth child={child}/>
+  </section>
+}
+
+fn save(changed: Child?, what: Str) {
+  child = changed else return toasts.show("That would disturb a promised move.", kind: :error)
+  plan.change_child(child, what)
+}
+
+// The months for a list to offer, which always include the one that's chosen.
+fn choices(first: Month, until: Month, chosen: Month?) -> List<Month> {
+  var months = months_from(first, until)
+  if chosen is some(month) and not months.has(month) { months.push(month) }
+  months.sorted()
+}
+
+view Start(child: Child) {
+  live start = child.steps[0]
+
+  <div class="pair">
+    <label>
+      "Starts"
+      <select value={@start.month} on.change={save(child.redated(0, value), "start")}>
+        for month in choices(
+          plan.school.first_month,
+          (child.last_month else plan.school.end_month() + 11) + 1,
+          @start.month,
+        ) {
+          <option value="{month}">{month_and_year(month)}</option>
+        }
+      </select>
+    </label>
+    <label>
+      "First room"
+      <select
+        value={@start.room}
+        on.change={save(with_first_room(plan.school, child, value), "first room")}
+      >
+        for at, room in plan.school.rooms { <option value="{at}">{room.name}</option> }
+      </select>
+    </label>
+  </div>
+}
+
+view Move(child: Child, room: Room, at: Size) {
+  live step = child.steps.first_where(step => step.room == at)
+  live is_promised = @step?.is_promised else false
+  live months = {
+    after = child.steps.last_where(step => step.room < at)?.month else child.steps[0].month
+    before = child.steps.first_where(step => step.room > at)?.month
+      else (month_of(child.born) + room.until_age)
+    choices(max(after + 1, plan.school.first_month), before, @step?.month)
+  }
+
+  fn promise(is_promised: Bool) {
+    var changed = copy child
+    position = child.steps.find_where(step => step.room == at) else return
+    changed.steps[position].is_promised = is_promised
+    plan.change_child(changed, "promise")
+  }
+
+  <div class="move">
+    <label>
+      "Moves to {room.name}"
+      <select
+        disabled={@is_promised}
+        value={@step?.month}
+        on.change={save(with_move(child, at, value), "move")}
+      >
+        <option value="">"Not planned"</option>
+        for month in @months {
+          <option value="{month}">{move_option(child, at, month)}</option>
+        }
+      </select>
+    </label>
+    <label>
+      <input
+        type="checkbox"
+        aria-label="Promised: move to {room.name}"
+        disabled={@step is none}
+        checked={@is_promised}
+        on.change={promise(checked)}
+      />
+      "Promised"
+    </label>
+  </div>
+}
+
+// A month, the child's age as it begins, and what moving then would do.
+fn move_option(child: Child, room: Size, month: Month) -> Text {
+  heading = "{short_month(month)} {month / 12}, at {age_text(age_on(child.born, first_of(month)))}"
+  if outcome(child, room, month) is some(word) { "{heading}: {word}" } else { heading }
+}
+
+fn outcome(child: Child, room: Size, month: Month) -> Text? {
+  school = plan.school
+  leaving = try child.steps.last_where(step => step.room < room)
+  if is_too_young(child, school.rooms[room], month) { return "too young" }
+  if is_too_old(child, school.rooms[leaving.room], month - 1) { return "too late" }
+  if not plan.open <= month <= school.end_month() { return none }
+
+  moved = with_child(school, try with_move(child, room, month))
+  if first_trouble(moved, plan.open) is none { "works" } else { "trouble" }
+}
+
+view LastMonth(child: Child) {
+  live oldest = plan.school.rooms.map(room => room.until_age).max() else 0
+  live first = max(child.steps[0].month, plan.school.first_month)
+
+  <label>
+    "Last month"
+    <select
+      value={child.last_month}
+      on.change={save(Child { ..child, last_month: value }, "last month")}
+    >
+      <option value="">"Not set"</option>
+      for month in choices(@first, month_of(child.born) + @oldest + 1, child.last_month) {
+        <option value="{month}">{month_and_year(month)}</option>
+      }
+    </select>
+  </label>
+}
