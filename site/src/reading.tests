@@ -18,3 +18,8 @@ pub fn has_line(tab: BrowserTab, label: Str) -> Bool {
 
 // Everything that's drawn on the timetable, to tell whether any of it has changed.
 pub fn whole_timetable(tab: BrowserTab) -> List<Text> { tab.texts(css(".room")) }
+
+pub fn enter(tab: BrowserTab, field: Str, text: Str) {
+  tab.type(field, text)
+  tab.press("enter")
+}

@@ -63,6 +63,8 @@ pub fn School.months(self) -> List<Month> { months_from(@first_month, @end_month
 
 pub fn School.child(self, id: Int) -> Child? { @children.first_where(child => child.id == id) }
 
+pub fn School.room_position(self, id: Int) -> Size? { @rooms.find_where(room => room.id == id) }
+
 pub fn School.ratio_at(self, age: Int) -> Ratio {
   claim every band in @bands {
     if band.from_age <= age { band.ratio <= result }

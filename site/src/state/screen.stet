@@ -13,7 +13,7 @@ pub table Tab | label: Str {
 pub type Preview = offer | blockage | mend
 
 // Something on the timetable that's been opened, in place of the tabs. It's known by its id.
-pub type Detail = child(Int)
+pub type Detail = child(Int) | room(Int)
 
 pub var tab = Tab.trial
 pub var detail: Detail? = none

@@ -4,6 +4,7 @@ import ../state/plan
 import ../state/screen { Tab }
 import ../state/trouble
 import ./child_panel { ChildPanel }
+import ./room_panel { RoomPanel }
 import ./trial_panel { TrialPanel }
 import ./trouble_panel { TroublePanel }
 
@@ -13,6 +14,9 @@ pub view SidePanel() {
     if screen.detail is some(:child(id)) and plan.school.child(id) is some(child) {
       <BackButton/>
       <ChildPanel key={id} child={child}/>
+    } else if screen.detail is some(:room(id)) and plan.school.room_position(id) is some(at) {
+      <BackButton/>
+      <RoomPanel key={id} room={plan.school.rooms[at]} at={at}/>
     } else {
       <PlanningTabs/>
     }

@@ -23,6 +23,9 @@
 .room { border-top: 1px solid var(--foreground); break-inside: avoid; }
 .room:last-of-type { border-bottom: 1px solid var(--foreground); }
 .margin h2 { margin: 0.45rem 0 0.2rem; font-size: 1.0625rem; overflow-wrap: anywhere; }
+.margin h2 button { gap: 0.3rem; font: inherit; letter-spacing: inherit; text-align: left; white-space: normal; }
+.margin h2 button:hover { text-decoration: underline; }
+.margin h2 :global(svg) { width: 0.65rem; height: 0.65rem; color: var(--muted-foreground); }
 .margin p { margin: 0; font-size: 0.6875rem; line-height: 1.45; color: var(--muted-foreground); }
 
 .lines {

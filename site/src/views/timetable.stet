@@ -1,9 +1,11 @@
 // The year: a block for each room, with names running across the months and its figures below.
+import icons { Icon }
 import ../rules/calendar { Month, Weekday }
 import ../rules/figures { Figures, week_of }
 import ../rules/school { Room, School }
 import ../rules/stays { stays_in }
 import ../state/plan
+import ../state/screen
 import ../words/phrases { age_text, month_name, short_month }
 import ./stay_line { StayLine }
 
@@ -50,7 +52,15 @@ view RoomBlock(school: School, room: Room, at: Size) {
 
 view RoomHeading(room: Room) {
   <div class="margin">
-    <h2>{room.name}</h2>
+    <h2>
+      <button
+        class="plain"
+        aria-label="Edit {room.name}"
+        on.click={screen.open_detail(:room(room.id))}
+      >
+        {room.name}<Icon name={icons.pencil}/>
+      </button>
+    </h2>
     <p>"{age_text(room.from_age)} to {age_text(room.until_age)}"</p>
     <p>{room.capacity.with_noun("place", "places")}</p>
     <p>{teachers_text(room)}</p>

@@ -1,0 +1,75 @@
+import test_tabs { BrowserTab, css, open_tab }
+import ./app
+import ./reading { enter, free, has_line, whole_timetable }
+
+with test_tabs
+
+test "one more place in Robins opens October" {
+  tab = open_tab("/")
+  tab.click("Edit Robins")
+  enter(tab, "Places", "9")
+  expect free(tab, "Robins in September") == "3 2 3 1 4"
+  tab.click("Back")
+  expect tab.is_visible("Yes, from October.")
+}
+
+test "a teacher's day off costs places on that day alone" {
+  tab = open_tab("/")
+  tab.click("Edit Robins")
+  enter(tab, "Teachers on Wednesday", "1")
+  expect free(tab, "Robins in September") == "2 1 −1 0 3"
+  expect tab.texts(css("#room-1 .margin p")) == ["1y 9m to 3y 3m", "8 places", "1–2 teachers"]
+
+  enter(tab, "Teachers on Wednesday", "0")
+  tab.click("1 problem")
+  expect tab.texts(css(".problems li"))
+    == ["Robins has no teacher on Wednesdays. September to August."]
+  expect tab.is_visible("This one needs you.")
+}
+
+test "a narrower age range shows who outgrows it" {
+  tab = open_tab("/")
+  tab.click("Edit Owls")
+  enter(tab, "Until age, in months", "67")
+  enter(tab, "Places", "8")
+  tab.click("2 problems")
+  expect tab.texts(css(".problems li")) == [
+    "Lars is too old for Owls. July to August. It takes children under 5y 7m.",
+    "Owls is overfull on Thursdays. August. It has 9 children for 8 places.",
+  ]
+}
+
+test "numbers that make no sense are turned down" {
+  tab = open_tab("/")
+  tab.click("Edit Robins")
+  enter(tab, "From age, in months", "39")
+  expect tab.value("From age, in months") == "21"
+  enter(tab, "Places", each("0", "", "2.5", "61"))
+  expect tab.is_disabled("Undo")
+}
+
+test "a room can be added, used, emptied and removed" {
+  tab = open_tab("/")
+  before = whole_timetable(tab)
+  tab.click("Edit Robins")
+  tab.click("Add a room after this")
+  enter(tab, "Name", "Larks")
+  expect whole_timetable(tab)[3..] == before[2..]
+
+  tab.click("Ada in Robins, September to December")
+  tab.type("Moves to Larks", "Oct 2027, at 2y 9m: works")
+  tab.click("Edit Larks")
+  expect has_line(tab, "Ada in Larks, October to December") and tab.is_disabled("Remove this room")
+
+  tab.click("Undo")
+  tab.click("Remove this room")
+  expect whole_timetable(tab) == before
+}
+
+test "undoing a new last room closes its panel" {
+  tab = open_tab("/")
+  tab.click("Edit Owls")
+  tab.click("Add a room after this")
+  tab.click("Undo")
+  expect tab.is_visible("Not until December.")
+}
