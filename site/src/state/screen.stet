@@ -8,6 +8,7 @@ import ./trouble
 pub table Tab | label: Str {
   trial       | "Try a child"
   trouble     | "Trouble"
+  rules       | "House rules"
 }
 
 pub type Preview = offer | blockage | mend

@@ -8,6 +8,7 @@ import ../rules/school { Room }
 import ../rules/sessions { first_trouble }
 import ../state/plan
 import ../words/phrases { age_text, month_and_year, short_month }
+import ./controls { month_choices }
 
 pub view ChildDates(child: Child) {
   <section>
@@ -27,13 +28,6 @@ fn save(changed: Child?, what: Str) {
   plan.change_child(child, what)
 }
 
-// The months for a list to offer, which always include the one that's chosen.
-fn choices(first: Month, until: Month, chosen: Month?) -> List<Month> {
-  var months = months_from(first, until)
-  if chosen is some(month) and not months.has(month) { months.push(month) }
-  months.sorted()
-}
-
 view Start(child: Child) {
   live start = child.steps[0]
 
@@ -41,7 +35,7 @@ view Start(child: Child) {
     <label>
       "Starts"
       <select value={@start.month} on.change={save(child.redated(0, value), "start")}>
-        for month in choices(
+        for month in month_choices(
           plan.school.first_month,
           (child.last_month else plan.school.end_month() + 11) + 1,
           @start.month,
@@ -69,7 +63,7 @@ view Move(child: Child, room: Room, at: Size) {
     after = child.steps.last_where(step => step.room < at)?.month else child.steps[0].month
     before = child.steps.first_where(step => step.room > at)?.month
       else (month_of(child.born) + room.until_age)
-    choices(max(after + 1, plan.school.first_month), before, @step?.month)
+    month_choices(max(after + 1, plan.school.first_month), before, @step?.month)
   }
 
   fn promise(is_promised: Bool) {
@@ -134,7 +128,7 @@ view LastMonth(child: Child) {
       on.change={save(Child { ..child, last_month: value }, "last month")}
     >
       <option value="">"Not set"</option>
-      for month in choices(@first, month_of(child.born) + @oldest + 1, child.last_month) {
+      for month in month_choices(@first, month_of(child.born) + @oldest + 1, child.last_month) {
         <option value="{month}">{month_and_year(month)}</option>
       }
     </select>

@@ -1,7 +1,7 @@
 // Small parts that several panels share.
 import unicode
 import widgets/toasts
-import ../rules/calendar { Weekday }
+import ../rules/calendar { Month, Weekday, months_from }
 import ../rules/child { Name }
 import ../state/screen { Preview }
 import ../words/stories { Line }
@@ -43,4 +43,11 @@ pub view PreviewButton(kind: Preview, children: view(), ...button) {
   <button aria-pressed={screen.preview == kind} on.click={screen.toggle_preview(kind)} ...>
     children()
   </button>
+}
+
+// The months for a list to offer, which always include the one that's chosen.
+pub fn month_choices(first: Month, until: Month, chosen: Month?) -> List<Month> {
+  var months = months_from(first, until)
+  if chosen is some(month) and not months.has(month) { months.push(month) }
+  months.sorted()
 }

@@ -4,6 +4,7 @@ import ../state/plan
 import ../state/screen { Tab }
 import ../state/trouble
 import ./child_panel { ChildPanel }
+import ./house_rules { HouseRules }
 import ./room_panel { RoomPanel }
 import ./trial_panel { TrialPanel }
 import ./trouble_panel { TroublePanel }
@@ -50,6 +51,7 @@ view PlanningTabs() {
     match screen.tab {
       :trial => <TrialPanel/>
       :trouble => <TroublePanel/>
+      :rules => <HouseRules school={plan.school}/>
     }
   </tabs.Panel>
 }

@@ -1,0 +1,46 @@
+import test_tabs { css, open_tab }
+import ./app
+import ./reading { enter, free, has_line, ratio }
+
+with test_tabs
+
+test "the ratios can be changed, removed and added to" {
+  tab = open_tab("/")
+  tab.click("House rules")
+  enter(tab, "Band 3’s children per teacher", "10")
+  expect ratio(tab, "Owls in February") == "1:10 costs 2"
+  enter(tab, "Band 4’s first age", "47")
+  expect ratio(tab, "Owls in February") == "1:12"
+  tab.click("Remove band 4")
+  expect free(tab, "Owls in September") == "7 6 7 7 7"
+  tab.click("Add an age band")
+  expect tab.value("Band 4’s first age") == "48"
+}
+
+test "a band that's out of order is turned down" {
+  tab = open_tab("/")
+  tab.click("House rules")
+  enter(tab, "Band 3’s children per teacher", "4")
+  enter(tab, "Band 3’s first age", "24")
+  expect tab.value("Band 3’s children per teacher") == "8" and tab.is_disabled("Undo")
+}
+
+test "a shorter chain means a later start" {
+  tab = open_tab("/")
+  tab.click("House rules")
+  enter(tab, "Most moves in one suggestion", "1")
+  tab.click("Try a child")
+  expect tab.is_visible("Not until January.")
+}
+
+test "the year can be moved on, and everyone keeps their dates" {
+  tab = open_tab("/")
+  tab.click("House rules")
+  tab.type("The year begins", "September 2028")
+  expect has_line(tab, "Ada in Owls, January to August")
+  expect tab.count(css("[aria-label^=Lars]")) == 0
+
+  tab.type("The year begins", "April 2026")
+  tab.click("Try a child")
+  expect tab.is_visible("This year has no months left to offer. Move it on under House rules.")
+}

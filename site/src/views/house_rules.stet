@@ -1,0 +1,115 @@
+// The rules that cover the whole school.
+import icons { Icon }
+import widgets/toasts
+import ../rules/school { Band, Bands, School }
+import ../state/plan
+import ../words/phrases { month_and_year }
+import ./controls { NameField, month_choices }
+
+pub view HouseRules(school: School) {
+  <Ratios bands={school.bands}/>
+  <section>
+    <h3>"Chains"</h3>
+    <label>
+      "Most moves in one suggestion"
+      <input
+        type="number"
+        min="0"
+        max="5"
+        value={school.longest_chain}
+        on.change={plan.change(
+          School { ..school, longest_chain: value },
+          "the change to the longest chain",
+        )}
+      />
+    </label>
+    <p class="hint">
+      "A suggestion may bring a move forward or hold it back. It never changes a promise, a start, a leaving date or a month that has begun."
+    </p>
+  </section>
+  <section>
+    <h3>"The school"</h3>
+    <NameField
+      label="School’s name"
+      name={school.name}
+      on.rename={plan.change(School { ..school, name: value }, "renaming the school")}
+    />
+    <label>
+      "The year begins"
+      <select
+        value={school.first_month}
+        on.change={plan.change(School { ..school, first_month: value }, "the change of year")}
+      >
+        for month in month_choices(plan.this_month - 11, plan.this_month + 25, school.first_month) {
+          <option value="{month}">{month_and_year(month)}</option>
+        }
+      </select>
+    </label>
+    <p class="hint">"Everyone keeps their dates, so you can move this on to look further ahead."</p>
+  </section>
+}
+
+view Ratios(bands: Bands) {
+  live last = bands[bands.size - 1]
+
+  <section>
+    <h3>"Ratios"</h3>
+    <p class="hint">
+      "The youngest child present sets the whole room’s ratio. The sample’s numbers are made up, so use those in your own license."
+    </p>
+    <div class="bands">
+      <span>"From age, in months"</span>
+      <span class="ratio">"Children per teacher"</span>
+      for at, band in bands key at { <BandFields band={band} at={at}/> }
+    </div>
+    <div class="choices">
+      <button
+        disabled={@last.from_age > 84}
+        on.click={save(bands + [Band { ..@last, from_age: @last.from_age + 12 }])}
+      >
+        "Add an age band"
+      </button>
+    </div>
+  </section>
+}
+
+view BandFields(band: Band, at: Size) {
+  fn set_band(changed: Band?) {
+    var bands: List<Band> = copy plan.school.bands
+    if changed is some(kept) { bands[at] = kept } else { bands.remove(at) }
+    save(bands)
+  }
+
+  <input
+    type="number"
+    min="0"
+    max="96"
+    aria-label="Band {at + 1}’s first age"
+    disabled={at == 0}
+    value={band.from_age}
+    on.change={set_band(Band { ..band, from_age: value })}
+  />
+  <input
+    type="number"
+    min="1"
+    max="30"
+    aria-label="Band {at + 1}’s children per teacher"
+    value={band.ratio}
+    on.change={set_band(Band { ..band, ratio: value })}
+  />
+  <button
+    class="ghost icon"
+    aria-label="Remove band {at + 1}"
+    disabled={at == 0}
+    on.click={set_band(none)}
+  >
+    <Icon name={icons.x}/>
+  </button>
+}
+
+fn save(changed: List<Band>) {
+  bands = Bands.of(changed)
+    else return toasts.show("Each band has to be older than the one above it, and no stricter.")
+
+  plan.change(School { ..plan.school, bands }, "the change to the ratios")
+}
