@@ -32,3 +32,15 @@ test "a line is drawn under the months that it names" {
   expect (line.x - january.x).abs() < 1.0
   expect (line.x + line.width - august.x - august.width).abs() < 1.0
 }
+
+test "a month's register shows how its figures are worked out" {
+  tab = open_tab("/")
+  tab.click("Owls in February")
+  expect tab.texts(css(".register tbody th")) == [
+    "Lars 5y 1m", "Mina 4y 11m", "Noor 4y 9m", "Quinn 4y 7m", "Dara 4y 4m", "Ben 4y 1m",
+    "Cleo 3y 11m",
+  ]
+  expect tab.texts(css(".register tr:has(.youngest) button")) == ["Ben", "Cleo"]
+  expect tab.texts(css(".register tfoot td")).chunks(5).map(row => row.join(" "))
+    == ["6 6 5 5 5", "1 1 1 1 1", "1:8 1:8 1:12 1:8 1:12", "8 8 12 8 12", "2 2 7 3 7"]
+}

@@ -1,4 +1,5 @@
 // What the director is looking at.
+import ../rules/calendar { Month }
 import ../rules/school { School }
 import ../rules/stays { first_room_changed }
 import ./plan
@@ -14,7 +15,7 @@ pub table Tab | label: Str {
 pub type Preview = offer | blockage | mend
 
 // Something on the timetable that's been opened, in place of the tabs. It's known by its id.
-pub type Detail = child(Int) | room(Int)
+pub type Detail = child(Int) | room(Int) | month(room: Int, month: Month)
 
 pub var tab = Tab.trial
 pub var detail: Detail? = none

@@ -5,6 +5,7 @@ import ../state/screen { Tab }
 import ../state/trouble
 import ./child_panel { ChildPanel }
 import ./house_rules { HouseRules }
+import ./month_panel { MonthPanel }
 import ./room_panel { RoomPanel }
 import ./trial_panel { TrialPanel }
 import ./trouble_panel { TroublePanel }
@@ -18,6 +19,10 @@ pub view SidePanel() {
     } else if screen.detail is some(:room(id)) and plan.school.room_position(id) is some(at) {
       <BackButton/>
       <RoomPanel key={id} room={plan.school.rooms[at]} at={at}/>
+    } else if screen.detail is some(:month(id, month))
+        and plan.school.room_position(id) is some(at) {
+      <BackButton/>
+      <MonthPanel school={plan.school} at={at} month={month}/>
     } else {
       <PlanningTabs/>
     }

@@ -6,7 +6,7 @@ import ../rules/school { Room, School }
 import ../rules/stays { stays_in }
 import ../state/plan
 import ../state/screen
-import ../words/phrases { age_text, month_name, short_month }
+import ../words/phrases { age_text, month_name, ratio_text, short_month, signed }
 import ./stay_line { StayLine }
 
 pub view Timetable(school: School) {
@@ -84,16 +84,17 @@ view MonthFigures(room: Room, month: Month, week: List<Figures>) {
     class="plain month"
     class.begun={month < plan.open}
     aria-label="{room.name} in {month_name(month)}"
+    aria-description="Places free: {week.map(day => "{day.weekday.label} {day.free()}").join(", ")}"
+    aria-current={screen.detail == :month(room.id, month)}
+    on.click={screen.open_detail(:month(room.id, month))}
   >
     <span class="week">
       for day in week key day.weekday {
-        <span class.full={day.free() == 0} class.over={day.free() < 0}>
-          if day.free() < 0 { "−{-day.free()}" } else { "{day.free()}" }
-        </span>
+        <span class.full={day.free() == 0} class.over={day.free() < 0}>{signed(day.free())}</span>
       }
     </span>
     <span class="ratio" class.costly={@lost > 0}>
-      if @ratio is some(ratio) { "1:{ratio}" } else { "–" }
+      {ratio_text(@ratio)}
       if @lost > 0 { " costs {@lost}" }
     </span>
   </button>

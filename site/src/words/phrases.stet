@@ -1,6 +1,7 @@
 // How months, ages and days are written.
 import time { Date }
 import ../rules/calendar { Month, Weekday, month_of }
+import ../rules/school { Ratio }
 
 const month_names: List<Text> = [
   "January", "February", "March", "April", "May", "June",
@@ -28,6 +29,14 @@ pub fn age_text(months: Int) -> Text {
   if months < 0 { return "not yet born" }
   if months < 12 { return "{months}m" }
   if months % 12 == 0 { "{months / 12}y" } else { "{months / 12}y {months % 12}m" }
+}
+
+pub fn ratio_text(ratio: Ratio?) -> Text {
+  if ratio is some(children) { "1:{children}" } else { "–" }
+}
+
+pub fn signed(number: Int) -> Text {
+  if number < 0 { "−{-number}" } else { "{number}" }
 }
 
 pub fn days_text(days: [Weekday]) -> Text {

@@ -133,11 +133,11 @@ fn trouble_text(reason: Reason) -> Text {
     :too_young => "{claimant_of(reason)} would be too young for {room.name} in {month}."
     :too_old => "{claimant_of(reason)} would be too old for {room.name} in {month}."
     :over_capacity => "{crowd}, and has {room.capacity.with_noun("place", "places")}."
-    :over_ratio => "{crowd}. {ratio_text(reason.plan, session)}"
+    :over_ratio => "{crowd}. {staffing_text(reason.plan, session)}"
   }
 }
 
-fn ratio_text(plan: School, session: Session) -> Text {
+fn staffing_text(plan: School, session: Session) -> Text {
   teachers = plan.rooms[session.room].teachers[Int(session.weekday)]
   if teachers == 0 { return "It has no teacher that day." }
 
