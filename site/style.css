@@ -15,7 +15,7 @@ h1, h2 { font-weight: 700; letter-spacing: -0.02em; }
 
 .planner { display: grid; grid-template: auto minmax(0, 1fr) / minmax(0, 1fr) 23.5rem; height: 100dvh; }
 .planner > main { display: flex; flex-direction: column; }
-.sheet { flex: 1; overflow: auto; isolation: isolate; scroll-padding: 2.75rem 1rem 1rem 7rem; }
+.paper { flex: 1; overflow: auto; isolation: isolate; scroll-padding: 2.75rem 1rem 1rem 7rem; }
 
 .masthead {
   grid-column: 1 / -1;
@@ -23,12 +23,13 @@ h1, h2 { font-weight: 700; letter-spacing: -0.02em; }
   flex-wrap: wrap;
   gap: 0.25rem 2rem;
   align-items: center;
-  padding: 0.6rem 1rem 0.6rem 1.5rem;
+  padding: 0.3rem 1rem 0.3rem 1.5rem;
   border-bottom: 2px solid var(--foreground);
 }
 
 .masthead hgroup { display: flex; flex-wrap: wrap; gap: 0 0.9rem; align-items: baseline; }
 .masthead h1 { font-size: 1.25rem; overflow-wrap: anywhere; }
+.masthead [role="tablist"] { border: 0; box-shadow: none; }
 .masthead .tools { display: flex; gap: 0.15rem; margin-left: auto; }
 
 /* The side panel's screens are in several files, and share these. */

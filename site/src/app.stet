@@ -1,5 +1,6 @@
 // A preschool's year, room by room, and whether a new child fits into it.
 import widgets/shortcuts { Command }
+import widgets/tabs
 import widgets/toasts
 import widgets/tooltips
 import ./state/dragging
@@ -7,8 +8,9 @@ import ./state/plan
 import ./state/screen
 import ./views/footnotes { Footnotes }
 import ./views/masthead { Masthead }
-import ./views/timetable { Timetable }
+import ./views/roster { Roster }
 import ./views/side_panel { SidePanel }
+import ./views/timetable { Timetable }
 
 type Shortcut = undo | redo | back_out
 
@@ -36,10 +38,13 @@ view Page() {
   <div class="planner" on.keydown={if @listener.press(event, commands) is some(id) { run(id) }}>
     <Masthead/>
     <main>
-      <div class="sheet">
-        <Timetable school={screen.previewed else dragging.moved else plan.school}/>
-      </div>
-      <Footnotes/>
+      <tabs.Panel id="sheets" class="paper">
+        match screen.sheet {
+          :year => <Timetable school={screen.previewed else dragging.moved else plan.school}/>
+          :children => <Roster/>
+        }
+      </tabs.Panel>
+      if screen.sheet == :year { <Footnotes/> }
     </main>
     <SidePanel/>
     <tooltips.Tooltips/>

@@ -1,4 +1,4 @@
-import test_tabs { css, open_tab }
+import test_tabs { css, open_tab, wait }
 import ./app
 import ./reading { free, has_line, whole_timetable }
 
@@ -84,4 +84,34 @@ test "a name that's being typed goes to its own child, and the fields follow an 
   tab.click("Undo")
   tab.click("Undo")
   expect whole_timetable(tab) == before
+}
+
+test "the list of children can be searched, and opens a child" {
+  tab = open_tab("/")
+  tab.click("Children")
+  tab.type("Search the children", "ben")
+  wait(1s)
+  expect tab.texts(css(".roster tbody td"))
+    == ["Ben", "Dec 13, 2023", "Mon Tue Wed Thu Fri", "Finches", "January 2028, promised"]
+  tab.click("Ben")
+  expect tab.is_checked("Promised: move to Owls")
+}
+
+test "an enrolled child goes into their usual room, even if it's full" {
+  tab = open_tab("/")
+  tab.click("Children")
+  tab.click("Add an enrolled child")
+  tab.click("Add")
+  expect tab.is_visible("Give the child a name.")
+  tab.type("Child’s name", "Sol")
+  tab.click("Add")
+  expect tab.is_visible("Give a birthday.")
+  tab.type("Birthday", "2025-03-10")
+  tab.type("Here from", "October 2027")
+  tab.click("Add")
+
+  tab.click("Year")
+  expect has_line(tab, "Sol in Robins, October to March")
+    and has_line(tab, "Sol in Finches, April to August")
+  expect free(tab, "Robins in October") == "1 0 1 −1 2"
 }

@@ -6,6 +6,11 @@ import ./plan
 import ./trial
 import ./trouble
 
+pub table Sheet | label: Str {
+  year          | "Year"
+  children      | "Children"
+}
+
 pub table Tab | label: Str {
   trial       | "Try a child"
   trouble     | "Trouble"
@@ -17,6 +22,7 @@ pub type Preview = offer | blockage | mend
 // Something on the timetable that's been opened, in place of the tabs. It's known by its id.
 pub type Detail = child(Int) | room(Int) | month(room: Int, month: Month)
 
+pub var sheet = Sheet.year
 pub var tab = Tab.trial
 pub var detail: Detail? = none
 
@@ -28,6 +34,11 @@ pub live previewed: School? = match @preview {
   some(:offer) => trial.offer?.chain.after
   some(:blockage) => trial.blockage?.plan
   some(:mend) => trouble.mend?.chain.after
+}
+
+pub fn show_sheet(chosen: Sheet) {
+  @sheet = chosen
+  end_preview()
 }
 
 pub fn show_tab(chosen: Tab) {
@@ -46,6 +57,8 @@ pub fn close_detail() { @detail = none }
 
 pub fn toggle_preview(kind: Preview) {
   @preview = if @preview == kind { none } else { kind }
+  @sheet = :year
+
   after = @previewed else return
   room = first_room_changed(plan.school, after) else return
   Window.scroll_to("room-{room}")

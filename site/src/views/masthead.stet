@@ -1,6 +1,7 @@
 import icons { Icon }
+import widgets/tabs
 import ../state/plan
-import ../state/screen
+import ../state/screen { Sheet }
 import ../state/trouble
 import ../words/phrases { month_and_year }
 
@@ -12,6 +13,15 @@ pub view Masthead() {
         "{month_and_year(plan.school.first_month)} to {month_and_year(plan.school.end_month() - 1)}"
       </p>
     </hgroup>
+    <tabs.Tabs
+      id="sheets"
+      aria-label="Views"
+      items={Sheet.all}
+      selected={screen.sheet}
+      on.select={screen.show_sheet(value)}
+    >
+      view label(sheet) { {sheet.label} }
+    </tabs.Tabs>
     <div class="tools">
       if plan.has_trouble {
         <button class="danger small" on.click={screen.show_tab(:trouble)}>
