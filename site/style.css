@@ -31,6 +31,11 @@ h1, h2 { font-weight: 700; letter-spacing: -0.02em; }
 .masthead h1 { font-size: 1.25rem; overflow-wrap: anywhere; }
 .masthead [role="tablist"] { border: 0; box-shadow: none; }
 .masthead .tools { display: flex; gap: 0.15rem; margin-left: auto; }
+.masthead .alert { flex-basis: 100%; margin: 0; }
+
+.school-menu { --popover-width: 12rem; gap: 0; padding: 0.3rem; }
+.school-menu button { justify-content: start; width: 100%; margin: 0; }
+.school-menu hr { margin: 0.3rem 0; }
 
 /* The side panel's screens are in several files, and share these. */
 .panel { overflow: auto; border-left: 1px solid var(--foreground); background: var(--card); }

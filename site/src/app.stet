@@ -1,4 +1,5 @@
 // A preschool's year, room by room, and whether a new child fits into it.
+import widgets/dialog
 import widgets/shortcuts { Command }
 import widgets/tabs
 import widgets/toasts
@@ -47,6 +48,7 @@ view Page() {
       if screen.sheet == :year { <Footnotes/> }
     </main>
     <SidePanel/>
+    <dialog.ConfirmDialog/>
     <tooltips.Tooltips/>
     <toasts.ToastList/>
   </div>

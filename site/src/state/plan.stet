@@ -26,6 +26,7 @@ var latest_change = ""
 live store = storage.slot("school", sample_school(@this_month), on.outside_change: @history.clear())
 
 pub live school = @store.value
+pub live is_unreadable = @store.is_unreadable
 pub live can_undo = @history.can_undo()
 pub live can_redo = @history.can_redo()
 

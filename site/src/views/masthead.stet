@@ -4,6 +4,7 @@ import ../state/plan
 import ../state/screen { Sheet }
 import ../state/trouble
 import ../words/phrases { month_and_year }
+import ./school_menu { SchoolMenu }
 
 pub view Masthead() {
   <header class="masthead">
@@ -34,6 +35,12 @@ pub view Masthead() {
       <button class="ghost small" disabled={not plan.can_redo} on.click={plan.redo_change()}>
         <Icon name={icons.redo_2}/>"Redo"
       </button>
+      <SchoolMenu/>
     </div>
+    if plan.is_unreadable {
+      <p class="alert danger" role="alert">
+        "The plan saved in this browser couldn’t be read, so this is the sample."
+      </p>
+    }
   </header>
 }
