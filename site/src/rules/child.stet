@@ -48,7 +48,18 @@ pub fn Child.step_in(self, month: Month) -> Size? {
 pub fn Child.room_in(self, month: Month) -> Size? { @steps[try @step_in(month)].room }
 
 pub fn Child.attends(self, room: Size, month: Month, weekday: Weekday) -> Bool {
-  @days.has(weekday) and @room_in(month) == room
+  claim result == (@days.has(weekday) and @room_in(month) == room)
+
+  // A search asks this very often, and most children are ruled out by their first step or two.
+  for at, step in @steps {
+    if step.month > month or step.room > room { return false }
+    if step.room == room {
+      has_moved_on = at + 1 < @steps.size and @steps[at + 1].month <= month
+      return not has_moved_on and @is_enrolled(month) and @days.has(weekday)
+    }
+  }
+
+  false
 }
 
 // Gives one step a new month, and pushes its neighbors only as far as keeps a month in each room.

@@ -48,7 +48,7 @@ pub fn verdict_for(school: School, applicant: Applicant, start: Month, open: Mon
     }
   }
 
-  (search, links) = plans.min_by(plan => plan.0.cost(plan.1).0) else {
+  (search, links) = plans.min_by(plan => plan.0.moves_changed(plan.1)) else {
     return if gave_up { :undecided } else { :blocked }
   }
 

@@ -34,12 +34,13 @@ pub fn Search.run(self, budget: Int = most_plans) -> Outcome {
   for _ in 0..budget {
     draft = waiting.pop(is_cheaper) else return :impossible
     plan = @plan_after(draft.links)
-    trouble = first_trouble(plan, @open) else return :found(draft.links)
+    trouble = first_trouble(plan, @first_unsettled(draft.links)) else return :found(draft.links)
 
     for link in ways_out(plan, trouble) {
       if @hindrance(plan, link) is not none { continue }
       links = draft.links + [link]
-      (cost, shifts) = (@cost(links), @shifts(links))
+      shifts = @shifts(links)
+      cost = @cost_of(shifts)
       if cost.0 > @school.longest_chain or seen.has(shifts) { continue }
       seen.add(shifts)
       waiting.push(Draft { cost, links }, is_cheaper)
@@ -47,6 +48,15 @@ pub fn Search.run(self, budget: Int = most_plans) -> Outcome {
   }
 
   :gave_up
+}
+
+// The months before the latest link's trouble had none, so only those that it changed need another
+// look. A move that's held back changes all those since its old date, and one that's brought
+// forward may push each earlier move a month ahead of it.
+fn Search.first_unsettled(self, links: [Link]) -> Month {
+  link = links.last() else return @open
+  old_date = @school.children[link.child].steps[link.step].month
+  max(@open, if link.is_sooner() { link.month - link.step + 1 } else { old_date })
 }
 
 data Draft { cost: (Int, Int), links: List<Link> }
@@ -121,10 +131,9 @@ data Shift { child: Size, step: Size, months: Int }
 
 fn Search.shifts(self, links: [Link]) -> List<Shift> {
   var shifts: List<Shift> = []
-  for at, child in @school.children {
-    if not links.any(link => link.child == at) { continue }
+  for at in Set.of(links.map(link => link.child).sorted()) {
     for step, now in @child_after(at, links).steps {
-      months = now.month - child.steps[step].month
+      months = now.month - @school.children[at].steps[step].month
       if months != 0 { shifts.push(Shift { child: at, step, months }) }
     }
   }
@@ -132,8 +141,9 @@ fn Search.shifts(self, links: [Link]) -> List<Shift> {
   shifts
 }
 
-// How many moves the links change, and then by how many months in all.
-pub fn Search.cost(self, links: [Link]) -> (Int, Int) {
-  shifts = @shifts(links)
+pub fn Search.moves_changed(self, links: [Link]) -> Int { @cost_of(@shifts(links)).0 }
+
+// How many moves have changed, and then by how many months in all.
+fn Search.cost_of(self, shifts: [Shift]) -> (Int, Int) {
   (shifts.count(shift => shift.child != @newcomer), shifts.sum(shift => shift.months.abs()))
 }

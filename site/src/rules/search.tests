@@ -49,7 +49,7 @@ test "the search finds as few moves as trying every plan does" {
     match search.run() {
       :found(links) => {
         expect Chain.checked(search.school, search.plan_after(links), june) is not none
-        expect search.cost(links).0 == fewest
+        expect search.moves_changed(links) == fewest
       }
       :impossible => expect fewest is none
       :gave_up => panic("three children are too few to give up on")

@@ -4,10 +4,12 @@ import time { Date }
 import unicode
 import ../rules/calendar { Month, Weekday, first_of }
 import ../rules/child { Birthday, Days, Name }
-import ../rules/offers { Applicant, blockage_for }
-import ../rules/outlook { Prospect, offers_from, other_days, outlook_for }
+import ../rules/offers { Applicant, Offer, blockage_for, verdict_for }
+import ../rules/outlook { Prospect, other_days, outlook_for }
 import ../rules/reasons { Blockage }
 import ./plan
+
+const unnamed = "New child"
 
 // The form, as far as it's been filled in.
 pub data Inquiry { name: Text, born: Date?, days: List<Weekday>, wanted: Month }
@@ -32,36 +34,51 @@ pub live enrolled = plan.school.children.first_where(
   child => child.name == @applicant?.name and child.born == @applicant?.born
 )
 
+// A name makes no difference to what fits, so typing one doesn't search the whole year again.
+live nameless = @applicant.map(applicant => Applicant { ..applicant, name: unnamed })
 live can_offer = @enrolled is none and not plan.has_trouble
 
-pub live outlook: List<Prospect> = if @can_offer and @applicant is some(applicant) {
-  outlook_for(plan.school, applicant, plan.open)
+pub live outlook: List<Prospect> = if @can_offer and @nameless is some(nameless) {
+  outlook_for(plan.school, nameless, plan.open)
 } else {
   []
 }
 
-pub live verdict = @outlook.first_where(prospect => prospect.month == @wanted)?.verdict
+live from_wanted = @outlook.filter(prospect => prospect.month >= @wanted)
+live earliest = @from_wanted.first_where(prospect => prospect.chance is :works(_))?.month
 
-live offers = offers_from(@outlook, @wanted)
-pub live offer = @offers.first()
-pub live first_without_moves = @offers.first_where(offer => offer.chain.changes().is_empty())?.start
+pub live chance = @from_wanted.first()?.chance
 
-pub live blockage: Blockage? = if @applicant is some(applicant) and @verdict is some(:blocked) {
+pub live first_without_moves =
+  @from_wanted.first_where(prospect => prospect.chance is :works(0))?.month
+
+// Whether the search gave up on a month that would have been sooner than the offer.
+pub live is_unsure =
+  @from_wanted.first_where(prospect => prospect.chance != :blocked)?.chance is some(:undecided)
+
+pub live offer: Offer? = if @applicant is some(applicant)
+    and @earliest is some(start)
+    and verdict_for(plan.school, applicant, start, plan.open) is :offer(found) {
+  found
+} else {
+  none
+}
+
+pub live blockage: Blockage? = if @applicant is some(applicant) and @chance is some(:blocked) {
   blockage_for(plan.school, applicant, @wanted, plan.open)
 } else {
   none
 }
 
-pub live alternatives: List<Days> = if @applicant is some(applicant)
-    and @verdict is some(:blocked) {
-  other_days(plan.school, applicant, @wanted, plan.open)
+pub live alternatives: List<Days> = if @nameless is some(nameless) and @chance is some(:blocked) {
+  other_days(plan.school, nameless, @wanted, plan.open)
 } else {
   []
 }
 
 fn applicant_in(form: Inquiry) -> Applicant? {
   Applicant {
-    name: Name.of(unicode.trim(form.name)) else "New child",
+    name: Name.of(unicode.trim(form.name)) else unnamed,
     born: try Birthday.of(try form.born),
     days: try Days.of(form.days),
   }

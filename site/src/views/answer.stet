@@ -32,7 +32,7 @@ pub view Answer() {
       if trial.offer is some(offer) { <OfferDetails offer={offer}/> }
       <OtherChoices/>
     </section>
-    if trial.verdict is not some(:offer(_)) { <WhyNot applicant={applicant}/> }
+    if trial.chance is not some(:works(_)) { <WhyNot applicant={applicant}/> }
   } else {
     <section>
       <p class="muted">"Give a birthday and at least one day, to see the earliest start."</p>
@@ -41,13 +41,11 @@ pub view Answer() {
 }
 
 fn headline() -> Text {
-  is_unsure =
-    trial.outlook.any(prospect => prospect.month >= trial.wanted and prospect.verdict is :undecided)
   match trial.offer?.start {
     some(start) if start == trial.wanted => "Yes, from {month_name(start)}."
-    some(start) if is_unsure => "{month_name(start)} works."
+    some(start) if trial.is_unsure => "{month_name(start)} works."
     some(start) => "Not until {month_name(start)}."
-    none if is_unsure => "No start found."
+    none if trial.is_unsure => "No start found."
     none => "Nothing from {month_name(trial.wanted)} on."
   }
 }
@@ -104,7 +102,7 @@ view WhyNot(applicant: Applicant) {
     </header>
     if trial.blockage is some(blockage) {
       <ChainLines lines={blockage_lines(blockage)} is_blocked={true}/>
-    } else if trial.verdict is some(:undecided) {
+    } else if trial.chance is some(:undecided) {
       <p>"There were too many chains to try them all, and none that was tried works."</p>
     } else {
       age = age_text(age_on(applicant.born, first_of(trial.wanted)))

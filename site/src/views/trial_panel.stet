@@ -1,6 +1,6 @@
 // The question that a family asks. answer.stet has the reply.
 import ../rules/calendar { Month }
-import ../rules/offers { Verdict }
+import ../rules/outlook { Chance }
 import ../state/plan
 import ../state/trial { Inquiry }
 import ../words/phrases { month_name, short_month }
@@ -45,13 +45,13 @@ pub view TrialPanel() {
 }
 
 view StartButton(month: Month) {
-  live verdict = trial.outlook.first_where(prospect => prospect.month == month)?.verdict
-  live summary = if month < plan.open { "begun" } else { summary_of(@verdict) }
+  live chance = trial.outlook.first_where(prospect => prospect.month == month)?.chance
+  live summary = if month < plan.open { "begun" } else { summary_of(@chance) }
 
   <button
     type="button"
     class="plain"
-    class.blocked={@verdict is some(:blocked)}
+    class.blocked={@chance is some(:blocked)}
     aria-label="From {month_name(month)}"
     aria-description={@summary}
     aria-pressed={month == trial.wanted}
@@ -63,11 +63,11 @@ view StartButton(month: Month) {
   </button>
 }
 
-fn summary_of(verdict: Verdict?) -> Text {
-  match verdict else return "–" {
+fn summary_of(chance: Chance?) -> Text {
+  match chance else return "–" {
     :blocked => "blocked"
     :undecided => "unsure"
-    :offer(offer) if offer.chain.changes().is_empty() => "open"
-    :offer(offer) => offer.chain.changes().size.with_noun("move", "moves")
+    :works(0) => "open"
+    :works(moves) => moves.with_noun("move", "moves")
   }
 }

@@ -1,0 +1,36 @@
+import json
+import test_tabs { css, open_tab }
+import ./app
+import ./rules/child { Child }
+import ./rules/fixtures { sep }
+import ./rules/sample { sample_school }
+import ./rules/school { School }
+
+with test_tabs
+
+// Three of every sample child, in rooms whose ages overlap so far that most of them could move.
+fn large_school() -> School {
+  var school = School { ..sample_school(sep - 1), longest_chain: 5 }
+  few = copy school.children
+  school.children = List.filled_by(3 * few.size, id => Child { ..few[id / 3], id })
+  for at in 0..school.rooms.size {
+    school.rooms[at].capacity *= 3
+    school.rooms[at].from_age -= 6
+    school.rooms[at].until_age += 6
+    for day in 0..5 { school.rooms[at].teachers[day] *= 3 }
+  }
+
+  school
+}
+
+test "a school of 96 children gets a definite answer for every month" {
+  set_time_limit(120s)
+  tab = open_tab("/")
+  tab.store(:local, "school", json.encode(large_school()))
+  tab.type("Name", "Jo")
+
+  // Everyone starts in September, so nobody can move until October. Then it takes a move out of
+  // Robins and another out of Finches, until the Adas' own move in January.
+  expect tab.texts(css(".starts small")).join(", ")
+    == "blocked{", 2 moves".repeat(3)}{", open".repeat(8)}"
+}
