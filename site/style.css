@@ -8,6 +8,8 @@
   --font-size: 0.875rem;
   --font-sans: "Helvetica Neue", Helvetica, Arial, "Liberation Sans", sans-serif;
   --font-heading: var(--font-sans);
+  --gutter: 1.5rem;
+  --margin: 7rem; /* The width of the column that has the rooms' names. */
   --hairline: color-mix(in srgb, var(--foreground) 9%, transparent);
 }
 
@@ -15,7 +17,7 @@ h1, h2 { font-weight: 700; letter-spacing: -0.02em; }
 
 .planner { display: grid; grid-template: auto minmax(0, 1fr) / minmax(0, 1fr) 23.5rem; height: 100dvh; }
 .planner > main { display: flex; flex-direction: column; }
-.paper { flex: 1; overflow: auto; isolation: isolate; scroll-padding: 2.75rem 1rem 1rem 7rem; }
+.paper { flex: 1; overflow: auto; isolation: isolate; scroll-padding: 2.75rem 1rem 1rem var(--margin); }
 
 .masthead {
   grid-column: 1 / -1;
@@ -23,7 +25,7 @@ h1, h2 { font-weight: 700; letter-spacing: -0.02em; }
   flex-wrap: wrap;
   gap: 0.25rem 2rem;
   align-items: center;
-  padding: 0.3rem 1rem 0.3rem 1.5rem;
+  padding: 0.3rem 1rem 0.3rem var(--gutter);
   border-bottom: 2px solid var(--foreground);
 }
 
@@ -61,4 +63,38 @@ input, select { min-width: 0; font-size: 0.875rem; }
 [role="tabpanel"] { margin: 0; padding: 0; }
 .panel [role="tablist"] { position: sticky; top: 0; z-index: 2; padding-inline: 1.25rem; background: var(--card); }
 .count { padding: 0 0.35em; border-radius: var(--radius); font-size: 0.75rem; color: var(--destructive-foreground); background: var(--destructive-fill); }
-.panel > nav { padding: 0.3rem 0.6rem; border-bottom: 1px solid var(--border); }
+
+.panel > nav {
+  display: flex;
+  gap: 0.5rem;
+  align-items: center;
+  justify-content: space-between;
+  padding: 0.3rem 1.25rem 0.3rem 0.6rem;
+  border-bottom: 1px solid var(--border);
+  font-size: 0.8125rem;
+}
+
+/* Notices stay clear of the panel's buttons. */
+.toasts { --toasts-inset: auto 24.5rem 3.25rem auto; }
+
+/* In a narrow window the question comes first, and the year scrolls sideways under it. */
+@media screen and (width < 60rem) {
+  :root { --gutter: 0.75rem; --margin: 6.25rem; }
+  .planner { display: flex; flex-direction: column; height: auto; }
+  .planner > main { order: 1; height: 92dvh; border-top: 2px solid var(--foreground); }
+  .masthead { gap: 0 0.75rem; padding: 0.6rem 0.5rem 0.2rem 1.25rem; }
+  .panel { overflow: visible; border-left: 0; }
+  .toasts { --toasts-inset: auto 1rem 1rem auto; }
+
+  /* A phone zooms in on a field whose text is any smaller. */
+  input, select { font-size: 1rem; }
+}
+
+@page { margin: 1cm; }
+
+@media print {
+  :root { --gutter: 0rem; --margin: 5.5rem; }
+  .planner { display: block; height: auto; zoom: 0.8; }
+  .paper { overflow: visible; }
+  .panel, .masthead :is(.tools, [role="tablist"]) { display: none; }
+}

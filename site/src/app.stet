@@ -38,7 +38,7 @@ view Page() {
 
   <div class="planner" on.keydown={if @listener.press(event, commands) is some(id) { run(id) }}>
     <Masthead/>
-    <main>
+    <main id="main">
       <tabs.Panel id="sheets" class="paper">
         match screen.sheet {
           :year => <Timetable school={screen.previewed else dragging.moved else plan.school}/>

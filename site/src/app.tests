@@ -1,4 +1,4 @@
-import test_tabs { css, open_tab }
+import test_tabs { css, open_tab, wait }
 import ./reading { free, has_line, ratio }
 
 with test_tabs
@@ -43,4 +43,26 @@ test "a month's register shows how its figures are worked out" {
   expect tab.texts(css(".register tr:has(.youngest) button")) == ["Ben", "Cleo"]
   expect tab.texts(css(".register tfoot td")).chunks(5).map(row => row.join(" "))
     == ["6 6 5 5 5", "1 1 1 1 1", "1:8 1:8 1:12 1:8 1:12", "8 8 12 8 12", "2 2 7 3 7"]
+}
+
+test "pointing at a name traces that child from room to room" {
+  tab = open_tab("/")
+  tab.hover("Ada in Robins, September to December")
+  expect tab.texts(css(".traced .name > :first-child")) == ["Ada", "Ada"]
+  tab.hover("Edit Robins")
+  expect tab.count(css(".traced")) == 0
+}
+
+test "the page fits a phone, and a preview scrolls to the newcomer's room" {
+  tab = open_tab("/")
+  tab.resize(390, 800)
+  expect not tab.overflows_horizontally(css("html"))
+  tab.click("Preview")
+  wait(1s)
+  expect 0.0 < tab.bounding_box("Edit Robins").y < 400.0
+}
+
+test "nothing that's clicked or typed makes the page panic" {
+  set_time_limit(180s)
+  open_tab("/").run_random_steps(80)
 }

@@ -9,8 +9,7 @@ test "one more place in Robins opens October" {
   tab.click("Edit Robins")
   enter(tab, "Places", "9")
   expect free(tab, "Robins in September") == "3 2 3 1 4"
-  tab.click("Back")
-  expect tab.is_visible("Yes, from October.")
+  expect tab.is_visible("Juno: Yes, from October.")
 }
 
 test "a teacher's day off costs places on that day alone" {

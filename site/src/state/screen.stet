@@ -39,6 +39,7 @@ pub live previewed: School? = match @preview {
 pub fn show_sheet(chosen: Sheet) {
   @sheet = chosen
   end_preview()
+  Window.scroll_into_view("main")
 }
 
 pub fn show_tab(chosen: Tab) {

@@ -40,7 +40,7 @@ pub view Answer() {
   }
 }
 
-fn headline() -> Text {
+pub fn headline() -> Text {
   match trial.offer?.start {
     some(start) if start == trial.wanted => "Yes, from {month_name(start)}."
     some(start) if trial.is_unsure => "{month_name(start)} works."

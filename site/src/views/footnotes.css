@@ -4,7 +4,7 @@ footer {
   gap: 0.25rem 1.5rem;
   align-items: center;
   min-height: 2.5rem;
-  padding: 0.25rem 1.25rem 0.25rem 1.5rem;
+  padding: 0.25rem 1.25rem 0.25rem var(--gutter);
   border-top: 1px solid var(--border);
   font-size: 0.75rem;
   color: var(--muted-foreground);

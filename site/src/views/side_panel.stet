@@ -2,7 +2,9 @@ import icons { Icon }
 import widgets/tabs
 import ../state/plan
 import ../state/screen { Tab }
+import ../state/trial
 import ../state/trouble
+import ./answer { headline }
 import ./child_panel { ChildPanel }
 import ./house_rules { HouseRules }
 import ./month_panel { MonthPanel }
@@ -14,14 +16,14 @@ import ./trouble_panel { TroublePanel }
 pub view SidePanel() {
   <aside class="panel" id="panel" tabindex="-1">
     if screen.detail is some(:child(id)) and plan.school.child(id) is some(child) {
-      <BackButton/>
+      <BackBar/>
       <ChildPanel key={id} child={child}/>
     } else if screen.detail is some(:room(id)) and plan.school.room_position(id) is some(at) {
-      <BackButton/>
+      <BackBar/>
       <RoomPanel key={id} room={plan.school.rooms[at]} at={at}/>
     } else if screen.detail is some(:month(id, month))
         and plan.school.room_position(id) is some(at) {
-      <BackButton/>
+      <BackBar/>
       <MonthPanel school={plan.school} at={at} month={month}/>
     } else {
       <PlanningTabs/>
@@ -29,11 +31,15 @@ pub view SidePanel() {
   </aside>
 }
 
-view BackButton() {
+// The answer stays in sight, so that the director can see what each change does to it.
+view BackBar() {
   <nav>
     <button id="back" class="ghost small" on.click={screen.close_detail()}>
       <Icon name={icons.arrow_left}/>"Back"
     </button>
+    if trial.applicant is some(applicant) and trial.chance is not none {
+      <p role="status">"{applicant.name}: "<b>{headline()}</b></p>
+    }
   </nav>
 }
 

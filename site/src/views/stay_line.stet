@@ -7,10 +7,14 @@ import ../state/screen
 import ../words/phrases { days_text, month_span }
 import ./move_handle { MoveHandle }
 
+// The id of the child under the pointer.
+var hovered: Int? = none
+
 pub view StayLine(school: School, stay: Stay) {
   live room = school.rooms[stay.child.steps[stay.step].room]
   live is_changed = plan.school.child(stay.child.id) != stay.child
-  live is_traced = @is_changed or screen.detail == :child(stay.child.id)
+  live is_traced =
+    @is_changed or @hovered == stay.child.id or screen.detail == :child(stay.child.id)
 
   if @is_traced { <Connectors school={school} stay={stay}/> }
   <div
@@ -34,6 +38,8 @@ pub view StayLine(school: School, stay: Stay) {
       aria-label="{stay.child.name} in {@room.name}, {month_span(stay.from, stay.until - 1)}"
       aria-description={days_text(stay.child.days)}
       disabled={plan.school.child(stay.child.id) is none}
+      on.pointerenter={if not event.touch { @hovered = stay.child.id }}
+      on.pointerleave={@hovered = none}
       on.click={screen.open_detail(:child(stay.child.id))}
     >
       <span>{stay.child.name}</span>

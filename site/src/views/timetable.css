@@ -1,5 +1,4 @@
 .timetable {
-  --margin: 7rem;
   --line-height: 1.25rem;
   --figures-height: 2.4rem;
   min-width: 54rem;
@@ -13,7 +12,7 @@
 .begun { background: repeating-linear-gradient(135deg, var(--hairline) 0 1px, transparent 1px 6px); }
 
 /* The months and the rooms' names stay in sight as the year scrolls. */
-.margin { position: sticky; left: 0; z-index: 3; padding: 0 0.4rem 0 1.5rem; background: var(--background); }
+.margin { position: sticky; left: 0; z-index: 3; padding: 0 0.4rem 0 var(--gutter); background: var(--background); }
 .months { position: sticky; top: 0; z-index: 4; background: var(--background); box-shadow: 0 1px 0 var(--foreground); }
 .months .month { padding-block: 0.5rem 0.2rem; }
 .months p { margin: 0; padding-left: 0.15rem; font-size: 0.875rem; white-space: nowrap; }
@@ -23,9 +22,9 @@
 .room { border-top: 1px solid var(--foreground); break-inside: avoid; }
 .room:last-of-type { border-bottom: 1px solid var(--foreground); }
 .margin h2 { margin: 0.45rem 0 0.2rem; font-size: 1.0625rem; overflow-wrap: anywhere; }
-.margin h2 button { gap: 0.3rem; font: inherit; letter-spacing: inherit; text-align: left; white-space: normal; }
+.margin h2 button { display: inline-flex; align-items: center; gap: 0.3rem; font: inherit; letter-spacing: inherit; text-align: left; white-space: normal; }
 .margin h2 button:hover { text-decoration: underline; }
-.margin h2 :global(svg) { width: 0.65rem; height: 0.65rem; color: var(--muted-foreground); }
+.margin h2 :global(svg) { flex: none; margin: 0; width: 0.65rem; height: 0.65rem; color: var(--muted-foreground); }
 .margin p { margin: 0; font-size: 0.6875rem; line-height: 1.45; color: var(--muted-foreground); }
 
 .lines {
@@ -43,8 +42,14 @@
 .figures .month { display: block; padding-block: 0.15rem; border-radius: 0; font: inherit; }
 .figures .month:hover, .figures .month[aria-current="true"] { background: var(--accent); }
 .week > span { letter-spacing: -0.04em; white-space: nowrap; }
-.figures .week { font-weight: 700; }
+.figures .week { gap: 1px; font-weight: 700; }
+.long, .over { font-size: 0.5625rem; }
 .full { font-weight: 400; color: var(--muted-foreground); }
 .over { color: var(--destructive-foreground); background: var(--destructive-fill); }
 .ratio { display: block; padding-left: 0.2rem; text-align: left; white-space: nowrap; color: var(--muted-foreground); }
 .ratio.costly { font-weight: 700; letter-spacing: -0.03em; color: var(--foreground); }
+
+@media print {
+  .timetable { min-width: 0; padding: 0; print-color-adjust: exact; }
+  .months { position: static; }
+}

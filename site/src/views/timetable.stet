@@ -90,7 +90,13 @@ view MonthFigures(room: Room, month: Month, week: List<Figures>) {
   >
     <span class="week">
       for day in week key day.weekday {
-        <span class.full={day.free() == 0} class.over={day.free() < 0}>{signed(day.free())}</span>
+        <span
+          class.long={day.free().abs() > 9}
+          class.full={day.free() == 0}
+          class.over={day.free() < 0}
+        >
+          {signed(day.free())}
+        </span>
       }
     </span>
     <span class="ratio" class.costly={@lost > 0}>

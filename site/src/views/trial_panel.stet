@@ -11,7 +11,7 @@ pub view TrialPanel() {
   // A date is tied to a var of its own, so that it can be half typed.
   var born = trial.inquiry.born
 
-  <section class="question">
+  <section>
     <div class="pair">
       <label>
         "Name"
