@@ -77,7 +77,13 @@ test "a blocked chain can be shown, with the day that stops it in red" {
   expect has_line(tab, "Juno in Robins, October to August")
   expect free(tab, "Finches in October") == "2 1 3 −1 3"
   expect tab.count(css(".over")) == 3
+  expect tab.texts(css(".blocker .name > :first-child")) == ["Ben", "Ben"]
   tab.click("End preview")
+  expect tab.count(css(".over")) == 0
+
+  tab.click("Show me")
+  tab.click("From January")
+  tab.click("From October")
   expect tab.count(css(".over")) == 0
 }
 

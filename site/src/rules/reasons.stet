@@ -1,4 +1,5 @@
 // Why each link of a chain is needed, and where a chain that doesn't work comes to a stop.
+import ./child { Child }
 import ./school { School }
 import ./search { Hindrance, Link, Search, ways_out }
 import ./sessions { Session, Trouble, first_trouble }
@@ -43,6 +44,12 @@ pub type Ending =
 // The first reason is the newcomer's, and each of the others is caused by the one before it.
 // `plan` is the year at the point where the chain stops.
 pub data Blockage { reasons: List<Reason>, ending: Ending, plan: School }
+
+// The child at whom the chain stops.
+pub fn Blockage.blocker(self) -> Child? {
+  :hindered(link, _) = @ending else return none
+  @plan.children[link.child]
+}
 
 // The search has tried many chains. This follows the one that a director would think of first,
 // which takes the smallest move each time.

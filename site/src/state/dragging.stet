@@ -20,6 +20,11 @@ fn Drag.result(self) -> School? {
   with_child(@from, try child.redated(@step, @month))
 }
 
+task let_go_on_change {
+  restart on plan.school
+  if @moved is none { cancel() }
+}
+
 pub fn grab(child_id: Int, step: Size, month: Month) {
   @drag = Drag { from: plan.school, child_id, step, month }
 }

@@ -36,6 +36,14 @@ pub live previewed: School? = match @preview {
   some(:mend) => trouble.mend?.chain.after
 }
 
+pub live blocker_id: Int? = if @preview == :blockage { trial.blockage?.blocker()?.id } else { none }
+
+// A preview that has lost its subject shouldn't come back by surprise after some later change.
+task drop_empty_preview {
+  run while @preview is not none and @previewed is none
+  end_preview()
+}
+
 pub fn show_sheet(chosen: Sheet) {
   @sheet = chosen
   end_preview()

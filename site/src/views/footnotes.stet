@@ -5,7 +5,7 @@ import ../state/screen { Preview }
 table caption(preview: Preview) -> Str {
   :offer    => "The year with this offer. The shaded months are new."
   :mend     => "The year, mended. The shaded months are new."
-  :blockage => "The chain as far as it goes. It stops at the red."
+  :blockage => "The blocked chain, as far as it goes. This isn’t on offer."
 }
 
 pub view Footnotes() {

@@ -53,6 +53,9 @@
 .faded .name { opacity: 0.5; }
 .faded::after { opacity: 0.4; }
 
+.blocker, .blocker .name { font-weight: 700; color: var(--destructive); opacity: 1; }
+.stay.blocker::after { border-bottom: 2px solid var(--destructive); opacity: 1; }
+
 .gained, .wrong-age {
   position: absolute;
   inset-block: 0.15rem 0;

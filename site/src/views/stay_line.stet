@@ -21,6 +21,7 @@ pub view StayLine(school: School, stay: Stay) {
     class="stay"
     class.traced={@is_traced}
     class.faded={screen.previewed is not none and not @is_changed}
+    class.blocker={screen.blocker_id == stay.child.id}
     class.brief={stay.until - stay.from == 1}
     class.ends={not stay.child.is_enrolled(stay.until)}
     style.--line="{stay.line}"

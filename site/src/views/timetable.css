@@ -52,4 +52,5 @@
 @media print {
   .timetable { min-width: 0; padding: 0; print-color-adjust: exact; }
   .months { position: static; }
+  .margin h2 :global(svg) { display: none; }
 }
