@@ -95,6 +95,7 @@ test "a chain is accepted whole, undone whole and redone whole" {
   tab.click("Accept start and 2 moves")
   expect whole_timetable(tab) == previewed and tab.count(css(".gained")) == 0
   expect verdict(tab) == "Juno is on the timetable."
+  expect tab.is_visible("Cleo moves to Owls in December, not February.")
 
   tab.click("Undo")
   expect whole_timetable(tab) == before and tab.is_disabled("Undo")
@@ -143,4 +144,12 @@ test "months that have begun aren't offered" {
   wait(280 * 24h)
   tab = open_tab("/")
   expect tab.is_disabled("From December") and verdict(tab) == "Yes, from January."
+}
+
+test "a double click enrolls one child, and the next can then be tried" {
+  tab = open_tab("/")
+  tab.double_click("Accept start and 2 moves")
+  expect tab.count(css(".stay [aria-label^='Juno in']")) == 1
+  tab.click("Try another child")
+  expect tab.is_focused("Name") and tab.is_visible("New child starts in Robins in December.")
 }

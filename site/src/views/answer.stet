@@ -1,5 +1,6 @@
 // The earliest start that works, and what blocks the one that was asked for.
 import ../rules/calendar { age_on, first_of }
+import ../rules/child { Child }
 import ../rules/offers { Applicant, Offer }
 import ../state/plan
 import ../state/screen
@@ -8,16 +9,14 @@ import ../words/phrases { age_text, month_and_year, month_name }
 import ../words/stories { blockage_lines, offer_lines }
 import ./controls { ChainLines, PreviewButton }
 
+// The latest offer to be accepted, whose moves the director still has to tell families about.
+var accepted: Offer? = none
+
 pub view Answer() {
   if plan.open >= plan.school.end_month() {
     <section><p>"This year has no months left to offer. Move it on under House rules."</p></section>
   } else if trial.enrolled is some(child) {
-    <section>
-      <h2 class="verdict" role="status">"{child.name} is on the timetable."</h2>
-      <p>
-        "{child.name} starts in {month_and_year(child.steps[0].month)}. Change the name to try another child."
-      </p>
-    </section>
+    <Enrolled child={child}/>
   } else if plan.has_trouble {
     <section>
       <h2 class="verdict" role="status">"Mend the year first."</h2>
@@ -55,6 +54,7 @@ view OfferDetails(offer: Offer) {
   live and_moves = if offer.chain.changes().is_empty() { "" } else { " and {@moves}" }
 
   fn accept() {
+    @accepted = offer
     plan.accept(offer.chain, "{offer.applicant.name}’s start{@and_moves}")
     screen.end_preview()
   }
@@ -64,6 +64,23 @@ view OfferDetails(offer: Offer) {
     <PreviewButton kind={:offer}>"Preview"</PreviewButton>
     <button class="primary" on.click={accept()}>"Accept start{@and_moves}"</button>
   </div>
+}
+
+view Enrolled(child: Child) {
+  fn try_another() {
+    trial.ask(Inquiry { ..trial.inquiry, name: "" })
+    Window.focus("applicant")
+  }
+
+  <section>
+    <h2 class="verdict" role="status">"{child.name} is on the timetable."</h2>
+    if @accepted is some(offer) and offer.chain.after == plan.school and offer.newcomer() == child {
+      <ChainLines lines={offer_lines(offer)}/>
+    } else {
+      <p>"{child.name} starts in {month_and_year(child.steps[0].month)}."</p>
+    }
+    <div class="choices"><button on.click={try_another()}>"Try another child"</button></div>
+  </section>
 }
 
 view OtherChoices() {

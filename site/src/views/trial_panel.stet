@@ -16,6 +16,7 @@ pub view TrialPanel() {
       <label>
         "Name"
         <input
+          id="applicant"
           autocomplete="off"
           value={trial.inquiry.name}
           on.input={trial.ask(Inquiry { ..trial.inquiry, name: value })}
