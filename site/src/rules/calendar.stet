@@ -50,5 +50,7 @@ pub fn last_date(month: Month, weekday: Weekday) -> Date {
 
 // An age in whole months. Unlike Date.months_until, it's negative on every day before the birth.
 pub fn age_on(born: Date, date: Date) -> Int {
+  claim if born <= date { result == born.months_until(date) } else { result < 0 }
+
   month_of(date) - month_of(born) - (if date.day < born.day { 1 } else { 0 })
 }

@@ -48,10 +48,10 @@ table Pupil | label: Str | age: Int | days: Str | room: Size | starts: Int | mov
   kofi  | "Kofi"  | 17 | "-TWT-" | 0 | 0 | none | false | none
   lena  | "Lena"  | 15 | "M--TF" | 0 | 0 | none | false | none
   milo  | "Milo"  | 14 | "MTW-F" | 0 | 0 | none | false | none
-  zuri  | "Zuri"  | 11 | "M-W-F" | 0 | 2 | none | false | none
-  arlo  | "Arlo"  | 8  | "MTWTF" | 0 | 5 | none | false | none
-  bea   | "Bea"   | 6  | "MT-T-" | 0 | 8 | none | false | none
-  nico  | "Nico"  | 4  | "-TWT-" | 0 | 9 | none | false | none
+  zuri  | "Zuri"  | 13 | "M-W-F" | 0 | 2 | none | false | none
+  arlo  | "Arlo"  | 13 | "MTWTF" | 0 | 5 | none | false | none
+  bea   | "Bea"   | 13 | "MT-T-" | 0 | 8 | none | false | none
+  nico  | "Nico"  | 13 | "-TWT-" | 0 | 9 | none | false | none
   otis  | "Otis"  | 35 | "MTW--" | 1 | 0 | none | false | none
   ada   | "Ada"   | 33 | "MT-T-" | 1 | 0 | none | false | none
   felix | "Felix" | 32 | "MTWTF" | 1 | 0 | none | false | none

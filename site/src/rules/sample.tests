@@ -11,3 +11,7 @@ test "the sample has no trouble, whatever the year" {
   school = sample_school(each(2026..2055) * 12)
   expect first_trouble(school, school.first_month) is none
 }
+
+test "every child in the sample has been born" {
+  expect sample_school(sep).children.all(child => child.born < first_of(sep))
+}

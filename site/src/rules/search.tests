@@ -4,6 +4,7 @@ import ./calendar { Weekday, first_of }
 import ./chain { Chain }
 import ./child { Step }
 import ./fixtures { child_named, school_of, sep, oct, nov, dec, jan }
+import ./problems { problems_in }
 
 // Cy arrives in Ada's place, and Ada's next place is Ben's.
 fn queue() -> School {
@@ -58,6 +59,13 @@ test "the search finds as few moves as trying every plan does" {
 
   // The schools are varied enough for the comparison to mean something.
   expect lengths.has(none) and every length in 0..=3 { lengths.has(length) }
+}
+
+test "the list of problems is empty just when the year has no trouble" {
+  for seed in 0..400 {
+    school = random_school(seed)
+    expect problems_in(school, june).first()?.from == first_trouble(school, june)?.session.month
+  }
 }
 
 // Tries every month for each move of the children from this position on.

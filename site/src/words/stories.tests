@@ -1,7 +1,9 @@
 import ../rules/calendar { Month }
+import ../rules/child { Days }
 import ../rules/fixtures { child_named, date, school_of, sep, oct, dec, jan, mar }
 import ../rules/offers { Applicant, blockage_for, verdict_for }
 import ../rules/sample { sample_school }
+import ../rules/school { ChainLength }
 
 fn juno(born: Str = "2025-08-14") -> Applicant {
   Applicant { name: "Juno", born: date(born), days: [:monday, :thursday] }
@@ -67,4 +69,25 @@ test "a chain that's over the house rules' limit says so" {
   school = School { ..sample_school(sep - 1), longest_chain: 1 }
   expect why_not(school, juno(), dec).last()
     == "The whole chain is too long. The house rules allow 1 move."
+}
+
+data Caller { days_old: u16, days: Days, month: u8 }
+
+test "every caller gets a story, as the sample fills up" (
+  callers: [Caller; 6],
+  longest_chain: ChainLength,
+) {
+  var school = School { ..sample_school(sep - 1), longest_chain }
+  for caller in callers {
+    born =
+      date("2027-01-01").plus_days(-Int(caller.days_old) * 37 % 1900) else panic("no such date")
+    (applicant, start) =
+      (Applicant { name: "Kim", born, days: caller.days }, sep + caller.month % 12)
+    if verdict_for(school, applicant, start, sep) is :offer(offer) {
+      expect 1 <= offer_lines(offer).size <= 1 + longest_chain
+      school = offer.chain.after
+    } else if blockage_for(school, applicant, start, sep) is some(blockage) {
+      expect blockage_lines(blockage)[0].lead.starts_with("Kim needs")
+    }
+  }
 }
