@@ -35,7 +35,7 @@ h1, h2 { font-weight: 700; letter-spacing: -0.02em; }
 .masthead .tools { display: flex; gap: 0.15rem; margin-left: auto; }
 .masthead .alert { flex-basis: 100%; margin: 0; }
 
-.school-menu { --popover-width: 12rem; gap: 0; padding: 0.3rem; }
+.school-menu { --popover-width: 12rem; gap: 0; }
 .school-menu button { justify-content: start; width: 100%; margin: 0; }
 .school-menu hr { margin: 0.3rem 0; }
 

@@ -67,7 +67,9 @@ view OfferDetails(offer: Offer) {
 }
 
 view Enrolled(child: Child) {
-  fn try_another() {
+  fn try_another(clicks: Int) {
+    // This button appears about where Accept was, so it may get the rest of a double click.
+    if clicks > 1 { return }
     trial.ask(Inquiry { ..trial.inquiry, name: "" })
     Window.focus("applicant")
   }
@@ -79,7 +81,7 @@ view Enrolled(child: Child) {
     } else {
       <p>"{child.name} starts in {month_and_year(child.steps[0].month)}."</p>
     }
-    <div class="choices"><button on.click={try_another()}>"Try another child"</button></div>
+    <div class="choices"><button on.click={try_another(event.click_count)}>"Try another child"</button></div>
   </section>
 }
 
@@ -119,6 +121,7 @@ view WhyNot(applicant: Applicant) {
     </header>
     if trial.blockage is some(blockage) {
       <ChainLines lines={blockage_lines(blockage)} is_blocked={true}/>
+      <p class="hint">"That’s the nearest chain. No other that the house rules allow works either."</p>
     } else if trial.chance is some(:undecided) {
       <p>"There were too many chains to try them all, and none that was tried works."</p>
     } else {
