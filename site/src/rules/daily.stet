@@ -25,15 +25,19 @@ pub spec fn holds_on(
   }
 }
 
+pub spec fn holds_all_month(school: School, room: Size, month: Month) -> Bool {
+  require room < school.rooms.size
+
+  every weekday: Weekday {
+    every date: Date {
+      if falls_on(date, month, weekday) { holds_on(school, room, month, weekday, date) }
+    }
+  }
+}
+
 // The rules hold in every room on every weekday, from the first of this month to the year's end.
 pub spec fn holds_from(school: School, from: Month) -> Bool {
   every month in from..school.end_month() {
-    every room in 0..school.rooms.size {
-      every weekday: Weekday {
-        every date: Date {
-          if falls_on(date, month, weekday) { holds_on(school, room, month, weekday, date) }
-        }
-      }
-    }
+    every room in 0..school.rooms.size { holds_all_month(school, room, month) }
   }
 }

@@ -3,7 +3,7 @@
 import time { Date }
 import ./calendar { Month, Weekday, age_on, falls_on, first_date, last_date }
 import ./child { Child }
-import ./daily { holds_from, holds_on }
+import ./daily { holds_all_month, holds_from, holds_on }
 import ./school { School }
 
 // One room, on one weekday, for one month.
@@ -99,11 +99,20 @@ pub fn first_trouble(school: School, from: Month) -> Trouble? {
 
   for month in from..school.end_month() {
     for room in 0..school.rooms.size {
-      for weekday in Weekday.all {
-        session = Session { room, month, weekday }
-        if fault_in(school, session) is some(fault) { return Trouble { session, fault } }
-      }
+      if trouble_in(school, room, month) is some(trouble) { return trouble }
     }
+  }
+
+  none
+}
+
+fn trouble_in(school: School, room: Size, month: Month) -> Trouble? {
+  require room < school.rooms.size
+  claim (result is none) == holds_all_month(school, room, month)
+
+  for weekday in Weekday.all {
+    session = Session { room, month, weekday }
+    if fault_in(school, session) is some(fault) { return Trouble { session, fault } }
   }
 
   none

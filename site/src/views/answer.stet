@@ -81,7 +81,9 @@ view Enrolled(child: Child) {
     } else {
       <p>"{child.name} starts in {month_and_year(child.steps[0].month)}."</p>
     }
-    <div class="choices"><button on.click={try_another(event.click_count)}>"Try another child"</button></div>
+    <div class="choices">
+      <button on.click={try_another(event.click_count)}>"Try another child"</button>
+    </div>
   </section>
 }
 
@@ -121,7 +123,9 @@ view WhyNot(applicant: Applicant) {
     </header>
     if trial.blockage is some(blockage) {
       <ChainLines lines={blockage_lines(blockage)} is_blocked={true}/>
-      <p class="hint">"That’s the nearest chain. No other that the house rules allow works either."</p>
+      <p class="hint">
+        "That’s the nearest chain. No other that the house rules allow works either."
+      </p>
     } else if trial.chance is some(:undecided) {
       <p>"There were too many chains to try them all, and none that was tried works."</p>
     } else {
