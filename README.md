@@ -27,7 +27,7 @@ These are proved for every school. The claims are in site/src/rules, and daily.s
 
 These are only tested.
 
-- That the start is the earliest, and its chain is the shortest and within the house rules' limit. The search is compared with trying every plan, on 400 small schools. It stops after 400 plans, and then marks the month "unsure" and doesn't call it blocked.
+- That the start is the earliest, and its chain is the shortest and within the house rules' limit. The search is compared with trying every plan, on 400 small schools. It stops after 400 plans, and then marks the month "unsure" and doesn't call it blocked. That happens in a school of about a hundred whose rooms' ages overlap widely, where the page can also pause as it searches.
 - That a chain undoes whole, and that your own edits don't disturb a promise on the side.
 - The explanations, the list of problems, the other figures, and all that's drawn.
 - Which month it is today, saving, files, and two tabs at once.

@@ -1,5 +1,5 @@
 import test_tabs { css, open_tab, wait }
-import ./reading { free, has_line, ratio }
+import ./reading { free, has_line, lines_up, ratio }
 
 with test_tabs
 
@@ -49,6 +49,8 @@ test "pointing at a name traces that child from room to room" {
   tab = open_tab("/")
   tab.hover("Ada in Robins, September to December")
   expect tab.texts(css(".traced .name > :first-child")) == ["Ada", "Ada"]
+  expect lines_up(tab, css(".leaving"), "Robins in January")
+  expect lines_up(tab, css(".arriving"), "Finches in January")
   tab.hover("Edit Robins")
   expect tab.count(css(".traced")) == 0
 }

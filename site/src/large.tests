@@ -34,3 +34,13 @@ test "a school of 96 children gets a definite answer for every month" {
   expect tab.texts(css(".starts small")).join(", ")
     == "blocked{", 2 moves".repeat(3)}{", open".repeat(8)}"
 }
+
+test "a month that the search gives up on isn't called blocked" {
+  set_time_limit(240s)
+  tab = open_tab("/")
+  tab.type("Born", "2026-09-01")
+  tab.click("Tuesday")
+  tab.store(:local, "school", json.encode(large_school()))
+  expect tab.texts(css(".starts small"))[1] == "unsure" and tab.is_visible("March works.")
+  expect tab.has_text(css(".why-not"), "too many chains to try them all")
+}

@@ -1,6 +1,6 @@
-import test_tabs { BrowserTab, css, open_tab }
+import test_tabs { BrowserTab, css, open_blank_tab, open_tab, wait }
 import ./app
-import ./reading { free, has_line, ratio, whole_timetable }
+import ./reading { free, has_line, lines_up, open_in_november, ratio, whole_timetable }
 
 with test_tabs
 
@@ -17,6 +17,7 @@ test "dragging a move shows its cost on the way, and is one step to undo" {
   before = whole_timetable(tab)
   drag_hugo(tab)
   expect ratio(tab, "Robins in December") == "1:3 costs 2"
+  expect lines_up(tab, css(".gained:first-child"), "Robins in December")
   expect free(tab, "Robins in December") == "−1 −1 −1 −3 −1"
   expect tab.is_disabled("Undo")
 
@@ -53,6 +54,8 @@ test "the arrow keys move a date, as far as the stay's first month" {
 
   // He's 21 months old on October 12.
   expect tab.count(css(".wrong-age")) == 1
+  wait(1s)
+  expect lines_up(tab, css(".wrong-age"), "Robins in October")
 }
 
 test "a promised move has no handle, and nor does any move in a preview" {
@@ -82,4 +85,22 @@ test "trouble is listed, holds up offers, and can be mended by a chain" {
   expect whole_timetable(tab) == before
   tab.click("Accept 1 move")
   expect whole_timetable(tab) == before and tab.is_visible("The year holds.")
+}
+
+test "a touch that the browser takes over moves nothing" {
+  tab = open_blank_tab()
+  tab.add_touch_screen()
+  tab.visit("/")
+  tab.finger_down("Hugo’s move to Robins", 10.0, 9.0)
+  tab.finger_move("Wrens in December", 2.0, 5.0)
+  expect has_line(tab, "Hugo in Robins, December to August")
+  tab.cancel_touch()
+  expect has_line(tab, "Hugo in Robins, February to August") and tab.is_disabled("Undo")
+}
+
+test "a move can't be dragged into the past, or out of it" {
+  tab = open_in_november()
+  for _ in 0..4 { tab.press_in("Hugo’s move to Robins", "left") }
+  expect has_line(tab, "Hugo in Robins, December to August")
+  expect tab.count(css("[role=slider][aria-label^=Pia]")) == 0
 }

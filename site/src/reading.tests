@@ -1,6 +1,6 @@
-// Ways for the page tests to read the timetable. Their clock starts in March 2027, so the sample's
+// Helpers that the page tests share. Their clock starts in March 2027, so the sample's
 // year runs from September 2027.
-import test_tabs { BrowserTab, css }
+import test_tabs { BrowserTab, css, open_tab, wait }
 
 // The free places from Monday to Friday, as in "2 0 1 0 3".
 pub fn free(tab: BrowserTab, room_in_month: Str) -> Text {
@@ -22,4 +22,19 @@ pub fn whole_timetable(tab: BrowserTab) -> List<Text> { tab.texts(css(".room")) 
 pub fn enter(tab: BrowserTab, field: Str, text: Str) {
   tab.type(field, text)
   tab.press("enter")
+}
+
+// Whether the two have the same left edge, give or take a rule's width.
+pub fn lines_up(tab: BrowserTab, mark: Str, column: Str) -> Bool {
+  (tab.bounding_box(mark).x - tab.bounding_box(column).x).abs() < 2.0
+}
+
+// Saves the sample, and comes back to it at five to midnight on November 30.
+pub fn open_in_november() -> BrowserTab {
+  first_visit = open_tab("/")
+  first_visit.click("Accept start and 2 moves")
+  first_visit.click("Undo")
+  first_visit.close()
+  wait(274 * 24h + 14h + 55m)
+  open_tab("/")
 }

@@ -1,6 +1,6 @@
 import test_tabs { BrowserTab, css, open_tab, wait }
 import ./app
-import ./reading { free, has_line, ratio, whole_timetable }
+import ./reading { free, has_line, open_in_november, ratio, whole_timetable }
 
 with test_tabs
 
@@ -134,15 +134,12 @@ test "an offer isn't applied over a change that this tab hasn't heard of" {
   expect whole_timetable(tab) == whole_timetable(other)
 }
 
-test "months that have begun aren't offered" {
-  first_visit = open_tab("/")
-  first_visit.click("Accept start and 2 moves")
-  first_visit.click("Undo")
-  first_visit.close()
+test "a month that has begun isn't offered, even if it began while the offer was showing" {
+  tab = open_in_november()
+  expect tab.is_disabled("From November") and verdict(tab) == "Yes, from December."
 
-  // That brings the date to December 6.
-  wait(280 * 24h)
-  tab = open_tab("/")
+  wait(6m)
+  tab.click("Accept start and 2 moves")
   expect tab.is_disabled("From December") and verdict(tab) == "Yes, from January."
 }
 
