@@ -1,6 +1,6 @@
 import test_tabs { BrowserTab, css, open_tab, wait }
 import ./app
-import ./reading { free, has_line, open_in_november, ratio, whole_timetable }
+import ./reading { enter, free, has_line, open_in_november, ratio, whole_timetable }
 
 with test_tabs
 
@@ -149,4 +149,50 @@ test "a double click enrolls one child, and the next can then be tried" {
   expect tab.count(css(".stay [aria-label^='Juno in']")) == 1
   tab.click("Try another child")
   expect tab.is_focused("Name") and tab.is_visible("New child starts in Robins in December.")
+}
+
+// Adds an empty second class after Robins, and asks about a child who'd start in Wrens.
+fn open_with_larks() -> BrowserTab {
+  tab = open_tab("/")
+  tab.type("Born", "2026-01-14")
+  tab.click("Edit Robins")
+  tab.click("Add a room after this")
+  enter(tab, "Name", "Larks")
+  tab.click(css("#back"))
+  tab
+}
+
+test "an offer, its preview and the accepted year all show the second class" {
+  tab = open_with_larks()
+  before = whole_timetable(tab)
+  expect verdict(tab) == "Yes, from October."
+  expect tab.texts(css(".starts small")).join(", ") == "blocked, 2 moves{", open".repeat(10)}"
+  expect tab.texts(css(".offer .chain b")) == [
+    "Juno starts in Wrens in October.",
+    "Pia moves to Robins in October, not November.",
+    "Otis moves to Finches in October, not November.",
+  ]
+  expect tab.is_visible("Every day holds through August. Moves to Larks in November.")
+
+  tab.click("Preview")
+  expect has_line(tab, "Juno in Wrens, October")
+  expect has_line(tab, "Juno in Larks, November to August")
+  previewed = whole_timetable(tab)
+  tab.click("Accept start and 2 moves")
+  expect whole_timetable(tab) == previewed
+  tab.click("Trouble")
+  expect tab.is_visible("The year holds.")
+
+  tab.click("Undo")
+  expect whole_timetable(tab) == before
+}
+
+test "with a second class, a blocked start is still traced to the promise that stops it" {
+  tab = open_with_larks()
+  tab.click("Pia in Wrens, September to October")
+  tab.click("Promised: move to Robins")
+  tab.click(css("#back"))
+  expect verdict(tab) == "Not until November."
+  expect tab.texts(css(".why-not .chain b"))
+    == ["Juno needs Pia’s place.", "Pia’s move to Robins is promised for November."]
 }

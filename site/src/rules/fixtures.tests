@@ -2,6 +2,8 @@
 import time { Date }
 import ./calendar { Month, Weekday, month_of }
 import ./child { Child, Step }
+import ./rooms { with_room_after }
+import ./sample { sample_school }
 import ./school { Band, Room, School }
 
 pub const sep: Month = 2027 * 12 + 8
@@ -49,5 +51,26 @@ pub fn school_of(children: [Child], capacity: Int = 1) -> School {
       Room { id: 2, name: "Fours", from_age: 42, until_age: 72, capacity, teachers: [1; 5] },
     ],
     children: List.filled_by(children.size, id => Child { ..children[id], id }),
+  }
+}
+
+// The sample, with an empty second class after the room at this position.
+pub fn sample_with_larks(after: Size) -> School {
+  var school = with_room_after(sample_school(sep - 1), after)
+  school.rooms[after + 1].name = "Larks"
+  school
+}
+
+// Uma holds the only place in Robins all year, while Larks stands empty.
+pub fn umas_school() -> School {
+  School {
+    ..sample_school(sep - 1),
+    rooms: [
+      Room { id: 1, name: "Wrens", from_age: 12, until_age: 27, capacity: 8, teachers: [2; 5] },
+      Room { id: 2, name: "Robins", from_age: 21, until_age: 39, capacity: 1, teachers: [2; 5] },
+      Room { id: 3, name: "Larks", from_age: 21, until_age: 39, capacity: 8, teachers: [2; 5] },
+      Room { id: 4, name: "Finches", from_age: 33, until_age: 72, capacity: 8, teachers: [2; 5] },
+    ],
+    children: [child_named("Uma", "2025-11-10", [(sep, 1), (dec + 12, 3)], days: Weekday.all)],
   }
 }
