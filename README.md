@@ -27,7 +27,8 @@ These are proved for every school. The claims are in site/src/rules, and daily.s
 
 These are only tested.
 
-- That the start is the earliest, and its chain is the shortest and within the house rules' limit. The search is compared with trying every plan, on 400 small schools. It stops after 400 plans, and then marks the month "unsure" and doesn't call it blocked. That happens in a school of about a hundred whose rooms' ages overlap widely, where the page can also pause as it searches.
+- That the start is the earliest, that its chain is the shortest and within the house rules' limit, and that a month is blocked only if no path for the newcomer works with any chain. The search is compared with trying every plan on 400 small schools, and with every path under every chain on 1,500 more.
+- That a search which is cut short never calls a month blocked. It stops after 400 plans for each room that she could start in. The month is then "unsure", or if a chain was already found, that's offered and may not be the shortest. This happens in a large school whose rooms' ages overlap widely, or that has many classes of each age, where the page can also pause for some seconds as it searches.
 - That a chain undoes whole, and that your own edits don't disturb a promise on the side.
 - The explanations, the list of problems, the other figures, and all that's drawn.
 - Which month it is today, saving, files, and two tabs at once.
@@ -37,13 +38,14 @@ These are only tested.
 - Starts and moves are on the 1st, but ages are counted on the real dates that a child comes. Every weekday is a school day, and staffing is the same each week.
 - No start is offered while the months ahead have trouble anywhere, even in another room. Trouble in a month that has begun is still red, but isn't listed and holds up nothing.
 - Nothing after the year's twelve months is checked, and a chain may hold a move back until just after them. To look further, move the year on.
-- A chain has at most three moves unless you change that, and the newcomer's own moves don't count. It only re-dates moves that are already planned, so a new room stays empty until you plan someone into it or a newcomer takes it.
+- A newcomer may start in any room that suits her age. Each of her own moves may go to any later room whose "until" age is higher than that of the room she leaves, passing over those between. She takes the path that moves the fewest other children, and keeps to the first class of each age unless another path moves fewer.
+- A chain has at most three moves unless you change that, and the newcomer's own moves don't count. It only re-dates moves that are already planned, so enrolled children keep their rooms, and a new room stays empty until you plan someone into it or a newcomer takes it.
 - Rooms run from youngest to oldest, nobody moves down, and an older child never needs a stricter ratio.
 - "Places free" is at the day's present ratio, so a younger child may not fit them. An empty room is counted at the youngest age that it takes.
 
 ## The code
 
-site/src/rules has the rules, with no vars or views. There, search.stet proposes and chain.stet decides. words/ turns their answers into sentences, state/ has the vars, and views/ draws. The page tests are beside app.stet.
+site/src/rules has the rules, with no vars or views. There, search.stet and detours.stet propose, and chain.stet decides. words/ turns their answers into sentences, state/ has the vars, and views/ draws. The page tests are beside app.stet.
 
 It uses Stet's look, icons, tabs, dialog, menus, toasts, tooltips, shortcuts, uploads, extra/undo, and extra/data_table for the list of children. These parts were left:
 

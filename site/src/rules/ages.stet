@@ -32,13 +32,18 @@ pub fn usual_room(school: School, born: Date, month: Month) -> Size {
   at
 }
 
+// A move may pass over rooms, but never goes to another class of the same age.
+pub fn may_move_up(school: School, from: Size, to: Size) -> Bool {
+  from < to and school.rooms[from].until_age < school.rooms[to].until_age
+}
+
 // The steps of a child who starts in this room, and goes on through the older ones.
 pub fn usual_path(school: School, born: Date, start: Month, first_room: Size) -> Steps {
   var latest = Step { month: start, room: first_room }
   var steps: List<Step> = [latest]
   for room in first_room + 1..school.rooms.size {
+    if not may_move_up(school, latest.room, room) { continue }
     (from, to) = (school.rooms[latest.room], school.rooms[room])
-    if to.until_age <= from.until_age { continue }
     latest = Step { month: max(usual_move(born, from, to), latest.month + 1), room }
     steps.push(latest)
   }

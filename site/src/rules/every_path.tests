@@ -6,7 +6,7 @@ import ./calendar { Month, Weekday, first_of, months_from }
 import ./chain { Chain }
 import ./child { Child, Step }
 import ./fixtures { school_of, sep }
-import ./offers { Applicant, verdict_for }
+import ./offers { Applicant, verdict_for, ways_in }
 import ./school { Band, Room, School }
 
 // To keep that quick, only the year's last four months are open.
@@ -32,6 +32,19 @@ test "a start takes as few moves as any path allows, and is blocked only if none
 
   // The schools are varied enough for the comparison to mean something.
   expect answers.has(none) and every moves in 0..=3 { answers.has(moves) }
+}
+
+test "a newcomer keeps to the usual rooms, unless another path moves fewer children" {
+  for seed in 0..600 {
+    (school, applicant, start) = random_question(seed)
+    :offer(offer) = verdict_for(school, applicant, start, may) else continue
+    for search in ways_in(school, applicant, start, may) {
+      :found(links) = search.run() else continue
+      if search.moves_changed(links) > offer.chain.changes().size { continue }
+      expect offer.chain.after == search.plan_after(links)
+      break
+    }
+  }
 }
 
 fn is_older(school: School, from: Size, to: Size) -> Bool {

@@ -3,6 +3,7 @@ import ./ages { suits, usual_path, usual_room }
 import ./calendar { Month }
 import ./chain { Chain }
 import ./child { Birthday, Child, Days, Name }
+import ./detours { clear_a_path, clearest_path, has_detour }
 import ./reasons { Blockage, Reason, blockage_of, reasons_for }
 import ./school { School }
 import ./search { Link, Search }
@@ -48,6 +49,22 @@ pub fn verdict_for(school: School, applicant: Applicant, start: Month, open: Mon
     }
   }
 
+  // She only leaves the usual rooms if that moves fewer children.
+  usual_moves = plans.map(plan => plan.0.moves_changed(plan.1)).min()
+  newcomer = applicant.placed(school, start, 0)
+  if usual_moves != 0 and has_detour(school, newcomer) {
+    longest_chain = usual_moves.map(moves => moves - 1) else school.longest_chain
+    others = Search { school: School { ..school, longest_chain }, open }
+    outcome = clear_a_path(others, newcomer)
+
+    // That search covers the usual rooms too, so it has the last word on whether she's blocked.
+    gave_up = outcome is :gave_up
+    if outcome is :found(links) {
+      steps = clearest_path(others.plan_after(links), newcomer) else panic("no path was cleared")
+      plans.push((search_with(school, Child { ..newcomer, steps }, open), links))
+    }
+  }
+
   (search, links) = plans.min_by(plan => plan.0.moves_changed(plan.1)) else {
     return if gave_up { :undecided } else { :blocked }
   }
@@ -69,12 +86,18 @@ pub fn ways_in(school: School, applicant: Applicant, start: Month, open: Month) 
   for at, room in school.rooms {
     newcomer = applicant.placed(school, start, at)
     if not suits(newcomer, room, start) { continue }
-    joined = School { ..school, children: school.children + [newcomer] }
-    search = Search { school: joined, open, newcomer: school.children.size }
-    searches.insert(if at == usual { 0 } else { searches.size }, search)
+    searches.insert(
+      if at == usual { 0 } else { searches.size },
+      search_with(school, newcomer, open),
+    )
   }
 
   searches
+}
+
+fn search_with(school: School, newcomer: Child, open: Month) -> Search {
+  joined = School { ..school, children: school.children + [newcomer] }
+  Search { school: joined, open, newcomer: school.children.size }
 }
 
 pub fn Applicant.placed(self, school: School, start: Month, room: Size) -> Child {

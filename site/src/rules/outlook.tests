@@ -80,3 +80,11 @@ test "a newcomer passes over a full room, if she can stay until she's old enough
 test "the sample as it opens has no way round its full rooms" {
   expect marks(sample_school(sep - 1), "2025-08-14") == "xxx200000000"
 }
+
+test "the other days that are suggested allow for a second class" {
+  var school = umas_school()
+  school.rooms[2].teachers = [2, 2, 0, 0, 2]
+  expect marks(school, "2026-02-14") == "xxxxxxxxxxxx"
+  expect other_days(school, juno("2026-02-14"), oct, sep)
+    == [[:monday, :tuesday], [:monday, :friday]]
+}

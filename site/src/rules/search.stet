@@ -12,7 +12,7 @@ import ./school { School }
 import ./sessions { Trouble, first_trouble }
 
 // The search runs as the director types, so it gives up after this many plans.
-const most_plans = 400
+pub const most_plans = 400
 
 // Here, a child is known by their position in the school's list. A newcomer's own dates are new
 // anyway, so changing them doesn't count as a move.
@@ -28,15 +28,29 @@ pub type Outcome = found(List<Link>) | impossible | gave_up
 pub fn Link.is_sooner(self) -> Bool { @month == @trouble.session.month }
 
 pub fn Search.run(self, budget: Int = most_plans) -> Outcome {
+  @run_until(_ => none, budget: budget)
+}
+
+// A plan with no trouble is put to `still_needed`, which gives none if the plan will do, or else
+// the links to go on with.
+pub fn Search.run_until(
+  self,
+  still_needed: fn(School) -> List<Link>?,
+  budget: Int = most_plans,
+) -> Outcome {
   var waiting = Heap<Draft>(), seen = Set<List<Shift>>()
   waiting.push(Draft { cost: (0, 0), links: [] }, is_cheaper)
 
   for _ in 0..budget {
     draft = waiting.pop(is_cheaper) else return :impossible
     plan = @plan_after(draft.links)
-    trouble = first_trouble(plan, @first_unsettled(draft.links)) else return :found(draft.links)
+    choices = if first_trouble(plan, @first_unsettled(draft.links)) is some(trouble) {
+      ways_out(plan, trouble)
+    } else {
+      still_needed(plan) else return :found(draft.links)
+    }
 
-    for link in ways_out(plan, trouble) {
+    for link in choices {
       if @hindrance(plan, link) is not none { continue }
       links = draft.links + [link]
       shifts = @shifts(links)

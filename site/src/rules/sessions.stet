@@ -106,7 +106,7 @@ pub fn first_trouble(school: School, from: Month) -> Trouble? {
   none
 }
 
-fn trouble_in(school: School, room: Size, month: Month) -> Trouble? {
+pub fn trouble_in(school: School, room: Size, month: Month) -> Trouble? {
   require room < school.rooms.size
   claim (result is none) == holds_all_month(school, room, month)
 
