@@ -38,7 +38,7 @@ These are only tested.
 - Starts and moves are on the 1st, but ages are counted on the real dates that a child comes. Every weekday is a school day, and staffing is the same each week.
 - No start is offered while the months ahead have trouble anywhere, even in another room. Trouble in a month that has begun is still red, but isn't listed and holds up nothing.
 - Nothing after the year's twelve months is checked, and a chain may hold a move back until just after them. To look further, move the year on.
-- A newcomer may start in any room that suits her age. Each of her own moves may go to any later room whose "until" age is higher than that of the room she leaves, passing over those between. She takes the path that moves the fewest other children, and keeps to the first class of each age unless another path moves fewer.
+- A newcomer may start in any room that suits her age. Each of her own moves may go to any later room whose "until" age is higher than that of the room she leaves, passing over those between. She takes the path that moves the fewest other children, and keeps to the first class of each age unless another path moves fewer. If she's blocked, "Why not" follows a path through a second class where that gets further into the year.
 - A chain has at most three moves unless you change that, and the newcomer's own moves don't count. It only re-dates moves that are already planned, so enrolled children keep their rooms, and a new room stays empty until you plan someone into it or a newcomer takes it.
 - Rooms run from youngest to oldest, nobody moves down, and an older child never needs a stricter ratio.
 - "Places free" is at the day's present ratio, so a younger child may not fit them. An empty room is counted at the youngest age that it takes.

@@ -5,7 +5,7 @@ import ./chain { Chain }
 import ./child { Birthday, Child, Days, Name }
 import ./detours { clear_a_path, clearest_path, has_detour }
 import ./reasons { Blockage, Reason, blockage_of, reasons_for }
-import ./school { School }
+import ./school { Room, School }
 import ./search { Link, Search }
 
 pub data Applicant { name: Name, born: Birthday, days: Days }
@@ -76,7 +76,21 @@ pub fn verdict_for(school: School, applicant: Applicant, start: Month, open: Mon
 
 // What stands in the way of a start that's blocked. It's none if no room suits the applicant's age.
 pub fn blockage_for(school: School, applicant: Applicant, start: Month, open: Month) -> Blockage? {
-  blockage_of(try ways_in(school, applicant, start, open).first())
+  ways = ways_in(school, applicant, start, open)
+  usual = try ways.first()
+  var searches = ways.filter(way => first_room(way).until_age == first_room(usual).until_age)
+  newcomer = applicant.placed(school, start, 0)
+  if has_detour(school, newcomer) and clearest_path(school, newcomer) is some(steps) {
+    searches.push(search_with(school, Child { ..newcomer, steps }, open))
+  }
+
+  // A full room that she could go round isn't what blocks her, so tell the path that gets furthest.
+  searches.map(blockage_of).min_by(blockage => -blockage.stops_in(open))
+}
+
+fn first_room(search: Search) -> Room {
+  newcomer = search.school.children[search.newcomer else panic("a way in has a newcomer")]
+  search.school.rooms[newcomer.steps[0].room]
 }
 
 // A search for each room that the applicant is the right age to start in, their usual room first.

@@ -1,4 +1,5 @@
 // Why each link of a chain is needed, and where a chain that doesn't work comes to a stop.
+import ./calendar { Month }
 import ./child { Child }
 import ./school { School }
 import ./search { Hindrance, Link, Search, ways_out }
@@ -49,6 +50,11 @@ pub data Blockage { reasons: List<Reason>, ending: Ending, plan: School }
 pub fn Blockage.blocker(self) -> Child? {
   :hindered(link, _) = @ending else return none
   @plan.children[link.child]
+}
+
+// It's the month after the year, for a chain that's only too long.
+pub fn Blockage.stops_in(self, open: Month) -> Month {
+  first_trouble(@plan, open)?.session.month else @plan.end_month()
 }
 
 // The search has tried many chains. This follows the one that a director would think of first,

@@ -1,6 +1,8 @@
 import ../rules/calendar { Month }
 import ../rules/child { Days }
-import ../rules/fixtures { child_named, date, school_of, sep, oct, dec, jan, mar }
+import ../rules/fixtures {
+  child_named, date, sample_with_larks, school_of, umas_school, sep, oct, dec, jan, mar,
+}
 import ../rules/offers { Applicant, blockage_for, verdict_for }
 import ../rules/sample { sample_school }
 import ../rules/school { ChainLength }
@@ -71,13 +73,34 @@ test "a chain that's over the house rules' limit says so" {
     == "The whole chain is too long. The house rules allow 1 move."
 }
 
+test "a full room isn't blamed while a second class has a place" {
+  // She outgrows Robins and Larks in May, and has nowhere to go.
+  var school = umas_school()
+  school.rooms[3].teachers = [0; 5]
+  starts_in_wrens = each(false, true)
+  if starts_in_wrens {
+    school.rooms[0].until_age = 34
+    school.rooms[2].from_age = 32
+  }
+
+  expect why_not(school, juno(born: "2025-02-14"), oct)[0]
+    == "Juno needs a place in Finches. Finches would have 1 child on Mondays in May. It has no teacher that day."
+}
+
+test "a chain that would work through a second class, but for its length, says so" {
+  school = School { ..sample_with_larks(1), longest_chain: 1 }
+  expect why_not(school, juno(born: "2026-01-14"), oct).last()
+    == "The whole chain is too long. The house rules allow 1 move."
+}
+
 data Caller { days_old: u16, days: Days, month: u8 }
 
 test "every caller gets a story, as the sample fills up" (
   callers: [Caller; 6],
   longest_chain: ChainLength,
 ) {
-  var school = School { ..sample_school(sep - 1), longest_chain }
+  sample = each(sample_school(sep - 1), sample_with_larks(1), sample_with_larks(2))
+  var school = School { ..sample, longest_chain }
   for caller in callers {
     born =
       date("2027-01-01").plus_days(-Int(caller.days_old) * 37 % 1900) else panic("no such date")
