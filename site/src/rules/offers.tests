@@ -52,3 +52,11 @@ test "no start is offered to a child who's too young, in a month that has begun,
   expect verdict_for(empty, juno(), oct, nov) is :blocked
   expect verdict_for(empty, juno(), sep + 12, sep) is :blocked
 }
+
+test "a child can be held back in a mixed room, though they've outgrown the one after it" {
+  var school = school_of([child_named("Ada", "2024-05-10", [(sep, 0), (oct, 1), (dec, 2)])])
+  school.rooms[0].until_age = 54
+  school.rooms[1].until_age = 43
+  offer = offer_for(school, Applicant { ..juno(), born: date("2023-01-14") }, oct)
+  expect offer?.chain.changes().map(change => change.to) == [sep + 12, sep + 13]
+}
