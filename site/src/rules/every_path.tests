@@ -118,11 +118,18 @@ fn random_question(seed: Int) -> (School, Applicant, Month) {
   var dice = random.new(seed)
   var rooms: List<Room> = []
   for id in 0..5 {
+    // In every third school, a room may be outgrown sooner than the one before it.
+    until_age = if seed % 3 == 0 {
+      36 + dice.below(8)
+    } else {
+      (rooms.last()?.until_age else 36) + dice.below(3)
+    }
+
     rooms.push(Room {
       id,
       name: "Room",
       from_age: 29 + id + dice.below(3),
-      until_age: (rooms.last()?.until_age else 36) + dice.below(3),
+      until_age,
       capacity: 1 + dice.below(4) / 3,
       teachers: [1; 5],
     })
