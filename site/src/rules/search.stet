@@ -6,7 +6,7 @@
 // tries each of those, and goes on from whichever plan has disturbed the fewest families.
 import ./ages { is_too_old, is_too_young, suits }
 import ./calendar { Month }
-import ./chain { may_become }
+import ./chain { may_become, may_redate }
 import ./child { Child }
 import ./school { School }
 import ./sessions { Trouble, first_trouble }
@@ -104,7 +104,13 @@ pub fn Search.hindrance(self, plan: School, link: Link) -> Hindrance? {
   if link.is_sooner() {
     if is_too_young(child, plan.rooms[child.steps[link.step].room], month) { return :too_young }
   } else if is_too_old(child, plan.rooms[child.steps[link.step - 1].room], month) {
-    return :too_old
+    // An earlier move could be held back too, and an earlier room may keep children for longer.
+    could_wait = any at in 1..link.step {
+      may_redate(child, at, link.month, @open)
+        and not is_too_old(child, plan.rooms[child.steps[at - 1].room], month)
+    }
+
+    if not could_wait { return :too_old }
   }
 
   moved = child.redated(link.step, link.month) else return :promised
