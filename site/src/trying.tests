@@ -196,3 +196,13 @@ test "with a second class, a blocked start is still traced to the promise that s
   expect tab.texts(css(".why-not .chain b"))
     == ["Juno needs Pia’s place.", "Pia’s move to Robins is promised for November."]
 }
+
+test "the line that traces Ada's move leaves the other children's days readable" {
+  tab = open_tab("/")
+  tab.click("Show me")
+  wait(1s)
+  letters = tab.bounding_boxes(css(".stay .days"))
+  for line in tab.bounding_boxes(css(".connector")) {
+    expect letters.count(days => days.overlaps(line)) == 0
+  }
+}
