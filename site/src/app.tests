@@ -1,5 +1,8 @@
+import json
 import test_tabs { css, open_tab, wait }
 import ./reading { free, has_line, lines_up, ratio }
+import ./rules/fixtures { sep }
+import ./rules/sample { sample_school }
 
 with test_tabs
 
@@ -53,6 +56,24 @@ test "pointing at a name traces that child from room to room" {
   expect lines_up(tab, css(".arriving"), "Finches in January")
   tab.hover("Edit Robins")
   expect tab.count(css(".traced")) == 0
+}
+
+test "day letters stay off the edges between months, where any move may be traced" {
+  var school = sample_school(sep - 1)
+  for at in 0..school.children.size {
+    school.children[at].name = "{school.children[at].name}{" Li".repeat(at % 9)}"
+  }
+
+  tab = open_tab("/")
+  tab.store(:local, "school", json.encode(school))
+  for width in [390, 1280, 1440, 1920] {
+    tab.resize(width, 900)
+    wait(1s)
+    edges = tab.bounding_boxes(css(".months .month")).map(month => month.x)
+    letters = tab.bounding_boxes(css(".stay .days > span"))
+    expect letters.count(box => edges.any(x => box.x < x + 1.0 and x - 1.0 < box.x + box.width))
+      == 0
+  }
 }
 
 test "the page fits a phone, and a preview scrolls to the newcomer's room" {
