@@ -6,6 +6,7 @@
   height: var(--line-height);
   display: flex;
   align-items: end;
+  container-type: inline-size;
 }
 
 @media (prefers-reduced-motion: no-preference) {
@@ -29,7 +30,7 @@
   position: relative;
   display: flex;
   flex: 1;
-  gap: 0.4rem;
+  gap: 0.25rem;
   align-items: baseline;
   justify-content: start;
   min-width: 0;
@@ -43,7 +44,16 @@
 }
 
 .name > :first-child { min-width: min(2.2rem, 100%); overflow: hidden; text-align: left; text-overflow: ellipsis; }
-.days { display: inline-grid; grid-template-columns: repeat(5, 0.95em); font-size: 0.72em; text-align: center; color: var(--muted-foreground); }
+.days { display: inline-grid; grid-template-columns: repeat(5, minmax(0, 0.95em)); min-width: 0; font-size: 0.72em; text-align: center; color: var(--muted-foreground); }
+
+/* A move is traced along a month's edge, so a name takes whole months and its days fit in the next. */
+.stay:not(.brief) .name > :first-child {
+  --month: calc(100cqw / var(--months));
+  flex: none;
+  width: calc-size(max-content, round(up, size + 0.35rem, var(--month)) - 0.35rem);
+  min-width: calc(var(--month) - 0.35rem);
+  max-width: calc(100cqw - var(--month) - 0.35rem);
+}
 
 /* A stay of one month has room for a name alone. */
 .brief .days { display: none; }
