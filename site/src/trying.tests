@@ -1,6 +1,6 @@
 import test_tabs { BrowserTab, css, open_tab, wait }
 import ./app
-import ./reading { enter, free, has_line, open_in_november, ratio, whole_timetable }
+import ./reading { enter, free, has_line, lines_up, open_in_november, ratio, whole_timetable }
 
 with test_tabs
 
@@ -185,6 +185,17 @@ test "an offer, its preview and the accepted year all show the second class" {
 
   tab.click("Undo")
   expect whole_timetable(tab) == before
+}
+
+test "a move is traced through the room that it passes over" {
+  tab = open_with_larks()
+  expect tab.count(css(".passing")) == 0
+  tab.click("Preview")
+
+  // Juno passes over Robins, and Otis over Larks.
+  expect tab.count(css(".passing")) == 2
+  expect lines_up(tab, css("#room-1 .passing"), "Robins in November")
+  expect lines_up(tab, css("#room-2 .passing"), "Larks in October")
 }
 
 test "with a second class, a blocked start is still traced to the promise that stops it" {

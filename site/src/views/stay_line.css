@@ -86,4 +86,5 @@
 }
 
 .arriving { top: -1px; height: calc(var(--baseline) + 1px); }
+.passing { top: -1px; bottom: calc(-1 * var(--figures-height)); }
 .leaving { top: calc(var(--baseline) - 2px); bottom: calc(-1 * var(--figures-height)); }

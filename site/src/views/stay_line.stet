@@ -1,5 +1,6 @@
 // One child's line across the months that they spend in a room.
 import ../rules/calendar { Weekday }
+import ../rules/child { Child }
 import ../rules/school { School }
 import ../rules/stays { Stay }
 import ../state/plan
@@ -10,11 +11,14 @@ import ./move_handle { MoveHandle }
 // The id of the child under the pointer.
 var hovered: Int? = none
 
+fn should_trace(child: Child) -> Bool {
+  plan.school.child(child.id) != child or @hovered == child.id or screen.detail == :child(child.id)
+}
+
 pub view StayLine(school: School, stay: Stay) {
   live room = school.rooms[stay.child.steps[stay.step].room]
   live is_changed = plan.school.child(stay.child.id) != stay.child
-  live is_traced =
-    @is_changed or @hovered == stay.child.id or screen.detail == :child(stay.child.id)
+  live is_traced = should_trace(stay.child)
 
   if @is_traced { <Connectors school={school} stay={stay}/> }
   <div
@@ -67,6 +71,18 @@ view Connectors(school: School, stay: Stay) {
       style.--line="{stay.line}"
       style.--at="{stay.until - school.first_month}"
     ></span>
+  }
+}
+
+// A drop goes on through any room that the move passes over.
+pub view PassingLines(school: School, room: Size) {
+  for child in school.children {
+    if child.steps[0].room >= room { continue }
+    move = child.steps.first_where(step => step.room >= room) else continue
+    is_drawn = school.first_month < move.month < school.end_month() and child.is_enrolled(move.month)
+    if move.room > room and is_drawn and should_trace(child) {
+      <span class="connector passing" style.--at="{move.month - school.first_month}"></span>
+    }
   }
 }
 

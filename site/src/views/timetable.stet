@@ -7,7 +7,7 @@ import ../rules/stays { stays_in }
 import ../state/plan
 import ../state/screen
 import ../words/phrases { age_text, month_name, ratio_text, short_month, signed }
-import ./stay_line { StayLine }
+import ./stay_line { PassingLines, StayLine }
 
 pub view Timetable(school: School) {
   <div class="timetable">
@@ -38,6 +38,7 @@ view RoomBlock(school: School, room: Room, at: Size) {
       <RoomHeading room={room}/>
       <div class="lines" style.--lines="{@line_count}">
         for stay in @stays key stay.child.id { <StayLine school={school} stay={stay}/> }
+        <PassingLines school={school} room={at}/>
         if @stays.is_empty() { <p class="nobody">"Nobody is in this room this year."</p> }
       </div>
     </div>
