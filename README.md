@@ -27,7 +27,7 @@ These are proved for every school. The claims are in site/src/rules, and daily.s
 
 These are only tested.
 
-- That the start is the earliest, that its chain is the shortest and within the house rules' limit, and that a month is blocked only if no path for the newcomer works with any chain. The search is compared with trying every plan on 400 small schools, and with every path under every chain on 1,500 more.
+- That a newcomer's path keeps to the rule for her rooms (below), that the start is the earliest, that its chain is the shortest and within the house rules' limit, and that a month is blocked only if no path for the newcomer works with any chain. The search is compared with trying every plan on 400 small schools, and with every path under every chain on 1,500 more.
 - That a search which is cut short never calls a month blocked. It stops after 400 plans for each room that she could start in. The month is then "unsure", or if a chain was already found, that's offered and may not be the shortest. This happens in a large school whose rooms' ages overlap widely, or that has many classes of each age, where the page can also pause for some seconds as it searches.
 - That a chain undoes whole, and that your own edits don't disturb a promise on the side.
 - The explanations, the list of problems, the other figures, and all that's drawn.
