@@ -62,9 +62,27 @@ pub fn Chain.apply(self, edit school: School, open: Month) -> Bool {
 pub data Change { child: Size, step: Size, from: Month, to: Month }
 
 pub fn Chain.changes(self) -> List<Change> {
+  // The director tells the families from this list, so it has every step that differs in any way.
+  claim every at, child in @before.children {
+    every step, was in child.steps {
+      now = @after.children[at].steps[step]
+      now == was or result.has(Change { child: at, step, from: was.month, to: now.month })
+    }
+  }
+
+  // Nobody is told of a move that the chain doesn't make, or of one move twice.
+  claim every change in result { @makes(change) }
+  claim every later in 0..result.size {
+    every earlier in 0..later { result[earlier] != result[later] }
+  }
+
   var changes: List<Change> = []
   for at, child in @before.children {
+    invariant every listed in changes { listed.child < at }
+
     for step, was in child.steps {
+      invariant every listed in changes { listed.child < at or (listed.child == at and listed.step < step) }
+
       to = @after.children[at].steps[step].month
       if to != was.month {
         changes.push(Change { child: at, step, from: was.month, to })
@@ -73,6 +91,12 @@ pub fn Chain.changes(self) -> List<Change> {
   }
 
   changes
+}
+
+spec fn Chain.makes(self, change: Change) -> Bool {
+  was = @before.children.get(change.child)?.steps.get(change.step) else return false
+  now = @after.children[change.child].steps[change.step]
+  change.from == was.month and change.to == now.month and change.from != change.to
 }
 
 // What a family can count on, whichever chain the director accepts.
@@ -95,4 +119,11 @@ pub proof fn no_family_is_let_down(chain: Chain, at: Size, month: Month) {
 
   // The past stays as it was.
   claim if month < chain.open { now.room_in(month) == was.room_in(month) }
+}
+
+// A family that isn't on the list has nothing to hear.
+pub proof fn no_family_is_surprised(chain: Chain, at: Size) {
+  require at < chain.before.children.size
+  require not chain.changes().any(change => change.child == at)
+  claim chain.after.children[at] == chain.before.children[at]
 }

@@ -12,6 +12,8 @@ pub data Line { lead: Text, detail: Text }
 
 // The newcomer's own year, and then the moves that it depends on.
 pub fn offer_lines(offer: Offer) -> List<Line> {
+  claim result.size == 1 + offer.chain.changes().size and tells_every_move(result, offer.chain)
+
   (plan, child) = (offer.chain.after, offer.newcomer())
   later = child.steps[1..].filter(step => step.month < plan.end_month())
   onward = later.map(step => " Moves to {plan.rooms[step.room].name} in {month_name(step.month)}.")
@@ -27,11 +29,28 @@ pub fn offer_lines(offer: Offer) -> List<Line> {
 
 // A line for each move, in the order in which they make room for each other.
 pub fn chain_lines(chain: Chain, reasons: [Reason]) -> List<Line> {
+  claim result.size == chain.changes().size and tells_every_move(result, chain)
+
   changes = chain.changes().sorted_by(change => reason_at(reasons, change))
   changes.map(change => Line {
     lead: change_text(chain.after, change),
     detail: purpose(reasons[reason_at(reasons, change)], change),
   })
+}
+
+// Each date that differs between the chain's two plans has a line, which says who, where and when.
+spec fn tells_every_move(lines: [Line], chain: Chain) -> Bool {
+  school = chain.before
+  every at, child in school.children {
+    every step, was in child.steps {
+      now = chain.after.children[at].steps[step]
+      (to, from) =
+        (month_from(school.first_month, now.month), month_from(school.first_month, was.month))
+      now == was or any line in lines {
+        line.lead == "{child.name} moves to {school.rooms[was.room].name} in {to}, not {from}."
+      }
+    }
+  }
 }
 
 // A step that was only pushed along has no link of its own, and takes its neighbor's.

@@ -4,6 +4,7 @@ import ../rules/fixtures {
   child_named, date, sample_with_larks, school_of, umas_school, sep, oct, dec, jan, mar,
 }
 import ../rules/offers { Applicant, blockage_for, verdict_for }
+import ../rules/problems { mend_for }
 import ../rules/sample { sample_school }
 import ../rules/school { ChainLength }
 
@@ -113,4 +114,15 @@ test "every caller gets a story, as the sample fills up" (
       expect blockage_lines(blockage)[0].lead.starts_with("Kim needs")
     }
   }
+}
+
+test "a move that's only pushed along by another is told too" {
+  // Ada is too young for Threes until January, by when she was to be in Fours.
+  var school = school_of([child_named("Ada", "2025-06-10", [(sep, 0), (dec, 1), (jan, 2)])])
+  school.rooms[2].from_age = 30
+  mend = mend_for(school, sep) else panic("there's no chain")
+  expect chain_lines(mend.chain, mend.reasons).map(line => line.lead) == [
+    "Ada moves to Threes in January, not December.",
+    "Ada moves to Fours in February, not January.",
+  ]
 }
