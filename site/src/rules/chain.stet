@@ -10,6 +10,7 @@ import ./sessions { first_trouble }
 pub type Chain { pub readonly before: School, pub readonly after: School, pub readonly open: Month }
   claim holds_from(@after, @open)
   claim only_redates(@before, @after, @open)
+  claim is_short_enough(@before, @after)
 
 // Whether the planner may give this step another month. It may never change a start.
 pub fn may_redate(child: Child, at: Size, month: Month, open: Month) -> Bool {
@@ -38,13 +39,22 @@ fn only_redates(before: School, after: School, open: Month) -> Bool {
     }
 }
 
+// A newcomer isn't in `before`, so her own moves don't count.
+fn is_short_enough(before: School, after: School) -> Bool {
+  changes_between(before, after).size <= before.longest_chain
+}
+
 pub fn Chain.checked(before: School, after: School, open: Month) -> Chain? {
-  claim (result is not none) == (holds_from(after, open) and only_redates(before, after, open))
+  claim (result is not none)
+    == (holds_from(after, open)
+      and only_redates(before, after, open)
+      and is_short_enough(before, after))
   claim if result is some(chain) {
     chain.before == before and chain.after == after and chain.open == open
   }
 
   if first_trouble(after, open) is not none or not only_redates(before, after, open) { return none }
+  if not is_short_enough(before, after) { return none }
   Chain { before, after, open }
 }
 
@@ -76,14 +86,22 @@ pub fn Chain.changes(self) -> List<Change> {
     every earlier in 0..later { result[earlier] != result[later] }
   }
 
+  claim result.size <= @before.longest_chain
+
+  changes_between(@before, @after)
+}
+
+fn changes_between(before: School, after: School) -> List<Change> {
   var changes: List<Change> = []
-  for at, child in @before.children {
+  for at, child in before.children {
     invariant every listed in changes { listed.child < at }
 
     for step, was in child.steps {
-      invariant every listed in changes { listed.child < at or (listed.child == at and listed.step < step) }
+      invariant every listed in changes {
+        listed.child < at or (listed.child == at and listed.step < step)
+      }
 
-      to = @after.children[at].steps[step].month
+      to = after.children[at].steps[step].month
       if to != was.month {
         changes.push(Change { child: at, step, from: was.month, to })
       }

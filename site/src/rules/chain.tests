@@ -30,3 +30,10 @@ test "a chain can't make room by dropping a child or enlarging a room" {
   expect Chain.checked(moving_in(dec), school_of([]), sep) is none
   expect Chain.checked(moving_in(dec), school_of(moving_in(dec).children, capacity: 2), sep) is none
 }
+
+test "a chain may be as long as the house rules allow, and no longer" {
+  longest_chain = each(0, 1)
+  before = School { ..moving_in(dec), longest_chain }
+  after = School { ..moving_in(oct), longest_chain }
+  expect (Chain.checked(before, after, sep) is none) == (longest_chain == 0)
+}
