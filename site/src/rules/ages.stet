@@ -37,11 +37,25 @@ pub fn may_move_up(school: School, from: Size, to: Size) -> Bool {
   from < to and school.rooms[from].until_age < school.rooms[to].until_age
 }
 
+// Each move goes to a room that keeps children until they're older. This judges the paths that are
+// made with `may_move_up`, so it mustn't call that.
+pub fn only_moves_up(rooms: [Room], steps: [Step]) -> Bool {
+  every at in 1..steps.size {
+    rooms[steps[at].room].until_age > rooms[steps[at - 1].room].until_age
+  }
+}
+
 // The steps of a child who starts in this room, and goes on through the older ones.
 pub fn usual_path(school: School, born: Date, start: Month, first_room: Size) -> Steps {
+  claim result[0] == Step { month: start, room: first_room }
+  claim only_moves_up(school.rooms, result)
+  claim every step in result { not step.is_promised }
+
   var latest = Step { month: start, room: first_room }
   var steps: List<Step> = [latest]
   for room in first_room + 1..school.rooms.size {
+    invariant steps.last() == latest and only_moves_up(school.rooms, steps)
+
     if not may_move_up(school, latest.room, room) { continue }
     (from, to) = (school.rooms[latest.room], school.rooms[room])
     latest = Step { month: max(usual_move(born, from, to), latest.month + 1), room }

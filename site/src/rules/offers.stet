@@ -1,5 +1,5 @@
 // Whether a new child can start in a given month.
-import ./ages { suits, usual_path, usual_room }
+import ./ages { only_moves_up, suits, usual_path, usual_room }
 import ./calendar { Month }
 import ./chain { Chain }
 import ./child { Birthday, Child, Days, Name }
@@ -18,6 +18,7 @@ pub type Offer {
   pub readonly reasons: List<Reason>,
 }
   claim enrolls(@chain, @applicant, @start)
+  claim only_moves_up(@chain.after.rooms, @chain.after.children[@chain.before.children.size].steps)
 
 // The chain adds just this child, on all of their days, from a month that's still ahead.
 fn enrolls(chain: Chain, applicant: Applicant, start: Month) -> Bool {
@@ -71,6 +72,8 @@ pub fn verdict_for(school: School, applicant: Applicant, start: Month, open: Mon
 
   chain = Chain.checked(school, search.plan_after(links), open) else return :undecided
   if not enrolls(chain, applicant, start) { return :blocked }
+  path = chain.after.children[school.children.size].steps
+  if not only_moves_up(school.rooms, path) { return :undecided }
   :offer(Offer { applicant, start, chain, reasons: reasons_for(search, links) })
 }
 
