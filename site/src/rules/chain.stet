@@ -135,6 +135,14 @@ pub proof fn no_family_is_let_down(chain: Chain, at: Size, month: Month) {
     }
   }
 
+  // A promise stays as it was made, and the planner makes no new one.
+  claim now.steps.size == was.steps.size and every i, step in was.steps {
+    if step.is_promised or now.steps[i].is_promised { now.steps[i] == step }
+  }
+
+  // The child starts when and where they were going to.
+  claim now.steps[0] == was.steps[0]
+
   // The past stays as it was.
   claim if month < chain.open { now.room_in(month) == was.room_in(month) }
 }
