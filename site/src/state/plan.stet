@@ -2,12 +2,12 @@
 import locale
 import storage
 import time
-import extra/undo
 import widgets/toasts
 import ../rules/calendar { Month, month_of }
 import ../rules/chain { Chain }
 import ../rules/child { Child }
 import ../rules/edits { with_child }
+import ../rules/history { History }
 import ../rules/sample { sample_school }
 import ../rules/school { School }
 import ../rules/sessions { first_trouble }
@@ -16,14 +16,11 @@ const overtaken = "The plan has just changed, so that wasn’t done. Have anothe
 
 pub var this_month = month_now()
 
-// A step of the history is a whole school, so a chain can only be undone whole.
-data Version { school: School, made_by: Text }
-
-var history = undo.History<Version>.new(max_steps: 200)
-var latest_change = ""
+var history = History()
 
 // Undoing past another tab's change would erase it.
-live store = storage.slot("school", sample_school(@this_month), on.outside_change: @history.clear())
+live store =
+  storage.slot("school", sample_school(@this_month), on.outside_change: @history = History())
 
 pub live school = @store.value
 pub live is_unreadable = @store.is_unreadable
@@ -45,7 +42,11 @@ pub fn change(after: School, description: Str) {
     true
   })
 
-  if is_current { remember(before, description) } else { toasts.show(overtaken, kind: :error) }
+  if is_current {
+    @history.record(before, description)
+  } else {
+    toasts.show(overtaken, kind: :error)
+  }
 }
 
 pub fn change_child(child: Child, what: Str) {
@@ -56,37 +57,28 @@ pub fn accept(chain: Chain, description: Str) {
   @this_month = month_now()
   open_now = @open
   if @store.change(saved => chain.apply(edit saved, open_now)) {
-    remember(chain.before, description)
+    @history.record(chain.before, description)
     toasts.show("Accepted {description}.")
   } else {
     toasts.show(overtaken, kind: :error)
   }
 }
 
-fn remember(before: School, description: Str) {
-  @history.record(Version { school: before, made_by: @latest_change })
-  @latest_change = description
-}
-
 pub fn undo_change() {
   @store.read_again()
-  var version = Version { school: @school, made_by: @latest_change }
-  if not @history.undo(edit version) { return }
-  toasts.show("Undid {@latest_change}.")
-  return_to(version)
+  description = copy @history.latest_change
+  var restored = copy @school
+  if not @history.undo(edit restored) { return }
+  @store.set(restored)
+  toasts.show("Undid {description}.")
 }
 
 pub fn redo_change() {
   @store.read_again()
-  var version = Version { school: @school, made_by: @latest_change }
-  if not @history.redo(edit version) { return }
-  toasts.show("Redid {version.made_by}.")
-  return_to(version)
-}
-
-fn return_to(version: Version) {
-  @store.set(version.school)
-  @latest_change = version.made_by
+  var restored = copy @school
+  if not @history.redo(edit restored) { return }
+  @store.set(restored)
+  toasts.show("Redid {@history.latest_change}.")
 }
 
 fn month_now() -> Month {
