@@ -71,6 +71,13 @@ pub fn Child.redated(self, at: Size, month: Month) -> Child? {
     }
   }
 
+  // The step gets the month that was asked for, and nothing changes but months.
+  claim if result is some(moved) {
+    moved == Child { ..self, steps: moved.steps } and every i, step in @steps {
+      moved.steps[i] == Step { ..step, month: if i == at { month } else { moved.steps[i].month } }
+    }
+  }
+
   var steps: List<Step> = []
   for i, step in @steps {
     limit = month + i - at

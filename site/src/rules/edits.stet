@@ -7,16 +7,42 @@ import ./school { School }
 
 // Replaces the child who has the same id.
 pub fn with_child(school: School, changed: Child) -> School {
+  claim result == School { ..school, children: result.children }
+  claim result.children.size == school.children.size and every at, child in school.children {
+    result.children[at] == if child.id == changed.id { changed } else { child }
+  }
+
   children = school.children.map(child => if child.id == changed.id { changed } else { child })
   School { ..school, children }
 }
 
 pub fn without_child(school: School, id: Int) -> School {
+  claim result == School { ..school, children: result.children }
+  claim every child in school.children { child.id == id or result.children.has(child) }
+  claim every child in result.children { child.id != id and school.children.has(child) }
+
   School { ..school, children: school.children.filter(child => child.id != id) }
+}
+
+// Only the child's path differs. Every promise is still on it, with its room and month, and there's
+// no new one.
+spec fn keeps_promises(before: Child, after: Child) -> Bool {
+  after == Child { ..before, steps: after.steps }
+    and every step in before.steps {
+      if step.is_promised { after.steps.has(step) }
+    }
+    and every step in after.steps {
+      if step.is_promised { before.steps.has(step) }
+    }
 }
 
 // Plans the child's move into a room, or with no month, takes it off the plan.
 pub fn with_move(child: Child, room: Size, month: Month?) -> Child? {
+  claim if result is some(changed) { keeps_promises(child, changed) }
+  claim if result is some(changed) {
+    changed.steps.first_where(step => step.room == room)?.month == month
+  }
+
   if month is some(chosen) and child.steps.find_where(step => step.room == room) is some(at) {
     return child.redated(at, chosen)
   }
@@ -28,6 +54,11 @@ pub fn with_move(child: Child, room: Size, month: Month?) -> Child? {
 
 // Later moves keep their dates. A room that's newly ahead gets its usual month, if that fits.
 pub fn with_first_room(school: School, child: Child, room: Size) -> Child? {
+  claim if result is some(changed) { keeps_promises(child, changed) }
+  claim if result is some(changed) {
+    changed.steps[0].room == room and changed.steps[0].month == child.steps[0].month
+  }
+
   start = child.steps[0]
   kept = child.steps[1..].filter(step => step.room > room)
   fresh = usual_path(school, child.born, start.month, room).filter(step => {
@@ -35,6 +66,20 @@ pub fn with_first_room(school: School, child: Child, room: Size) -> Child? {
   })
 
   with_steps(child, fresh + kept)
+}
+
+// Makes or releases the promise of the child's move into a room.
+pub fn with_promise(child: Child, room: Size, is_promised: Bool) -> Child {
+  claim result == Child { ..child, steps: result.steps }
+  claim result.steps.size == child.steps.size and every at, was in child.steps {
+    now = result.steps[at]
+    (now.month == was.month and now.room == was.room)
+      and now.is_promised == if was.room == room { is_promised } else { was.is_promised }
+  }
+
+  steps =
+    child.steps.map(step => if step.room == room { Step { ..step, is_promised } } else { step })
+  Child { ..child, steps }
 }
 
 // Returns none if the steps are out of order, or leave out a promise.

@@ -22,3 +22,10 @@ test "a new first room keeps the later moves, and can't swallow a promised one" 
   expect with_first_room(school, ada, 2) is none
   expect with_move(ada, 2, none) is none
 }
+
+test "a promise is made and released for one move alone" {
+  ada = child_named("Ada", "2024-12-10", [(sep, 0), (dec, 1), (mar, 2)])
+  both = with_promise(with_promise(ada, 1, true), 2, true)
+  expect both.steps.map(step => step.is_promised) == [false, true, true]
+  expect with_promise(both, 1, false).steps.map(step => step.is_promised) == [false, false, true]
+}

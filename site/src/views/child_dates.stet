@@ -3,7 +3,7 @@ import widgets/toasts
 import ../rules/ages { is_too_old, is_too_young }
 import ../rules/calendar { Month, age_on, first_of, month_of, months_from }
 import ../rules/child { Child }
-import ../rules/edits { with_child, with_first_room, with_move }
+import ../rules/edits { with_child, with_first_room, with_move, with_promise }
 import ../rules/school { Room }
 import ../rules/sessions { first_trouble }
 import ../state/plan
@@ -66,13 +66,6 @@ view Move(child: Child, room: Room, at: Size) {
     month_choices(max(after + 1, plan.school.first_month), before, @step?.month)
   }
 
-  fn promise(is_promised: Bool) {
-    var changed = copy child
-    position = child.steps.find_where(step => step.room == at) else return
-    changed.steps[position].is_promised = is_promised
-    plan.change_child(changed, "promise")
-  }
-
   <div class="move">
     <label>
       "Moves to {room.name}"
@@ -93,7 +86,7 @@ view Move(child: Child, room: Room, at: Size) {
         aria-label="Promised: move to {room.name}"
         disabled={@step is none}
         checked={@is_promised}
-        on.change={promise(checked)}
+        on.change={plan.change_child(with_promise(child, at, checked), "promise")}
       />
       "Promised"
     </label>
