@@ -4,6 +4,11 @@ import ./school { Room, School }
 
 // Replaces the room that has the same id.
 pub fn with_room(school: School, changed: Room) -> School {
+  claim result == School { ..school, rooms: result.rooms }
+  claim result.rooms.size == school.rooms.size and every at, room in school.rooms {
+    result.rooms[at] == if room.id == changed.id { changed } else { room }
+  }
+
   School {
     ..school,
     rooms: school.rooms.map(room => if room.id == changed.id { changed } else { room }),
@@ -12,6 +17,12 @@ pub fn with_room(school: School, changed: Room) -> School {
 
 // Puts an empty copy of a room after it. Everyone keeps the rooms and dates that they had.
 pub fn with_room_after(school: School, at: Size) -> School {
+  claim result.rooms[..at + 1] + result.rooms[at + 2..] == school.rooms
+  claim keeps_children(school, result)
+  claim every i, child in school.children {
+    every step in child.steps { has_step(result, i, step, school.rooms[step.room]) }
+  }
+
   id = (school.rooms.map(room => room.id).max() else 0) + 1
   var rooms = copy school.rooms
   rooms.insert(at + 1, Room { ..school.rooms[at], id, name: "Room {id}" })
@@ -39,6 +50,17 @@ pub fn objection_to_removing(school: School, at: Size) -> Objection? {
 
 pub fn without_room(school: School, at: Size) -> School {
   require objection_to_removing(school, at) is none
+  claim result.rooms == school.rooms[..at] + school.rooms[at + 1..]
+  claim keeps_children(school, result)
+
+  // The only steps that go are moves into this room that weren't promised.
+  claim every i, child in school.children {
+    every step in child.steps {
+      if step.is_promised or step == child.steps[0] or step.room != at {
+        has_step(result, i, step, school.rooms[step.room])
+      }
+    }
+  }
 
   var rooms = copy school.rooms
   rooms.remove(at)
@@ -52,4 +74,22 @@ pub fn without_room(school: School, at: Size) -> School {
 // A step knows its room by position, so the rooms after a change have new numbers.
 fn renumbered(steps: [Step], after: Size, shift: Int) -> Steps {
   steps.map(step => if step.room > after { Step { ..step, room: step.room + shift } } else { step })
+}
+
+// The same children come on the same days, and none of them has a step that they didn't have.
+spec fn keeps_children(before: School, after: School) -> Bool {
+  after.children.size == before.children.size and every i, child in after.children {
+    child == Child { ..before.children[i], steps: child.steps }
+      and every step in child.steps { has_step(before, i, step, after.rooms[step.room]) }
+  }
+}
+
+// Whether the child joins this very room, wherever it is in the list, in the step's month and with
+// the step's promise.
+spec fn has_step(school: School, child: Size, step: Step, room: Room) -> Bool {
+  any other in school.children[child].steps {
+    other.month == step.month
+      and other.is_promised == step.is_promised
+      and school.rooms[other.room] == room
+  }
 }
