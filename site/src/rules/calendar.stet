@@ -15,7 +15,11 @@ pub table Weekday | label: Str  | short: Str | letter: Str {
 
 pub Weekday is Json
 
-pub fn month_of(date: Date) -> Month { date.year * 12 + date.month - 1 }
+pub fn month_of(date: Date) -> Month {
+  claim first_of(result) == Date { ..date, day: 1 }
+
+  date.year * 12 + date.month - 1
+}
 
 pub fn first_of(month: Month) -> Date { Date { year: month / 12, month: month % 12 + 1, day: 1 } }
 

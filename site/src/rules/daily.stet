@@ -1,7 +1,7 @@
 // What "age, capacity and ratio hold" means, said plainly, one calendar day at a time. None of this
 // runs in the page. The code that does run is proved to agree with it, so keep the two apart.
 import time { Date }
-import ./calendar { Month, Weekday, age_on, falls_on }
+import ./calendar { Month, Weekday, age_on, falls_on, month_of }
 import ./school { School }
 
 pub spec fn holds_on(
@@ -39,5 +39,37 @@ pub spec fn holds_all_month(school: School, room: Size, month: Month) -> Bool {
 pub spec fn holds_from(school: School, from: Month) -> Bool {
   every month in from..school.end_month() {
     every room in 0..school.rooms.size { holds_all_month(school, room, month) }
+  }
+}
+
+// The rules above only judge those who `attend`, so they'd all hold if a slip there lost a child.
+// On any of a child's days in the twelve months, they're counted in just one room, of their age.
+pub proof fn nobody_is_overlooked(
+  school: School,
+  at: Size,
+  date: Date,
+  weekday: Weekday,
+  open: Month,
+) {
+  require at < school.children.size and holds_from(school, open)
+
+  spec child = school.children[at]
+  spec month = month_of(date)
+
+  require open <= month < school.first_month + 12
+  require child.days.has(weekday) and date.weekday() == Int(weekday) + 1
+  require child.steps[0].month <= month and not (child.last_month is some(last) and last < month)
+
+  claim child.room_in(month) is some(room)
+    and room < school.rooms.size
+    and school.rooms[room].from_age <= age_on(child.born, date) < school.rooms[room].until_age
+    and every other in 0..school.rooms.size {
+      child.attends(other, month, weekday) == (other == room)
+    }
+
+  if child.room_in(month) is some(theirs) {
+    prove holds_all_month(school, theirs, month)
+    prove falls_on(date, month, weekday)
+    prove holds_on(school, theirs, month, weekday, date)
   }
 }
