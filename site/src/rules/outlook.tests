@@ -88,3 +88,14 @@ test "the other days that are suggested allow for a second class" {
   expect other_days(school, juno("2026-02-14"), oct, sep)
     == [[:monday, :tuesday], [:monday, :friday]]
 }
+
+test "an unsure month only casts doubt if it's wanted, and sooner than the start" {
+  chances: List<Chance> = [:undecided, :blocked, :works(2), :works(0), :undecided, :blocked]
+  outlook = List.filled_by(6, later => Prospect { month: sep + later, chance: chances[later] })
+  wanted = months_from(sep, mar)
+  expect wanted.map(month => earliest_start(outlook, month)) == [nov, nov, nov, dec, none, none]
+  expect wanted.map(month => earliest_without_moves(outlook, month))
+    == [dec, dec, dec, dec, none, none]
+  expect wanted.map(month => may_miss_a_start(outlook, month))
+    == [true, false, false, false, true, false]
+}

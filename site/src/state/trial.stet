@@ -5,7 +5,7 @@ import unicode
 import ../rules/calendar { Month, Weekday, first_of }
 import ../rules/child { Birthday, Days, Name }
 import ../rules/offers { Applicant, Offer, blockage_for, verdict_for }
-import ../rules/outlook { Prospect, other_days, outlook_for }
+import ../rules/outlook { Prospect, earliest_start, earliest_without_moves, may_miss_a_start, other_days, outlook_for }
 import ../rules/reasons { Blockage }
 import ./plan
 
@@ -44,17 +44,11 @@ pub live outlook: List<Prospect> = if @can_offer and @nameless is some(nameless)
   []
 }
 
-live from_wanted = @outlook.filter(prospect => prospect.month >= @wanted)
-live earliest = @from_wanted.first_where(prospect => prospect.chance is :works(_))?.month
+live earliest = earliest_start(@outlook, @wanted)
 
-pub live chance = @from_wanted.first()?.chance
-
-pub live first_without_moves =
-  @from_wanted.first_where(prospect => prospect.chance is :works(0))?.month
-
-// Whether the search gave up on a month that would have been sooner than the offer.
-pub live is_unsure =
-  @from_wanted.first_where(prospect => prospect.chance != :blocked)?.chance is some(:undecided)
+pub live chance = @outlook.first_where(prospect => prospect.month == @wanted)?.chance
+pub live first_without_moves = earliest_without_moves(@outlook, @wanted)
+pub live is_unsure = may_miss_a_start(@outlook, @wanted)
 
 pub live offer: Offer? = if @applicant is some(applicant)
     and @earliest is some(start)
