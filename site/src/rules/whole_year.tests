@@ -8,8 +8,10 @@ import ./offers { Applicant }
 import ./outlook {
   Chance, earliest_start, earliest_without_moves, may_miss_a_start, other_days, outlook_for,
 }
+import ./problems { mend_for, problems_in }
 import ./school { Band, Room, School }
-import ./year_model { every_vacancy, fewest_moves, holds, near_weeks }
+import ./search { Search }
+import ./year_model { every_plan, every_vacancy, fewest_moves, holds, near_weeks }
 
 test "each month's mark, the earliest start and the other days are those of a plain planner" {
   set_time_limit(300s)
@@ -44,6 +46,56 @@ test "each month's mark, the earliest start and the other days are those of a pl
   expect answers.has(none) and every moves in 0..=3 { answers.has(moves) }
   expect waits.has(none) and every months in 0..=8 { waits.has(months) }
   expect every weeks in 0..=3 { swaps.has(weeks) }
+}
+
+test "a year in trouble is mended if any chain would do it, and by the shortest" {
+  set_time_limit(120s)
+  var answers = Set<Size?>()
+  for seed in 0..80 {
+    (school, open) = troubled_year(seed)
+    fewest = every_plan(school, open).map(plan => plan.moves).min()
+    expect (seed, mend_for(school, open)?.chain.changes().size) == (seed, fewest)
+    expect problems_in(school, open).is_empty() == holds(school, school.children, open)
+    answers.add(fewest)
+  }
+
+  expect answers.has(none) and every moves in 0..=3 { answers.has(moves) }
+}
+
+test "wherever a search is cut short, it gives up or has the full search's answer" {
+  set_time_limit(120s)
+  var cut_short = 0
+  for seed in 0..80 {
+    (school, open) = troubled_year(seed)
+    search = Search { school, open }
+    full = search.run()
+    for budget in 0..12 {
+      outcome = search.run(budget: budget)
+      if outcome == :gave_up and full is :found(_) and budget > 0 { cut_short += 1 }
+      expect outcome == :gave_up or outcome == full
+    }
+  }
+
+  expect cut_short >= 20
+}
+
+// Some moves have been changed by hand, whatever trouble that causes.
+fn troubled_year(seed: Int) -> (School, Month) {
+  Question { school, open, .. } = take random_question(seed)
+  var dice = random.new(seed)
+  var children: List<Child> = []
+  for child in school.children {
+    months = if dice.below(2) == 0 { dice.below(7) - 3 } else { 0 }
+    moved = if child.steps.size > 1 {
+      child.redated(1, child.steps[1].month + months)
+    } else {
+      none
+    }
+
+    children.push(moved else child)
+  }
+
+  (School { ..school, children }, open)
 }
 
 fn chance_of(fewest: Size?) -> Chance { :works(fewest else return :blocked) }
@@ -103,7 +155,7 @@ fn random_rooms(edit dice: random.Rng) -> List<Room> {
 }
 
 // Each move is at about the age when its room begins to suit the child.
-pub fn random_child(school: School, id: Int, edit dice: random.Rng) -> Child {
+fn random_child(school: School, id: Int, edit dice: random.Rng) -> Child {
   var latest = Step { month: school.first_month - 4 + dice.below(14), room: dice.below(7) / 2 }
   birth_month: Month = latest.month - school.rooms[latest.room].from_age - 1 - dice.below(4)
   var steps: List<Step> = [latest]

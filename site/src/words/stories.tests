@@ -1,4 +1,4 @@
-import ../rules/calendar { Month }
+import ../rules/calendar { Month, months_from }
 import ../rules/child { Days }
 import ../rules/fixtures {
   child_named, date, sample_with_larks, school_of, umas_school, sep, oct, dec, jan, mar,
@@ -7,6 +7,7 @@ import ../rules/offers { Applicant, blockage_for, verdict_for }
 import ../rules/problems { mend_for }
 import ../rules/sample { sample_school }
 import ../rules/school { ChainLength }
+import ../rules/whole_year { Question, random_question }
 
 fn juno(born: Str = "2025-08-14") -> Applicant {
   Applicant { name: "Juno", born: date(born), days: [:monday, :thursday] }
@@ -125,4 +126,32 @@ test "a move that's only pushed along by another is told too" {
     "Ada moves to Threes in January, not December.",
     "Ada moves to Fours in February, not January.",
   ]
+}
+
+test "every answer in a small school can be told, and only a real promise is blamed" {
+  set_time_limit(120s)
+  var promises_blamed = 0
+  for seed in 0..150 {
+    Question { school, applicant, open } = take random_question(seed)
+    for start in months_from(open, school.end_month()) {
+      if verdict_for(school, applicant, start, open) is :offer(offer) {
+        expect offer_lines(offer)[0].detail.ends_with("Nobody else’s dates change.")
+          == (offer.chain.after.children[..school.children.size] == school.children)
+      } else if blockage_for(school, applicant, start, open) is some(blockage) {
+        ending = blockage_lines(blockage).last()?.lead else panic("it has no ending")
+        if not ending.contains("is promised") { continue }
+        expect promises_in(school).has(ending)
+        promises_blamed += 1
+      }
+    }
+  }
+
+  expect promises_blamed >= 20
+}
+
+fn promises_in(school: School) -> List<Text> {
+  school.children.flat_map(child => child.steps.filter(step => step.is_promised).map(step => {
+    month = month_from(school.first_month, step.month)
+    "{child.name}’s move to {school.rooms[step.room].name} is promised for {month}."
+  }))
 }
