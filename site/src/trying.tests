@@ -134,6 +134,33 @@ test "an offer isn't applied over a change that this tab hasn't heard of" {
   expect whole_timetable(tab) == whole_timetable(other)
 }
 
+test "an edit, an undo and a redo each leave alone a promise that this tab hasn't heard of" {
+  (tab, other) = (open_tab("/"), open_tab("/", browser: "other"))
+  other.click("Ada in Robins, September to December")
+  other.click("Promised: move to Finches")
+  promised = other.stored(:local, "school")
+
+  tab.click("Accept start and 2 moves")
+  tab.click("Wes in Robins, September to August")
+  tab.click("Thursday")
+  tab.click("Undo")
+  tab.store(:local, "school", promised, is_heard: false)
+  tab.click(each("Remove Wes", "Undo", "Redo"))
+  expect tab.stored(:local, "school") == promised
+  expect whole_timetable(tab) == whole_timetable(other)
+  expect tab.is_disabled("Undo") and tab.is_disabled("Redo")
+}
+
+test "a chain that couldn't be saved still undoes whole" {
+  tab = open_tab("/")
+  before = whole_timetable(tab)
+  tab.set_storage_full(true)
+  tab.click("Accept start and 2 moves")
+  expect has_line(tab, "Juno in Robins, December to August")
+  tab.click("Undo")
+  expect whole_timetable(tab) == before and tab.is_disabled("Undo")
+}
+
 test "a month that has begun isn't offered, even if it began while the offer was showing" {
   tab = open_in_november()
   expect tab.is_disabled("From November") and verdict(tab) == "Yes, from December."
