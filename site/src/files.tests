@@ -1,6 +1,6 @@
 import test_tabs { BrowserTab, css, open_tab }
 import ./app
-import ./reading { free, whole_timetable }
+import ./reading { enter, free, whole_timetable }
 
 with test_tabs
 
@@ -63,4 +63,14 @@ test "the school can be emptied and the sample restored, after asking" {
   tab.click("Restore the sample")
   tab.click("Replace it")
   expect whole_timetable(tab) == before
+}
+
+test "removing all the children keeps what another tab changed while the question was open" {
+  (tab, other) = (open_tab("/"), open_tab("/"))
+  tab.click("File")
+  tab.click("Remove all children")
+  other.click("Edit Robins")
+  enter(other, "Places", "5")
+  tab.click("Remove them")
+  expect tab.count(css(".nobody")) == 4 and free(tab, "Robins in May") == "5 5 5 5 5"
 }

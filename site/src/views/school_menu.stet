@@ -27,7 +27,7 @@ pub view SchoolMenu() {
     <hr/>
     <button
       class="ghost"
-      on.click={replace_school(School { ..plan.school, children: [] }, :cleared)}
+      on.click={remove_children()}
     >
       "Remove all children"
     </button>
@@ -67,9 +67,23 @@ table Replacement | question: Str                        | answer: Str   | descr
 action replace_school(school: School, kind: Replacement) {
   skip if running
 
+  if await confirm(kind) { switch_to(school, kind) }
+}
+
+// The plan is read after the answer, since another tab may change the rooms in the meantime.
+action remove_children() {
+  skip if running
+
+  if await confirm(:cleared) { switch_to(School { ..plan.school, children: [] }, :cleared) }
+}
+
+fn confirm(kind: Replacement) -> Bool {
   menus.close_popover()
   detail = "You can undo this until you close or reload the page."
-  if not await dialog.confirm(kind.question, detail: detail, accept: kind.answer) { return }
+  await dialog.confirm(kind.question, detail: detail, accept: kind.answer)
+}
+
+fn switch_to(school: School, kind: Replacement) {
   plan.change(school, kind.description)
   screen.show_tab(:trial)
 }
