@@ -97,10 +97,6 @@ fn changes_between(before: School, after: School) -> List<Change> {
     invariant every listed in changes { listed.child < at }
 
     for step, was in child.steps {
-      invariant every listed in changes {
-        listed.child < at or (listed.child == at and listed.step < step)
-      }
-
       to = after.children[at].steps[step].month
       if to != was.month {
         changes.push(Change { child: at, step, from: was.month, to })

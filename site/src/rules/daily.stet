@@ -67,9 +67,5 @@ pub proof fn nobody_is_overlooked(
       child.attends(other, month, weekday) == (other == room)
     }
 
-  if child.room_in(month) is some(theirs) {
-    prove holds_all_month(school, theirs, month)
-    prove falls_on(date, month, weekday)
-    prove holds_on(school, theirs, month, weekday, date)
-  }
+  if child.room_in(month) is some(theirs) { prove holds_all_month(school, theirs, month) }
 }
