@@ -131,6 +131,12 @@ pub proof fn no_family_is_let_down(chain: Chain, at: Size, month: Month) {
     }
   }
 
+  // The school stays the same, and so do the child's details and rooms.
+  claim chain.after == School { ..chain.before, children: chain.after.children }
+  claim now == Child { ..was, steps: now.steps }
+  claim now.steps.size == was.steps.size
+    and every i, step in was.steps { now.steps[i].room == step.room }
+
   // A promise stays as it was made, and the planner makes no new one.
   claim now.steps.size == was.steps.size and every i, step in was.steps {
     if step.is_promised or now.steps[i].is_promised { now.steps[i] == step }

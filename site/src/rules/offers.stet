@@ -31,6 +31,20 @@ fn enrolls(chain: Chain, applicant: Applicant, start: Month) -> Bool {
 
 pub fn Offer.newcomer(self) -> Child { @chain.after.children[@chain.before.children.size] }
 
+// This doesn't use `enrolls` or `only_moves_up`, so a slip in either check breaks it.
+pub proof fn a_family_gets_what_it_asked_for(offer: Offer) {
+  spec school = offer.chain.before
+  spec child = offer.newcomer()
+  claim offer.chain.after.children[school.children.size..] == [child]
+  claim Applicant { name: child.name, born: child.born, days: child.days } == offer.applicant
+  claim offer.chain.open <= offer.start < school.first_month + 12
+  claim every month: Month { child.is_enrolled(month) == (month >= offer.start) }
+  claim every at in 1..child.steps.size {
+    (left, joined) = (child.steps[at - 1].room, child.steps[at].room)
+    left < joined and school.rooms[left].until_age < school.rooms[joined].until_age
+  }
+}
+
 pub type Verdict = offer(Offer) | blocked | undecided
 
 pub fn verdict_for(school: School, applicant: Applicant, start: Month, open: Month) -> Verdict {

@@ -80,9 +80,11 @@ pub data Vacancies { moves: Size, days: List<List<List<Weekday>>> }
 pub fn every_vacancy(school: School, born: Birthday, open: Month) -> List<Vacancies> {
   every_plan(school, open).map(plan => Vacancies {
     moves: plan.moves,
-    days: months_from(open, school.first_month + 12).map(
-      month => List.filled_by(school.rooms.size, room => free_days(school, plan, born, Step { month, room }))
-    ),
+    days: months_from(open, school.first_month + 12)
+      .map(month => List.filled_by(school.rooms.size, room => free_days(school, plan, born, Step {
+        month,
+        room,
+      }))),
   })
 }
 
@@ -96,7 +98,10 @@ fn free_days(school: School, plan: Plan, born: Birthday, step: Step) -> List<Wee
 pub fn fewest_moves(school: School, vacancies: [Vacancies], week: [Weekday], later: Size) -> Size? {
   vacancies
     .filter_map(free => {
-      has_path = any room in 0..school.rooms.size { can_go_on(school, free.days[later..], week, room) }
+      has_path = any room in 0..school.rooms.size {
+        can_go_on(school, free.days[later..], week, room)
+      }
+
       if has_path { some(free.moves) } else { none }
     })
     .min()

@@ -5,7 +5,9 @@ import unicode
 import ../rules/calendar { Month, Weekday, first_of }
 import ../rules/child { Birthday, Days, Name }
 import ../rules/offers { Applicant, Offer, blockage_for, verdict_for }
-import ../rules/outlook { Prospect, earliest_start, earliest_without_moves, may_miss_a_start, other_days, outlook_for }
+import ../rules/outlook {
+  Prospect, earliest_start, earliest_without_moves, may_miss_a_start, other_days, outlook_for,
+}
 import ../rules/reasons { Blockage }
 import ./plan
 

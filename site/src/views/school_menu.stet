@@ -25,12 +25,7 @@ pub view SchoolMenu() {
     </uploads.FileButton>
     <button class="ghost" on.click={print()}>"Print"</button>
     <hr/>
-    <button
-      class="ghost"
-      on.click={remove_children()}
-    >
-      "Remove all children"
-    </button>
+    <button class="ghost" on.click={remove_children()}>"Remove all children"</button>
     <button class="ghost" on.click={replace_school(sample_school(plan.this_month), :sample)}>
       "Restore the sample"
     </button>
