@@ -17,21 +17,35 @@ To see it think, click Ben, untick his promise, and go back to Juno.
 
 ## The rules it keeps
 
-These are proved for every school. The claims are in site/src/rules, and daily.stet says what "holds" means.
+These are proved for every school. The claims are in site/src/rules and words/stories.stet, and daily.stet says what "holds" means.
 
-- In the plan behind every offer and every suggested chain, age, capacity and ratio hold in every room on every weekday, from the first month that hasn't begun to the year's end. The ratio is the youngest child's on that day. The check is exact, so it never reports trouble in a year that has none.
-- An offer adds just the child who was asked about, on all of their days, in a month of the year that's still ahead.
-- A chain changes nothing else but the months of moves. It never changes a promised date, a start, a month that has begun, or any child's days of care.
+**Offers and chains.** The search itself isn't proved. Its answer is checked on every call, and what's proved is that no offer or chain can be made that breaks these rules.
+
+- In the plan behind every offer and every suggested chain, age, capacity and ratio hold in every room on every weekday, from the first month that hasn't begun to the year's end. Each child is counted in just one room on each of their days, and the ratio is the youngest child's on that day. The check is exact, so it never reports trouble in a year that has none.
+- An offer adds just the child who was asked about, on all of their days, in a month of the year that's still ahead. Each of their moves goes to a later room with a higher "until" age.
+- A chain changes nothing else but the months of moves, and no more of those than the house rules allow. It never changes a promised date, a start, a month that has begun, or any child's days of care.
+
+**Telling, accepting and undoing.**
+
+- The moves listed for a chain are just the dates that it changes. Each has one line, with the child, the room and both months. The months' names, and the reason given after each move, are only tested.
+- The start that's chosen is the first month, from the one asked for, that the search found to work. It counts as certain, as in "Not until December", just when the search called each month on the way blocked.
 - A chain applies whole, or not at all if the plan has changed since it was worked out.
-- The count of free places is negative on each day that's reported as over capacity or ratio, and never on a day that holds. The months worked out for a child's line are just those that they spend in the room.
+- Once a chain is recorded in the history, one Undo gives back exactly the plan from before it, and one Redo the plan after it.
+
+**Your own edits.**
+
+- Changing a child's start, first room or a move keeps each of their promises, and makes no new one, or else it's refused. Ticking or unticking a promise changes that tick alone. Changing or removing a child changes nobody else.
+- Changing a room changes no child. Adding or removing one keeps every start and every promise, in the same room and month. The only moves that go are unpromised ones into the room that's removed.
+
+**Figures.** The count of free places is negative on each day that's reported as over capacity or ratio, and never on a day that holds. The months worked out for a child's line are just those that they spend in the room.
 
 These are only tested.
 
-- That a newcomer's path keeps to the rule for her rooms (below), that the start is the earliest, that its chain is the shortest and within the house rules' limit, and that a month is blocked only if no path for the newcomer works with any chain. The search is compared with trying every plan on 400 small schools, and with every path under every chain on 1,500 more.
+- That the search finds a start where there is one, and by the shortest chain. So it's only tested that "blocked" means no path works with any chain, and that no earlier start exists. A plain planner, which tries every path under every chain, is compared with it on 100 small schools, over up to twelve open months and all five weekdays. That covers each month's mark, the earliest start and the other days suggested, and 18 of them are read back from the page. One month's verdict is compared on 1,500 more schools, and the mending of trouble on 480.
 - That a search which is cut short never calls a month blocked. It stops after 400 plans for each room that she could start in. The month is then "unsure", or if a chain was already found, that's offered and may not be the shortest. This happens in a large school whose rooms' ages overlap widely, or that has many classes of each age, where the page can also pause for some seconds as it searches.
-- That a chain undoes whole, and that your own edits don't disturb a promise on the side.
+- That the controls pass the right values to the proved rules, record each change as one step, and save the result. sittings.tests mixes edits, chains, Undo and Redo, and checks what's saved after each. Also that Undo goes back through as many as 200 steps in order, that a fair edit isn't refused, and adding a child by hand.
 - The explanations, the list of problems, the other figures, and all that's drawn.
-- Which month it is today, saving, files, and two tabs at once.
+- Which month it is today, saving, files, two tabs at once, and that the page doesn't panic.
 
 ## Where the brief was silent
 
@@ -40,6 +54,7 @@ These are only tested.
 - Nothing after the year's twelve months is checked, and a chain may hold a move back until just after them. To look further, move the year on.
 - A newcomer may start in any room that suits her age. Each of her own moves may go to any later room whose "until" age is higher than that of the room she leaves, passing over those between. She takes the path that moves the fewest other children, and keeps to the first class of each age unless another path moves fewer. If she's blocked, "Why not" follows a path through a second class where that gets further into the year.
 - A chain has at most three moves unless you change that, and the newcomer's own moves don't count. It only re-dates moves that are already planned, so enrolled children keep their rooms, and a new room stays empty until you plan someone into it or a newcomer takes it.
+- A promise fixes the room and month of a move. It doesn't stop you from removing the child, or giving them a last month before it.
 - Rooms run from youngest to oldest, nobody moves down, and an older child never needs a stricter ratio.
 - "Places free" is at the day's present ratio, so a younger child may not fit them. An empty room is counted at the youngest age that it takes.
 
