@@ -115,3 +115,24 @@ test "an enrolled child goes into their usual room, even if it's full" {
     and has_line(tab, "Sol in Finches, April to August")
   expect free(tab, "Robins in October") == "1 0 1 −1 2"
 }
+
+test "a last month can't cut off a promised move, until that's unticked" {
+  tab = open_tab("/")
+  tab.click("Ben in Finches, September to December")
+  tab.type("Last month", "December 2027")
+  expect has_line(tab, "Ben in Owls, January to August")
+  expect tab.is_visible("That would disturb a promised move.") and tab.value("Last month") == ""
+
+  tab.type("Last month", "January 2028")
+  expect has_line(tab, "Ben in Owls, January")
+  tab.click("Promised: move to Owls")
+  tab.type("Last month", "December 2027")
+  expect not has_line(tab, "Ben in Owls, January")
+}
+
+test "a move that comes after a child's last month can't be promised" {
+  tab = open_tab("/")
+  tab.click("Ada in Robins, September to December")
+  tab.type("Last month", "January 2028")
+  expect tab.is_enabled("Promised: move to Finches") and tab.is_disabled("Promised: move to Owls")
+}
