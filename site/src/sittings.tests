@@ -59,6 +59,9 @@ test "nothing disturbs a promise on the side, and each deed is one step to undo"
       }
 
       expect after == versions[at]
+      expect after.children.all(child => {
+        child.steps.all(step => not step.is_promised or child.room_in(step.month) == step.room)
+      })
     }
 
     for earlier in reverse versions[..at] {

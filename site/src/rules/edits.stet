@@ -28,12 +28,23 @@ pub fn without_child(school: School, id: Int) -> School {
 // no new one.
 spec fn keeps_promises(before: Child, after: Child) -> Bool {
   after == Child { ..before, steps: after.steps }
+    and honors_promises(before, after)
     and every step in before.steps {
       if step.is_promised { after.steps.has(step) }
     }
     and every step in after.steps {
       if step.is_promised { before.steps.has(step) }
     }
+}
+
+// A promise isn't kept just by being written down. If the child was going to be there for it,
+// they're still in that room in that month.
+spec fn honors_promises(before: Child, after: Child) -> Bool {
+  every step in before.steps {
+    if step.is_promised and before.is_enrolled(step.month) {
+      after.room_in(step.month) == step.room
+    }
+  }
 }
 
 // Plans the child's move into a room, or with no month, takes it off the plan.
@@ -66,6 +77,13 @@ pub fn with_first_room(school: School, child: Child, room: Size) -> Child? {
   })
 
   with_steps(child, fresh + kept)
+}
+
+pub fn with_last_month(child: Child, last_month: Month?) -> Child? {
+  spec wanted = Child { ..child, last_month }
+  claim result == if honors_promises(child, wanted) { some(wanted) } else { none }
+
+  Child { ..child, last_month }
 }
 
 // Makes or releases the promise of the child's move into a room.

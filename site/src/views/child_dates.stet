@@ -3,7 +3,7 @@ import widgets/toasts
 import ../rules/ages { is_too_old, is_too_young }
 import ../rules/calendar { Month, age_on, first_of, month_of, months_from }
 import ../rules/child { Child }
-import ../rules/edits { with_child, with_first_room, with_move, with_promise }
+import ../rules/edits { with_child, with_first_room, with_last_month, with_move, with_promise }
 import ../rules/school { Room }
 import ../rules/sessions { first_trouble }
 import ../state/plan
@@ -116,10 +116,7 @@ view LastMonth(child: Child) {
 
   <label>
     "Last month"
-    <select
-      value={child.last_month}
-      on.change={save(Child { ..child, last_month: value }, "last month")}
-    >
+    <select value={child.last_month} on.change={save(with_last_month(child, value), "last month")}>
       <option value="">"Not set"</option>
       for month in month_choices(@first, month_of(child.born) + @oldest + 1, child.last_month) {
         <option value="{month}">{month_and_year(month)}</option>
