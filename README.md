@@ -34,7 +34,7 @@ These are proved for every school. The claims are in site/src/rules and words/st
 
 **Your own edits.**
 
-- Changing a child's start, first room or a move keeps each of their promises, and makes no new one, or else it's refused. Ticking or unticking a promise changes that tick alone. Changing or removing a child changes nobody else.
+- Changing a child's start, first room, last month or a move keeps each of their promises, and makes no new one, or else it's refused. Ticking or unticking a promise changes that tick alone. Changing or removing a child changes nobody else.
 - Changing a room changes no child. Adding or removing one keeps every start and every promise, in the same room and month. The only moves that go are unpromised ones into the room that's removed.
 
 **Figures.** The count of free places is negative on each day that's reported as over capacity or ratio, and never on a day that holds. The months worked out for a child's line are just those that they spend in the room.
@@ -54,7 +54,7 @@ These are only tested.
 - Nothing after the year's twelve months is checked, and a chain may hold a move back until just after them. To look further, move the year on.
 - A newcomer may start in any room that suits her age. Each of her own moves may go to any later room whose "until" age is higher than that of the room she leaves, passing over those between. She takes the path that moves the fewest other children, and keeps to the first class of each age unless another path moves fewer. If she's blocked, "Why not" follows a path through a second class where that gets further into the year.
 - A chain has at most three moves unless you change that, and the newcomer's own moves don't count. It only re-dates moves that are already planned, so enrolled children keep their rooms, and a new room stays empty until you plan someone into it or a newcomer takes it.
-- A promise fixes the room and month of a move. It doesn't stop you from removing the child, or giving them a last month before it.
+- A promise fixes the room and month of a move. To give the child a last month before it, untick it first. A move after their last month can't be promised. A promise doesn't stop you from removing the child.
 - Rooms run from youngest to oldest, nobody moves down, and an older child never needs a stricter ratio.
 - "Places free" is at the day's present ratio, so a younger child may not fit them. An empty room is counted at the youngest age that it takes.
 

@@ -113,7 +113,10 @@ fn perform(
     :promise => {
       step = child.steps[1 + dice.below(child.steps.size - 1)]
       open_child(tab, child)
-      tab.click("Promised: move to {school.rooms[step.room].name}")
+      tick = "Promised: move to {school.rooms[step.room].name}"
+      expect tab.is_enabled(tick) == child.is_enrolled(step.month)
+      if tab.is_disabled(tick) { return promises }
+      tab.click(tick)
       promise = Promise { child: child.id, room: school.rooms[step.room].id, month: step.month }
       if step.is_promised { promises.swap_remove(promise) } else { promises.add(promise) }
     }

@@ -83,7 +83,11 @@ pub fn with_last_month(child: Child, last_month: Month?) -> Child? {
   spec wanted = Child { ..child, last_month }
   claim result == if honors_promises(child, wanted) { some(wanted) } else { none }
 
-  Child { ..child, last_month }
+  changed = Child { ..child, last_month }
+  cuts_off_a_promise = child.steps.any(
+    step => step.is_promised and child.is_enrolled(step.month) and not changed.is_enrolled(step.month)
+  )
+  if cuts_off_a_promise { none } else { changed }
 }
 
 // Makes or releases the promise of the child's move into a room.

@@ -59,6 +59,7 @@ view Start(child: Child) {
 view Move(child: Child, room: Room, at: Size) {
   live step = child.steps.first_where(step => step.room == at)
   live is_promised = @step?.is_promised else false
+  live will_happen = @step is some(planned) and child.is_enrolled(planned.month)
   live months = {
     after = child.steps.last_where(step => step.room < at)?.month else child.steps[0].month
     before = child.steps.first_where(step => step.room > at)?.month
@@ -84,7 +85,7 @@ view Move(child: Child, room: Room, at: Size) {
       <input
         type="checkbox"
         aria-label="Promised: move to {room.name}"
-        disabled={@step is none}
+        disabled={not @will_happen and not @is_promised}
         checked={@is_promised}
         on.change={plan.change_child(with_promise(child, at, checked), "promise")}
       />
