@@ -1,5 +1,5 @@
 import ../rules/calendar { Month, months_from }
-import ../rules/child { Days }
+import ../rules/child { Child, Days }
 import ../rules/fixtures {
   child_named, date, sample_with_larks, school_of, umas_school, sep, oct, dec, jan, mar,
 }
@@ -154,4 +154,13 @@ fn promises_in(school: School) -> List<Text> {
     month = month_from(school.first_month, step.month)
     "{child.name}’s move to {school.rooms[step.room].name} is promised for {month}."
   }))
+}
+
+test "a family isn't told of a move that would come after their child has left" {
+  ada = Child { ..child_named("Ada", "2023-10-10", [(sep, 1), (dec, 2)]), last_month: jan }
+  :offer(offer) =
+    verdict_for(school_of([ada]), juno(born: "2023-01-14"), oct, sep) else panic("there's no offer")
+  expect told(chain_lines(offer.chain, offer.reasons)) == [
+    "Ada leaves without the move to Fours that was planned for December. That makes room for Juno in Fours on Thursdays.",
+  ]
 }
