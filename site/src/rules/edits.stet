@@ -85,7 +85,9 @@ pub fn with_last_month(child: Child, last_month: Month?) -> Child? {
 
   changed = Child { ..child, last_month }
   cuts_off_a_promise = child.steps.any(
-    step => step.is_promised and child.is_enrolled(step.month) and not changed.is_enrolled(step.month)
+    step => step.is_promised
+      and child.is_enrolled(step.month)
+      and not changed.is_enrolled(step.month)
   )
   if cuts_off_a_promise { none } else { changed }
 }
