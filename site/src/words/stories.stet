@@ -39,6 +39,7 @@ pub fn chain_lines(chain: Chain, reasons: [Reason]) -> List<Line> {
 }
 
 // Each date that differs between the chain's two plans has a line, which says who, where and when.
+// It only says that a child moves to a room if they really are in it that month.
 spec fn tells_every_move(lines: [Line], chain: Chain) -> Bool {
   school = chain.before
   every at, child in school.children {
@@ -46,8 +47,13 @@ spec fn tells_every_move(lines: [Line], chain: Chain) -> Bool {
       now = chain.after.children[at].steps[step]
       (to, from) =
         (month_from(school.first_month, now.month), month_from(school.first_month, was.month))
+      (name, room) = (child.name, school.rooms[was.room].name)
       now == was or any line in lines {
-        line.lead == "{child.name} moves to {school.rooms[was.room].name} in {to}, not {from}."
+        if chain.after.children[at].room_in(now.month) == was.room {
+          line.lead == "{name} moves to {room} in {to}, not {from}."
+        } else {
+          line.lead == "{name} leaves without the move to {room} that was planned for {from}."
+        }
       }
     }
   }
