@@ -27,7 +27,7 @@ These are proved for every school. The claims are in site/src/rules and words/st
 
 **Telling, accepting and undoing.**
 
-- The moves listed for a chain are just the dates that it changes. Each has one line, with the child, the room and both months. The months' names, and the reason given after each move, are only tested.
+- The moves listed for a chain are just the dates that it changes. Each has one line, with the child, the room and both months, or else says that the child leaves without that move, if it now falls after their last month. The months' names, and the reason given after each move, are only tested.
 - The start that's chosen is the first month, from the one asked for, that the search found to work. It counts as certain, as in "Not until December", just when the search called each month on the way blocked.
 - A chain applies whole, or not at all if the plan has changed since it was worked out.
 - Once a chain is recorded in the history, one Undo gives back exactly the plan from before it, and one Redo the plan after it.

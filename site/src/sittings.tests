@@ -196,7 +196,14 @@ fn accept_a_chain(tab: BrowserTab, before: School, name: Str) {
       now = after.children[at].steps[step]
       if now == was { continue }
       (to, from) = (month_from(sep, now.month), month_from(sep, was.month))
-      moves.push("{child.name} moves to {before.rooms[was.room].name} in {to}, not {from}.")
+      room = before.rooms[was.room].name
+      moves.push(
+        if child.last_month is some(last) and last < now.month {
+          "{child.name} leaves without the move to {room} that was planned for {from}."
+        } else {
+          "{child.name} moves to {room} in {to}, not {from}."
+        }
+      )
     }
   }
 

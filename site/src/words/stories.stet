@@ -38,24 +38,27 @@ pub fn chain_lines(chain: Chain, reasons: [Reason]) -> List<Line> {
   })
 }
 
-// Each date that differs between the chain's two plans has a line, which says who, where and when.
-// It only says that a child moves to a room if they really are in it that month.
+// Each date that differs between the chain's two plans has a line.
 spec fn tells_every_move(lines: [Line], chain: Chain) -> Bool {
-  school = chain.before
-  every at, child in school.children {
+  every at, child in chain.before.children {
     every step, was in child.steps {
       now = chain.after.children[at].steps[step]
-      (to, from) =
-        (month_from(school.first_month, now.month), month_from(school.first_month, was.month))
-      (name, room) = (child.name, school.rooms[was.room].name)
-      now == was or any line in lines {
-        if chain.after.children[at].room_in(now.month) == was.room {
-          line.lead == "{name} moves to {room} in {to}, not {from}."
-        } else {
-          line.lead == "{name} leaves without the move to {room} that was planned for {from}."
-        }
-      }
+      change = Change { child: at, step, from: was.month, to: now.month }
+      now == was or any line in lines { tells(line.lead, chain.after, change) }
     }
+  }
+}
+
+// It says who, where and when, and only says that a child moves if they really do.
+spec fn tells(lead: Str, plan: School, change: Change) -> Bool {
+  child = plan.children[change.child]
+  room = child.steps[change.step].room
+  (who, place) = (child.name, plan.rooms[room].name)
+  (to, from) = (month_from(plan.first_month, change.to), month_from(plan.first_month, change.from))
+  if child.room_in(change.to) == room {
+    lead == "{who} moves to {place} in {to}, not {from}."
+  } else {
+    lead == "{who} leaves without the move to {place} that was planned for {from}."
   }
 }
 
@@ -69,10 +72,17 @@ fn reason_at(reasons: [Reason], change: Change) -> Size {
 }
 
 fn change_text(plan: School, change: Change) -> Text {
+  require plan.children[change.child].steps[change.step].month == change.to
+  claim tells(result, plan, change)
+
   child = plan.children[change.child]
   room = plan.rooms[child.steps[change.step].room]
   (to, from) = (month_from(plan.first_month, change.to), month_from(plan.first_month, change.from))
-  "{child.name} moves to {room.name} in {to}, not {from}."
+  if child.is_enrolled(change.to) {
+    "{child.name} moves to {room.name} in {to}, not {from}."
+  } else {
+    "{child.name} leaves without the move to {room.name} that was planned for {from}."
+  }
 }
 
 fn purpose(reason: Reason, change: Change) -> Text {
