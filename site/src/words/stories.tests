@@ -164,3 +164,14 @@ test "a family isn't told of a move that would come after their child has left" 
     "Ada leaves without the move to Fours that was planned for December. That makes room for Juno in Fours on Thursdays.",
   ]
 }
+
+test "a child who moved up to make room isn't blamed for the newcomer's age" {
+  // Ada could go up to Fours at once, but Juno outgrows it in June.
+  ada = child_named("Ada", "2024-03-10", [(sep, 1), (sep + 11, 2)], days: [:monday])
+  var school = school_of([ada])
+  school.rooms[2].capacity = 2
+  school.rooms[2].until_age = 56
+  expect why_not(school, juno(born: "2023-10-14"), oct)
+      .filter(line => line.contains("would be too old"))
+    == ["Juno needs another room. Juno would be too old for Fours in June."]
+}
