@@ -1,4 +1,5 @@
 // Why each link of a chain is needed, and where a chain that doesn't work comes to a stop.
+import ./ages { suits }
 import ./calendar { Month }
 import ./child { Child }
 import ./school { School }
@@ -15,13 +16,23 @@ pub fn reasons_for(search: Search, links: [Link]) -> List<Reason> {
     Reason {
       plan: search.plan_after(links[..at]),
       trouble: link.trouble,
-      claimant: claimant_of(search, links[..at], link.trouble.session),
+      claimant: claimant_of(search, links[..at], link.trouble),
       link,
     }
   })
 }
 
-fn claimant_of(search: Search, links: [Link], session: Session) -> Size? {
+fn claimant_of(search: Search, links: [Link], trouble: Trouble) -> Size? {
+  // Nobody is blamed for a day that they don't come, or for somebody else's age.
+  claim if result is some(at) {
+    child = search.child_after(at, links)
+    trouble.session.has(child)
+      and if trouble.is_about_age() {
+        not suits(child, search.school.rooms[trouble.session.room], trouble.session.month)
+      }
+  }
+
+  session = trouble.session
   if cause_of(search, links, session) is some(at) { return links[at].child }
   newcomer = try search.newcomer
   if session.has(search.child_after(newcomer, links)) { newcomer } else { none }
@@ -69,7 +80,7 @@ pub fn blockage_of(search: Search) -> Blockage {
       plan,
     }
 
-    claimant = claimant_of(search, links, trouble.session)
+    claimant = claimant_of(search, links, trouble)
     nearest = nearest_way_out(search, plan, trouble, claimant)
     var ending = Ending.nobody_can_move
     if nearest is some(link) {
