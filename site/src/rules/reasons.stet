@@ -32,17 +32,17 @@ fn claimant_of(search: Search, links: [Link], trouble: Trouble) -> Size? {
       }
   }
 
-  session = trouble.session
-  if cause_of(search, links, session) is some(at) { return links[at].child }
+  if cause_of(search, links, trouble) is some(at) { return links[at].child }
   newcomer = try search.newcomer
-  if session.has(search.child_after(newcomer, links)) { newcomer } else { none }
+  if trouble.involves(search.child_after(newcomer, links), search.school) { newcomer } else { none }
 }
 
-// The position of the latest link that brought into the session someone who's still there.
-fn cause_of(search: Search, links: [Link], session: Session) -> Size? {
+// The position of the latest link that brought into the session someone whom the trouble involves.
+fn cause_of(search: Search, links: [Link], trouble: Trouble) -> Size? {
   for at, link in reverse links {
-    was_there = session.has(search.child_after(link.child, links[..at]))
-    if not was_there and session.has(search.child_after(link.child, links)) { return at }
+    was_there = trouble.session.has(search.child_after(link.child, links[..at]))
+    is_involved = trouble.involves(search.child_after(link.child, links), search.school)
+    if not was_there and is_involved { return at }
   }
 
   none
@@ -92,7 +92,7 @@ pub fn blockage_of(search: Search) -> Blockage {
       ending = :hindered(link, hindrance)
     }
 
-    earlier = causes(search, links, cause_of(search, links, trouble.session))
+    earlier = causes(search, links, cause_of(search, links, trouble))
     return Blockage {
       reasons: earlier + [Reason { plan, trouble, claimant, link: nearest }],
       ending,
@@ -105,7 +105,7 @@ pub fn blockage_of(search: Search) -> Blockage {
 // out.
 fn causes(search: Search, links: [Link], last: Size?) -> List<Reason> {
   at = last else return []
-  earlier = causes(search, links, cause_of(search, links[..at], links[at].trouble.session))
+  earlier = causes(search, links, cause_of(search, links[..at], links[at].trouble))
   earlier + [reasons_for(search, links)[at]]
 }
 

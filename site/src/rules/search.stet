@@ -4,7 +4,7 @@
 // Adding a child to a session never helps it. So any plan that works takes somebody out of the
 // earliest session that's in trouble, by moving them up sooner or moving them in later. The search
 // tries each of those, and goes on from whichever plan has disturbed the fewest families.
-import ./ages { is_too_old, is_too_young, suits }
+import ./ages { is_too_old, is_too_young }
 import ./calendar { Month }
 import ./chain { may_become, may_redate }
 import ./child { Child }
@@ -82,8 +82,7 @@ pub fn ways_out(plan: School, trouble: Trouble) -> List<Link> {
   session = trouble.session
   var links: List<Link> = []
   for at, child in plan.children {
-    if not session.has(child) { continue }
-    if trouble.is_about_age() and suits(child, plan.rooms[session.room], session.month) { continue }
+    if not trouble.involves(child, plan) { continue }
     step = child.step_in(session.month) else panic("a child who attends is enrolled")
     if step + 1 < child.steps.size {
       links.push(Link { trouble, child: at, step: step + 1, month: session.month })

@@ -1,6 +1,7 @@
 // Counts heads and finds trouble. The same children come on all of a month's Thursdays, so it's
 // enough to look at the first of them, when they're youngest, and the last, when they're oldest.
 import time { Date }
+import ./ages { suits }
 import ./calendar { Month, Weekday, age_on, falls_on, first_date, last_date }
 import ./child { Child }
 import ./daily { holds_all_month, holds_from, holds_on }
@@ -14,6 +15,12 @@ pub type Fault = too_young | too_old | over_capacity | over_ratio
 pub data Trouble { session: Session, fault: Fault }
 
 pub fn Trouble.is_about_age(self) -> Bool { @fault is :too_young | :too_old }
+
+// Everyone present adds to a crowd, but trouble with ages involves only those of the wrong age.
+pub fn Trouble.involves(self, child: Child, school: School) -> Bool {
+  @session.has(child)
+    and not (@is_about_age() and suits(child, school.rooms[@session.room], @session.month))
+}
 
 pub fn Session.has(self, child: Child) -> Bool { child.attends(@room, @month, @weekday) }
 
