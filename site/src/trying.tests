@@ -244,3 +244,14 @@ test "the line that traces Ada's move leaves the other children's days readable"
     expect letters.count(days => days.overlaps(line)) == 0
   }
 }
+
+test "a chain says which of two children with one name it moves" {
+  tab = open_tab("/")
+  tab.click("Felix in Robins, September to January")
+  enter(tab, "Name", "Ada")
+  tab.click(css("#back"))
+  expect tab.texts(css(".offer .chain b"))[1..] == [
+    "Ada (born Dec 22, 2024) moves to Finches in December, not January.",
+    "Cleo moves to Owls in December, not February.",
+  ]
+}
