@@ -80,7 +80,7 @@ test "wherever a search is cut short, it gives up or has the full search's answe
 }
 
 // Some moves have been changed by hand, whatever trouble that causes.
-fn troubled_year(seed: Int) -> (School, Month) {
+pub fn troubled_year(seed: Int) -> (School, Month) {
   Question { school, open, .. } = take random_question(seed)
   var dice = random.new(seed)
   var children: List<Child> = []
