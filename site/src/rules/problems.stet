@@ -2,6 +2,7 @@
 import ./ages { is_too_old, is_too_young }
 import ./calendar { Month, Weekday, months_from }
 import ./chain { Chain }
+import ./child { Child }
 import ./figures { Figures, week_of }
 import ./reasons { Reason, reasons_for }
 import ./school { School }
@@ -13,7 +14,7 @@ pub type Cause =
   | too_old(child: Size)
   | no_teacher
   | over_capacity(present: Int)
-  | over_ratio(youngest: Text, ratio: Int, places: Int)
+  | over_ratio(youngest: Child, ratio: Int, places: Int)
 
 // `days` is empty if the cause is a child's age.
 pub data Problem { room: Size, cause: Cause, days: List<Weekday>, from: Month, through: Month }
@@ -70,7 +71,7 @@ fn crowding_cause(school: School, session: Session, day: Figures) -> Cause {
 
   (some(youngest), some(ratio)) =
     (youngest_in(school, session), day.ratio) else panic("a crowded room is empty")
-  :over_ratio(youngest.name, ratio, day.places)
+  :over_ratio(youngest, ratio, day.places)
 }
 
 pub data Mend { chain: Chain, reasons: List<Reason> }

@@ -30,19 +30,17 @@ pub fn with_room_after(school: School, at: Size) -> School {
   School { ..school, rooms, children }
 }
 
-pub type Objection = only_room | attended(child: Text) | promised(child: Text)
+pub type Objection = only_room | attended(child: Child) | promised(child: Child)
 
 // A room can go once nobody starts in it, is in it this year, or has been promised it.
 pub fn objection_to_removing(school: School, at: Size) -> Objection? {
   if school.rooms.size == 1 { return :only_room }
   for child in school.children {
     if child.steps[0].room == at or school.months().any(month => child.room_in(month) == at) {
-      return :attended(child.name)
+      return :attended(child)
     }
 
-    if child.steps.any(step => step.room == at and step.is_promised) {
-      return :promised(child.name)
-    }
+    if child.steps.any(step => step.room == at and step.is_promised) { return :promised(child) }
   }
 
   none

@@ -20,12 +20,12 @@ test "a promise follows its room when one before it is added or removed" {
 }
 
 test "a room stays if it's promised, started in, used this year or the only one" {
-  expect objection_to_removing(adas_school(), 2) == :promised("Ada")
+  expect objection_to_removing(adas_school(), 2) == :promised(adas_school().children[0])
 
   later = school_of([child_named("Bea", "2026-08-10", [(sep + 12, 0)])])
-  expect objection_to_removing(later, 0) == :attended("Bea")
+  expect objection_to_removing(later, 0) == :attended(later.children[0])
 
   moving = school_of([child_named("Cy", "2024-10-10", [(sep, 0), (dec, 1)])])
-  expect objection_to_removing(moving, 1) == :attended("Cy")
+  expect objection_to_removing(moving, 1) == :attended(moving.children[0])
   expect objection_to_removing(without_room(without_room(school_of([]), 0), 0), 0) == :only_room
 }

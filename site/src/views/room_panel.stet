@@ -5,7 +5,7 @@ import ../rules/rooms { Objection, objection_to_removing, with_room, with_room_a
 import ../rules/school { Age, Room, Teachers }
 import ../state/plan
 import ../state/screen
-import ../words/phrases { age_text }
+import ../words/phrases { age_text, child_name }
 import ./controls { NameField }
 
 pub view RoomPanel(room: Room, at: Size) {
@@ -131,7 +131,8 @@ view Remodeling(room: Room, at: Size) {
 fn objection_text(objection: Objection) -> Text {
   match objection {
     :only_room => "The only room can’t be removed."
-    :attended(child) => "It can’t be removed while {child}’s plan has it."
-    :promised(child) => "It can’t be removed while it’s promised to {child}."
+    :attended(child) => "It can’t be removed while {child_name(plan.school, child)}’s plan has it."
+    :promised(child) =>
+      "It can’t be removed while it’s promised to {child_name(plan.school, child)}."
   }
 }

@@ -1,7 +1,7 @@
 // Says what's wrong with the year as it stands.
 import ../rules/problems { Problem }
 import ../rules/school { School }
-import ./phrases { age_text, days_text, month_span }
+import ./phrases { age_text, child_name, days_text, month_span, name_at }
 import ./stories { Line }
 
 pub fn problem_line(school: School, problem: Problem) -> Line {
@@ -9,11 +9,11 @@ pub fn problem_line(school: School, problem: Problem) -> Line {
   (days, months) = (days_text(problem.days), month_span(problem.from, problem.through))
   match problem.cause {
     :too_young(child) => Line {
-      lead: "{school.children[child].name} is too young for {room.name}.",
+      lead: "{name_at(school, child)} is too young for {room.name}.",
       detail: "{months}. It takes children from {age_text(room.from_age)}.",
     }
     :too_old(child) => Line {
-      lead: "{school.children[child].name} is too old for {room.name}.",
+      lead: "{name_at(school, child)} is too old for {room.name}.",
       detail: "{months}. It takes children under {age_text(room.until_age)}.",
     }
     :no_teacher => Line { lead: "{room.name} has no teacher on {days}.", detail: "{months}." }
@@ -23,7 +23,7 @@ pub fn problem_line(school: School, problem: Problem) -> Line {
     }
     :over_ratio(youngest, ratio, places) => Line {
       lead: "{room.name} is over its ratio on {days}.",
-      detail: "{months}. {youngest} sets it at 1:{ratio}, so the teachers can take {places}.",
+      detail: "{months}. {child_name(school, youngest)} sets it at 1:{ratio}, so the teachers can take {places}.",
     }
   }
 }

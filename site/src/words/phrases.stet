@@ -1,7 +1,9 @@
-// How months, ages and days are written.
+// How names, months, ages and days are written.
 import time { Date }
+import unicode
 import ../rules/calendar { Month, Weekday, month_of }
-import ../rules/school { Ratio }
+import ../rules/child { Child }
+import ../rules/school { Ratio, School }
 
 const month_names: List<Text> = [
   "January", "February", "March", "April", "May", "June",
@@ -24,6 +26,18 @@ pub fn month_span(from: Month, through: Month) -> Text {
 }
 
 pub fn date_text(date: Date) -> Text { "{short_month(month_of(date))} {date.day}, {date.year}" }
+
+// The director has to know which family to ring, so a name that's shared comes with a birthday.
+pub fn child_name(school: School, child: Child) -> Text {
+  claim result.starts_with(child.name)
+
+  name = unicode.name_key(child.name)
+  is_shared =
+    school.children.any(other => other.born != child.born and unicode.name_key(other.name) == name)
+  if is_shared { "{child.name} (born {date_text(child.born)})" } else { "{child.name}" }
+}
+
+pub fn name_at(school: School, child: Size) -> Text { child_name(school, school.children[child]) }
 
 pub fn age_text(months: Int) -> Text {
   if months < 0 { return "not yet born" }

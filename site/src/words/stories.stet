@@ -6,7 +6,7 @@ import ../rules/reasons { Blockage, Reason }
 import ../rules/school { School }
 import ../rules/search { Hindrance, Link }
 import ../rules/sessions { Session, staffed_places, youngest_in }
-import ./phrases { age_text, month_from, month_name }
+import ./phrases { age_text, child_name, month_from, month_name, name_at }
 
 pub data Line { lead: Text, detail: Text }
 
@@ -19,8 +19,9 @@ pub fn offer_lines(offer: Offer) -> List<Line> {
   onward = later.map(step => " Moves to {plan.rooms[step.room].name} in {month_name(step.month)}.")
   moves = chain_lines(offer.chain, offer.reasons)
   alone = if moves.is_empty() { " Nobody else’s dates change." } else { "" }
+  room = plan.rooms[child.steps[0].room]
   start = Line {
-    lead: "{child.name} starts in {plan.rooms[child.steps[0].room].name} in {month_name(offer.start)}.",
+    lead: "{child_name(plan, child)} starts in {room.name} in {month_name(offer.start)}.",
     detail: "Every day holds through {month_name(plan.end_month() - 1)}.{onward.join("")}{alone}",
   }
 
@@ -53,7 +54,7 @@ spec fn tells_every_move(lines: [Line], chain: Chain) -> Bool {
 spec fn tells(lead: Str, plan: School, change: Change) -> Bool {
   child = plan.children[change.child]
   room = child.steps[change.step].room
-  (who, place) = (child.name, plan.rooms[room].name)
+  (who, place) = (child_name(plan, child), plan.rooms[room].name)
   (to, from) = (month_from(plan.first_month, change.to), month_from(plan.first_month, change.from))
   if child.room_in(change.to) == room {
     lead == "{who} moves to {place} in {to}, not {from}."
@@ -76,23 +77,23 @@ fn change_text(plan: School, change: Change) -> Text {
   claim tells(result, plan, change)
 
   child = plan.children[change.child]
-  room = plan.rooms[child.steps[change.step].room]
+  (name, room) = (child_name(plan, child), plan.rooms[child.steps[change.step].room])
   (to, from) = (month_from(plan.first_month, change.to), month_from(plan.first_month, change.from))
   if child.is_enrolled(change.to) {
-    "{child.name} moves to {room.name} in {to}, not {from}."
+    "{name} moves to {room.name} in {to}, not {from}."
   } else {
-    "{child.name} leaves without the move to {room.name} that was planned for {from}."
+    "{name} leaves without the move to {room.name} that was planned for {from}."
   }
 }
 
 fn purpose(reason: Reason, change: Change) -> Text {
   session = reason.trouble.session
-  (name, room) = (reason.plan.children[change.child].name, reason.plan.rooms[session.room].name)
+  (name, room) = (name_at(reason.plan, change.child), reason.plan.rooms[session.room].name)
   if reason.trouble.fault == :too_young { return "{name} would have been too young for {room}." }
   if reason.trouble.fault == :too_old { return "{name} is outgrowing {room}." }
 
   for_whom = if reason.claimant is some(at) and at != change.child {
-    " for {reason.plan.children[at].name}"
+    " for {name_at(reason.plan, at)}"
   } else {
     ""
   }
@@ -151,12 +152,12 @@ fn knock_on(cause: Link, reason: Reason) -> Line {
 }
 
 fn claimant_of(reason: Reason) -> Text {
-  reason.plan.children[reason.claimant else return "Somebody"].name
+  name_at(reason.plan, reason.claimant else return "Somebody")
 }
 
 fn holder_of(reason: Reason) -> Text? {
   link = try reason.link
-  if link.child == reason.claimant { none } else { "{reason.plan.children[link.child].name}" }
+  if link.child == reason.claimant { none } else { name_at(reason.plan, link.child) }
 }
 
 fn trouble_text(reason: Reason) -> Text {
@@ -179,7 +180,8 @@ fn staffing_text(plan: School, session: Session) -> Text {
   youngest = youngest_in(plan, session) else panic("an empty room can't be over its ratio")
   age = age_on(youngest.born, session.first_date())
   staff = teachers.with_noun("teacher", "teachers")
-  "With {youngest.name} there, at {age_text(age)}, {staff} can take {staffed_places(plan, session, age)}."
+  places = staffed_places(plan, session, age)
+  "With {child_name(plan, youngest)} there, at {age_text(age)}, {staff} can take {places}."
 }
 
 fn dead_end(plan: School, link: Link, hindrance: Hindrance) -> Line {
@@ -189,11 +191,11 @@ fn dead_end(plan: School, link: Link, hindrance: Hindrance) -> Line {
   match hindrance {
     :promised => broken_promise(plan, link)
     :too_young => Line {
-      lead: "{child.name} is too young for {to.name} in {month}.",
+      lead: "{child_name(plan, child)} is too young for {to.name} in {month}.",
       detail: "It takes children from {age_text(to.from_age)}.",
     }
     :too_old => Line {
-      lead: "{child.name} is too old to stay in {from.name} in {month}.",
+      lead: "{child_name(plan, child)} is too old to stay in {from.name} in {month}.",
       detail: "It takes children under {age_text(from.until_age)}.",
     }
     :fixed => nobody_can_move
@@ -212,7 +214,7 @@ fn broken_promise(plan: School, link: Link) -> Line {
   promise = found else panic("no promise is in the way")
   (room, month) = (plan.rooms[promise.room].name, month_from(plan.first_month, promise.month))
   Line {
-    lead: "{child.name}’s move to {room} is promised for {month}.",
+    lead: "{child_name(plan, child)}’s move to {room} is promised for {month}.",
     detail: "Promised dates never move automatically.",
   }
 }

@@ -103,16 +103,16 @@ test "every caller gets a story, as the sample fills up" (
 ) {
   sample = each(sample_school(sep - 1), sample_with_larks(1), sample_with_larks(2))
   var school = School { ..sample, longest_chain }
-  for caller in callers {
+  for at, caller in callers {
     born =
       date("2027-01-01").plus_days(-Int(caller.days_old) * 37 % 1900) else panic("no such date")
     (applicant, start) =
-      (Applicant { name: "Kim", born, days: caller.days }, sep + caller.month % 12)
+      (Applicant { name: "Kim {at}", born, days: caller.days }, sep + caller.month % 12)
     if verdict_for(school, applicant, start, sep) is :offer(offer) {
       expect 1 <= offer_lines(offer).size <= 1 + longest_chain
       school = offer.chain.after
     } else if blockage_for(school, applicant, start, sep) is some(blockage) {
-      expect blockage_lines(blockage)[0].lead.starts_with("Kim needs")
+      expect blockage_lines(blockage)[0].lead.starts_with("Kim {at} needs")
     }
   }
 }
