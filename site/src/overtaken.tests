@@ -2,14 +2,13 @@
 import json
 import test_tabs { BrowserTab, css, open_tab }
 import ./app
-import ./rules/fixtures { sep }
-import ./rules/sample { sample_school }
+import ./rules/fixtures { sample_with_larks }
 import ./rules/school { School }
 
 with test_tabs
 
 fn rename_elsewhere(tab: BrowserTab) {
-  renamed = School { ..sample_school(sep - 1), name: "Elm Street" }
+  renamed = School { ..sample_with_larks(3), name: "Elm Street" }
   tab.store(:local, "school", json.encode(renamed), is_heard: false)
 }
 
@@ -25,4 +24,26 @@ test "a child who couldn't be added is still in the form, to try again" {
 
   tab.click("Add")
   expect tab.texts(css("h1, #panel h2")) == ["Elm Street", "Sol"]
+}
+
+test "a change that's turned down isn't announced, and leaves its panel open" {
+  set_time_limit(120s)
+  (panel, control) = each(
+    ("Wes in Robins, September to August", "Remove Wes"),
+    ("Wes in Robins, September to August", "Thursday"),
+    ("Wes in Robins, September to August", "Promised: move to Finches"),
+    ("Edit Larks", "Add a room after this"),
+    ("Edit Larks", "Remove this room"),
+    ("Try a child", css("#panel .primary")),
+  )
+
+  tab = open_tab("/")
+  tab.store(:local, "school", json.encode(sample_with_larks(3)))
+  tab.click(panel)
+  headings = tab.texts(css("#panel h2"))
+  rename_elsewhere(tab)
+  tab.click(control)
+  expect tab.texts(css(".toasts"))
+    == ["The plan has just changed, so that wasn’t done. Have another look. ×"]
+  expect tab.texts(css("#panel h2")) == headings
 }
