@@ -32,10 +32,11 @@ pub live open: Month = max(@school.first_month, @this_month + 1)
 
 pub live has_trouble = first_trouble(@school, @open) is not none
 
-// `description` says what the change is, for Undo to repeat.
-pub fn change(after: School, description: Str) {
+// `description` says what the change is, for Undo to repeat. Returns false, and says so, if another
+// tab has changed the plan first.
+pub fn change(after: School, description: Str) -> ignorable Bool {
   before = copy @school
-  if after == before { return }
+  if after == before { return true }
   is_current = @store.change(saved => {
     if saved != before { return false }
     saved = after
@@ -47,6 +48,8 @@ pub fn change(after: School, description: Str) {
   } else {
     toasts.show(overtaken, kind: :error)
   }
+
+  is_current
 }
 
 pub fn change_child(child: Child, what: Str) {

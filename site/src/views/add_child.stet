@@ -30,10 +30,8 @@ pub view AddChild(on.close) {
     }
 
     child = applicant.placed(plan.school, @start, usual_room(plan.school, applicant.born, @start))
-    plan.change(
-      School { ..plan.school, children: plan.school.children + [child] },
-      "adding {child.name}",
-    )
+    larger = School { ..plan.school, children: plan.school.children + [child] }
+    if not plan.change(larger, "adding {child.name}") { return }
     screen.open_detail(:child(child.id))
     on.close()
   }

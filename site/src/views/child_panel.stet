@@ -16,7 +16,7 @@ pub view ChildPanel(child: Child) {
   }
 
   fn remove() {
-    plan.change(without_child(plan.school, child.id), "removing {child.name}")
+    if not plan.change(without_child(plan.school, child.id), "removing {child.name}") { return }
     toasts.show("Removed {child.name}. Undo brings them back.")
     screen.close_detail()
   }

@@ -110,12 +110,12 @@ view Remodeling(room: Room, at: Size) {
 
   fn add() {
     larger = with_room_after(plan.school, at)
-    plan.change(larger, "adding a room")
+    if not plan.change(larger, "adding a room") { return }
     screen.open_detail(:room(larger.rooms[at + 1].id))
   }
 
   fn remove() {
-    plan.change(without_room(plan.school, at), "removing {room.name}")
+    if not plan.change(without_room(plan.school, at), "removing {room.name}") { return }
     screen.close_detail()
   }
 

@@ -79,6 +79,5 @@ fn confirm(kind: Replacement) -> Bool {
 }
 
 fn switch_to(school: School, kind: Replacement) {
-  plan.change(school, kind.description)
-  screen.show_tab(:trial)
+  if plan.change(school, kind.description) { screen.show_tab(:trial) }
 }
