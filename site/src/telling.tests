@@ -43,3 +43,25 @@ test "promising one of an offer's moves doesn't hide the other" {
   tab.click(css("#back"))
   expect moves_shown(tab) == [ada, cleo]
 }
+
+test "whatever is done next, just the moves that are still planned are listed" {
+  set_time_limit(240s)
+  tab = if each(true, false) { accept_a_mend() } else { accept_an_offer() }
+  cases: List<(List<Text>, List<Text>)> = [
+    (["Wes in Robins, September to August", "Friday"], [ada, cleo]),
+    (["Pia in Wrens, September to October", "Remove Pia"], [ada, cleo]),
+    (["Edit Wrens", "Add a room after this"], [ada, cleo]),
+    (["Undo", "Redo"], [ada, cleo]),
+    (["Ada in Robins, September to November", "Remove Ada"], [cleo]),
+    (["Cleo in Finches, September to November", "Remove Cleo"], [ada]),
+    // This overfills Robins, and no chain mends it.
+    (["Otis in Robins, September to October", "Thursday"], [ada, cleo]),
+    // These are the same chain's moves, suggested again, and aren't listed twice.
+    (["Undo"], [ada, cleo]),
+  ]
+
+  (clicks, expected) = cases[each(0..8)]
+  for control in clicks { tab.click(control) }
+  tab.press("escape")
+  expect moves_shown(tab) == expected
+}
