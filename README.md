@@ -8,8 +8,8 @@ Can we take a two-year-old on Mondays and Thursdays from October? This page sets
 
 ## Using it
 
-- **Try a child.** Give a birthday, days and a month. Every month is marked open, blocked, or with the number of moves it would take. Preview the chain on the timetable, then accept it. "Show me" draws a blocked chain as far as it goes.
-- **Drag an arrow** to change the month of a move, or focus it and press ← or →. The free places and ratios follow as you drag. Red is only for trouble, and the Trouble tab suggests a chain to mend it.
+- **Try a child.** Give a birthday, days and a month. Every month is marked open, blocked, or with the number of moves it would take. Preview the chain on the timetable, then accept it. Its moves stay listed, so that you can tell the families, until you try another child or reload. "Show me" draws a blocked chain as far as it goes.
+- **Drag an arrow** to change the month of a move, or focus it and press ← or →. The free places and ratios follow as you drag. Red is only for trouble, and the Trouble tab suggests a chain to mend it, and lists the latest one that you accepted.
 - **Click a name** for a child's days, dates and promises, **a room** for its ages, places and teachers, or **a month's figures** for its register. The ratios, the longest chain and the year's first month are under House rules.
 - **For your own school,** choose File, Remove all children, and add yours under Children. The sample's names and ratios are made up. The plan is kept in this browser, and File saves a copy. Undo lasts until a reload, or until another tab changes the plan.
 

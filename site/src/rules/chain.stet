@@ -107,6 +107,14 @@ fn changes_between(before: School, after: School) -> List<Change> {
   changes
 }
 
+// Whether a later plan still has this change. Positions may have shifted since, so it goes by ids.
+pub fn Chain.still_stands(self, change: Change, school: School) -> Bool {
+  moved = @after.children[change.child]
+  room = @after.rooms[moved.steps[change.step].room]
+  child = school.child(moved.id) else return false
+  child.steps.any(step => step.month == change.to and school.rooms[step.room].id == room.id)
+}
+
 spec fn Chain.makes(self, change: Change) -> Bool {
   was = @before.children.get(change.child)?.steps.get(change.step) else return false
   now = @after.children[change.child].steps[change.step]

@@ -6,7 +6,7 @@ import ../state/plan
 import ../state/screen
 import ../state/trial { Inquiry }
 import ../words/phrases { age_text, month_and_year, month_name }
-import ../words/stories { blockage_lines, offer_lines }
+import ../words/stories { blockage_lines, offer_lines, standing_lines }
 import ./controls { ChainLines, PreviewButton }
 
 // The latest offer to be accepted, whose moves the director still has to tell families about.
@@ -67,6 +67,8 @@ view OfferDetails(offer: Offer) {
 }
 
 view Enrolled(child: Child) {
+  live own_offer = if @accepted?.newcomer().id == child.id { @accepted } else { none }
+
   fn try_another(clicks: Int) {
     // This button appears about where Accept was, so it may get the rest of a double click.
     if clicks > 1 { return }
@@ -76,10 +78,14 @@ view Enrolled(child: Child) {
 
   <section>
     <h2 class="verdict" role="status">"{child.name} is on the timetable."</h2>
-    if @accepted is some(offer) and offer.chain.after == plan.school and offer.newcomer() == child {
+    if @own_offer is some(offer) and offer.chain.after == plan.school {
       <ChainLines lines={offer_lines(offer)}/>
     } else {
       <p>"{child.name} starts in {month_and_year(child.steps[0].month)}."</p>
+      if @own_offer is some(offer) {
+        lines = standing_lines(offer.chain, offer.reasons, plan.school)
+        if not lines.is_empty() { <ChainLines lines={lines}/> }
+      }
     }
     <div class="choices">
       <button on.click={try_another(event.click_count)}>"Try another child"</button>

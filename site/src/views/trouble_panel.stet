@@ -4,8 +4,11 @@ import ../state/screen
 import ../state/trouble
 import ../words/complaints { problem_line }
 import ../words/phrases { month_span }
-import ../words/stories { chain_lines }
+import ../words/stories { chain_lines, standing_lines }
 import ./controls { ChainLines, PreviewButton }
+
+// The latest mend to be accepted, whose moves the director still has to tell families about.
+var accepted: Mend? = none
 
 pub view TroublePanel() {
   if plan.has_trouble {
@@ -32,12 +35,22 @@ pub view TroublePanel() {
   } else {
     <section><p>"This year has no months left to plan. Move it on under House rules."</p></section>
   }
+  if @accepted is some(mend) { <Accepted mend={mend}/> }
+}
+
+view Accepted(mend: Mend) {
+  live lines = standing_lines(mend.chain, mend.reasons, plan.school)
+
+  if not @lines.is_empty() {
+    <section><h3>"Tell the families"</h3><ChainLines lines={@lines}/></section>
+  }
 }
 
 view Suggestion(mend: Mend) {
   live moves = mend.chain.changes().size.with_noun("move", "moves")
 
   fn accept() {
+    @accepted = mend
     plan.accept(mend.chain, "a chain of {@moves}")
     screen.end_preview()
   }

@@ -25,6 +25,10 @@ pub fn offer_lines(offer: Offer) -> List<Line> {
     detail: "Every day holds through {month_name(plan.end_month() - 1)}.{onward.join("")}{alone}",
   }
 
+  prove every at, was in offer.chain.before.children {
+    plan.children[at].steps.size == was.steps.size
+  }
+
   [start] + moves
 }
 
@@ -32,8 +36,17 @@ pub fn offer_lines(offer: Offer) -> List<Line> {
 pub fn chain_lines(chain: Chain, reasons: [Reason]) -> List<Line> {
   claim result.size == chain.changes().size and tells_every_move(result, chain)
 
-  changes = chain.changes().sorted_by(change => reason_at(reasons, change))
-  changes.map(change => Line {
+  lines_for(chain.changes(), chain, reasons)
+}
+
+// The lines of an accepted chain, without any move that has since been undone or changed.
+pub fn standing_lines(chain: Chain, reasons: [Reason], school: School) -> List<Line> {
+  lines_for(chain.changes().filter(change => chain.still_stands(change, school)), chain, reasons)
+}
+
+fn lines_for(changes: [Change], chain: Chain, reasons: [Reason]) -> List<Line> {
+  in_order = changes.sorted_by(change => reason_at(reasons, change))
+  in_order.map(change => Line {
     lead: change_text(chain.after, change),
     detail: purpose(reasons[reason_at(reasons, change)], change),
   })
