@@ -255,3 +255,27 @@ test "a chain says which of two children with one name it moves" {
     "Cleo moves to Owls in December, not February.",
   ]
 }
+
+test "one child with no name can be tried after another" {
+  tab = open_tab("/")
+  tab.type("Name", "")
+  tab.click("Thursday")
+  for name in ["New child", "New child 2", "New child 3"] {
+    expect tab.count(css("#panel .primary")) == 1
+    tab.click(css("#panel .primary"))
+    expect verdict(tab) == "{name} is on the timetable."
+    tab.click("Try another child")
+  }
+}
+
+test "a child can be tried again for after their last month, but can't have two places at once" {
+  tab = open_tab("/")
+  tab.click("Wes in Robins, September to August")
+  tab.type("Last month", "October 2027")
+  tab.click(css("#back"))
+  tab.type("Name", each("Wes", "wes"))
+  tab.type("Born", "2025-08-20")
+  expect verdict(tab) == "Wes is on the timetable."
+  tab.click("From November")
+  expect verdict(tab) == "Yes, from November."
+}
