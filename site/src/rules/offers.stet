@@ -1,4 +1,5 @@
 // Whether a new child can start in a given month.
+import unicode
 import ./ages { only_moves_up, suits, usual_path, usual_room }
 import ./calendar { Month }
 import ./chain { Chain }
@@ -129,6 +130,30 @@ pub fn ways_in(school: School, applicant: Applicant, start: Month, open: Month) 
 fn search_with(school: School, newcomer: Child, open: Month) -> Search {
   joined = School { ..school, children: school.children + [newcomer] }
   Search { school: joined, open, newcomer: school.children.size }
+}
+
+// The applicant's own record, if they already have a place in this month or a later one.
+pub fn Applicant.enrolled_as(self, school: School, from: Month) -> Child? {
+  // Nobody is turned away for a place that they've given up, or offered a second one.
+  claim if result is some(child) {
+    school.children.has(child)
+      and @is_same_as(child)
+      and not (child.last_month is some(last) and last < from)
+  }
+
+  claim if result is none {
+    every child in school.children {
+      every month: Month {
+        not (@is_same_as(child) and month >= from and child.is_enrolled(month))
+      }
+    }
+  }
+
+  school.children.first_where(child => child.name == @name and child.born == @born)
+}
+
+fn Applicant.is_same_as(self, child: Child) -> Bool {
+  child.born == @born and unicode.name_key(child.name) == unicode.name_key(@name)
 }
 
 pub fn Applicant.placed(self, school: School, start: Month, room: Size) -> Child {

@@ -32,9 +32,7 @@ pub live wanted: Month = min(max(@inquiry.wanted, plan.open), plan.school.end_mo
 pub live applicant = applicant_in(@inquiry)
 
 // The form keeps its question after an offer is accepted, so that Undo brings the offer back.
-pub live enrolled = plan.school.children.first_where(
-  child => child.name == @applicant?.name and child.born == @applicant?.born
-)
+pub live enrolled = @applicant?.enrolled_as(plan.school, @wanted)
 
 // A name makes no difference to what fits, so typing one doesn't search the whole year again.
 live nameless = @applicant.map(applicant => Applicant { ..applicant, name: unnamed })
