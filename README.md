@@ -55,6 +55,7 @@ These are only tested.
 - A newcomer may start in any room that suits her age. Each of her own moves may go to any later room whose "until" age is higher than that of the room she leaves, passing over those between. She takes the path that moves the fewest other children, and keeps to the first class of each age unless another path moves fewer. If she's blocked, "Why not" follows a path through a second class where that gets further into the year.
 - A chain has at most three moves unless you change that, and the newcomer's own moves don't count. It only re-dates moves that are already planned, so enrolled children keep their rooms, and a new room stays empty until you plan someone into it or a newcomer takes it.
 - A promise fixes the room and month of a move. To give the child a last month before it, untick it first. A move after their last month can't be promised. A promise doesn't stop you from removing the child.
+- A child with the same name and birthday as one who hasn't left by the month asked for is taken to be that child, whatever the capitals. Where two children share just a name, chains and problems give their birthdays.
 - Rooms run from youngest to oldest, nobody moves down, and an older child never needs a stricter ratio.
 - "Places free" is at the day's present ratio, so a younger child may not fit them. An empty room is counted at the youngest age that it takes.
 

@@ -149,7 +149,7 @@ pub fn Applicant.enrolled_as(self, school: School, from: Month) -> Child? {
     }
   }
 
-  school.children.first_where(child => child.name == @name and child.born == @born)
+  school.children.first_where(child => @is_same_as(child) and (child.last_month else from) >= from)
 }
 
 fn Applicant.is_same_as(self, child: Child) -> Bool {

@@ -26,10 +26,29 @@ pub var inquiry = Inquiry {
 
 pub fn ask(take next: Inquiry) { @inquiry = next }
 
+// What a child with no name is called. It stays the same once they're accepted.
+var stand_in = unused_name()
+
+pub fn try_another() {
+  @inquiry.name = ""
+  @stand_in = unused_name()
+}
+
+fn unused_name() -> Name {
+  taken = Set.of(plan.school.children.map(child => unicode.name_key(child.name)))
+  var name: Name = unnamed, number = 1
+  while taken.has(unicode.name_key(name)) {
+    number += 1
+    name = "{unnamed} {number}"
+  }
+
+  name
+}
+
 // The year may have moved on since the month was chosen.
 pub live wanted: Month = min(max(@inquiry.wanted, plan.open), plan.school.end_month() - 1)
 
-pub live applicant = applicant_in(@inquiry)
+pub live applicant = applicant_in(@inquiry, @stand_in)
 
 // The form keeps its question after an offer is accepted, so that Undo brings the offer back.
 pub live enrolled = @applicant?.enrolled_as(plan.school, @wanted)
@@ -70,9 +89,9 @@ pub live alternatives: List<Days> = if @nameless is some(nameless) and @chance i
   []
 }
 
-fn applicant_in(form: Inquiry) -> Applicant? {
+fn applicant_in(form: Inquiry, default_name: Name) -> Applicant? {
   Applicant {
-    name: Name.of(unicode.trim(form.name)) else unnamed,
+    name: Name.of(unicode.trim(form.name)) else default_name,
     born: try Birthday.of(try form.born),
     days: try Days.of(form.days),
   }

@@ -72,7 +72,7 @@ view Enrolled(child: Child) {
   fn try_another(clicks: Int) {
     // This button appears about where Accept was, so it may get the rest of a double click.
     if clicks > 1 { return }
-    trial.ask(Inquiry { ..trial.inquiry, name: "" })
+    trial.try_another()
     Window.focus("applicant")
   }
 
