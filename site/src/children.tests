@@ -136,3 +136,14 @@ test "a move that comes after a child's last month can't be promised" {
   tab.type("Last month", "January 2028")
   expect tab.is_enabled("Promised: move to Finches") and tab.is_disabled("Promised: move to Owls")
 }
+
+test "a move isn't said to work in a month that isn't checked, or once the child has left" {
+  tab = open_tab("/")
+  tab.click("Wes in Robins, September to August")
+  expect tab.texts(css(".move option")).has("Sep 2028, at 3y")
+
+  tab.click("Ada in Robins, September to December")
+  tab.type("Last month", "January 2028")
+  expect tab.texts(css(".move option"))[4..6]
+    == ["Jan 2028, at 3y: works", "Feb 2028, at 3y 1m: has left"]
+}
