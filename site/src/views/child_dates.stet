@@ -1,11 +1,10 @@
 // A child's start, their moves and their last month.
 import widgets/toasts
-import ../rules/ages { is_too_old, is_too_young }
 import ../rules/calendar { Month, age_on, first_of, month_of, months_from }
 import ../rules/child { Child }
-import ../rules/edits { with_child, with_first_room, with_last_month, with_move, with_promise }
+import ../rules/edits { with_first_room, with_last_month, with_move, with_promise }
+import ../rules/forecast { forecast_for }
 import ../rules/school { Room }
-import ../rules/sessions { first_trouble }
 import ../state/plan
 import ../words/phrases { age_text, month_and_year, short_month }
 import ./controls { month_choices }
@@ -97,18 +96,8 @@ view Move(child: Child, room: Room, at: Size) {
 // A month, the child's age as it begins, and what moving then would do.
 fn move_option(child: Child, room: Size, month: Month) -> Text {
   heading = "{short_month(month)} {month / 12}, at {age_text(age_on(child.born, first_of(month)))}"
-  if outcome(child, room, month) is some(word) { "{heading}: {word}" } else { heading }
-}
-
-fn outcome(child: Child, room: Size, month: Month) -> Text? {
-  school = plan.school
-  leaving = try child.steps.last_where(step => step.room < room)
-  if is_too_young(child, school.rooms[room], month) { return "too young" }
-  if is_too_old(child, school.rooms[leaving.room], month - 1) { return "too late" }
-  if not plan.open <= month <= school.end_month() { return none }
-
-  moved = with_child(school, try with_move(child, room, month))
-  if first_trouble(moved, plan.open) is none { "works" } else { "trouble" }
+  forecast = forecast_for(plan.school, child, room, month, plan.open) else return heading
+  "{heading}: {forecast.label}"
 }
 
 view LastMonth(child: Child) {
