@@ -12,6 +12,7 @@ pub table Forecast | label: Str {
   trouble          | "trouble"
   too_young        | "too young"
   too_late         | "too late"
+  has_left         | "has left"
 }
 
 // It's none if nothing is known against a month that isn't checked.
@@ -32,11 +33,13 @@ pub fn forecast_for(
       and holds_from(with_child(school, moved), open)
   }
 
+  if child.last_month is some(last) and last < month { return :has_left }
   leaving = try child.steps.last_where(step => step.room < room)
   if is_too_young(child, school.rooms[room], month) { return :too_young }
   if is_too_old(child, school.rooms[leaving.room], month - 1) { return :too_late }
   if not open <= month <= school.end_month() { return none }
 
   plan = with_child(school, try with_move(child, room, month))
-  if first_trouble(plan, open) is none { :works } else { :trouble }
+  if first_trouble(plan, open) is not none { return :trouble }
+  if month < school.end_month() { :works } else { none }
 }

@@ -48,7 +48,7 @@ fn lines_for(changes: [Change], chain: Chain, reasons: [Reason]) -> List<Line> {
   in_order = changes.sorted_by(change => reason_at(reasons, change))
   in_order.map(change => Line {
     lead: change_text(chain.after, change),
-    detail: purpose(reasons[reason_at(reasons, change)], change),
+    detail: purpose(reasons[reason_at(reasons, change)], change) + caveat(chain.after, change),
   })
 }
 
@@ -112,6 +112,14 @@ fn purpose(reason: Reason, change: Change) -> Text {
   }
 
   "That makes room{for_whom} in {room} on {session.weekday.label}s."
+}
+
+fn caveat(plan: School, change: Change) -> Text {
+  if change.to >= plan.end_month() and plan.children[change.child].is_enrolled(change.to) {
+    " It’s after this year, so that month isn’t checked."
+  } else {
+    ""
+  }
 }
 
 pub fn blockage_lines(blockage: Blockage) -> List<Line> {
