@@ -44,3 +44,10 @@ test "the year can be moved on, and everyone keeps their dates" {
   tab.click("Try a child")
   expect tab.is_visible("This year has no months left to offer. Move it on under House rules.")
 }
+
+test "a double click removes one band" {
+  tab = open_tab("/")
+  tab.click("House rules")
+  tab.double_click("Remove band 2")
+  expect tab.count(css(".bands button")) == 3 and tab.value("Band 2’s first age") == "36"
+}
