@@ -6,7 +6,7 @@ import test_tabs { BrowserTab, css, open_tab }
 import ./app
 import ./reading { enter }
 import ./rules/child { Child }
-import ./rules/fixtures { sep }
+import ./rules/fixtures { sample_with_larks, sep }
 import ./rules/sample { sample_school }
 import ./rules/school { School }
 import ./words/phrases { month_from }
@@ -208,4 +208,25 @@ fn accept_a_chain(tab: BrowserTab, before: School, name: Str) {
   }
 
   expect shown.sorted() == moves.sorted()
+}
+
+test "a double click on anything that adds or removes is one step to undo" {
+  set_time_limit(240s)
+  (panel, control) = each(
+    ("Wes in Robins, September to August", "Remove Wes"),
+    ("Edit Larks", "Add a room after this"),
+    ("Edit Larks", "Remove this room"),
+    ("House rules", "Add an age band"),
+    ("House rules", "Remove band 3"),
+  )
+
+  tab = open_tab("/")
+  tab.store(:local, "school", json.encode(sample_with_larks(3)))
+  tab.click(panel)
+
+  // Pointing needs a real layout, in which the second click lands on whatever is there by then.
+  tab.point_at(control, 12.0, 12.0)
+  tab.double_click(control)
+  tab.click("Undo")
+  expect saved_in(tab) == sample_with_larks(3)
 }
