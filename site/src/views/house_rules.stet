@@ -97,7 +97,10 @@ view BandFields(band: Band, at: Size) {
     value={band.ratio}
     on.change={set_band(Band { ..band, ratio: value })}
   />
+
+  // The key tells this button from the next band's, so that a double click doesn't press both.
   <button
+    key={band.from_age}
     class="ghost icon"
     aria-label="Remove band {at + 1}"
     disabled={at == 0}
