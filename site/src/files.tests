@@ -74,3 +74,12 @@ test "removing all the children keeps what another tab changed while the questio
   tab.click("Remove them")
   expect tab.count(css(".nobody")) == 4 and free(tab, "Robins in May") == "5 5 5 5 5"
 }
+
+test "a copy with an id or a date that's wildly out is turned down" {
+  tab = open_tab("/")
+  (sound, damaged) =
+    each((`"id":12,`, `"id":9223372036854775807,`), (`"last_month":24341`, `"last_month":119999`))
+
+  open_copy(tab, saved_copy(tab).replace(sound, damaged))
+  expect tab.is_visible("That file isn’t a plan that this page can read.")
+}
