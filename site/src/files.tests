@@ -1,6 +1,10 @@
+import json
 import test_tabs { BrowserTab, css, open_tab }
 import ./app
 import ./reading { enter, free, whole_timetable }
+import ./rules/child { Child }
+import ./rules/fixtures { child_named, school_of, sep, dec, mar }
+import ./rules/school { School }
 
 with test_tabs
 
@@ -82,4 +86,39 @@ test "a copy with an id or a date that's wildly out is turned down" {
 
   open_copy(tab, saved_copy(tab).replace(sound, damaged))
   expect tab.is_visible("That file isn’t a plan that this page can read.")
+}
+
+test "whichever of a copy's numbers is at a limit, it's turned down or the page can use it" {
+  set_time_limit(300s)
+  ada = Child { ..child_named("Ada", "2024-10-10", [(sep, 0), (dec, 1)]), last_month: mar }
+  parts = json.encode(school_of([ada])).split(':').list()
+  tab = open_tab("/")
+  var opened = 0, refused = 0
+  for at, part in parts {
+    digits = part.bytes.skip(0, ascii_set("0123456789"))
+    if digits == 0 { continue }
+    for number in [0, 119_999, Int.max_value()] {
+      var damaged = parts.map(each_part => "{each_part}")
+      damaged[at] = "{number}{part[digits..]}"
+      text = damaged.join(":")
+
+      // The page can't get past this, so there's no need to spend its time.
+      if json.try_decode<School>(text) is none { continue }
+      tab.reload()
+      open_copy(tab, text)
+      if tab.is_visible("That file isn’t a plan that this page can read.") {
+        refused += 1
+        continue
+      }
+
+      tab.click("Replace it")
+      tab.click(css("#room-0 .name"))
+      tab.click("Edit Twos")
+      tab.click("Add a room after this")
+      expect tab.count(css(".room")) == 4
+      opened += 1
+    }
+  }
+
+  expect opened >= 20 and refused > 0
 }
