@@ -120,5 +120,6 @@ test "whichever of a copy's numbers is at a limit, it's turned down or the page 
     }
   }
 
-  expect opened >= 20 and refused > 0
+  // Four ids are too high, and four months are ages away. The rest are fair.
+  expect (opened, refused) == (12, 8)
 }

@@ -56,6 +56,20 @@ fn fit_together(rooms: [Room], children: [Child]) -> Bool {
 
 fn are_distinct(ids: [Int]) -> Bool { Set.of(ids).size == ids.size }
 
+// The page never saves an id or a month anywhere near these limits.
+const highest_id = 1_000_000_000
+
+fn is_in_our_time(month: Month) -> Bool { 1900 <= month / 12 < 2300 }
+
+// The page counts on from ids and months, which it can't do from those in some damaged files.
+pub fn School.is_plausible(self) -> Bool {
+  @rooms.all(room => room.id <= highest_id) and @children.all(child => {
+    child.id <= highest_id
+      and is_in_our_time(child.last_month else @first_month)
+      and child.steps.all(step => is_in_our_time(step.month))
+  })
+}
+
 // The first month after the year.
 pub fn School.end_month(self) -> Month { @first_month + months_in_year }
 

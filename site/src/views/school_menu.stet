@@ -46,7 +46,7 @@ action open_copy(file: File) {
   skip if running
 
   text = await Files.read_text(file) else ""
-  if json.try_decode<School>(text) is some(school) {
+  if json.try_decode<School>(text) is some(school) and school.is_plausible() {
     replace_school(school, :opened)
   } else {
     toasts.show("That file isn’t a plan that this page can read.", kind: :error)
