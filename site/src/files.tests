@@ -1,5 +1,5 @@
 import json
-import test_tabs { BrowserTab, css, open_tab }
+import test_tabs { BrowserTab, css, open_blank_tab, open_tab }
 import ./app
 import ./reading { enter, free, whole_timetable }
 import ./rules/child { Child }
@@ -122,4 +122,23 @@ test "whichever of a copy's numbers is at a limit, it's turned down or the page 
 
   // Four ids are too high, and four months are ages away. The rest are fair.
   expect (opened, refused) == (12, 8)
+}
+
+// A test can't kill its browser, but :unsent is the area that Stet puts back after a crash.
+test "an accepted place is saved where a crash can't take it" {
+  tab = open_tab("/")
+  tab.click("Accept start and 2 moves")
+  expect tab.stored(:unsent, "school") == saved_copy(tab)
+}
+
+test "a plan that an earlier version saved is still there, and can be changed" {
+  tab = open_blank_tab()
+  tab.store(:local, "school", json.encode(school_of([])))
+  tab.visit("/")
+  tab.click("Accept start")
+  tab.click("Undo")
+  expect tab.is_visible("Test School") and tab.count(css(".nobody")) == 3
+  tab.click("Redo")
+  tab.reload()
+  expect tab.is_visible("Test School") and tab.is_visible("Juno is on the timetable.")
 }
