@@ -18,7 +18,7 @@ test "the headline, the months' marks and the other choices are those of a plain
     Question { school, applicant, open } = take random_question(seed)
     if open != school.first_month { continue }
     tab = open_tab("/", browser: "{seed}")
-    tab.store(:local, "school", json.encode(school))
+    tab.store(:unsent, "school", json.encode(school))
     ask_about(tab, applicant)
 
     vacancies = every_vacancy(school, applicant.born, open)

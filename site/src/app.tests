@@ -65,7 +65,7 @@ test "day letters stay off the edges between months, where any move may be trace
   }
 
   tab = open_tab("/")
-  tab.store(:local, "school", json.encode(school))
+  tab.store(:unsent, "school", json.encode(school))
   for width in [390, 1280, 1440, 1920] {
     tab.resize(width, 900)
     wait(1s)

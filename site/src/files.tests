@@ -1,5 +1,5 @@
 import json
-import test_tabs { BrowserTab, css, open_blank_tab, open_tab }
+import test_tabs { BrowserTab, TabStorageArea, css, open_blank_tab, open_tab }
 import ./app
 import ./reading { enter, free, whole_timetable }
 import ./rules/child { Child }
@@ -44,7 +44,7 @@ test "a damaged copy is turned down" {
 
 test "a saved plan that can't be read isn't passed off as the sample" {
   tab = open_tab("/")
-  tab.store(:local, "school", "scribble")
+  tab.store(each(TabStorageArea.local, TabStorageArea.unsent), "school", "scribble")
   tab.reload()
   expect tab.is_visible("The plan saved in this browser couldn’t be read, so this is the sample.")
 }
@@ -141,4 +141,7 @@ test "a plan that an earlier version saved is still there, and can be changed" {
   tab.click("Redo")
   tab.reload()
   expect tab.is_visible("Test School") and tab.is_visible("Juno is on the timetable.")
+
+  tab.store(:unsent, "school", "scribble")
+  expect tab.has_text(css(".masthead .alert"), "couldn’t be read, so this is an older one.")
 }

@@ -26,7 +26,7 @@ fn large_school() -> School {
 test "a school of 96 children gets a definite answer for every month" {
   set_time_limit(120s)
   tab = open_tab("/")
-  tab.store(:local, "school", json.encode(large_school()))
+  tab.store(:unsent, "school", json.encode(large_school()))
   tab.type("Name", "Jo")
 
   // Everyone starts in September, so nobody can move until October. Then it takes a move out of
@@ -40,7 +40,7 @@ test "a month that the search gives up on isn't called blocked" {
   tab = open_tab("/")
   tab.type("Born", "2026-09-01")
   tab.click("Tuesday")
-  tab.store(:local, "school", json.encode(large_school()))
+  tab.store(:unsent, "school", json.encode(large_school()))
   expect tab.texts(css(".starts small"))[1] == "unsure" and tab.is_visible("March works.")
   expect tab.has_text(css(".why-not"), "too many chains to try them all")
 }

@@ -9,7 +9,7 @@ with test_tabs
 
 fn rename_elsewhere(tab: BrowserTab) {
   renamed = School { ..sample_with_larks(3), name: "Elm Street" }
-  tab.store(:local, "school", json.encode(renamed), is_heard: false)
+  tab.store(:unsent, "school", json.encode(renamed), is_heard: false)
 }
 
 test "a child who couldn't be added is still in the form, to try again" {
@@ -38,7 +38,7 @@ test "a change that's turned down isn't announced, and leaves its panel open" {
   )
 
   tab = open_tab("/")
-  tab.store(:local, "school", json.encode(sample_with_larks(3)))
+  tab.store(:unsent, "school", json.encode(sample_with_larks(3)))
   tab.click(panel)
   headings = tab.texts(css("#panel h2"))
   rename_elsewhere(tab)

@@ -79,7 +79,7 @@ test "nothing disturbs a promise on the side, and each deed is one step to undo"
 }
 
 fn saved_in(tab: BrowserTab) -> School {
-  json.decode<School>(tab.stored(:local, "school") else return sample_school(sep - 1))
+  json.decode<School>(tab.stored(:unsent, "school") else return sample_school(sep - 1))
 }
 
 // The child and the room are known by their ids, which no edit changes.
@@ -221,7 +221,7 @@ test "a double click on anything that adds or removes is one step to undo" {
   )
 
   tab = open_tab("/")
-  tab.store(:local, "school", json.encode(sample_with_larks(3)))
+  tab.store(:unsent, "school", json.encode(sample_with_larks(3)))
   tab.click(panel)
 
   // Pointing needs a real layout, in which the second click lands on whatever is there by then.

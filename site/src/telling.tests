@@ -20,7 +20,7 @@ fn accept_a_mend() -> BrowserTab {
   var school = sample_school(sep - 1)
   school.children.push(Child { ..child_named("Sol", "2025-08-14", [(dec, 1)]), id: 99 })
   tab = open_tab("/")
-  tab.store(:local, "school", json.encode(school))
+  tab.store(:unsent, "school", json.encode(school))
   tab.click("See the trouble")
   tab.click("Accept 2 moves")
   tab

@@ -66,7 +66,7 @@ test "a preview shows the whole chain, and changes nothing" {
 
   // Juno gains nine months, Ada one and Cleo two.
   expect tab.count(css(".gained")) == 12
-  expect tab.stored(:local, "school") is none
+  expect tab.stored(:unsent, "school") is none
   tab.press("escape")
   expect whole_timetable(tab) == before
 }
@@ -129,7 +129,7 @@ test "an offer isn't applied over a change that this tab hasn't heard of" {
   (tab, other) = (open_tab("/"), open_tab("/", browser: "other"))
   other.click("Mon+Fri")
   other.click("Accept start")
-  tab.store(:local, "school", other.stored(:local, "school"), is_heard: false)
+  tab.store(:unsent, "school", other.stored(:unsent, "school"), is_heard: false)
   tab.click("Accept start and 2 moves")
   expect whole_timetable(tab) == whole_timetable(other)
 }
@@ -138,15 +138,15 @@ test "an edit, an undo and a redo each leave alone a promise that this tab hasn'
   (tab, other) = (open_tab("/"), open_tab("/", browser: "other"))
   other.click("Ada in Robins, September to December")
   other.click("Promised: move to Finches")
-  promised = other.stored(:local, "school")
+  promised = other.stored(:unsent, "school")
 
   tab.click("Accept start and 2 moves")
   tab.click("Wes in Robins, September to August")
   tab.click("Thursday")
   tab.click("Undo")
-  tab.store(:local, "school", promised, is_heard: false)
+  tab.store(:unsent, "school", promised, is_heard: false)
   tab.click(each("Remove Wes", "Undo", "Redo"))
-  expect tab.stored(:local, "school") == promised
+  expect tab.stored(:unsent, "school") == promised
   expect whole_timetable(tab) == whole_timetable(other)
   expect tab.is_disabled("Undo") and tab.is_disabled("Redo")
 }

@@ -18,12 +18,16 @@ pub var this_month = month_now()
 
 var history = History()
 
-// Undoing past another tab's change would erase it.
+// Earlier versions saved the plan here. It's only read, and stands in until the first change.
+live old_store = storage.slot("school", sample_school(@this_month))
+
+// This area outlasts a crash of the browser. Undoing past another tab's change would erase it.
 live store =
-  storage.slot("school", sample_school(@this_month), on.outside_change: @history = History())
+  storage.slot("school", @old_store.value, area: :unsent, on.outside_change: @history = History())
 
 pub live school = @store.value
-pub live is_unreadable = @store.is_unreadable
+pub live is_unreadable = @store.is_unreadable or (@store.found is none and @old_store.is_unreadable)
+pub live has_saved_plan = @store.found is not none or @old_store.found is not none
 pub live can_undo = @history.can_undo()
 pub live can_redo = @history.can_redo()
 

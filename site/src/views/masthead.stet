@@ -39,7 +39,8 @@ pub view Masthead() {
     </div>
     if plan.is_unreadable {
       <p class="alert danger" role="alert">
-        "The plan saved in this browser couldn’t be read, so this is the sample."
+        "The plan saved in this browser couldn’t be read, so this is "
+        if plan.has_saved_plan { "an older one." } else { "the sample." }
       </p>
     }
   </header>
