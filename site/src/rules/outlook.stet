@@ -12,6 +12,16 @@ pub fn outlook_for(school: School, applicant: Applicant, open: Month) -> List<Pr
   claim result.size == max(0, school.end_month() - open)
   claim every later, prospect in result { prospect.month == open + later }
 
+  // No month is marked as working without an offer behind it, or as blocked if the search gave up.
+  claim every prospect in result {
+    verdict = verdict_for(school, applicant, prospect.month, open)
+    match prospect.chance {
+      :works(moves) => verdict is :offer(offer) and offer.chain.changes().size == moves
+      :blocked => verdict is :blocked
+      :undecided => verdict is :undecided
+    }
+  }
+
   months_from(open, school.end_month()).map(month => Prospect {
     month,
     chance: match verdict_for(school, applicant, month, open) {

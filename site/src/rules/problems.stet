@@ -78,6 +78,13 @@ pub data Mend { chain: Chain, reasons: List<Reason> }
 
 // It's none if the search finds no chain that clears all of the trouble.
 pub fn mend_for(school: School, open: Month) -> Mend? {
+  // A chain may add a child, or be checked from any month. A mend adds nobody, and covers them all.
+  claim if result is some(mend) {
+    mend.chain.before == school
+      and mend.chain.open == open
+      and mend.chain.after.children.size == school.children.size
+  }
+
   search = Search { school, open }
   :found(links) = search.run() else return none
   Mend {
