@@ -56,6 +56,8 @@ pub fn verdict_for(school: School, applicant: Applicant, start: Month, open: Mon
       and offer.chain.open == open
   }
 
+  if not open <= start < school.end_month() { return :blocked }
+
   var plans: List<(Search, List<Link>)> = [], gave_up = false
   for search in ways_in(school, applicant, start, open) {
     match search.run() {
@@ -85,10 +87,11 @@ pub fn verdict_for(school: School, applicant: Applicant, start: Month, open: Mon
     return if gave_up { :undecided } else { :blocked }
   }
 
-  chain = Chain.checked(school, search.plan_after(links), open) else return :undecided
-  if not enrolls(chain, applicant, start) { return :blocked }
+  chain = Chain.checked(school, search.plan_after(links), open)
+    else panic("the search's plan breaks a rule")
+  if not enrolls(chain, applicant, start) { panic("the search's plan has the wrong newcomer") }
   path = chain.after.children[school.children.size].steps
-  if not only_moves_up(school.rooms, path) { return :undecided }
+  if not only_moves_up(school.rooms, path) { panic("the newcomer's path doesn't move up") }
   :offer(Offer { applicant, start, chain, reasons: reasons_for(search, links) })
 }
 
