@@ -6,12 +6,20 @@ Can we take a two-year-old on Mondays and Thursdays from October? This page sets
     stet prove && stet test
     stet release        # writes the site to site/dist
 
+## Open questions for the owner
+
+1. **Should an offer look past the year's end?** It's checked for the twelve months alone, so an August start is checked for one. Of 2,174 offers tried on the sample, 497 bring trouble the next September, which has none without them. A chain can also hold a move back until after the year, even into a room that the child has outgrown by then. Its line says that the month isn't checked. Checking some more months would make fewer offers.
+2. **Should trouble in one room hold up every offer?** No teacher in Owls on Fridays stops any answer about Robins on Mondays. The alternative is to offer a start that adds no trouble.
+3. **Are rooms whose ages meet without overlapping needed?** Moves are on the 1st, so with "twos" and "threes" most children have no room in their birthday month, and are blocked even in an empty school. A room's panel warns of it. The alternative is a month's grace, or moves on any day.
+4. **Should a room be added before the first, or rooms be reordered?** An infant room can only go after Wrens, and then no baby can move on from it to Wrens.
+5. **How large a school must it suit?** Each answer stops the page while it searches: under half a second for 96 children in 12 rooms, up to 3.5 seconds if each room's ages are a year wider, and up to 25 for twice that school.
+
 ## Using it
 
 - **Try a child.** Give a birthday, days and a month. Every month is marked open, blocked, or with the number of moves it would take. Preview the chain on the timetable, then accept it. Its moves stay listed, so that you can tell the families, until you try another child or reload. "Show me" draws a blocked chain as far as it goes.
 - **Drag an arrow** to change the month of a move, or focus it and press ← or →. The free places and ratios follow as you drag. Red is only for trouble, and the Trouble tab suggests a chain to mend it, and lists the latest one that you accepted.
 - **Click a name** for a child's days, dates and promises, **a room** for its ages, places and teachers, or **a month's figures** for its register. The ratios, the longest chain and the year's first month are under House rules.
-- **For your own school,** choose File, Remove all children, and add yours under Children. The sample's names and ratios are made up. The plan is kept in this browser, and File saves a copy. Undo lasts until a reload, or until another tab changes the plan.
+- **For your own school,** choose File, Remove all children, and add yours under Children. The sample's names and ratios are made up. The plan is kept in this browser, and File saves a copy. A name, a birthday or a number is saved when you leave its field or press Enter, so Escape or a reload before that drops it. Undo lasts until a reload, or until another tab changes the plan.
 
 To see it think, click Ben, untick his promise, and go back to Juno.
 
@@ -23,18 +31,19 @@ These are proved for every school. The claims are in site/src/rules and words/st
 
 - In the plan behind every offer and every suggested chain, age, capacity and ratio hold in every room on every weekday, from the first month that hasn't begun to the year's end. Each child is counted in just one room on each of their days, and the ratio is the youngest child's on that day. The check is exact, so it never reports trouble in a year that has none.
 - An offer adds just the child who was asked about, on all of their days, in a month of the year that's still ahead. Each of their moves goes to a later room with a higher "until" age.
-- A chain changes nothing else but the months of moves, and no more of those than the house rules allow. It never changes a promised date, a start, a month that has begun, or any child's days of care.
+- A mend adds nobody. A chain changes nothing else but the months of moves, and no more of those than the house rules allow. It never changes a promised date, a start, a month that has begun, or any child's days of care.
 
 **Telling, accepting and undoing.**
 
-- The moves listed for a chain are just the dates that it changes. Each has one line, with the child, the room and both months, or else says that the child leaves without that move, if it now falls after their last month. The months' names, and the reason given after each move, are only tested.
-- The start that's chosen is the first month, from the one asked for, that the search found to work. It counts as certain, as in "Not until December", just when the search called each month on the way blocked.
+- The moves listed for a chain are just the dates that it changes. Each has one line, with the child, the room and both months, or else says that the child leaves without that move, if it now falls after their last month. The months' names, the birthday that tells two namesakes apart, which moves stay listed after Accept, and the reason given after each move, are only tested.
+- Each month's mark is the search's verdict for that month. The start that's chosen is the first month, from the one asked for, that the search found to work. It counts as certain, as in "Not until December", just when the search called each month on the way blocked.
 - A chain applies whole, or not at all if the plan has changed since it was worked out.
 - Once a chain is recorded in the history, one Undo gives back exactly the plan from before it, and one Redo the plan after it.
 
 **Your own edits.**
 
 - Changing a child's start, first room, last month or a move keeps each of their promises, and makes no new one, or else it's refused. Ticking or unticking a promise changes that tick alone. Changing or removing a child changes nobody else.
+- If a month in a child's list says "works", the child would be in that room then, and the year would hold. That the list says so whenever it could is only tested.
 - Changing a room changes no child. Adding or removing one keeps every start and every promise, in the same room and month. The only moves that go are unpromised ones into the room that's removed.
 
 **Figures.** The count of free places is negative on each day that's reported as over capacity or ratio, and never on a day that holds. The months worked out for a child's line are just those that they spend in the room.
@@ -45,15 +54,15 @@ These are only tested.
 - That a search which is cut short never calls a month blocked. It stops after 400 plans for each room that she could start in. The month is then "unsure", or if a chain was already found, that's offered and may not be the shortest. This happens in a large school whose rooms' ages overlap widely, or that has many classes of each age, where the page can also pause for some seconds as it searches.
 - That the controls pass the right values to the proved rules, record each change as one step, and save the result. sittings.tests mixes edits, chains, Undo and Redo, and checks what's saved after each. Also that Undo goes back through as many as 200 steps in order, that a fair edit isn't refused, and adding a child by hand.
 - The explanations, the list of problems, the other figures, and all that's drawn.
-- Which month it is today, saving, files, two tabs at once, and that the page doesn't panic.
+- Which month it is today, saving, files, two tabs at once, and that the page doesn't panic. That the plan outlasts a crash of the browser was only tried by hand.
 
 ## Where the brief was silent
 
 - Starts and moves are on the 1st, but ages are counted on the real dates that a child comes. Every weekday is a school day, and staffing is the same each week.
 - No start is offered while the months ahead have trouble anywhere, even in another room. Trouble in a month that has begun is still red, but isn't listed and holds up nothing.
-- Nothing after the year's twelve months is checked, and a chain may hold a move back until just after them. To look further, move the year on.
-- A newcomer may start in any room that suits her age. Each of her own moves may go to any later room whose "until" age is higher than that of the room she leaves, passing over those between. She takes the path that moves the fewest other children, and keeps to the first class of each age unless another path moves fewer. If she's blocked, "Why not" follows a path through a second class where that gets further into the year.
-- A chain has at most three moves unless you change that, and the newcomer's own moves don't count. It only re-dates moves that are already planned, so enrolled children keep their rooms, and a new room stays empty until you plan someone into it or a newcomer takes it.
+- Nothing after the year's twelve months is checked, and a chain may hold a move back until just after them, or until the child has left. To look further, move the year on.
+- A newcomer may start in any room that suits her age. Each of her own moves may go to any later room whose "until" age is higher than that of the room she leaves, passing over those between. She takes the path that moves the fewest other children, and her moves go to the first class of each age unless another path moves fewer. If she could as well start in either of two such classes, she takes the first in the younger half of its ages, and the last in the older half. If she's blocked, "Why not" follows a path through a second class where that gets further into the year.
+- A chain has at most three moves unless you change that, and the newcomer's own moves don't count. A later move that's pushed along does, even if it's after the year or after the child has left. It only re-dates moves that are already planned, so enrolled children keep their rooms, and a new room stays empty until you plan someone into it or a newcomer takes it.
 - A promise fixes the room and month of a move. To give the child a last month before it, untick it first. A move after their last month can't be promised. A promise doesn't stop you from removing the child.
 - A child with the same name and birthday as one who hasn't left by the month asked for is taken to be that child, whatever the capitals. Where two children share just a name, chains and problems give their birthdays.
 - Rooms run from youngest to oldest, nobody moves down, and an older child never needs a stricter ratio.
