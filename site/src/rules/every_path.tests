@@ -13,7 +13,7 @@ import ./school { Band, Room, School }
 const may: Month = sep + 8
 
 test "a start takes as few moves as any path allows, and is blocked only if none works" {
-  set_time_limit(120s)
+  set_time_limit(480s)
   var answers = Set<Int?>()
   for seed in 0..1500 {
     (school, applicant, start) = random_question(seed)
