@@ -1,6 +1,19 @@
 // Helpers that the page tests share. Their clock starts in March 2027, so the sample's
 // year runs from September 2027.
+import json
 import test_tabs { BrowserTab, css, open_tab, wait }
+import ./rules/school { School }
+
+pub fn open_school(school: School) -> BrowserTab {
+  tab = open_tab("/")
+  tab.store(:unsent, "school", json.encode(school))
+  tab
+}
+
+pub fn headline(tab: BrowserTab) -> Text { tab.texts(css(".verdict")).join("") }
+
+// Each month's mark, as in "blocked, 2 moves, open".
+pub fn marks(tab: BrowserTab) -> Text { tab.texts(css(".starts small")).join(", ") }
 
 // The free places from Monday to Friday, as in "2 0 1 0 3".
 pub fn free(tab: BrowserTab, room_in_month: Str) -> Text {

@@ -74,3 +74,17 @@ pub fn umas_school() -> School {
     children: [child_named("Uma", "2025-11-10", [(sep, 1), (dec + 12, 3)], days: Weekday.all)],
   }
 }
+
+// It has two teachers every day.
+pub fn room_named(name: Str, from_age: Int, until_age: Int, places: Int = 8) -> Room {
+  Room { id: 0, name, from_age, until_age, capacity: places, teachers: [2; 5] }
+}
+
+// The year, the ratios and the longest chain are the sample's.
+pub fn school_with(rooms: [Room], children: [Child]) -> School {
+  School {
+    ..sample_school(sep - 1),
+    rooms: List.filled_by(rooms.size, id => Room { ..rooms[id], id }),
+    children: List.filled_by(children.size, id => Child { ..children[id], id }),
+  }
+}
