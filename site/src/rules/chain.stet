@@ -1,8 +1,9 @@
 // The gate that every suggestion goes through. The search may propose any plan, but the page can
 // only offer a Chain, and only `Chain.checked` makes one.
-import ./calendar { Month }
+import time { Date }
+import ./calendar { Month, Weekday, age_on, falls_on }
 import ./child { Child, Step }
-import ./daily { holds_from }
+import ./daily { holds_from, keeps_ages }
 import ./school { School }
 import ./sessions { first_trouble }
 
@@ -11,6 +12,7 @@ pub type Chain { pub readonly before: School, pub readonly after: School, pub re
   claim holds_from(@after, @open)
   claim only_redates(@before, @after, @open)
   claim is_short_enough(@before, @after)
+  claim keeps_every_age(@before, @after)
 
 // Whether the planner may give this step another month. It may never change a start.
 pub fn may_redate(child: Child, at: Size, month: Month, open: Month) -> Bool {
@@ -44,11 +46,17 @@ fn is_short_enough(before: School, after: School) -> Bool {
   changes_between(before, after).size <= before.longest_chain
 }
 
+// Places and ratios stop at the year's end, but ages don't. A newcomer's own moves aren't covered.
+spec fn keeps_every_age(before: School, after: School) -> Bool {
+  every at, child in before.children { keeps_ages(before.rooms, child, after.children[at]) }
+}
+
 pub fn Chain.checked(before: School, after: School, open: Month) -> Chain? {
   claim (result is not none)
     == (holds_from(after, open)
       and only_redates(before, after, open)
-      and is_short_enough(before, after))
+      and is_short_enough(before, after)
+      and keeps_every_age(before, after))
   claim if result is some(chain) {
     chain.before == before and chain.after == after and chain.open == open
   }
@@ -155,6 +163,24 @@ pub proof fn no_family_is_let_down(chain: Chain, at: Size, month: Month) {
 
   // The past stays as it was.
   claim if month < chain.open { now.room_in(month) == was.room_in(month) }
+}
+
+// If a child is ever the wrong age for their room on a day that they come, the chain isn't to blame.
+pub proof fn no_child_is_misplaced(chain: Chain, at: Size, month: Month, day: Weekday, date: Date) {
+  require at < chain.before.children.size
+
+  spec was = chain.before.children[at]
+  spec now = chain.after.children[at]
+
+  require was.days.has(day) and falls_on(date, month, day)
+
+  claim every position, room in chain.after.rooms {
+    is_wrong_age = not room.from_age <= age_on(was.born, date) < room.until_age
+    if is_wrong_age and now.attends(position, month, day) {
+      was.attends(position, month, day)
+        and not chain.changes().any(change => change.child == at and change.to == month)
+    }
+  }
 }
 
 // A family that isn't on the list has nothing to hear.

@@ -2,7 +2,8 @@
 // runs in the page. The code that does run is proved to agree with it, so keep the two apart.
 import time { Date }
 import ./calendar { Month, Weekday, age_on, falls_on, month_of }
-import ./school { School }
+import ./child { Child }
+import ./school { Room, School }
 
 pub spec fn holds_on(
   school: School,
@@ -68,4 +69,25 @@ pub proof fn nobody_is_overlooked(
     }
 
   if child.room_in(month) is some(theirs) { prove holds_all_month(school, theirs, month) }
+}
+
+pub spec fn is_right_age(child: Child, room: Room, month: Month) -> Bool {
+  every weekday in child.days {
+    every date: Date {
+      if falls_on(date, month, weekday) {
+        room.from_age <= age_on(child.born, date) < room.until_age
+      }
+    }
+  }
+}
+
+// In any year, the child's room suits them in the month of each move that has a new date, and in
+// each month when it isn't the room that was planned. They have no room once they've left.
+pub spec fn keeps_ages(rooms: [Room], planned: Child, changed: Child) -> Bool {
+  every month: Month {
+    has_new_move = any step in changed.steps { step.month == month and not planned.steps.has(step) }
+    if changed.room_in(month) is some(room) and (has_new_move or planned.room_in(month) != room) {
+      room < rooms.size and is_right_age(changed, rooms[room], month)
+    }
+  }
 }

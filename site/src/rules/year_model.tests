@@ -1,8 +1,8 @@
 // A slow, plain planner to compare the real one with. It tries every chain, and every path under
 // each. It shares only the types and the calendar with the real one, so keep the two apart.
-import ./calendar { Month, Weekday, age_on, first_date, last_date, months_from }
+import ./calendar { Month, Weekday, age_on, first_date, last_date, month_of, months_from }
 import ./child { Birthday, Child, Step }
-import ./school { School }
+import ./school { Room, School }
 
 // A plan that holds, and how many dates were changed to reach it.
 pub data Plan { children: List<Child>, moves: Size }
@@ -13,11 +13,9 @@ pub fn every_plan(school: School, open: Month) -> List<Plan> {
   var plans: List<Plan> = [Plan { children: [], moves: 0 }]
   for child in school.children {
     var longer: List<Plan> = []
-    for steps in every_dating(child.steps, open, school.first_month + 12) {
-      moved = Child { ..child, steps }
-      if not holds(school, [moved], open) { continue }
+    for moved in every_year_for(school, child, open) {
       for plan in plans {
-        moves = plan.moves + steps.count(step => not child.steps.has(step))
+        moves = plan.moves + moves_between(child, moved)
         if moves > school.longest_chain { continue }
         children = plan.children + [moved]
         if holds(school, children, open) { longer.push(Plan { children, moves }) }
@@ -30,35 +28,80 @@ pub fn every_plan(school: School, open: Month) -> List<Plan> {
   plans
 }
 
-// All months after the year are alike, so each move needs only one of them.
-fn every_dating(steps: [Step], open: Month, end: Month) -> List<List<Step>> {
+fn moves_between(child: Child, moved: Child) -> Size {
+  moved.steps.count(step => not child.steps.has(step))
+}
+
+// Children only compete for places within the year. So of the datings that give a child the same
+// year, one with the fewest moves stands for the rest.
+fn every_year_for(school: School, child: Child, open: Month) -> List<Child> {
+  var best = Map<List<Size?>, Child>()
+  datings = every_dating(school, child, child.steps, open).map(steps => Child { ..child, steps })
+  for moved in datings.sorted_by(moved => moves_between(child, moved)) {
+    year = months_from(open, school.first_month + 12).map(month => room_of(moved, month))
+    if not best.has(year) and holds(school, [moved], open) and keeps_ages(school, child, moved) {
+      best[year] = moved
+    }
+  }
+
+  best.values()
+}
+
+fn every_dating(school: School, child: Child, steps: [Step], open: Month) -> List<List<Step>> {
   last = steps[steps.size - 1]
   if steps.size == 1 { return [[last]] }
 
   var months: List<Month> = [last.month]
   if not last.is_promised and last.month >= open {
-    months += months_from(open, end + steps.size - 1).filter(month => month != last.month)
+    months += new_months(school, child, last.room, open).filter(month => month != last.month)
   }
 
-  every_dating(steps[..steps.size - 1], open, end).flat_map(earlier => {
+  every_dating(school, child, steps[..steps.size - 1], open).flat_map(earlier => {
     months
       .filter(month => month > earlier[earlier.size - 1].month)
       .map(month => earlier + [Step { ..last, month }])
   })
 }
 
+// A move's new month is one that its room suits, in any year, or one after the child has left.
+// Those last are all alike, so there only have to be enough for each move to have its own.
+fn new_months(school: School, child: Child, room: Size, open: Month) -> List<Month> {
+  outgrown: Month = month_of(child.born) + school.rooms[room].until_age + 1
+  suiting = months_from(open, outgrown).filter(month => fits(child, school.rooms[room], month))
+  last = child.last_month else return suiting
+  suiting.filter(month => month <= last)
+    + months_from(max(open, last + 1), last + child.steps.size)
+}
+
+// Wherever the child is in another room than was planned, it suits them.
+fn keeps_ages(school: School, child: Child, moved: Child) -> Bool {
+  latest = max(child.steps[child.steps.size - 1].month, moved.steps[moved.steps.size - 1].month)
+  every month in child.steps[0].month..latest {
+    if room_of(moved, month) is some(room) and room != room_of(child, month) {
+      fits(child, school.rooms[room], month)
+    }
+  }
+}
+
+fn fits(child: Child, room: Room, month: Month) -> Bool {
+  child.days.all(day => {
+    age_on(child.born, first_date(month, day)) >= room.from_age
+      and age_on(child.born, last_date(month, day)) < room.until_age
+  })
+}
+
 pub fn holds(school: School, children: [Child], open: Month) -> Bool {
   every month in open..school.first_month + 12 {
     every room in 0..school.rooms.size {
-      class = children.filter(child => is_in(child, room, month))
+      class = children.filter(child => room_of(child, month) == room)
       class.is_empty() or Weekday.all.all(day => holds_on(school, class, room, month, day))
     }
   }
 }
 
-fn is_in(child: Child, room: Size, month: Month) -> Bool {
-  if child.last_month is some(last) and last < month { return false }
-  child.steps.last_where(step => step.month <= month)?.room == room
+fn room_of(child: Child, month: Month) -> Size? {
+  if child.last_month is some(last) and last < month { return none }
+  child.steps.last_where(step => step.month <= month)?.room
 }
 
 fn holds_on(school: School, class: [Child], at: Size, month: Month, day: Weekday) -> Bool {
@@ -90,7 +133,7 @@ pub fn every_vacancy(school: School, born: Birthday, open: Month) -> List<Vacanc
 
 fn free_days(school: School, plan: Plan, born: Birthday, step: Step) -> List<Weekday> {
   newcomer = Child { id: -1, name: "Juno", born, days: Weekday.all, steps: [step] }
-  class = plan.children.filter(child => is_in(child, step.room, step.month)) + [newcomer]
+  class = plan.children.filter(child => room_of(child, step.month) == step.room) + [newcomer]
   Weekday.all.filter(day => holds_on(school, class, step.room, step.month, day))
 }
 
