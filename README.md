@@ -8,7 +8,6 @@ Can we take a two-year-old on Mondays and Thursdays from October? This page sets
 
 ## Open questions for the owner
 
-1. **Should an offer look past the year's end?** It's checked for the twelve months alone, so an August start is checked for one. Of 2,174 offers tried on the sample, 497 bring trouble the next September, which has none without them. A chain can also hold a move back until after the year, even into a room that the child has outgrown by then. Its line says that the month isn't checked. Checking some more months would make fewer offers.
 2. **Should trouble in one room hold up every offer?** No teacher in Owls on Fridays stops any answer about Robins on Mondays. The alternative is to offer a start that adds no trouble.
 3. **Are rooms whose ages meet without overlapping needed?** Moves are on the 1st, so with "twos" and "threes" most children have no room in their birthday month, and are blocked even in an empty school. A room's panel warns of it. The alternative is a month's grace, or moves on any day.
 4. **Should a room be added before the first, or rooms be reordered?** An infant room can only go after Wrens, and then no baby can move on from it to Wrens.
@@ -32,6 +31,7 @@ These are proved for every school. The claims are in site/src/rules and words/st
 - In the plan behind every offer and every suggested chain, age, capacity and ratio hold in every room on every weekday, from the first month that hasn't begun to the year's end. Each child is counted in just one room on each of their days, and the ratio is the youngest child's on that day. The check is exact, so it never reports trouble in a year that has none.
 - An offer adds just the child who was asked about, on all of their days, in a month of the year that's still ahead. Each of their moves goes to a later room with a higher "until" age.
 - A mend adds nobody. A chain changes nothing else but the months of moves, and no more of those than the house rules allow. It never changes a promised date, a start, a month that has begun, or any child's days of care.
+- In any year, a chain never puts or keeps an enrolled child in a room that's wrong for their age where the plan didn't, and never gives a move a new month in which they're the wrong age for its room. That's on every day that they come, so months after they've left don't count. A newcomer's own moves after the year aren't checked.
 
 **Telling, accepting and undoing.**
 
@@ -60,7 +60,8 @@ These are only tested.
 
 - Starts and moves are on the 1st, but ages are counted on the real dates that a child comes. Every weekday is a school day, and staffing is the same each week.
 - No start is offered while the months ahead have trouble anywhere, even in another room. Trouble in a month that has begun is still red, but isn't listed and holds up nothing.
-- Nothing after the year's twelve months is checked, and a chain may hold a move back until just after them, or until the child has left. To look further, move the year on.
+- Places and ratios are checked for the year's twelve months alone, so an August start is checked for one, and may bring trouble in September. To look further, move the year on.
+- A chain may hold a move back past the year, to the first month that suits the child's age, or until they've left. The line of a move after the year says that places and ratios aren't checked then.
 - A newcomer may start in any room that suits her age. Each of her own moves may go to any later room whose "until" age is higher than that of the room she leaves, passing over those between. She takes the path that moves the fewest other children, and her moves go to the first class of each age unless another path moves fewer. If she could as well start in either of two such classes, she takes the first in the younger half of its ages, and the last in the older half. If she's blocked, "Why not" follows a path through a second class where that gets further into the year.
 - A chain has at most three moves unless you change that, and the newcomer's own moves don't count. A later move that's pushed along does, even if it's after the year or after the child has left. It only re-dates moves that are already planned, so enrolled children keep their rooms, and a new room stays empty until you plan someone into it or a newcomer takes it.
 - A promise fixes the room and month of a move. To give the child a last month before it, untick it first. A move after their last month can't be promised. A promise doesn't stop you from removing the child.

@@ -2,6 +2,7 @@
 import time { Date }
 import ./calendar { Month, age_on, first_date, last_date, month_of }
 import ./child { Child, Step, Steps }
+import ./daily { is_right_age, keeps_age_in, keeps_ages }
 import ./school { Room, School }
 
 pub fn is_too_young(child: Child, room: Room, month: Month) -> Bool {
@@ -13,7 +14,38 @@ pub fn is_too_old(child: Child, room: Room, month: Month) -> Bool {
 }
 
 pub fn suits(child: Child, room: Room, month: Month) -> Bool {
+  claim result == is_right_age(child, room, month)
+
   not is_too_young(child, room, month) and not is_too_old(child, room, month)
+}
+
+// Whether the child's new dates put a move in this month, or change their room for it.
+pub fn is_changed_in(planned: Child, changed: Child, month: Month) -> Bool {
+  changed.room_in(month) != planned.room_in(month)
+    or changed.steps.any(step => step.month == month and not planned.steps.has(step))
+}
+
+// The first month, in any year, in which the child's new dates put them in a room of the wrong age.
+pub fn first_misfit(rooms: [Room], planned: Child, changed: Child) -> Month? {
+  require changed.steps.all(step => step.room < rooms.size)
+  require changed.last_month == planned.last_month
+  require changed.steps.last()?.room == planned.steps.last()?.room
+  claim (result is none) == keeps_ages(rooms, planned, changed)
+
+  if changed.steps == planned.steps { return none }
+  (was, now) = (planned.steps[planned.steps.size - 1], changed.steps[changed.steps.size - 1])
+  for month in changed.steps[0].month..=max(was.month, now.month) {
+    invariant every earlier: Month {
+      if earlier < month { keeps_age_in(rooms, planned, changed, earlier) }
+    }
+
+    room = changed.room_in(month) else continue
+    if is_changed_in(planned, changed, month) and not suits(changed, rooms[room], month) {
+      return month
+    }
+  }
+
+  none
 }
 
 // A child usually moves halfway through the ages that two rooms share, which leaves the planner

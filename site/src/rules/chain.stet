@@ -1,9 +1,10 @@
 // The gate that every suggestion goes through. The search may propose any plan, but the page can
 // only offer a Chain, and only `Chain.checked` makes one.
 import time { Date }
+import ./ages { first_misfit }
 import ./calendar { Month, Weekday, age_on, falls_on }
 import ./child { Child, Step }
-import ./daily { holds_from, keeps_ages }
+import ./daily { holds_from, keeps_age_in, keeps_ages }
 import ./school { School }
 import ./sessions { first_trouble }
 
@@ -63,6 +64,10 @@ pub fn Chain.checked(before: School, after: School, open: Month) -> Chain? {
 
   if first_trouble(after, open) is not none or not only_redates(before, after, open) { return none }
   if not is_short_enough(before, after) { return none }
+  for at, child in before.children {
+    if first_misfit(before.rooms, child, after.children[at]) is not none { return none }
+  }
+
   Chain { before, after, open }
 }
 
@@ -165,7 +170,8 @@ pub proof fn no_family_is_let_down(chain: Chain, at: Size, month: Month) {
   claim if month < chain.open { now.room_in(month) == was.room_in(month) }
 }
 
-// If a child is ever the wrong age for their room on a day that they come, the chain isn't to blame.
+// If a child is ever the wrong age for their room on a day that they come, the chain isn't to
+// blame.
 pub proof fn no_child_is_misplaced(chain: Chain, at: Size, month: Month, day: Weekday, date: Date) {
   require at < chain.before.children.size
 
@@ -179,6 +185,13 @@ pub proof fn no_child_is_misplaced(chain: Chain, at: Size, month: Month, day: We
     if is_wrong_age and now.attends(position, month, day) {
       was.attends(position, month, day)
         and not chain.changes().any(change => change.child == at and change.to == month)
+    }
+  }
+
+  prove keeps_age_in(chain.before.rooms, was, now, month)
+  prove every change in chain.changes() {
+    if change.child == at {
+      now.steps[change.step].month == change.to and not was.steps.has(now.steps[change.step])
     }
   }
 }

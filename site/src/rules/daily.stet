@@ -84,10 +84,12 @@ pub spec fn is_right_age(child: Child, room: Room, month: Month) -> Bool {
 // In any year, the child's room suits them in the month of each move that has a new date, and in
 // each month when it isn't the room that was planned. They have no room once they've left.
 pub spec fn keeps_ages(rooms: [Room], planned: Child, changed: Child) -> Bool {
-  every month: Month {
-    has_new_move = any step in changed.steps { step.month == month and not planned.steps.has(step) }
-    if changed.room_in(month) is some(room) and (has_new_move or planned.room_in(month) != room) {
-      room < rooms.size and is_right_age(changed, rooms[room], month)
-    }
+  every month: Month { keeps_age_in(rooms, planned, changed, month) }
+}
+
+pub spec fn keeps_age_in(rooms: [Room], planned: Child, changed: Child, month: Month) -> Bool {
+  has_new_move = any step in changed.steps { step.month == month and not planned.steps.has(step) }
+  if changed.room_in(month) is some(room) and (has_new_move or planned.room_in(month) != room) {
+    room < rooms.size and is_right_age(changed, rooms[room], month)
   }
 }

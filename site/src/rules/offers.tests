@@ -53,10 +53,16 @@ test "no start is offered to a child who's too young, in a month that has begun,
   expect verdict_for(empty, juno(), sep + 12, sep) is :blocked
 }
 
-test "a child can be held back in a mixed room, though they've outgrown the one after it" {
+test "a child who's outgrown the next room can be held back in a mixed one only until they leave" {
   var school = school_of([child_named("Ada", "2024-05-10", [(sep, 0), (oct, 1), (dec, 2)])])
   school.rooms[0].until_age = 54
   school.rooms[1].until_age = 43
-  offer = offer_for(school, Applicant { ..juno(), born: date("2023-01-14") }, oct)
-  expect offer?.chain.changes().map(change => change.to) == [sep + 12, sep + 13]
+  older = Applicant { ..juno(), born: date("2023-01-14") }
+  expect verdict_for(school, older, oct, sep) is :blocked
+
+  // She turns 54 months in the November after the year.
+  stays_on = each(0..4)
+  school.children[0].last_month = sep + 11 + stays_on
+  expect offer_for(school, older, oct)?.chain.changes().map(change => change.to - stays_on)
+    == if stays_on < 3 { some([sep + 12, sep + 13]) } else { none }
 }

@@ -4,12 +4,13 @@
 // Adding a child to a session never helps it. So any plan that works takes somebody out of the
 // earliest session that's in trouble, by moving them up sooner or moving them in later. The search
 // tries each of those, and goes on from whichever plan has disturbed the fewest families.
-import ./ages { is_too_old, is_too_young }
+// Once the year holds, it does the same for a child whom it has left at the wrong age after it.
+import ./ages { first_misfit, is_too_old, is_too_young, suits }
 import ./calendar { Month }
 import ./chain { may_become, may_redate }
 import ./child { Child }
 import ./school { School }
-import ./sessions { Trouble, first_trouble }
+import ./sessions { Session, Trouble, first_trouble }
 
 // The search runs as the director types, so it gives up after this many plans.
 pub const most_plans = 400
@@ -31,7 +32,7 @@ pub fn Search.run(self, budget: Int = most_plans) -> Outcome {
   @run_until(_ => none, budget: budget)
 }
 
-// A plan with no trouble is put to `still_needed`, which gives none if the plan will do, or else
+// A plan whose year holds is put to `still_needed`, which gives none if the plan will do, or else
 // the links to go on with.
 pub fn Search.run_until(
   self,
@@ -47,7 +48,7 @@ pub fn Search.run_until(
     choices = if first_trouble(plan, @first_unsettled(draft.links)) is some(trouble) {
       ways_out(plan, trouble)
     } else {
-      still_needed(plan) else return :found(draft.links)
+      still_needed(plan) else ways_out(plan, @later_trouble(plan) else return :found(draft.links))
     }
 
     for link in choices {
@@ -73,6 +74,23 @@ fn Search.first_unsettled(self, links: [Link]) -> Month {
   max(@open, if link.is_sooner() { link.month - link.step + 1 } else { old_date })
 }
 
+// The earliest wrong age that the chain has caused, in a plan whose year holds.
+pub fn Search.later_trouble(self, plan: School) -> Trouble? {
+  var found: List<Trouble> = []
+  for at, child in plan.children {
+    if at == @newcomer { continue }
+    month = first_misfit(plan.rooms, @school.children[at], child) else continue
+    room = child.room_in(month) else panic("a child of the wrong age has a room")
+    found.push(Trouble {
+      session: Session { room, month, weekday: child.days[0] },
+      fault: if is_too_young(child, plan.rooms[room], month) { :too_young } else { :too_old },
+      misfit: child.id,
+    })
+  }
+
+  found.min_by(trouble => trouble.session.month)
+}
+
 data Draft { cost: (Int, Int), links: List<Link> }
 
 fn is_cheaper(a: Draft, b: Draft) -> Bool { a.cost < b.cost }
@@ -88,12 +106,27 @@ pub fn ways_out(plan: School, trouble: Trouble) -> List<Link> {
       links.push(Link { trouble, child: at, step: step + 1, month: session.month })
     }
 
-    if step > 0 {
-      links.push(Link { trouble, child: at, step, month: session.month + 1 })
+    if step > 0 and next_chance(plan, child, session) is some(month) {
+      links.push(Link { trouble, child: at, step, month })
     }
   }
 
   links
+}
+
+// The month to hold back the child's move into this session's room to. After the year, where only
+// age counts, it's the first that suits. One who has outgrown the room can only leave without it.
+fn next_chance(plan: School, child: Child, session: Session) -> Month? {
+  var month: Month = session.month + 1
+  if session.month < plan.end_month() { return month }
+
+  room = plan.rooms[session.room]
+  while child.is_enrolled(month) and not suits(child, room, month) {
+    if is_too_old(child, room, month) { return (try child.last_month) + 1 }
+    month += 1
+  }
+
+  month
 }
 
 // Why the link can't be added to the plan. Age comes first, so that a promise is only blamed when

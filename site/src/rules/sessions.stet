@@ -12,13 +12,16 @@ pub data Session { room: Size, month: Month, weekday: Weekday }
 
 pub type Fault = too_young | too_old | over_capacity | over_ratio
 
-pub data Trouble { session: Session, fault: Fault }
+// After the year, the only trouble is the age of a child whose dates a chain has changed. `misfit`
+// is that child's id, since the others in the room aren't the chain's concern.
+pub data Trouble { session: Session, fault: Fault, misfit: Int? = none }
 
 pub fn Trouble.is_about_age(self) -> Bool { @fault is :too_young | :too_old }
 
 // Everyone present adds to a crowd, but trouble with ages involves only those of the wrong age.
 pub fn Trouble.involves(self, child: Child, school: School) -> Bool {
   @session.has(child)
+    and (@misfit else child.id) == child.id
     and not (@is_about_age() and suits(child, school.rooms[@session.room], @session.month))
 }
 

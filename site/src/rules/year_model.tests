@@ -69,8 +69,7 @@ fn new_months(school: School, child: Child, room: Size, open: Month) -> List<Mon
   outgrown: Month = month_of(child.born) + school.rooms[room].until_age + 1
   suiting = months_from(open, outgrown).filter(month => fits(child, school.rooms[room], month))
   last = child.last_month else return suiting
-  suiting.filter(month => month <= last)
-    + months_from(max(open, last + 1), last + child.steps.size)
+  suiting.filter(month => month <= last) + months_from(max(open, last + 1), last + child.steps.size)
 }
 
 // Wherever the child is in another room than was planned, it suits them.

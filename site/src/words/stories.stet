@@ -116,7 +116,7 @@ fn purpose(reason: Reason, change: Change) -> Text {
 
 fn caveat(plan: School, change: Change) -> Text {
   if change.to >= plan.end_month() and plan.children[change.child].is_enrolled(change.to) {
-    " It’s after this year, so that month isn’t checked."
+    " It’s after this year, so places and ratios aren’t checked then."
   } else {
     ""
   }

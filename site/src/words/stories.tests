@@ -176,13 +176,15 @@ test "a child who moved up to make room isn't blamed for the newcomer's age" {
     == ["Juno needs another room. Juno would be too old for Fours in June."]
 }
 
-test "a move that's held back until after the year says that it isn't checked" {
-  // By then Ada is nine months too old for Threes.
-  var school = school_of([child_named("Ada", "2024-05-10", [(sep, 0), (oct, 1), (dec, 2)])])
+test "a move that's held back until after the year says what isn't checked then" {
+  // Bea has Threes from December, so Ada waits in Twos.
+  var school = school_of([
+    child_named("Ada", "2024-05-10", [(sep, 0), (oct, 1), (dec, 2)]),
+    child_named("Bea", "2024-10-10", [(dec, 1)]),
+  ])
   school.rooms[0].until_age = 54
-  school.rooms[1].until_age = 43
   :offer(offer) = verdict_for(school, juno(born: "2023-01-14"), oct, sep) else panic("no offer")
   expect told(chain_lines(offer.chain, offer.reasons)).map(line => {
-    line.ends_with(" It’s after this year, so that month isn’t checked.")
+    line.ends_with(" It’s after this year, so places and ratios aren’t checked then.")
   }) == [true, true]
 }
