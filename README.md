@@ -61,7 +61,7 @@ These are only tested.
 - Starts and moves are on the 1st, but ages are counted on the real dates that a child comes. Every weekday is a school day, and staffing is the same each week.
 - No start is offered while the months ahead have trouble anywhere, even in another room. Trouble in a month that has begun is still red, but isn't listed and holds up nothing.
 - Places and ratios are checked for the year's twelve months alone, so an August start is checked for one, and may bring trouble in September. To look further, move the year on.
-- A chain may hold a move back past the year, to the first month that suits the child's age, or until they've left. The line of a move after the year says that places and ratios aren't checked then.
+- A chain may hold a move back past the year, to the first month that suits the child's age, or until they've left. The line of a move after the year says that places and ratios aren't checked then. If only a child's age after the year blocks a start, "Why not" follows that chain, in whichever room it begins, and names the child, the room and the month with its year.
 - A newcomer may start in any room that suits her age. Each of her own moves may go to any later room whose "until" age is higher than that of the room she leaves, passing over those between. She takes the path that moves the fewest other children, and her moves go to the first class of each age unless another path moves fewer. If she could as well start in either of two such classes, she takes the first in the younger half of its ages, and the last in the older half. If she's blocked, "Why not" follows a path through a second class where that gets further into the year.
 - A chain has at most three moves unless you change that, and the newcomer's own moves don't count. A later move that's pushed along does, even if it's after the year or after the child has left. It only re-dates moves that are already planned, so enrolled children keep their rooms, and a new room stays empty until you plan someone into it or a newcomer takes it.
 - A promise fixes the room and month of a move. To give the child a last month before it, untick it first. A move after their last month can't be promised. A promise doesn't stop you from removing the child.

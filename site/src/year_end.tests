@@ -56,6 +56,14 @@ test "no offer sends a child into a room that she has outgrown after the year" {
   tab.type("Born", "2024-09-20")
   expect marks(tab) == "blocked{", blocked".repeat(11)}"
   expect headline(tab) == "Nothing from October on."
+  expect tab.texts(css(".why-not li")) == [
+    "Juno needs Ada’s place. Threes would have 2 children on Mondays in August, and has 1 place.",
+    "Ada needs another room. Ada would be too old for Threes in September 2028.",
+    "Ada has no move that would help. The planner only changes a child’s dates, and never their rooms.",
+  ]
+
+  tab.click("Show me")
+  expect tab.texts(css(".blocker .name > :first-child")) == ["Ada"]
 }
 
 test "an offer may hold moves back past the year, if their rooms suit then" {

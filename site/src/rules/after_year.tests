@@ -16,7 +16,7 @@ pub const june: Month = sep + 9
 test "near the year's end, a start takes the fewest moves that keep ages, or else is blocked" {
   set_time_limit(240s)
   var answers = Set<Size?>(), reaches = Set<Int>()
-  for seed in 0..600 {
+  for seed in 0..3000 {
     (school, applicant) = late_question(seed)
     vacancies = every_vacancy(school, applicant.born, june)
     for start in months_from(june, school.end_month()) {
@@ -62,17 +62,19 @@ fn reach_of(chain: Chain) -> Int {
   max(0, latest - chain.after.end_month() + 1)
 }
 
-// The school is as full as it can be, and its year holds.
+// The year holds, but only just: everyone still has a move to make in it, into a room's one place.
 pub fn late_question(seed: Int) -> (School, Applicant) {
   var dice = random.new(seed)
   var school = late_school(edit dice)
-  for id in 0..30 {
-    children = school.children + [late_child(school, id, edit dice)]
+  for id in 0..60 {
+    child = late_child(school, id, edit dice)
+    if not child.steps.any(step => june < step.month < school.end_month()) { continue }
+    children = school.children + [child]
     if holds(school, children, june) { school.children = children }
   }
 
-  juno = late_child(school, 0, edit dice)
-  (school, Applicant { name: "Juno", born: juno.born, days: juno.days })
+  born = Date { ..first_of(june - 32 - dice.below(8)), day: 1 + dice.below(28) }
+  (school, Applicant { name: "Juno", born, days: [:monday, :thursday] })
 }
 
 // Each room has one place, and may be outgrown sooner than the one before it.

@@ -78,8 +78,7 @@ pub fn verdict_for(school: School, applicant: Applicant, start: Month, open: Mon
     // That search covers the usual rooms too, so it has the last word on whether she's blocked.
     gave_up = outcome is :gave_up
     if outcome is :found(links) {
-      steps = clearest_path(others.plan_after(links), newcomer) else panic("no path was cleared")
-      plans.push((search_with(school, Child { ..newcomer, steps }, open), links))
+      plans.push((search_by_detour(school, others.plan_after(links), newcomer, open), links))
     }
   }
 
@@ -99,14 +98,37 @@ pub fn verdict_for(school: School, applicant: Applicant, start: Month, open: Mon
 pub fn blockage_for(school: School, applicant: Applicant, start: Month, open: Month) -> Blockage? {
   ways = ways_in(school, applicant, start, open)
   usual = try ways.first()
-  var searches = ways.filter(way => first_room(way).until_age == first_room(usual).until_age)
   newcomer = applicant.placed(school, start, 0)
+  if blockage_after_year(school, ways, newcomer, open) is some(blockage) { return blockage }
+
+  var searches = ways.filter(way => first_room(way).until_age == first_room(usual).until_age)
   if has_detour(school, newcomer) and clearest_path(school, newcomer) is some(steps) {
     searches.push(search_with(school, Child { ..newcomer, steps }, open))
   }
 
   // A full room that she could go round isn't what blocks her, so tell the path that gets furthest.
-  searches.map(blockage_of).min_by(blockage => -blockage.stops_in(open))
+  searches.map(search => blockage_of(search, [])).min_by(blockage => -blockage.stops_in(open))
+}
+
+// If any chain gets her through the year, then what blocks her is a child's age after it.
+fn blockage_after_year(
+  school: School,
+  take ways: List<Search>,
+  newcomer: Child,
+  open: Month,
+) -> Blockage? {
+  // Clearing a path tries rooms that she ends up not using, so its own links can't tell the story.
+  others = Search { school, open, stops_at_year_end: true }
+  if has_detour(school, newcomer) and clear_a_path(others, newcomer) is :found(links) {
+    ways.push(search_by_detour(school, others.plan_after(links), newcomer, open))
+  }
+
+  for way in ways {
+    :found(links) = Search { ..way, stops_at_year_end: true }.run() else continue
+    return blockage_of(way, links)
+  }
+
+  none
 }
 
 fn first_room(search: Search) -> Room {
@@ -133,6 +155,12 @@ pub fn ways_in(school: School, applicant: Applicant, start: Month, open: Month) 
 fn search_with(school: School, newcomer: Child, open: Month) -> Search {
   joined = School { ..school, children: school.children + [newcomer] }
   Search { school: joined, open, newcomer: school.children.size }
+}
+
+// The newcomer takes the path that's free in the `cleared` plan.
+fn search_by_detour(school: School, cleared: School, newcomer: Child, open: Month) -> Search {
+  steps = clearest_path(cleared, newcomer) else panic("no path was cleared")
+  search_with(school, Child { ..newcomer, steps }, open)
 }
 
 // The applicant's own record, if they already have a place in this month or a later one.

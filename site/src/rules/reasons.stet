@@ -1,5 +1,5 @@
 // Why each link of a chain is needed, and where a chain that doesn't work comes to a stop.
-import ./ages { suits }
+import ./ages { is_changed_in, suits }
 import ./calendar { Month }
 import ./child { Child }
 import ./school { School }
@@ -38,9 +38,13 @@ fn claimant_of(search: Search, links: [Link], trouble: Trouble) -> Size? {
 }
 
 // The position of the latest link that brought into the session someone whom the trouble involves.
+// After the year, being there only counts once the chain has had a hand in it.
 fn cause_of(search: Search, links: [Link], trouble: Trouble) -> Size? {
   for at, link in reverse links {
-    was_there = trouble.session.has(search.child_after(link.child, links[..at]))
+    (planned, earlier) =
+      (search.school.children[link.child], search.child_after(link.child, links[..at]))
+    was_there = trouble.session.has(earlier)
+      and (trouble.misfit is none or is_changed_in(planned, earlier, trouble.session.month))
     is_involved = trouble.involves(search.child_after(link.child, links), search.school)
     if not was_there and is_involved { return at }
   }
@@ -51,6 +55,8 @@ fn cause_of(search: Search, links: [Link], trouble: Trouble) -> Size? {
 pub type Ending =
   | hindered(Link, Hindrance)
   | nobody_can_move
+  // The chain leaves them at the wrong age after the year, with no way out.
+  | stranded(child: Size)
   | too_long  // The chain works, but has more moves than the house rules allow.
 
 // The first reason is the newcomer's, and each of the others is caused by the one before it.
@@ -59,26 +65,30 @@ pub data Blockage { reasons: List<Reason>, ending: Ending, plan: School }
 
 // The child at whom the chain stops.
 pub fn Blockage.blocker(self) -> Child? {
-  :hindered(link, _) = @ending else return none
-  @plan.children[link.child]
+  match @ending {
+    :hindered(link, _) => @plan.children[link.child]
+    :stranded(at) => @plan.children[at]
+    :nobody_can_move | :too_long => none
+  }
 }
 
-// It's the month after the year, for a chain that's only too long.
+// It's the month after the year, for a chain that gets through the year.
 pub fn Blockage.stops_in(self, open: Month) -> Month {
   first_trouble(@plan, open)?.session.month else @plan.end_month()
 }
 
 // The search has tried many chains. This follows the one that a director would think of first,
-// which takes the smallest move each time.
-pub fn blockage_of(search: Search) -> Blockage {
-  var links: List<Link> = []
+// which goes on from these links by the smallest move each time.
+pub fn blockage_of(search: Search, take links: List<Link>) -> Blockage {
   loop {
     plan = search.plan_after(links)
-    trouble = first_trouble(plan, search.open) else return Blockage {
-      reasons: causes(search, links, Size.of(links.size - 1)),
-      ending: :too_long,
-      plan,
-    }
+    trouble = first_trouble(plan, search.open)
+      else search.later_trouble(plan)
+      else return Blockage {
+        reasons: causes(search, links, Size.of(links.size - 1)),
+        ending: :too_long,
+        plan,
+      }
 
     claimant = claimant_of(search, links, trouble)
     nearest = nearest_way_out(search, plan, trouble, claimant)
@@ -90,6 +100,8 @@ pub fn blockage_of(search: Search) -> Blockage {
       }
 
       ending = :hindered(link, hindrance)
+    } else if trouble.misfit is not none and claimant is some(at) {
+      ending = :stranded(at)
     }
 
     earlier = causes(search, links, cause_of(search, links, trouble))

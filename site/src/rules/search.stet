@@ -16,8 +16,14 @@ import ./sessions { Session, Trouble, first_trouble }
 pub const most_plans = 400
 
 // Here, a child is known by their position in the school's list. A newcomer's own dates are new
-// anyway, so changing them doesn't count as a move.
-pub data Search { school: School, open: Month, newcomer: Size? = none }
+// anyway, so changing them doesn't count as a move. A search that `stops_at_year_end` pays no heed
+// to ages after it, so what it finds can only explain a refusal.
+pub data Search {
+  school: School,
+  open: Month,
+  newcomer: Size? = none,
+  stops_at_year_end: Bool = false,
+}
 
 // One way to take a child out of a session that's in trouble: give this step this month.
 pub data Link { trouble: Trouble, child: Size, step: Size, month: Month }
@@ -76,6 +82,8 @@ fn Search.first_unsettled(self, links: [Link]) -> Month {
 
 // The earliest wrong age that the chain has caused, in a plan whose year holds.
 pub fn Search.later_trouble(self, plan: School) -> Trouble? {
+  if @stops_at_year_end { return none }
+
   var found: List<Trouble> = []
   for at, child in plan.children {
     if at == @newcomer { continue }

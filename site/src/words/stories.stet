@@ -133,6 +133,10 @@ pub fn blockage_lines(blockage: Blockage) -> List<Line> {
     match blockage.ending {
       :hindered(link, hindrance) => dead_end(blockage.plan, link, hindrance)
       :nobody_can_move => nobody_can_move
+      :stranded(at) => Line {
+        lead: "{name_at(blockage.plan, at)} has no move that would help.",
+        detail: "The planner only changes a child’s dates, and never their rooms.",
+      }
       :too_long => Line {
         lead: "The whole chain is too long.",
         detail: "The house rules allow {blockage.plan.longest_chain.with_noun("move", "moves")}.",
@@ -183,7 +187,8 @@ fn holder_of(reason: Reason) -> Text? {
 
 fn trouble_text(reason: Reason) -> Text {
   session = reason.trouble.session
-  (room, month) = (reason.plan.rooms[session.room], month_name(session.month))
+  (room, month) =
+    (reason.plan.rooms[session.room], month_from(reason.plan.first_month, session.month))
   present = reason.plan.children.count(child => session.has(child)).with_noun("child", "children")
   crowd = "{room.name} would have {present} on {session.weekday.label}s in {month}"
   match reason.trouble.fault {
@@ -206,7 +211,8 @@ fn staffing_text(plan: School, session: Session) -> Text {
 }
 
 fn dead_end(plan: School, link: Link, hindrance: Hindrance) -> Line {
-  (child, month) = (plan.children[link.child], month_name(link.trouble.session.month))
+  (child, month) =
+    (plan.children[link.child], month_from(plan.first_month, link.trouble.session.month))
   (from, to) =
     (plan.rooms[child.steps[link.step - 1].room], plan.rooms[child.steps[link.step].room])
   match hindrance {
