@@ -1,10 +1,15 @@
 // Trouble in the month under way is what an inspector would find. Today is in March 2027.
-import test_tabs { css }
+import json
+import random
+import test_tabs { css, open_tab }
+import time { Date }
 import ./app
 import ./reading { headline, open_school }
-import ./rules/calendar { Month, Weekday }
+import ./rules/calendar { Month, Weekday, first_of }
+import ./rules/child { Child }
 import ./rules/fixtures { child_named, room_named, school_with }
 import ./rules/school { School }
+import ./rules/year_model { holds, holds_in }
 
 with test_tabs
 
@@ -58,4 +63,57 @@ test "in the year's last month, its problems are listed though nothing is left t
   expect headline(tab) == "The months ahead hold."
   expect tab.is_visible("This year has no months left to plan. Move it on under House rules.")
   expect tab.texts(css("#panel :is(h3, li)")) == ["This month", overfull]
+}
+
+test "wherever today falls, each room that breaks a rule now is listed, and nothing that's over" {
+  set_time_limit(240s)
+  var kinds = Set<(Bool, Bool)>()
+  tab = open_tab("/")
+  tab.click("Trouble")
+  for seed in 0..84 {
+    school = school_around_march(seed)
+    tab.store(:unsent, "school", json.encode(school))
+    is_in_year = school.first_month <= march < school.first_month + 12
+    broken_now =
+      [0, 1].filter(room => is_in_year and not holds_in(school, school.children, room, march))
+    holds_ahead = holds(school, school.children, max(school.first_month, march + 1))
+    kinds.add((broken_now.is_empty(), holds_ahead))
+
+    listed = tab.texts(css(".this-month li"))
+    expect [0, 1].filter(room => listed.any(line => line.contains(school.rooms[room].name)))
+      == broken_now
+    expect listed.all(line => line.contains(". March."))
+    expect (headline(tab) == "The months ahead hold.")
+      == (holds_ahead and not broken_now.is_empty())
+    expect (headline(tab) == "The year holds.")
+      == (holds_ahead and broken_now.is_empty() and school.first_month + 11 > march)
+
+    count = tab.count(css(".problems li"))
+    expect (count == listed.size) == holds_ahead
+    expect tab.texts(css(".count, .tools .danger")).join(", ")
+      == if count == 0 { "" } else { "{count.with_noun("problem", "problems")}, {count}" }
+  }
+
+  // Trouble came up now, ahead, in both and in neither.
+  expect kinds.size == 4
+}
+
+// The year may be over, under way or still to come. Any kind of trouble may last a month or
+// several.
+fn school_around_march(seed: Int) -> School {
+  var dice = random.new(seed)
+  var children: List<Child> = []
+  for _ in 0..3 {
+    (start, room) = (march - 2 + dice.below(4), dice.below(2))
+    children.push(Child {
+      ..child_named("Kim", "2025-01-01", [(start, room)]),
+      born: Date { ..first_of(march - 22 - 12 * room - dice.below(18)), day: 1 + dice.below(28) },
+      last_month: start + dice.below(3),
+    })
+  }
+
+  var school =
+    school_with([room_named("Robins", 21, 39, places: 1), room_named("Finches", 33, 51)], children)
+  school.rooms[1].teachers = [dice.below(3); 5]
+  School { ..school, first_month: march + 1 - seed % 14 }
 }

@@ -91,11 +91,13 @@ fn fits(child: Child, room: Room, month: Month) -> Bool {
 
 pub fn holds(school: School, children: [Child], open: Month) -> Bool {
   every month in open..school.first_month + 12 {
-    every room in 0..school.rooms.size {
-      class = children.filter(child => room_of(child, month) == room)
-      class.is_empty() or Weekday.all.all(day => holds_on(school, class, room, month, day))
-    }
+    every room in 0..school.rooms.size { holds_in(school, children, room, month) }
   }
+}
+
+pub fn holds_in(school: School, children: [Child], room: Size, month: Month) -> Bool {
+  class = children.filter(child => room_of(child, month) == room)
+  class.is_empty() or Weekday.all.all(day => holds_on(school, class, room, month, day))
 }
 
 fn room_of(child: Child, month: Month) -> Size? {
