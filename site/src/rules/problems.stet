@@ -22,15 +22,25 @@ pub data Problem { room: Size, cause: Cause, days: List<Weekday>, from: Month, t
 pub fn problems_in(school: School, open: Month) -> List<Problem> {
   var problems: List<Problem> = []
   for month in months_from(open, school.end_month()) {
-    for room in 0..school.rooms.size {
-      for found in age_problems(school, room, month) + crowding_problems(school, room, month) {
-        if problems.find_where(earlier => earlier.goes_on_as(found)) is some(at) {
-          problems[at].through = month
-        } else {
-          problems.push(found)
-        }
+    for found in problems_during(school, month) {
+      if problems.find_where(earlier => earlier.goes_on_as(found)) is some(at) {
+        problems[at].through = month
+      } else {
+        problems.push(found)
       }
     }
+  }
+
+  problems
+}
+
+// A month outside the year has none, since it isn't checked.
+pub fn problems_during(school: School, month: Month) -> List<Problem> {
+  if not school.first_month <= month < school.end_month() { return [] }
+
+  var problems: List<Problem> = []
+  for room in 0..school.rooms.size {
+    problems += age_problems(school, room, month) + crowding_problems(school, room, month)
   }
 
   problems

@@ -24,9 +24,9 @@ pub view Masthead() {
       view label(sheet) { {sheet.label} }
     </tabs.Tabs>
     <div class="tools">
-      if plan.has_trouble {
+      if trouble.count > 0 {
         <button class="danger small" on.click={screen.show_tab(:trouble)}>
-          {trouble.problems.size.with_noun("problem", "problems")}
+          {trouble.count.with_noun("problem", "problems")}
         </button>
       }
       <button class="ghost small" disabled={not plan.can_undo} on.click={plan.undo_change()}>

@@ -53,8 +53,8 @@ view PlanningTabs() {
   >
     view label(tab) {
       {tab.label}
-      if tab == :trouble and plan.has_trouble {
-        " "<span class="count">"{trouble.problems.size}"</span>
+      if tab == :trouble and trouble.count > 0 {
+        " "<span class="count">"{trouble.count}"</span>
       }
     }
   </tabs.Tabs>

@@ -1,4 +1,4 @@
-import ../rules/problems { Mend }
+import ../rules/problems { Mend, Problem }
 import ../state/plan
 import ../state/screen
 import ../state/trouble
@@ -11,31 +11,53 @@ import ./controls { ChainLines, PreviewButton }
 var accepted: Mend? = none
 
 pub view TroublePanel() {
-  if plan.has_trouble {
-    if trouble.mend is some(mend) { <Suggestion mend={mend}/> } else { <NoSuggestion/> }
-    <section>
-      <h3>"What’s wrong"</h3>
-      <ul class="problems">
-        for at, problem in trouble.problems key at {
-          line = problem_line(plan.school, problem)
-          <li>"{line.lead} "<span class="hint">{line.detail}</span></li>
-        }
-      </ul>
+  if not plan.has_trouble {
+    <NothingToMend/>
+  } else if trouble.mend is some(mend) {
+    <Suggestion mend={mend}/>
+  } else {
+    <NoSuggestion/>
+  }
+  if not trouble.this_month.is_empty() {
+    <section class="this-month">
+      <h3>"This month"</h3>
+      <Problems problems={trouble.this_month}/>
+      <p class="hint">"No chain changes a month that has begun, so this holds up no offer or mend."</p>
     </section>
-  } else if plan.open < plan.school.end_month() {
-    <section>
+  }
+  if plan.has_trouble { <section><h3>"What’s wrong"</h3><Problems problems={trouble.ahead}/></section> }
+  if @accepted is some(mend) { <Accepted mend={mend}/> }
+}
+
+view NothingToMend() {
+  live has_months_left = plan.open < plan.school.end_month()
+
+  <section>
+    if not trouble.this_month.is_empty() {
+      <h2 class="verdict">"The months ahead hold."</h2>
+    } else if @has_months_left {
       <h2 class="verdict">"The year holds."</h2>
+    }
+    if @has_months_left {
       <p>
         "Age, capacity and ratio hold in every room on every weekday, {month_span(plan.open, plan.school.end_month() - 1)}."
       </p>
       <p class="hint">
         "Drag an arrow on the timetable to see what an early or a late move would cost."
       </p>
-    </section>
-  } else {
-    <section><p>"This year has no months left to plan. Move it on under House rules."</p></section>
-  }
-  if @accepted is some(mend) { <Accepted mend={mend}/> }
+    } else {
+      <p>"This year has no months left to plan. Move it on under House rules."</p>
+    }
+  </section>
+}
+
+view Problems(problems: [Problem]) {
+  <ul class="problems">
+    for at, problem in problems key at {
+      line = problem_line(plan.school, problem)
+      <li>"{line.lead} "<span class="hint">{line.detail}</span></li>
+    }
+  </ul>
 }
 
 view Accepted(mend: Mend) {
