@@ -6,13 +6,6 @@ Can we take a two-year-old on Mondays and Thursdays from October? This page sets
     stet prove && stet test
     stet release        # writes the site to site/dist
 
-## Open questions for the owner
-
-2. **Should trouble in one room hold up every offer?** No teacher in Owls on Fridays stops any answer about Robins on Mondays. The alternative is to offer a start that adds no trouble.
-3. **Are rooms whose ages meet without overlapping needed?** Moves are on the 1st, so with "twos" and "threes" most children have no room in their birthday month, and are blocked even in an empty school. A room's panel warns of it. The alternative is a month's grace, or moves on any day.
-4. **Should a room be added before the first, or rooms be reordered?** An infant room can only go after Wrens, and then no baby can move on from it to Wrens.
-5. **How large a school must it suit?** Each answer stops the page while it searches: under half a second for 96 children in 12 rooms, up to 3.5 seconds if each room's ages are a year wider, and up to 25 for twice that school.
-
 ## Using it
 
 - **Try a child.** Give a birthday, days and a month. Every month is marked open, blocked, or with the number of moves it would take. Preview the chain on the timetable, then accept it. Its moves stay listed, so that you can tell the families, until you try another child or reload. "Show me" draws a blocked chain as far as it goes.
@@ -56,9 +49,11 @@ These are only tested.
 - The explanations, the list of problems, the other figures, and all that's drawn.
 - Which month it is today, saving, files, two tabs at once, and that the page doesn't panic. That the plan outlasts a crash of the browser was only tried by hand.
 
-## Where the brief was silent
+## Its other rules and limits
 
+- The page is for schools of up to about 120 children. It stops while it searches, so it may pause with more, or with widely overlapping ages.
 - Starts and moves are on the 1st, but ages are counted on the real dates that a child comes. Every weekday is a school day, and staffing is the same each week.
+- There's no grace and no mid-month move, so rooms whose ages only meet, such as "twos" and "threes", leave most children with no room in their birthday month. A month's overlap does the job. A room's panel warns of it, and when "Why not" stops at such a month, it says which room's until age to raise.
 - No start is offered while the months ahead have trouble anywhere, even in another room.
 - If the month under way is in the year, its problems are listed first, under "This month", and are counted. They get no chain, and hold up no offer or mend. If they're the only ones, the headline is "The months ahead hold.", even in the year's last month, where the page adds that none are left. One that goes on into the next month is listed and counted in both places. Trouble in a month that's over is still red, but isn't listed.
 - Places and ratios are checked for the year's twelve months alone, so an August start is checked for one, and may bring trouble in September. To look further, move the year on.
@@ -68,6 +63,7 @@ These are only tested.
 - A promise fixes the room and month of a move. To give the child a last month before it, untick it first. A move after their last month can't be promised. A promise doesn't stop you from removing the child.
 - A child with the same name and birthday as one who hasn't left by the month asked for is taken to be that child, whatever the capitals. Where two children share just a name, chains and problems give their birthdays.
 - Rooms run from youngest to oldest, nobody moves down, and an older child never needs a stricter ratio.
+- A room can be added after any room, or before the first. It's an empty copy of that room, and is one step to undo. Rooms can't be reordered.
 - "Places free" is at the day's present ratio, so a younger child may not fit them. An empty room is counted at the youngest age that it takes.
 
 ## The code
