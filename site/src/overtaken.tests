@@ -32,6 +32,7 @@ test "a change that's turned down isn't announced, and leaves its panel open" {
     ("Wes in Robins, September to August", "Remove Wes"),
     ("Wes in Robins, September to August", "Thursday"),
     ("Wes in Robins, September to August", "Promised: move to Finches"),
+    ("Edit Wrens", "Add a room before this"),
     ("Edit Larks", "Add a room after this"),
     ("Edit Larks", "Remove this room"),
     ("Try a child", css("#panel .primary")),

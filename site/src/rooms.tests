@@ -1,6 +1,8 @@
+import json
 import test_tabs { BrowserTab, css, open_tab }
 import ./app
-import ./reading { enter, free, has_line, whole_timetable }
+import ./reading { enter, free, has_line, marks, whole_timetable }
+import ./rules/school { School }
 
 with test_tabs
 
@@ -71,4 +73,42 @@ test "undoing a new last room closes its panel" {
   tab.click("Add a room after this")
   tab.click("Undo")
   expect tab.is_visible("Not until December.")
+}
+
+test "a room before the first changes nobody, is one step to undo, and leads on to Wrens" {
+  tab = open_tab("/")
+  before = whole_timetable(tab)
+  tab.click("Edit Robins")
+  expect not tab.is_visible("Add a room before this")
+  tab.click("Edit Wrens")
+  tab.click("Add a room before this")
+  expect tab.texts(css("#panel h2")) == ["Room 5"]
+  expect tab.texts(css("#room-0 :is(.margin p, .nobody)"))
+    == ["1y to 2y 3m", "5 places", "2 teachers", "Nobody is in this room this year."]
+  expect whole_timetable(tab)[1..] == before
+  expect promises(tab) == ["Iris: Robins 7", "Ravi: Finches 7", "Ben: Owls 4"]
+
+  tab.click("Undo")
+  expect whole_timetable(tab) == before and tab.is_disabled("Undo")
+
+  tab.click("Redo")
+  enter(tab, "Name", "Chicks")
+  enter(tab, "From age, in months", "2")
+  enter(tab, "Until age, in months", "15")
+  tab.click(css("#back"))
+  tab.type("Born", "2027-04-14")
+  expect marks(tab) == "open{", open".repeat(11)}"
+  expect tab.texts(css(".offer .chain li")) == [
+    "Juno starts in Chicks in October. Every day holds through August. Moves to Wrens in July. Nobody else’s dates change.",
+  ]
+}
+
+// Each saved promise, with its room and its month of the year.
+fn promises(tab: BrowserTab) -> List<Text> {
+  school = json.decode<School>(tab.stored(:unsent, "school") else panic("nothing is saved"))
+  school.children.flat_map(child => {
+    child.steps
+      .filter(step => step.is_promised)
+      .map(step => "{child.name}: {school.rooms[step.room].name} {step.month - school.first_month}")
+  })
 }

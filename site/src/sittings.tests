@@ -214,6 +214,7 @@ test "a double click on anything that adds or removes is one step to undo" {
   set_time_limit(240s)
   (panel, control) = each(
     ("Wes in Robins, September to August", "Remove Wes"),
+    ("Edit Wrens", "Add a room before this"),
     ("Edit Larks", "Add a room after this"),
     ("Edit Larks", "Remove this room"),
     ("House rules", "Add an age band"),

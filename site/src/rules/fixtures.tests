@@ -2,7 +2,7 @@
 import time { Date }
 import ./calendar { Month, Weekday, month_of }
 import ./child { Child, Step }
-import ./rooms { with_room_after }
+import ./rooms { with_empty_room }
 import ./sample { sample_school }
 import ./school { Band, Room, School }
 
@@ -56,7 +56,8 @@ pub fn school_of(children: [Child], capacity: Int = 1) -> School {
 
 // The sample, with an empty second class after the room at this position.
 pub fn sample_with_larks(after: Size) -> School {
-  var school = with_room_after(sample_school(sep - 1), after)
+  sample = sample_school(sep - 1)
+  var school = with_empty_room(sample, after + 1, sample.rooms[after])
   school.rooms[after + 1].name = "Larks"
   school
 }

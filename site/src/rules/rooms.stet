@@ -15,9 +15,9 @@ pub fn with_room(school: School, changed: Room) -> School {
   }
 }
 
-// Puts an empty copy of a room after it. Everyone keeps the rooms and dates that they had.
-pub fn with_room_after(school: School, at: Size) -> School {
-  claim result.rooms[..at + 1] + result.rooms[at + 2..] == school.rooms
+// Puts an empty room like `model` at this position. Everyone keeps the rooms and dates they had.
+pub fn with_empty_room(school: School, at: Size, model: Room) -> School {
+  claim result.rooms[..at] + result.rooms[at + 1..] == school.rooms
   claim keeps_children(school, result)
   claim every i, child in school.children {
     every step in child.steps { has_step(result, i, step, school.rooms[step.room]) }
@@ -25,7 +25,7 @@ pub fn with_room_after(school: School, at: Size) -> School {
 
   id = (school.rooms.map(room => room.id).max() else 0) + 1
   var rooms = copy school.rooms
-  rooms.insert(at + 1, Room { ..school.rooms[at], id, name: "Room {id}" })
+  rooms.insert(at, Room { ..model, id, name: "Room {id}" })
   children = school.children.map(child => Child { ..child, steps: renumbered(child.steps, at, 1) })
   School { ..school, rooms, children }
 }
@@ -63,15 +63,15 @@ pub fn without_room(school: School, at: Size) -> School {
   var rooms = copy school.rooms
   rooms.remove(at)
   children = school.children.map(child => {
-    Child { ..child, steps: renumbered(child.steps.filter(step => step.room != at), at, -1) }
+    Child { ..child, steps: renumbered(child.steps.filter(step => step.room != at), at + 1, -1) }
   })
 
   School { ..school, rooms, children }
 }
 
-// A step knows its room by position, so the rooms after a change have new numbers.
-fn renumbered(steps: [Step], after: Size, shift: Int) -> Steps {
-  steps.map(step => if step.room > after { Step { ..step, room: step.room + shift } } else { step })
+// A step knows its room by position, so the rooms from a change on have new numbers.
+fn renumbered(steps: [Step], from: Size, shift: Int) -> Steps {
+  steps.map(step => if step.room >= from { Step { ..step, room: step.room + shift } } else { step })
 }
 
 // The same children come on the same days, and none of them has a step that they didn't have.

@@ -14,7 +14,7 @@ fn path_in(school: School) -> List<Text> {
 }
 
 test "a promise follows its room when one before it is added or removed" {
-  expect path_in(with_room_after(adas_school(), each(0, 1, 2)))
+  expect path_in(with_empty_room(adas_school(), each(0, 1, 2, 3), adas_school().rooms[0]))
     == ["Twos 0 false", "Threes 12 false", "Fours 24 true"]
   expect path_in(without_room(adas_school(), 1)) == ["Twos 0 false", "Fours 24 true"]
 }

@@ -1,7 +1,7 @@
 // One room's ages, places and staffing.
 import widgets/toasts
 import ../rules/calendar { Weekday }
-import ../rules/rooms { Objection, objection_to_removing, with_room, with_room_after, without_room }
+import ../rules/rooms { Objection, objection_to_removing, with_empty_room, with_room, without_room }
 import ../rules/school { Age, Room, Teachers }
 import ../state/plan
 import ../state/screen
@@ -108,10 +108,10 @@ view Staffing(room: Room) {
 view Remodeling(room: Room, at: Size) {
   live objection = objection_to_removing(plan.school, at)
 
-  fn add() {
-    larger = with_room_after(plan.school, at)
+  fn add(position: Size) {
+    larger = with_empty_room(plan.school, position, room)
     if not plan.change(larger, "adding a room") { return }
-    screen.open_detail(:room(larger.rooms[at + 1].id))
+    screen.open_detail(:room(larger.rooms[position].id))
   }
 
   fn remove() {
@@ -121,7 +121,8 @@ view Remodeling(room: Room, at: Size) {
 
   <section>
     <div class="choices">
-      <button on.click={add()}>"Add a room after this"</button>
+      if at == 0 { <button on.click={add(0)}>"Add a room before this"</button> }
+      <button on.click={add(at + 1)}>"Add a room after this"</button>
       <button disabled={@objection is not none} on.click={remove()}>"Remove this room"</button>
     </div>
     if @objection is some(objection) { <p class="hint">{objection_text(objection)}</p> }
