@@ -48,6 +48,33 @@ pub fn first_misfit(rooms: [Room], planned: Child, changed: Child) -> Month? {
   none
 }
 
+// If no room suits the child in this month, because they pass from one room's "until" age to a
+// later room's equal "from" age during it, this is the first of the two. Their own is preferred.
+pub fn room_to_extend(rooms: [Room], child: Child, month: Month) -> Room? {
+  // The director is only told to raise an age where that's needed, and one month is enough.
+  claim if result is some(room) {
+    rooms.has(room)
+      and not rooms.any(other => is_right_age(child, other, month))
+      and room.until_age < 96
+      and is_right_age(child, Room { ..room, until_age: room.until_age + 1 }, month)
+  }
+
+  if rooms.any(room => suits(child, room, month)) { return none }
+  outgrown = List.filled_by(rooms.size, at => at).filter(at => {
+    is_too_old(child, rooms[at], month) and rooms[at + 1..].any(later => {
+      later.from_age == rooms[at].until_age and is_too_young(child, later, month)
+    })
+  })
+
+  room = rooms[try outgrown.min_by(at => child.room_in(month) != at)]
+
+  // She's just short of the until age on one of her days, and a month has only one birthday.
+  prove any day in child.days { age_on(child.born, first_date(month, day)) < room.until_age }
+  prove any day in child.days { age_on(child.born, last_date(month, day)) >= room.until_age }
+  prove month - month_of(child.born) == room.until_age
+  room
+}
+
 // A child usually moves halfway through the ages that two rooms share, which leaves the planner
 // some months to spare on either side.
 pub fn usual_move(born: Date, from: Room, to: Room) -> Month {

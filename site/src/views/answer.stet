@@ -6,7 +6,7 @@ import ../state/plan
 import ../state/screen
 import ../state/trial { Inquiry }
 import ../words/phrases { age_text, month_and_year, month_name }
-import ../words/stories { blockage_lines, offer_lines, standing_lines }
+import ../words/stories { age_advice, blockage_lines, offer_lines, standing_lines }
 import ./controls { ChainLines, PreviewButton }
 
 // The latest offer to be accepted, whose moves the director still has to tell families about.
@@ -119,6 +119,7 @@ view OtherChoices() {
 
 view WhyNot(applicant: Applicant) {
   live month = month_name(trial.wanted)
+  live advice = age_advice(plan.school, applicant, trial.wanted, plan.open, trial.blockage)
 
   <section class="why-not">
     <header>
@@ -129,6 +130,7 @@ view WhyNot(applicant: Applicant) {
     </header>
     if trial.blockage is some(blockage) {
       <ChainLines lines={blockage_lines(blockage)} is_blocked={true}/>
+      if @advice is some(advice) { <p>{advice}</p> }
       <p class="hint">
         "That’s the nearest chain. No other that the house rules allow works either."
       </p>
@@ -139,6 +141,7 @@ view WhyNot(applicant: Applicant) {
       <p>
         "{applicant.name} is {age} on {@month} 1, and isn’t the right age for any room through that month."
       </p>
+      if @advice is some(advice) { <p>{advice}</p> }
     }
   </section>
 }

@@ -121,7 +121,9 @@ view Remodeling(room: Room, at: Size) {
 
   <section>
     <div class="choices">
-      if at == 0 { <button on.click={add(0)}>"Add a room before this"</button> }
+      if at == 0 {
+        <button on.click={add(0)}>"Add a room before this"</button>
+      }
       <button on.click={add(at + 1)}>"Add a room after this"</button>
       <button disabled={@objection is not none} on.click={remove()}>"Remove this room"</button>
     </div>

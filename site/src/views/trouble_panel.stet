@@ -22,10 +22,14 @@ pub view TroublePanel() {
     <section class="this-month">
       <h3>"This month"</h3>
       <Problems problems={trouble.this_month}/>
-      <p class="hint">"No chain changes a month that has begun, so this holds up no offer or mend."</p>
+      <p class="hint">
+        "No chain changes a month that has begun, so this holds up no offer or mend."
+      </p>
     </section>
   }
-  if plan.has_trouble { <section><h3>"What’s wrong"</h3><Problems problems={trouble.ahead}/></section> }
+  if plan.has_trouble {
+    <section><h3>"What’s wrong"</h3><Problems problems={trouble.ahead}/></section>
+  }
   if @accepted is some(mend) { <Accepted mend={mend}/> }
 }
 

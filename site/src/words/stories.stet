@@ -1,7 +1,8 @@
 // Tells a chain in the director's words, whether it works or is blocked.
-import ../rules/calendar { age_on }
+import ../rules/ages { room_to_extend, usual_room }
+import ../rules/calendar { Month, age_on }
 import ../rules/chain { Chain, Change }
-import ../rules/offers { Offer }
+import ../rules/offers { Applicant, Offer }
 import ../rules/reasons { Blockage, Reason }
 import ../rules/school { School }
 import ../rules/search { Hindrance, Link }
@@ -143,6 +144,24 @@ pub fn blockage_lines(blockage: Blockage) -> List<Line> {
       }
     },
   ]
+}
+
+// How to get past the month at which "Why not" stops, if it falls between two rooms' ages. With no
+// blockage, that's the month of the start.
+pub fn age_advice(
+  school: School,
+  applicant: Applicant,
+  start: Month,
+  open: Month,
+  blockage: Blockage?,
+) -> Text? {
+  month = blockage?.stops_in(open) else start
+  if month >= school.end_month() { return none }
+
+  newcomer = blockage?.plan.children[school.children.size]
+    else applicant.placed(school, start, usual_room(school, applicant.born, start))
+  room = try room_to_extend(school.rooms, newcomer, month)
+  "Moves are on the 1st. If your license lets {child_name(school, newcomer)} finish that month in {room.name}, raise its until age to {room.until_age + 1} months."
 }
 
 const nobody_can_move = Line {

@@ -1,7 +1,8 @@
 import ../rules/calendar { Month, months_from }
 import ../rules/child { Child, Days }
 import ../rules/fixtures {
-  child_named, date, sample_with_larks, school_of, umas_school, sep, oct, dec, jan, mar,
+  child_named, date, room_named, sample_with_larks, school_of, school_with, umas_school, sep, oct,
+  dec, jan, mar,
 }
 import ../rules/offers { Applicant, blockage_for, verdict_for }
 import ../rules/problems { mend_for }
@@ -187,4 +188,20 @@ test "a move that's held back until after the year says what isn't checked then"
   expect told(chain_lines(offer.chain, offer.reasons)).map(line => {
     line.ends_with(" It’s after this year, so places and ratios aren’t checked then.")
   }) == [true, true]
+}
+
+test "in an empty school of twos and threes, every blocked start comes with advice that works" (
+  days_later: u16,
+  days: Days,
+) {
+  school = school_with([room_named("Twos", 24, 36), room_named("Threes", 36, 72)], [])
+  raised = school_with([room_named("Twos", 24, 37), room_named("Threes", 36, 72)], [])
+  born = date("2024-09-01").plus_days(Int(days_later) * 37 % 365) else panic("no such date")
+  applicant = Applicant { name: "Juno", born, days }
+  for start in school.months() {
+    expect verdict_for(raised, applicant, start, sep) is :offer(_)
+    if verdict_for(school, applicant, start, sep) is :offer(_) { continue }
+    expect age_advice(school, applicant, start, sep, blockage_for(school, applicant, start, sep))
+      == "Moves are on the 1st. If your license lets Juno finish that month in Twos, raise its until age to 37 months."
+  }
 }
