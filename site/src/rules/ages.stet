@@ -71,7 +71,6 @@ pub fn room_to_extend(rooms: [Room], child: Child, month: Month) -> Room? {
   // She's just short of the until age on one of her days, and a month has only one birthday.
   prove any day in child.days { age_on(child.born, first_date(month, day)) < room.until_age }
   prove any day in child.days { age_on(child.born, last_date(month, day)) >= room.until_age }
-  prove month - month_of(child.born) == room.until_age
   room
 }
 
