@@ -88,6 +88,24 @@ test "there's no advice about a birthday after the year" {
   expect tab.is_visible("The whole chain is too long.") and advice(tab) == []
 }
 
+test "there's no advice about a birthday before her start" {
+  // Holding Ada back for April overfills Olders in March, when Juno isn't there yet.
+  rooms = [
+    room_named("Twos", 24, 36),
+    room_named("Olders", 37, 60, places: 1),
+    room_named("Threes", 36, 72, places: 1),
+  ]
+
+  tab = ask(rooms, children: [
+    child_named("Ada", "2024-01-10", [(sep, 1), (sep + 6, 2)]),
+    child_named("Bea", "2024-02-10", [(sep + 6, 1)]),
+  ])
+
+  tab.click("From April")
+  expect tab.has_text(css(".why-not"), "Olders would have 2 children on Thursdays in March")
+  expect advice(tab) == []
+}
+
 test "the sample says nothing about until ages" {
   tab = open_tab("/")
   expect headline(tab) == "Not until December." and advice(tab) == []

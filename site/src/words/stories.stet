@@ -156,7 +156,7 @@ pub fn age_advice(
   blockage: Blockage?,
 ) -> Text? {
   month = blockage?.stops_in(open) else start
-  if month >= school.end_month() { return none }
+  if not start <= month < school.end_month() { return none }
 
   newcomer = blockage?.plan.children[school.children.size]
     else applicant.placed(school, start, usual_room(school, applicant.born, start))
