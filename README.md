@@ -58,8 +58,8 @@ These are only tested.
 - There's no grace and no mid-month move, so rooms whose ages only meet, such as "twos" and "threes", leave most children with no room in their birthday month. A month's overlap does the job. A room's panel warns of it, and when "Why not" stops at such a month, it says which room's until age to raise.
 - No start is offered while the months ahead have trouble anywhere, even in another room.
 - If the month under way is in the year, its problems are listed first, under "This month", and are counted. They get no chain, and hold up no offer or mend. If they're the only ones, the headline is "The months ahead hold.", even in the year's last month, where the page adds that none are left. One that goes on into the next month is listed and counted in both places. Trouble in a month that's over is still red, but isn't listed.
-- Places and ratios are checked for the year's twelve months alone, so an August start is checked for one, and may bring trouble in September. To look further, move the year on.
-- A chain may hold a move back past the year, to the first month that suits the child's age, or until they've left. The line of a move after the year says that places and ratios aren't checked then. If only a child's age after the year blocks a start, "Why not" follows that chain, in whichever room it begins, and names the child, the room and the month with its year.
+- Places and ratios are checked for the year's twelve months, and for the months to look ahead. With none of those, an August start is checked for one month, and may bring trouble in September, so the offer says that later months aren't checked.
+- A chain may hold a move back past the year, to the first month that suits the child's age, or until they've left. The line of a move beyond the look-ahead says that places and ratios aren't checked then. If only a child's age after the year blocks a start, "Why not" follows that chain, in whichever room it begins, and names the child, the room and the month with its year.
 - A newcomer may start in any room that suits her age. Each of her own moves may go to any later room whose "until" age is higher than that of the room she leaves, passing over those between. She takes the path that moves the fewest other children, and her moves go to the first class of each age unless another path moves fewer. If she could as well start in either of two such classes, she takes the first in the younger half of its ages, and the last in the older half. If she's blocked, "Why not" follows a path through a second class where that gets further into the year.
 - A chain has at most three moves unless you change that, and the newcomer's own moves don't count. A later move that's pushed along does, even if it's after the year or after the child has left. It only re-dates moves that are already planned, so enrolled children keep their rooms, and a new room stays empty until you plan someone into it or a newcomer takes it.
 - A promise fixes the room and month of a move. To give the child a last month before it, untick it first. A move after their last month can't be promised. A promise doesn't stop you from removing the child.
@@ -67,6 +67,16 @@ These are only tested.
 - Rooms run from youngest to oldest, nobody moves down, and an older child never needs a stricter ratio.
 - A room can be added after any room, or before the first. It's an empty copy of that room, and is one step to undo. Rooms can't be reordered.
 - "Places free" is at the day's present ratio, so a younger child may not fit them. An empty room is counted at the youngest age that it takes.
+
+### Looking ahead
+
+- House rules has "Months to look ahead", from 0 to 12. It's saved with the plan, and is 0 in the sample and in older plans. The timetable runs on through those months, but starts are offered in the twelve alone. In a sentence, each month after the year has its year.
+- Nothing gets worse there. Trouble that's already in a look-ahead month holds up nothing by itself. But after an offer or a chain, a room that's over its places or ratio on a look-ahead day has no child that day who wasn't already planned there. A chain may re-date moves to keep to that, and shifts none further than needed. Your own edits are free.
+- A newcomer's room suits her age in those months too, and her moves there are chosen and listed as in the year. The offer names the last look-ahead month that she attends.
+- In a child's list of months, "works" also means that nothing gets worse, and that the move puts them in no room of the wrong age in a look-ahead month. So it may be said of a room that's overfull then, if they were already planned there.
+- A newcomer may be given a last month, which can't be before the month asked for. Later months can't be chosen as starts. If the month asked for passes it, as when the year is moved on, it's no longer set. With none set, one who'd be too old for every room in a look-ahead month gets the month before. Outgrowing the school within the year, or before a last month that you gave, blocks her.
+- Problems in look-ahead months are listed last, under "After the year", and are counted, but don't change the headline. One that begins in the year is listed and counted in both places. Once the year's months ahead hold, the page suggests the shortest chain that clears as many look-ahead months as any can, counting from the first.
+- Once the year has no months left, which is from the start of its last month, nothing is suggested. Look-ahead problems are still listed, from the month under way.
 
 ## The code
 
