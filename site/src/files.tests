@@ -121,7 +121,7 @@ test "whichever of a copy's numbers is at a limit, it's turned down or the page 
   }
 
   // Four ids are too high, and four months are ages away. The rest are fair.
-  expect (opened, refused) == (12, 8)
+  expect (opened, refused) == (13, 8)
 }
 
 // A test can't kill its browser, but :unsent is the area that Stet puts back after a crash.

@@ -37,6 +37,12 @@ pub fn enter(tab: BrowserTab, field: Str, text: Str) {
   tab.press("enter")
 }
 
+pub fn look_ahead(tab: BrowserTab, months: Int) {
+  tab.click("House rules")
+  enter(tab, "Months to look ahead", "{months}")
+  tab.click("Try a child")
+}
+
 // Whether the two have the same left edge, give or take a rule's width.
 pub fn lines_up(tab: BrowserTab, mark: Str, column: Str) -> Bool {
   (tab.bounding_box(mark).x - tab.bounding_box(column).x).abs() < 2.0

@@ -1,6 +1,8 @@
+import json
 import test_tabs { css, open_tab }
 import ./app
-import ./reading { enter, free, has_line, ratio }
+import ./reading { enter, free, has_line, look_ahead, ratio }
+import ./rules/fixtures { school_of }
 
 with test_tabs
 
@@ -50,4 +52,36 @@ test "a double click removes one band" {
   tab.click("House rules")
   tab.double_click("Remove band 2")
   expect tab.count(css(".bands button")) == 3 and tab.value("Band 2’s first age") == "36"
+}
+
+test "the months to look ahead are one step to undo, and outlast a reload" {
+  tab = open_tab("/")
+  look_ahead(tab, 6)
+  tab.click("House rules")
+  tab.click("Undo")
+  expect tab.value("Months to look ahead") == "0" and tab.is_disabled("Undo")
+
+  tab.click("Redo")
+  tab.reload()
+  tab.click("House rules")
+  expect tab.value("Months to look ahead") == "6"
+}
+
+test "the months to look ahead are from 0 to 12" {
+  tab = open_tab("/")
+  tab.click("House rules")
+  enter(tab, "Months to look ahead", each("13", "-1", "", "2.5"))
+  expect tab.is_disabled("Undo")
+  enter(tab, "Months to look ahead", "12")
+  expect tab.is_enabled("Undo")
+}
+
+test "a plan that was saved before there was a look-ahead opens with none" {
+  saved = json.encode(school_of([])).replace(`"look_ahead":0,`, "")
+  expect not saved.contains("look_ahead")
+
+  tab = open_tab("/")
+  tab.store(:unsent, "school", saved)
+  tab.click("House rules")
+  expect tab.is_visible("Test School") and tab.value("Months to look ahead") == "0"
 }

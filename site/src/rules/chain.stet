@@ -35,7 +35,7 @@ pub fn may_become(before: Child, after: Child, open: Month) -> Bool {
 fn only_redates(before: School, after: School, open: Month) -> Bool {
   (after.name == before.name and after.first_month == before.first_month)
     and (after.rooms == before.rooms and after.bands == before.bands)
-    and after.longest_chain == before.longest_chain
+    and (after.longest_chain == before.longest_chain and after.look_ahead == before.look_ahead)
     and after.children.size >= before.children.size
     and every at in 0..before.children.size {
       may_become(before.children[at], after.children[at], open)

@@ -31,6 +31,10 @@ test "a chain can't make room by dropping a child or enlarging a room" {
   expect Chain.checked(moving_in(dec), school_of(moving_in(dec).children, capacity: 2), sep) is none
 }
 
+test "a chain can't change how far the school looks ahead" {
+  expect Chain.checked(School { ..moving_in(dec), look_ahead: 6 }, moving_in(dec), sep) is none
+}
+
 test "a chain may be as long as the house rules allow, and no longer" {
   longest_chain = each(0, 1)
   before = School { ..moving_in(dec), longest_chain }

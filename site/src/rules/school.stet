@@ -11,6 +11,7 @@ pub type Places = Int where 1 <= it <= 60, "A room has from 1 to 60 places."
 pub type Teachers = Int where 0 <= it <= 20, "A room has from 0 to 20 teachers."
 pub type Ratio = Int where 1 <= it <= 30, "A teacher takes from 1 to 30 children."
 pub type ChainLength = Int where 0 <= it <= 5, "A chain has from 0 to 5 moves."
+pub type LookAhead = Int where 0 <= it <= 12, "Look ahead from 0 to 12 months."
 pub type FirstMonth = Int where 2000 * 12 <= it < 2200 * 12, "must be from 2000 to 2199"
 
 // A child may come from the day of turning `from_age`, and has to be gone on turning `until_age`.
@@ -42,6 +43,7 @@ pub data School is Json {
   first_month: FirstMonth,
   bands: Bands,
   longest_chain: ChainLength,
+  look_ahead: LookAhead = 0,  // How many months after the year are drawn and checked.
   rooms: List<Room>,  // The youngest room is first.
   children: List<Child>,
 } where fit_together(rooms, children)

@@ -28,6 +28,25 @@ pub view HouseRules(school: School) {
     </p>
   </section>
   <section>
+    <h3>"Looking ahead"</h3>
+    <label>
+      "Months to look ahead"
+      <input
+        type="number"
+        min="0"
+        max="12"
+        value={school.look_ahead}
+        on.change={plan.change(
+          School { ..school, look_ahead: value },
+          "the change to the months to look ahead",
+        )}
+      />
+    </label>
+    <p class="hint">
+      "Trouble that’s already in these months holds up nothing, but no offer or suggestion may add a child to it."
+    </p>
+  </section>
+  <section>
     <h3>"The school"</h3>
     <NameField
       label="School’s name"
