@@ -77,6 +77,11 @@ pub fn School.end_month(self) -> Month { @first_month + months_in_year }
 
 pub fn School.months(self) -> List<Month> { months_from(@first_month, @end_month()) }
 
+// The first month after the look-ahead. From here on, no places or ratios are checked.
+pub fn School.horizon(self) -> Month { @end_month() + @look_ahead }
+
+pub fn School.months_drawn(self) -> List<Month> { months_from(@first_month, @horizon()) }
+
 pub fn School.child(self, id: Int) -> Child? { @children.first_where(child => child.id == id) }
 
 pub fn School.room_position(self, id: Int) -> Size? { @rooms.find_where(room => room.id == id) }

@@ -4,7 +4,7 @@ import ./calendar { Month, months_from }
 import ./child { Child, Step }
 import ./school { School }
 
-// The months of the year that one child spends in one room. `until` is the first month after them.
+// The timetable's months that one child spends in one room. `until` is the first month after them.
 pub data Stay { child: Child, step: Size, from: Month, until: Month, line: Size = 0 }
 
 // The stays are in the order of the school's children, which an edit doesn't change.
@@ -25,13 +25,13 @@ pub fn stays_in(school: School, room: Size) -> List<Stay> {
 
 fn stay_of(school: School, child: Child, room: Size) -> Stay? {
   // A name runs across just the months in which the child is in the room.
-  claim every month in school.first_month..school.end_month() {
+  claim every month in school.first_month..school.horizon() {
     (child.room_in(month) == room) == (result is some(stay) and stay.from <= month < stay.until)
   }
 
   step = try child.steps.find_where(step => step.room == room)
   from: Month = max(child.steps[step].month, school.first_month)
-  var until = school.end_month()
+  var until = school.horizon()
   if child.steps.get(step + 1) is some(next) and next.month < until { until = next.month }
   if child.last_month is some(last) and last < until { until = last + 1 }
   if from < until { Stay { child, step, from, until } } else { none }
@@ -73,7 +73,7 @@ pub fn Stay.drag_limits(self, school: School, open: Month) -> (Int, Int)? {
   step = try @move()
   if step.is_promised or step.month < open { return none }
 
-  var latest: Int = min(school.end_month(), @child.last_month else school.end_month())
+  var latest: Int = min(school.horizon(), @child.last_month else school.horizon())
   if @child.steps.get(@step + 2) is some(next) { latest = min(latest, next.month - 1) }
   (max(open, @from + 1), latest)
 }

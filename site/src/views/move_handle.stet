@@ -2,7 +2,7 @@
 import icons { Icon }
 import page
 import ../rules/child { Step }
-import ../rules/school { School, months_in_year }
+import ../rules/school { School }
 import ../rules/stays { Stay }
 import ../state/dragging
 import ../state/plan
@@ -22,9 +22,10 @@ pub view MoveHandle(school: School, stay: Stay, step: Step) {
 
   fn follow(pointer_x: F64) {
     if dragging.moved is none { return }
-    year = page.rect(".timetable .lines") else return
-    column = (pointer_x - year.x) / year.width * F64(months_in_year)
-    pull_toward(school.first_month + column.round().to_int_clamped(0, months_in_year))
+    lines = page.rect(".timetable .lines") else return
+    columns = school.months_drawn().size
+    column = (pointer_x - lines.x) / lines.width * F64(columns)
+    pull_toward(school.first_month + column.round().to_int_clamped(0, columns))
   }
 
   fn nudge(months: Int) {

@@ -1,8 +1,8 @@
 .stay {
   position: absolute;
   top: calc(var(--line) * var(--line-height) + 0.15rem);
-  left: calc(var(--from) * 100% / 12);
-  width: calc(var(--months) * 100% / 12);
+  left: calc(var(--from) * 100% / var(--columns));
+  width: calc(var(--months) * 100% / var(--columns));
   height: var(--line-height);
   display: flex;
   align-items: end;
@@ -55,6 +55,13 @@
   max-width: calc(100cqw - var(--month) - 0.35rem);
 }
 
+/* A name stays in sight as the later months scroll in, and its whole line can still be clicked. */
+:global(.looks-ahead) .stay { overflow-x: clip; }
+:global(.looks-ahead) .name { position: sticky; left: var(--margin); flex: 0 1 auto; margin-right: auto; }
+:global(.looks-ahead) .name::after { content: ""; position: absolute; inset: 0 -100cqw; }
+:global(.looks-ahead) .name:not(:last-child) { padding-right: 1.25rem; }
+:global(.looks-ahead) .name + :global(.move) { margin-left: -1.25rem; }
+
 /* A stay of one month has room for a name alone. */
 .brief .days { display: none; }
 
@@ -80,7 +87,7 @@
   --baseline: calc((var(--line) + 1) * var(--line-height) + 0.15rem);
   position: absolute;
   z-index: 1;
-  left: calc(var(--at) * 100% / 12 - 1px);
+  left: calc(var(--at) * 100% / var(--columns) - 1px);
   border-left: 2px solid var(--foreground);
   pointer-events: none;
 }

@@ -40,7 +40,7 @@ pub view StayLine(school: School, stay: Stay) {
     }
     <button
       class="plain name"
-      aria-label="{stay.child.name} in {@room.name}, {month_span(stay.from, stay.until - 1)}"
+      aria-label="{stay.child.name} in {@room.name}, {month_span(school.first_month, stay.from, stay.until - 1)}"
       aria-description={days_text(stay.child.days)}
       disabled={plan.school.child(stay.child.id) is none}
       on.pointerenter={if not event.touch { @hovered = stay.child.id }}
@@ -65,7 +65,7 @@ view Connectors(school: School, stay: Stay) {
       style.--at="{stay.from - school.first_month}"
     ></span>
   }
-  if stay.move() is not none and stay.until < school.end_month() {
+  if stay.move() is not none and stay.until < school.horizon() {
     <span
       class="connector leaving"
       style.--line="{stay.line}"
@@ -80,7 +80,7 @@ pub view PassingLines(school: School, room: Size) {
     if child.steps[0].room >= room { continue }
     move = child.steps.first_where(step => step.room >= room) else continue
     is_drawn =
-      school.first_month < move.month < school.end_month() and child.is_enrolled(move.month)
+      school.first_month < move.month < school.horizon() and child.is_enrolled(move.month)
     if move.room > room and is_drawn and should_trace(child) {
       <span class="connector passing" style.--at="{move.month - school.first_month}"></span>
     }

@@ -1,15 +1,29 @@
 .timetable {
   --line-height: 1.25rem;
   --figures-height: 2.4rem;
-  min-width: 54rem;
+  --edges: calc(var(--margin) + 1.25rem);
+  /* The year's twelve months fill the paper, and those after it run on to the right. */
+  width: calc((max(100%, 54rem) - var(--edges)) * var(--columns) / 12 + var(--edges));
   padding-right: 1.25rem;
   font-variant-numeric: tabular-nums;
 }
 
-.strip { display: grid; grid-template-columns: var(--margin) repeat(12, minmax(0, 1fr)); }
+.strip { display: grid; grid-template-columns: var(--margin) repeat(var(--columns), minmax(0, 1fr)); }
 .week { display: grid; grid-template-columns: repeat(5, minmax(0, 1fr)); text-align: center; }
 .month { padding: 0 0.2rem; border-left: 1px solid var(--hairline); }
 .begun { background: repeating-linear-gradient(135deg, var(--hairline) 0 1px, transparent 1px 6px); }
+
+/* A heavier line marks the year's end. */
+.looks-ahead .strip:not(.months) { position: relative; }
+
+.looks-ahead .strip::after {
+  content: "";
+  position: absolute;
+  inset-block: 0;
+  left: calc(var(--margin) + (100% - var(--margin)) * 12 / var(--columns) - 2px);
+  border-left: 3px solid var(--muted-foreground);
+  pointer-events: none;
+}
 
 /* The months and the rooms' names stay in sight as the year scrolls. */
 .margin { position: sticky; left: 0; z-index: 3; padding: 0 0.4rem 0 var(--gutter); background: var(--background); }
@@ -31,7 +45,7 @@
   position: relative;
   grid-column: 2 / -1;
   min-height: calc(var(--lines) * var(--line-height) + 0.8rem);
-  background: linear-gradient(to right, var(--hairline) 1px, transparent 1px) 0 0 / calc(100% / 12) 100%;
+  background: linear-gradient(to right, var(--hairline) 1px, transparent 1px) 0 0 / calc(100% / var(--columns)) 100%;
 }
 
 .nobody { margin: 1.75rem 0.5rem; font-size: 0.8125rem; color: var(--muted-foreground); }
@@ -50,7 +64,7 @@
 .ratio.costly { font-weight: 700; letter-spacing: -0.03em; color: var(--foreground); }
 
 @media print {
-  .timetable { min-width: 0; padding: 0; print-color-adjust: exact; }
-  .months { position: static; }
+  .timetable { width: auto; padding: 0; zoom: calc(12 / var(--columns)); print-color-adjust: exact; }
+  .months { position: relative; }
   .margin h2 :global(svg) { display: none; }
 }

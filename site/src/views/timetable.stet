@@ -6,18 +6,18 @@ import ../rules/school { Room, School }
 import ../rules/stays { stays_in }
 import ../state/plan
 import ../state/screen
-import ../words/phrases { age_text, month_name, ratio_text, short_month, signed }
+import ../words/phrases { age_text, month_from, ratio_text, short_month, signed }
 import ./stay_line { PassingLines, StayLine }
 
 pub view Timetable(school: School) {
-  <div class="timetable">
+  <div class="timetable" class.looks-ahead={school.look_ahead > 0} style.--columns="{school.months_drawn().size}">
     <div class="months strip">
       <div class="margin"></div>
-      for month in school.months() {
+      for month in school.months_drawn() {
         <div class="month" class.begun={month < plan.open}>
           <p>
             <b>{short_month(month)}</b>
-            if month == school.first_month or month % 12 == 0 { <small>" {month / 12}"</small> }
+            if (month - school.first_month) % 12 == 0 or month % 12 == 0 { <small>" {month / 12}"</small> }
           </p>
           <div class="week" aria-hidden="true">
             for weekday in Weekday.all { <span>{weekday.letter}</span> }
@@ -44,7 +44,7 @@ view RoomBlock(school: School, room: Room, at: Size) {
     </div>
     <div class="figures strip">
       <div class="margin"><span>"Places free"</span><span>"Strictest ratio"</span></div>
-      for month in school.months() {
+      for month in school.months_drawn() {
         <MonthFigures room={room} month={month} week={week_of(school, at, month)}/>
       }
     </div>
@@ -84,7 +84,7 @@ view MonthFigures(room: Room, month: Month, week: List<Figures>) {
   <button
     class="plain month"
     class.begun={month < plan.open}
-    aria-label="{room.name} in {month_name(month)}"
+    aria-label="{room.name} in {month_from(plan.school.first_month, month)}"
     aria-description="Places free: {week.map(day => "{day.weekday.label} {day.free()}").join(", ")}"
     aria-current={screen.detail == :month(room.id, month)}
     on.click={screen.open_detail(:month(room.id, month))}

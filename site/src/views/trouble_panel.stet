@@ -44,7 +44,7 @@ view NothingToMend() {
     }
     if @has_months_left {
       <p>
-        "Age, capacity and ratio hold in every room on every weekday, {month_span(plan.open, plan.school.end_month() - 1)}."
+        "Age, capacity and ratio hold in every room on every weekday, {month_span(plan.school.first_month, plan.open, plan.school.end_month() - 1)}."
       </p>
       <p class="hint">
         "Drag an arrow on the timetable to see what an early or a late move would cost."

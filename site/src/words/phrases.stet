@@ -21,8 +21,9 @@ pub fn month_from(first: Month, month: Month) -> Text {
   if first <= month < first + 12 { month_name(month) } else { month_and_year(month) }
 }
 
-pub fn month_span(from: Month, through: Month) -> Text {
-  if from == through { month_name(from) } else { "{month_name(from)} to {month_name(through)}" }
+pub fn month_span(first: Month, from: Month, through: Month) -> Text {
+  beginning = month_from(first, from)
+  if from == through { beginning } else { "{beginning} to {month_from(first, through)}" }
 }
 
 pub fn date_text(date: Date) -> Text { "{short_month(month_of(date))} {date.day}, {date.year}" }

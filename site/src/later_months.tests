@@ -1,0 +1,81 @@
+// The timetable runs on through the months to look ahead.
+import test_tabs { BrowserTab, css, open_tab, wait }
+import ./app
+import ./reading { free, has_line, lines_up, look_ahead, whole_timetable }
+
+with test_tabs
+
+// Juno has her place from December, and nobody looked past August.
+fn with_juno() -> BrowserTab {
+  tab = open_tab("/")
+  tab.click("Accept start and 2 moves")
+  look_ahead(tab, 6)
+  tab
+}
+
+test "the timetable runs on, with names, figures, red and registers" {
+  tab = with_juno()
+  expect tab.texts(css(".months p"))[11..]
+    == ["Aug", "Sep 2028", "Oct", "Nov", "Dec", "Jan 2029", "Feb"]
+  expect free(tab, "Finches in September 2028") == "1 1 2 −1 3"
+  expect free(tab, "Finches in January 2029") == "2 3 2 0 2"
+  expect tab.count(css(".over")) == 4
+  expect has_line(tab, "Juno in Robins, December to August")
+  expect has_line(tab, "Juno in Finches, September 2028 to February 2029")
+
+  tab.click("Finches in September 2028")
+  expect tab.texts(css("#panel h2")) == ["Finches in September 2028"]
+  expect tab.texts(css(".register .free td")).join(" ") == "1 1 2 −1 3"
+}
+
+test "the twelve months keep their width, and the rest scroll sideways" {
+  tab = open_tab("/")
+  tab.resize(each(390, 1440), 900)
+  august = tab.bounding_box("Finches in August")
+  look_ahead(tab, 12)
+  wait(1s)
+  now = tab.bounding_box("Finches in August")
+  expect (now.x - august.x).abs() < 1.0 and (now.width - august.width).abs() < 0.1
+  expect tab.overflows_horizontally(css(".paper")) and not tab.overflows_horizontally(css("html"))
+  expect lines_up(tab, css(".stay:has([aria-label^='Ada in Owls'])"), "Owls in January 2029")
+}
+
+test "a name that began long before is still in sight beside the later months" {
+  tab = with_juno()
+  tab.resize(1440, 900)
+  tab.scroll_by(css(".paper"), 2000.0, 0.0)
+  wait(1s)
+  margin = tab.bounding_box(css(".months .margin"))
+  expect tab.bounding_box("Finches in December").x < margin.x
+  expect tab.bounding_box("Ada in Finches, December to December 2028").x >= margin.x + margin.width
+}
+
+test "a move in a later month is traced and dragged like any other" {
+  tab = with_juno()
+  tab.hover("Wes in Finches, September 2028 to February 2029")
+  expect lines_up(tab, css(".leaving"), "Robins in September 2028")
+
+  tab.point_at("Wes’s move to Finches", 10.0, 9.0)
+  tab.pointer_down()
+  tab.point_at("Robins in November 2028", 2.0, 5.0)
+  tab.pointer_up()
+  expect has_line(tab, "Wes in Robins, September to October 2028")
+}
+
+test "a move may be nudged into any trouble, as far as the timetable goes" {
+  tab = with_juno()
+  for _ in 0..8 { tab.press_in("Wes’s move to Finches", "right") }
+  expect has_line(tab, "Wes in Robins, September to February 2029")
+
+  // He turns 39 months on November 20.
+  expect tab.count(css("#room-1 .wrong-age")) == 4
+}
+
+test "with no months to look ahead again, the timetable is as it was" {
+  tab = open_tab("/")
+  before = whole_timetable(tab)
+  look_ahead(tab, 6)
+  expect whole_timetable(tab) != before
+  look_ahead(tab, 0)
+  expect whole_timetable(tab) == before
+}
