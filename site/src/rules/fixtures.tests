@@ -81,6 +81,21 @@ pub fn room_named(name: Str, from_age: Int, until_age: Int, places: Int = 8) -> 
   Room { id: 0, name, from_age, until_age, capacity: places, teachers: [2; 5] }
 }
 
+// Ada comes every day, and is to have the one place in Finches from the September after the year.
+pub fn one_place_in_finches(look_ahead: Int, is_promised: Bool = false) -> School {
+  var ada = child_named("Ada", "2025-10-10", [(sep, 0), (sep + 12, 1)], days: Weekday.all)
+  ada.steps[1].is_promised = is_promised
+  rooms = [room_named("Robins", 21, 39), room_named("Finches", 33, 72, places: 1)]
+  School { ..school_with(rooms, [ada]), look_ahead }
+}
+
+// Ada and Uma come on Mondays, and have both been promised that one place.
+pub fn promised_twice(look_ahead: Int) -> School {
+  school = one_place_in_finches(look_ahead, is_promised: true)
+  ada = Child { ..school.children[0], days: [:monday] }
+  School { ..school, children: [ada, Child { ..ada, id: 1, name: "Uma", born: date("2025-11-10") }] }
+}
+
 // The year, the ratios and the longest chain are the sample's.
 pub fn school_with(rooms: [Room], children: [Child]) -> School {
   School {

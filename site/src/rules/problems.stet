@@ -20,9 +20,23 @@ pub type Cause =
 pub data Problem { room: Size, cause: Cause, days: List<Weekday>, from: Month, through: Month }
 
 pub fn problems_in(school: School, open: Month) -> List<Problem> {
+  problems_between(school, open, school.end_month())
+}
+
+// A month outside the year has none. One that's in the look-ahead is listed with the rest of that.
+pub fn problems_during(school: School, month: Month) -> List<Problem> {
+  if school.first_month <= month < school.end_month() { problems_of(school, month) } else { [] }
+}
+
+// The problems in the look-ahead months that aren't over.
+pub fn problems_after_year(school: School, this_month: Month) -> List<Problem> {
+  problems_between(school, max(this_month, school.end_month()), school.horizon())
+}
+
+fn problems_between(school: School, first: Month, until: Month) -> List<Problem> {
   var problems: List<Problem> = []
-  for month in months_from(open, school.end_month()) {
-    for found in problems_during(school, month) {
+  for month in months_from(first, until) {
+    for found in problems_of(school, month) {
       if problems.find_where(earlier => earlier.goes_on_as(found)) is some(at) {
         problems[at].through = month
       } else {
@@ -34,10 +48,7 @@ pub fn problems_in(school: School, open: Month) -> List<Problem> {
   problems
 }
 
-// A month outside the year has none, since it isn't checked.
-pub fn problems_during(school: School, month: Month) -> List<Problem> {
-  if not school.first_month <= month < school.end_month() { return [] }
-
+fn problems_of(school: School, month: Month) -> List<Problem> {
   var problems: List<Problem> = []
   for room in 0..school.rooms.size {
     problems += age_problems(school, room, month) + crowding_problems(school, room, month)

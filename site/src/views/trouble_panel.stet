@@ -30,6 +30,7 @@ pub view TroublePanel() {
   if plan.has_trouble {
     <section><h3>"What’s wrong"</h3><Problems problems={trouble.ahead}/></section>
   }
+  if not trouble.after_year.is_empty() { <AfterYear/> }
   if @accepted is some(mend) { <Accepted mend={mend}/> }
 }
 
@@ -52,6 +53,13 @@ view NothingToMend() {
     } else {
       <p>"This year has no months left to plan. Move it on under House rules."</p>
     }
+  </section>
+}
+
+view AfterYear() {
+  <section class="after-year">
+    <h3>"After the year"</h3>
+    <Problems problems={trouble.after_year}/>
   </section>
 }
 
