@@ -48,6 +48,13 @@ pub fn first_misfit(rooms: [Room], planned: Child, changed: Child) -> Month? {
   none
 }
 
+// Whether the child's room suits them in each look-ahead month that they attend.
+pub fn suits_later_rooms(school: School, child: Child) -> Bool {
+  every month in school.end_month()..school.horizon() {
+    not (child.room_in(month) is some(room) and not suits(child, school.rooms[room], month))
+  }
+}
+
 // If no room suits the child in this month, because they pass from one room's "until" age to a
 // later room's equal "from" age during it, this is the first of the two. Their own is preferred.
 pub fn room_to_extend(rooms: [Room], child: Child, month: Month) -> Room? {

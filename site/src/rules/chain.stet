@@ -2,15 +2,16 @@
 // only offer a Chain, and only `Chain.checked` makes one.
 import time { Date }
 import ./ages { first_misfit }
-import ./calendar { Month, Weekday, age_on, falls_on }
+import ./calendar { Month, Weekday, age_on, falls_on, month_of }
 import ./child { Child, Step }
-import ./daily { holds_from, keeps_age_in, keeps_ages }
+import ./daily { holds_from, is_no_worse, keeps_age_in, keeps_ages }
 import ./school { School }
-import ./sessions { first_trouble }
+import ./sessions { adds_to_a_later_crowd, first_trouble }
 
 // `open` is the first month that hasn't begun.
 pub type Chain { pub readonly before: School, pub readonly after: School, pub readonly open: Month }
   claim holds_from(@after, @open)
+  claim is_no_worse(@before.children, @after)
   claim only_redates(@before, @after, @open)
   claim is_short_enough(@before, @after)
   claim keeps_every_age(@before, @after)
@@ -47,7 +48,8 @@ fn is_short_enough(before: School, after: School) -> Bool {
   changes_between(before, after).size <= before.longest_chain
 }
 
-// Places and ratios stop at the year's end, but ages don't. A newcomer's own moves aren't covered.
+// Places and ratios stop with the look-ahead, but ages don't. A newcomer's own moves aren't
+// covered.
 spec fn keeps_every_age(before: School, after: School) -> Bool {
   every at, child in before.children { keeps_ages(before.rooms, child, after.children[at]) }
 }
@@ -55,6 +57,7 @@ spec fn keeps_every_age(before: School, after: School) -> Bool {
 pub fn Chain.checked(before: School, after: School, open: Month) -> Chain? {
   claim (result is not none)
     == (holds_from(after, open)
+      and is_no_worse(before.children, after)
       and only_redates(before, after, open)
       and is_short_enough(before, after)
       and keeps_every_age(before, after))
@@ -64,6 +67,7 @@ pub fn Chain.checked(before: School, after: School, open: Month) -> Chain? {
 
   if first_trouble(after, open) is not none or not only_redates(before, after, open) { return none }
   if not is_short_enough(before, after) { return none }
+  if adds_to_a_later_crowd(before.children, after) { return none }
   for at, child in before.children {
     if first_misfit(before.rooms, child, after.children[at]) is not none { return none }
   }
@@ -192,6 +196,26 @@ pub proof fn no_child_is_misplaced(chain: Chain, at: Size, month: Month, day: We
   prove every change in chain.changes() {
     if change.child == at {
       now.steps[change.step].month == change.to and not was.steps.has(now.steps[change.step])
+    }
+  }
+}
+
+// If a child is in an overfull room on a day in the look-ahead, the chain didn't put them there.
+// This counts heads for itself, so a slip in `is_no_worse` breaks it.
+pub proof fn no_child_is_crowded_in(chain: Chain, at: Size, room: Size, date: Date, day: Weekday) {
+  require at < chain.after.children.size and room < chain.before.rooms.size
+
+  spec (school, month) = (chain.before, month_of(date))
+  spec present = chain.after.children.count(child => child.attends(room, month, day))
+
+  require school.first_month + 12 <= month < school.first_month + 12 + school.look_ahead
+  require date.weekday() == Int(day) + 1 and chain.after.children[at].attends(room, month, day)
+  require at >= school.children.size or not school.children[at].attends(room, month, day)
+
+  claim present <= school.rooms[room].capacity
+  claim every child in chain.after.children {
+    if child.attends(room, month, day) {
+      present <= school.rooms[room].teachers[Int(day)] * school.ratio_at(age_on(child.born, date))
     }
   }
 }

@@ -71,6 +71,49 @@ pub proof fn nobody_is_overlooked(
   if child.room_in(month) is some(theirs) { prove holds_all_month(school, theirs, month) }
 }
 
+// The room is over its places or its ratio, whatever the ages that it's meant for.
+pub spec fn is_crowded_on(
+  school: School,
+  room: Size,
+  month: Month,
+  weekday: Weekday,
+  date: Date,
+) -> Bool {
+  require room < school.rooms.size
+
+  limits = school.rooms[room]
+  present = school.children.count(child => child.attends(room, month, weekday))
+  present > limits.capacity or any child in school.children {
+    child.attends(room, month, weekday)
+      and present > limits.teachers[Int(weekday)] * school.ratio_at(age_on(child.born, date))
+  }
+}
+
+// On any day that the room is crowded, everyone in it was already planned there. A child has the
+// same position in both lists, and a newcomer isn't in `planned`.
+pub spec fn is_no_worse_in(planned: [Child], school: School, room: Size, month: Month) -> Bool {
+  require room < school.rooms.size
+
+  every weekday: Weekday {
+    every date: Date {
+      if falls_on(date, month, weekday) and is_crowded_on(school, room, month, weekday, date) {
+        every at, child in school.children {
+          if child.attends(room, month, weekday) {
+            at < planned.size and planned[at].attends(room, month, weekday)
+          }
+        }
+      }
+    }
+  }
+}
+
+// Nothing gets worse in any room, in any of the months to look ahead.
+pub spec fn is_no_worse(planned: [Child], school: School) -> Bool {
+  every month in school.end_month()..school.horizon() {
+    every room in 0..school.rooms.size { is_no_worse_in(planned, school, room, month) }
+  }
+}
+
 pub spec fn is_right_age(child: Child, room: Room, month: Month) -> Bool {
   every weekday in child.days {
     every date: Date {

@@ -8,11 +8,11 @@ import ./calendar { Month, months_from }
 import ./child { Child, Step, Steps }
 import ./school { School }
 import ./search { Link, Outcome, Search, most_plans, ways_out }
-import ./sessions { Trouble, trouble_in }
+import ./sessions { Trouble, new_crowd_in, trouble_in }
 
 // Whether her age ever lets her pass over the room that would usually come next.
 pub fn has_detour(school: School, newcomer: Child) -> Bool {
-  months = months_from(newcomer.steps[0].month + 1, school.end_month())
+  months = months_from(newcomer.steps[0].month + 1, school.horizon())
   positions = List.filled_by(school.rooms.size, at => at)
   positions.any(from => {
     usual = positions.first_where(to => may_move_up(school, from, to))
@@ -66,7 +66,7 @@ data Stop { month: Month, room: Size, trouble: Trouble? }
 // Where a full stop is among the stops, and the links that would take somebody out of it.
 data Crowd { row: Size, column: Size, links: List<Link> }
 
-// There's a row of stops for each month, from her start to the year's end.
+// There's a row of stops for each month, from her start to the end of the look-ahead.
 fn stops_for(plan: School, newcomer: Child) -> List<List<Stop>> {
   // Rooms don't affect each other, so one plan with a copy of her in each answers for them all.
   start = newcomer.steps[0].month
@@ -75,11 +75,19 @@ fn stops_for(plan: School, newcomer: Child) -> List<List<Stop>> {
   })
 
   joined = School { ..plan, children: plan.children + copies }
-  months_from(start, plan.end_month()).map(month => {
+  months_from(start, plan.horizon()).map(month => {
     List
       .filled_by(plan.rooms.size, room => room)
       .filter(room => suits(newcomer, plan.rooms[room], month))
-      .map(room => Stop { month, room, trouble: trouble_in(joined, room, month) })
+      .map(room => Stop {
+        month,
+        room,
+        trouble: if month < plan.end_month() {
+          trouble_in(joined, room, month)
+        } else {
+          new_crowd_in(plan.children, joined, room, month)
+        },
+      })
   })
 }
 
@@ -102,7 +110,7 @@ fn Stop.follows(self, room: Size, school: School) -> Bool {
 }
 
 // The path with the fewest months in a full room, and then with moves nearest to their usual
-// months. It's none if no path suits her age through to the year's end.
+// months. It's none if no path suits her age through every month that's checked.
 pub fn clearest_path(plan: School, newcomer: Child) -> Steps? {
   var routes: List<Route> = [Route {}]
   for choices in stops_for(plan, newcomer) {
@@ -113,10 +121,10 @@ pub fn clearest_path(plan: School, newcomer: Child) -> Steps? {
     })
   }
 
-  // After the year, she goes on as any child would.
+  // After those, she goes on as any child would.
   for edit route in routes {
     last_room = route.steps[route.steps.size - 1].room
-    route.steps.extend(usual_path(plan, newcomer.born, plan.end_month() - 1, last_room)[1..])
+    route.steps.extend(usual_path(plan, newcomer.born, plan.horizon() - 1, last_room)[1..])
   }
 
   (try routes.min_by(route => route.cost(plan, newcomer.born))).steps

@@ -93,7 +93,10 @@ pub fn one_place_in_finches(look_ahead: Int, is_promised: Bool = false) -> Schoo
 pub fn promised_twice(look_ahead: Int) -> School {
   school = one_place_in_finches(look_ahead, is_promised: true)
   ada = Child { ..school.children[0], days: [:monday] }
-  School { ..school, children: [ada, Child { ..ada, id: 1, name: "Uma", born: date("2025-11-10") }] }
+  School {
+    ..school,
+    children: [ada, Child { ..ada, id: 1, name: "Uma", born: date("2025-11-10") }],
+  }
 }
 
 // The year, the ratios and the longest chain are the sample's.

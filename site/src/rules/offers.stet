@@ -1,9 +1,10 @@
 // Whether a new child can start in a given month.
 import unicode
-import ./ages { only_moves_up, suits, usual_path, usual_room }
+import ./ages { only_moves_up, suits, suits_later_rooms, usual_path, usual_room }
 import ./calendar { Month }
 import ./chain { Chain }
 import ./child { Birthday, Child, Days, Name }
+import ./daily { is_right_age }
 import ./detours { clear_a_path, clearest_path, has_detour }
 import ./reasons { Blockage, Reason, blockage_of, reasons_for }
 import ./school { Room, School }
@@ -20,6 +21,7 @@ pub type Offer {
 }
   claim enrolls(@chain, @applicant, @start)
   claim only_moves_up(@chain.after.rooms, @chain.after.children[@chain.before.children.size].steps)
+  claim suits_later_rooms(@chain.after, @chain.after.children[@chain.before.children.size])
 
 // The chain adds just this child, on all of their days, from a month that's still ahead.
 fn enrolls(chain: Chain, applicant: Applicant, start: Month) -> Bool {
@@ -32,7 +34,7 @@ fn enrolls(chain: Chain, applicant: Applicant, start: Month) -> Bool {
 
 pub fn Offer.newcomer(self) -> Child { @chain.after.children[@chain.before.children.size] }
 
-// This doesn't use `enrolls` or `only_moves_up`, so a slip in either check breaks it.
+// This doesn't use the checks that an Offer claims, so a slip in any of them breaks it.
 pub proof fn a_family_gets_what_it_asked_for(offer: Offer) {
   spec school = offer.chain.before
   spec child = offer.newcomer()
@@ -43,6 +45,10 @@ pub proof fn a_family_gets_what_it_asked_for(offer: Offer) {
   claim every at in 1..child.steps.size {
     (left, joined) = (child.steps[at - 1].room, child.steps[at].room)
     left < joined and school.rooms[left].until_age < school.rooms[joined].until_age
+  }
+
+  claim every month in school.first_month + 12..school.first_month + 12 + school.look_ahead {
+    if child.room_in(month) is some(room) { is_right_age(child, school.rooms[room], month) }
   }
 }
 
@@ -89,8 +95,9 @@ pub fn verdict_for(school: School, applicant: Applicant, start: Month, open: Mon
   chain = Chain.checked(school, search.plan_after(links), open)
     else panic("the search's plan breaks a rule")
   if not enrolls(chain, applicant, start) { panic("the search's plan has the wrong newcomer") }
-  path = chain.after.children[school.children.size].steps
-  if not only_moves_up(school.rooms, path) { panic("the newcomer's path doesn't move up") }
+  added = chain.after.children[school.children.size]
+  if not only_moves_up(school.rooms, added.steps) { panic("the newcomer's path doesn't move up") }
+  if not suits_later_rooms(chain.after, added) { panic("a later room doesn't suit the newcomer") }
   :offer(Offer { applicant, start, chain, reasons: reasons_for(search, links) })
 }
 

@@ -82,7 +82,7 @@ pub fn Blockage.stops_in(self, open: Month) -> Month {
 pub fn blockage_of(search: Search, take links: List<Link>) -> Blockage {
   loop {
     plan = search.plan_after(links)
-    trouble = first_trouble(plan, search.open)
+    trouble = search.trouble_from(plan, search.open)
       else search.later_trouble(plan)
       else return Blockage {
         reasons: causes(search, links, Size.of(links.size - 1)),

@@ -44,7 +44,7 @@ pub data School is Json {
   bands: Bands,
   longest_chain: ChainLength,
   look_ahead: LookAhead = 0,  // How many months after the year are drawn and checked.
-  rooms: List<Room>,  // The youngest room is first.
+  rooms: List<Room>,          // The youngest room is first.
   children: List<Child>,
 } where fit_together(rooms, children)
 

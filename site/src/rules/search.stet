@@ -4,13 +4,14 @@
 // Adding a child to a session never helps it. So any plan that works takes somebody out of the
 // earliest session that's in trouble, by moving them up sooner or moving them in later. The search
 // tries each of those, and goes on from whichever plan has disturbed the fewest families.
-// Once the year holds, it does the same for a child whom it has left at the wrong age after it.
+// Once the year holds, it does the same for a look-ahead session that it has made worse, and then
+// for a child whom it has left at the wrong age after the year.
 import ./ages { first_misfit, is_too_old, is_too_young, suits }
 import ./calendar { Month }
 import ./chain { may_become, may_redate }
 import ./child { Child }
 import ./school { School }
-import ./sessions { Session, Trouble, first_trouble }
+import ./sessions { Session, Trouble, first_trouble, new_crowd_in }
 
 // The search runs as the director types, so it gives up after this many plans.
 pub const most_plans = 400
@@ -38,7 +39,7 @@ pub fn Search.run(self, budget: Int = most_plans) -> Outcome {
   @run_until(_ => none, budget: budget)
 }
 
-// A plan whose year holds is put to `still_needed`, which gives none if the plan will do, or else
+// A plan with no trouble is put to `still_needed`, which gives none if the plan will do, or else
 // the links to go on with.
 pub fn Search.run_until(
   self,
@@ -46,12 +47,12 @@ pub fn Search.run_until(
   budget: Int = most_plans,
 ) -> Outcome {
   var waiting = Heap<Draft>(), seen = Set<List<Shift>>()
-  waiting.push(Draft { cost: (0, 0), links: [] }, is_cheaper)
+  waiting.push(Draft { cost: (0, 0, 0), links: [] }, is_cheaper)
 
   for _ in 0..budget {
     draft = waiting.pop(is_cheaper) else return :impossible
     plan = @plan_after(draft.links)
-    choices = if first_trouble(plan, @first_unsettled(draft.links)) is some(trouble) {
+    choices = if @trouble_from(plan, @first_unsettled(draft.links)) is some(trouble) {
       ways_out(plan, trouble)
     } else {
       still_needed(plan) else ways_out(plan, @later_trouble(plan) else return :found(draft.links))
@@ -80,6 +81,25 @@ fn Search.first_unsettled(self, links: [Link]) -> Month {
   max(@open, if link.is_sooner() { link.month - link.step + 1 } else { old_date })
 }
 
+// The earliest trouble in the year, or else in the look-ahead. There, only a crowd that someone has
+// been added to counts, or the newcomer's age.
+pub fn Search.trouble_from(self, plan: School, from: Month) -> Trouble? {
+  if first_trouble(plan, from) is some(trouble) { return trouble }
+
+  planned = @school.children[..(@newcomer else @school.children.size)]
+  for month in max(from, plan.end_month())..plan.horizon() {
+    if @newcomer is some(at) and misfit_in(plan, plan.children[at], month) is some(trouble) {
+      return trouble
+    }
+
+    for room in 0..plan.rooms.size {
+      if new_crowd_in(planned, plan, room, month) is some(trouble) { return trouble }
+    }
+  }
+
+  none
+}
+
 // The earliest wrong age that the chain has caused, in a plan whose year holds.
 pub fn Search.later_trouble(self, plan: School) -> Trouble? {
   if @stops_at_year_end { return none }
@@ -88,18 +108,23 @@ pub fn Search.later_trouble(self, plan: School) -> Trouble? {
   for at, child in plan.children {
     if at == @newcomer { continue }
     month = first_misfit(plan.rooms, @school.children[at], child) else continue
-    room = child.room_in(month) else panic("a child of the wrong age has a room")
-    found.push(Trouble {
-      session: Session { room, month, weekday: child.days[0] },
-      fault: if is_too_young(child, plan.rooms[room], month) { :too_young } else { :too_old },
-      misfit: child.id,
-    })
+    found.push(misfit_in(plan, child, month) else panic("a misfit is the right age"))
   }
 
   found.min_by(trouble => trouble.session.month)
 }
 
-data Draft { cost: (Int, Int), links: List<Link> }
+fn misfit_in(plan: School, child: Child, month: Month) -> Trouble? {
+  room = try child.room_in(month)
+  if suits(child, plan.rooms[room], month) { return none }
+  Trouble {
+    session: Session { room, month, weekday: child.days[0] },
+    fault: if is_too_young(child, plan.rooms[room], month) { :too_young } else { :too_old },
+    misfit: child.id,
+  }
+}
+
+data Draft { cost: (Int, Int, Int), links: List<Link> }
 
 fn is_cheaper(a: Draft, b: Draft) -> Bool { a.cost < b.cost }
 
@@ -114,7 +139,7 @@ pub fn ways_out(plan: School, trouble: Trouble) -> List<Link> {
       links.push(Link { trouble, child: at, step: step + 1, month: session.month })
     }
 
-    if step > 0 and next_chance(plan, child, session) is some(month) {
+    if step > 0 and next_chance(plan, child, trouble) is some(month) {
       links.push(Link { trouble, child: at, step, month })
     }
   }
@@ -122,11 +147,12 @@ pub fn ways_out(plan: School, trouble: Trouble) -> List<Link> {
   links
 }
 
-// The month to hold back the child's move into this session's room to. After the year, where only
-// age counts, it's the first that suits. One who has outgrown the room can only leave without it.
-fn next_chance(plan: School, child: Child, session: Session) -> Month? {
+// The month to hold back the child's move into the troubled room to. For a wrong age after the
+// year, it's the first that suits. One who has outgrown the room can only leave without it.
+fn next_chance(plan: School, child: Child, trouble: Trouble) -> Month? {
+  session = trouble.session
   var month: Month = session.month + 1
-  if session.month < plan.end_month() { return month }
+  if session.month < plan.end_month() or not trouble.is_about_age() { return month }
 
   room = plan.rooms[session.room]
   while child.is_enrolled(month) and not suits(child, room, month) {
@@ -203,7 +229,15 @@ fn Search.shifts(self, links: [Link]) -> List<Shift> {
 
 pub fn Search.moves_changed(self, links: [Link]) -> Int { @cost_of(@shifts(links)).0 }
 
-// How many moves have changed, and then by how many months in all.
-fn Search.cost_of(self, shifts: [Shift]) -> (Int, Int) {
-  (shifts.count(shift => shift.child != @newcomer), shifts.sum(shift => shift.months.abs()))
+// How many moves have changed, and then by how many months in all. The newcomer's months in the
+// look-ahead come last, so that no family is moved further just to keep her to her usual month.
+fn Search.cost_of(self, shifts: [Shift]) -> (Int, Int, Int) {
+  (first, last) = (@school.end_month(), @school.horizon())
+  her_later_months = shifts.filter(shift => shift.child == @newcomer).sum(shift => {
+    was: Int = @school.children[shift.child].steps[shift.step].month
+    ((was + shift.months).clamp(first, last) - was.clamp(first, last)).abs()
+  })
+
+  months = shifts.sum(shift => shift.months.abs())
+  (shifts.count(shift => shift.child != @newcomer), months - her_later_months, her_later_months)
 }

@@ -4,7 +4,7 @@ import time { Date }
 import ./ages { suits }
 import ./calendar { Month, Weekday, age_on, falls_on, first_date, last_date }
 import ./child { Child }
-import ./daily { holds_all_month, holds_from, holds_on }
+import ./daily { holds_all_month, holds_from, holds_on, is_crowded_on, is_no_worse, is_no_worse_in }
 import ./school { School }
 
 // One room, on one weekday, for one month.
@@ -12,8 +12,8 @@ pub data Session { room: Size, month: Month, weekday: Weekday }
 
 pub type Fault = too_young | too_old | over_capacity | over_ratio
 
-// After the year, the only trouble is the age of a child whose dates a chain has changed. `misfit`
-// is that child's id, since the others in the room aren't the chain's concern.
+// After the year, a chain only answers for the age of a newcomer, or of a child whose dates it has
+// changed. `misfit` is that child's id, since the others in the room aren't the chain's concern.
 pub data Trouble { session: Session, fault: Fault, misfit: Int? = none }
 
 pub fn Trouble.is_about_age(self) -> Bool { @fault is :too_young | :too_old }
@@ -126,4 +126,46 @@ pub fn trouble_in(school: School, room: Size, month: Month) -> Trouble? {
   }
 
   none
+}
+
+// Whether there are too many children, even if some are the wrong age too.
+fn crowding_in(school: School, session: Session) -> Fault? {
+  require session.room < school.rooms.size
+  claim (result is none) == every date: Date {
+    if falls_on(date, session.month, session.weekday) {
+      not is_crowded_on(school, session.room, session.month, session.weekday, date)
+    }
+  }
+
+  counted = try tally(school, session)
+  if counted.present > school.rooms[session.room].capacity { return :over_capacity }
+  if counted.present > staffed_places(school, session, counted.youngest) { return :over_ratio }
+  none
+}
+
+// A crowded session that has someone who wasn't planned there.
+pub fn new_crowd_in(planned: [Child], school: School, room: Size, month: Month) -> Trouble? {
+  require room < school.rooms.size
+  claim (result is none) == is_no_worse_in(planned, school, room, month)
+
+  for weekday in Weekday.all {
+    session = Session { room, month, weekday }
+    has_someone_new = any at, child in school.children {
+      session.has(child) and not (at < planned.size and session.has(planned[at]))
+    }
+
+    if has_someone_new and crowding_in(school, session) is some(fault) {
+      return Trouble { session, fault }
+    }
+  }
+
+  none
+}
+
+pub fn adds_to_a_later_crowd(planned: [Child], school: School) -> Bool {
+  claim result != is_no_worse(planned, school)
+
+  any month in school.end_month()..school.horizon() {
+    any room in 0..school.rooms.size { new_crowd_in(planned, school, room, month) is not none }
+  }
 }

@@ -18,7 +18,9 @@ pub fn every_plan(school: School, open: Month) -> List<Plan> {
         moves = plan.moves + moves_between(child, moved)
         if moves > school.longest_chain { continue }
         children = plan.children + [moved]
-        if holds(school, children, open) { longer.push(Plan { children, moves }) }
+        if holds(school, children, open) and is_no_worse(school, children) {
+          longer.push(Plan { children, moves })
+        }
       }
     }
 
@@ -32,13 +34,13 @@ fn moves_between(child: Child, moved: Child) -> Size {
   moved.steps.count(step => not child.steps.has(step))
 }
 
-// Children only compete for places within the year. So of the datings that give a child the same
-// year, one with the fewest moves stands for the rest.
+// Children only compete for places in the year and the look-ahead. So of the datings that give a
+// child the same rooms in those, one with the fewest moves stands for the rest.
 fn every_year_for(school: School, child: Child, open: Month) -> List<Child> {
   var best = Map<List<Size?>, Child>()
   datings = every_dating(school, child, child.steps, open).map(steps => Child { ..child, steps })
   for moved in datings.sorted_by(moved => moves_between(child, moved)) {
-    year = months_from(open, school.first_month + 12).map(month => room_of(moved, month))
+    year = months_from(open, first_unchecked(school)).map(month => room_of(moved, month))
     if not best.has(year) and holds(school, [moved], open) and keeps_ages(school, child, moved) {
       best[year] = moved
     }
@@ -100,6 +102,32 @@ pub fn holds_in(school: School, children: [Child], room: Size, month: Month) -> 
   class.is_empty() or Weekday.all.all(day => holds_on(school, class, room, month, day))
 }
 
+fn first_unchecked(school: School) -> Month { school.first_month + 12 + school.look_ahead }
+
+// In a look-ahead month, a child is only in a crowded room if the school's plan had them there.
+pub fn is_no_worse(school: School, children: [Child]) -> Bool {
+  every month in school.first_month + 12..first_unchecked(school) {
+    every child in children {
+      if room_of(child, month) is some(room) and room != planned_room(school, child.id, month) {
+        class = children.filter(other => room_of(other, month) == room)
+        not child.days.any(day => is_crowded(school, class, room, month, day))
+      }
+    }
+  }
+}
+
+fn planned_room(school: School, id: Int, month: Month) -> Size? {
+  room_of(try school.children.first_where(child => child.id == id), month)
+}
+
+fn is_crowded(school: School, class: [Child], at: Size, month: Month, day: Weekday) -> Bool {
+  present = class.filter(child => child.days.has(day))
+  youngest = present.max_by(child => child.born) else return false
+  age = max(0, age_on(youngest.born, first_date(month, day)))
+  ratio = school.bands.last_where(band => band.from_age <= age)?.ratio else panic("there's no band")
+  present.size > min(school.rooms[at].capacity, school.rooms[at].teachers[Int(day)] * ratio)
+}
+
 fn room_of(child: Child, month: Month) -> Size? {
   if child.last_month is some(last) and last < month { return none }
   child.steps.last_where(step => step.month <= month)?.room
@@ -124,7 +152,7 @@ pub data Vacancies { moves: Size, days: List<List<List<Weekday>>> }
 pub fn every_vacancy(school: School, born: Birthday, open: Month) -> List<Vacancies> {
   every_plan(school, open).map(plan => Vacancies {
     moves: plan.moves,
-    days: months_from(open, school.first_month + 12)
+    days: months_from(open, first_unchecked(school))
       .map(month => List.filled_by(school.rooms.size, room => free_days(school, plan, born, Step {
         month,
         room,
@@ -135,7 +163,12 @@ pub fn every_vacancy(school: School, born: Birthday, open: Month) -> List<Vacanc
 fn free_days(school: School, plan: Plan, born: Birthday, step: Step) -> List<Weekday> {
   newcomer = Child { id: -1, name: "Juno", born, days: Weekday.all, steps: [step] }
   class = plan.children.filter(child => room_of(child, step.month) == step.room) + [newcomer]
-  Weekday.all.filter(day => holds_on(school, class, step.room, step.month, day))
+  Weekday.all.filter(day => if step.month < school.first_month + 12 {
+    holds_on(school, class, step.room, step.month, day)
+  } else {
+    fits(Child { ..newcomer, days: [day] }, school.rooms[step.room], step.month)
+      and not is_crowded(school, class, step.room, step.month, day)
+  })
 }
 
 // For a start this many months after the first open one. It's none if that's blocked.

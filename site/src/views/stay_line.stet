@@ -79,8 +79,7 @@ pub view PassingLines(school: School, room: Size) {
   for child in school.children {
     if child.steps[0].room >= room { continue }
     move = child.steps.first_where(step => step.room >= room) else continue
-    is_drawn =
-      school.first_month < move.month < school.horizon() and child.is_enrolled(move.month)
+    is_drawn = school.first_month < move.month < school.horizon() and child.is_enrolled(move.month)
     if move.room > room and is_drawn and should_trace(child) {
       <span class="connector passing" style.--at="{move.month - school.first_month}"></span>
     }

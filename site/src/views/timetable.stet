@@ -10,14 +10,20 @@ import ../words/phrases { age_text, month_from, ratio_text, short_month, signed 
 import ./stay_line { PassingLines, StayLine }
 
 pub view Timetable(school: School) {
-  <div class="timetable" class.looks-ahead={school.look_ahead > 0} style.--columns="{school.months_drawn().size}">
+  <div
+    class="timetable"
+    class.looks-ahead={school.look_ahead > 0}
+    style.--columns="{school.months_drawn().size}"
+  >
     <div class="months strip">
       <div class="margin"></div>
       for month in school.months_drawn() {
         <div class="month" class.begun={month < plan.open}>
           <p>
             <b>{short_month(month)}</b>
-            if (month - school.first_month) % 12 == 0 or month % 12 == 0 { <small>" {month / 12}"</small> }
+            if (month - school.first_month) % 12 == 0 or month % 12 == 0 {
+              <small>" {month / 12}"</small>
+            }
           </p>
           <div class="week" aria-hidden="true">
             for weekday in Weekday.all { <span>{weekday.letter}</span> }

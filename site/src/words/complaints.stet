@@ -6,7 +6,8 @@ import ./stories { Line }
 
 pub fn problem_line(school: School, problem: Problem) -> Line {
   room = school.rooms[problem.room]
-  (days, months) = (days_text(problem.days), month_span(school.first_month, problem.from, problem.through))
+  (days, months) =
+    (days_text(problem.days), month_span(school.first_month, problem.from, problem.through))
   match problem.cause {
     :too_young(child) => Line {
       lead: "{name_at(school, child)} is too young for {room.name}.",
