@@ -1,7 +1,7 @@
 // An offer or a mend makes nothing worse in the months to look ahead.
 import test_tabs { BrowserTab, css, open_tab }
 import ./app
-import ./reading { headline, look_ahead, marks, open_school }
+import ./reading { enter, headline, look_ahead, marks, open_school }
 import ./rules/calendar { Weekday }
 import ./rules/fixtures {
   child_named, month, one_place_in_finches, promised_twice, room_named, school_with, sep, dec,
@@ -19,6 +19,16 @@ fn ask(school: School, born: Str) -> BrowserTab {
 fn every_month(mark: Str) -> Text { List.filled(12, "{mark}").join(", ") }
 
 fn moves(tab: BrowserTab) -> List<Text> { tab.texts(css(".offer .chain b"))[1..] }
+
+fn notes(tab: BrowserTab) -> List<Text> { tab.texts(css(".note")) }
+
+fn why_not(tab: BrowserTab) -> List<Text> { tab.texts(css(".why-not li")) }
+
+test "with no look-ahead, an offer says that later months aren't checked" {
+  tab = open_tab("/")
+  expect headline(tab) == "Not until December." and moves(tab).size == 2
+  expect notes(tab) == ["Later months aren’t checked. Look ahead under House rules."]
+}
 
 test "the sample has no place for Juno that lasts six months past the year" {
   tab = open_tab("/")
@@ -40,11 +50,16 @@ test "a move is held back until the look-ahead is over, for as long as the child
   expect moves(tab) == ["Ada moves to Finches in January 2029, not September 2028."]
   look_ahead(tab, 5)
   expect marks(tab) == every_month("blocked")
+  expect why_not(tab) == [
+    "Juno needs Ada’s place. Finches would have 2 children on Mondays in January 2029, and has 1 place.",
+    "Ada is too old to stay in Robins in January 2029. It takes children under 3y 3m.",
+  ]
 }
 
 test "a promise for a look-ahead month blocks a start" {
   tab = ask(one_place_in_finches(1, is_promised: true), "2024-01-14")
   expect marks(tab) == every_month("blocked")
+  expect why_not(tab)[1].starts_with("Ada’s move to Finches is promised for September 2028.")
 }
 
 test "trouble that's already there only blocks a child who'd be in it" {
@@ -67,6 +82,43 @@ test "the ratio that a newcomer would bring to a later room counts" {
   expect marks(ask(one_teacher_in_finches(children, months), "2025-11-14")) == every_month(mark)
 }
 
+test "a newcomer's later moves are listed, with how far she fits" {
+  tab = ask(one_teacher_in_finches(4, 2), "2025-11-14")
+  expect tab.texts(css(".offer li")) == [
+    "Juno starts in Robins in October. Every day holds through August. Moves to Finches in October 2028. Nobody else’s dates change.",
+  ]
+  expect notes(tab) == ["It fits through October 2028 too."]
+
+  look_ahead(tab, 1)
+  expect not tab.has_text(css(".offer"), "Moves to")
+  expect notes(tab) == ["It fits through September 2028 too."]
+}
+
+test "ages that only meet in a look-ahead month get the same advice, and it works" {
+  tab = ask(
+    school_with([room_named("Twos", 24, 36), room_named("Threes", 36, 72)], []),
+    "2025-09-14",
+  )
+  expect headline(tab) == "Yes, from October."
+
+  look_ahead(tab, 2)
+  expect marks(tab) == every_month("blocked") and tab.is_visible("Why not October?")
+  expect why_not(tab) == [
+    "Juno needs another room. Juno would be too old for Twos in September 2028.",
+    "Juno is too young for Threes in September 2028. It takes children from 3y.",
+  ]
+  expect tab.has_text(
+    css(".why-not"),
+    "finish that month in Twos, raise its until age to 37 months.",
+  )
+
+  tab.click("Edit Twos")
+  enter(tab, "Until age, in months", "37")
+  tab.click(css("#back"))
+  expect headline(tab) == "Yes, from October."
+  expect tab.has_text(css(".offer"), "Moves to Threes in October 2028.")
+}
+
 test "no mend of the year overfills a room in the look-ahead" {
   rooms = [room_named("Robins", 21, 39, places: 1), room_named("Finches", 33, 51)]
   school = school_with(rooms, [
@@ -82,4 +134,10 @@ test "no mend of the year overfills a room in the look-ahead" {
   look_ahead(tab, 2)
   tab.click("See the trouble")
   expect headline(tab) == "This one needs you."
+
+  // Without Vi it works, and a move that's inside the look-ahead has been checked.
+  (months, is_checked) = each((3, false), (4, true))
+  alone = open_school(School { ..school, children: school.children[..1], look_ahead: months })
+  alone.click("See the trouble")
+  expect alone.has_text(css(".chain"), "aren’t checked") != is_checked
 }

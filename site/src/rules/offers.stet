@@ -7,7 +7,7 @@ import ./child { Birthday, Child, Days, Name }
 import ./daily { is_right_age }
 import ./detours { clear_a_path, clearest_path, has_detour }
 import ./reasons { Blockage, Reason, blockage_of, reasons_for }
-import ./school { Room, School }
+import ./school { LookAhead, Room, School }
 import ./search { Link, Search }
 
 pub data Applicant { name: Name, born: Birthday, days: Days }
@@ -114,25 +114,38 @@ pub fn blockage_for(school: School, applicant: Applicant, start: Month, open: Mo
   }
 
   // A full room that she could go round isn't what blocks her, so tell the path that gets furthest.
-  searches.map(search => blockage_of(search, [])).min_by(blockage => -blockage.stops_in(open))
+  searches.map(search => blockage_of(search, [])).min_by(blockage => -blockage.stops_in)
 }
 
-// If any chain gets her through the year, then what blocks her is a child's age after it.
-fn blockage_after_year(
+// If any chain gets her through the year, then what blocks her comes after it: a look-ahead month,
+// or a child's age. This goes on from the chain that gets her furthest.
+fn blockage_after_year(school: School, ways: [Search], newcomer: Child, open: Month) -> Blockage? {
+  var furthest: (Search, List<Link>)? = none
+  for look_ahead in 0..=school.look_ahead {
+    furthest = way_through(school, ways, newcomer, open, look_ahead) else break
+  }
+
+  (way, links) = try furthest
+  blockage_of(way, links)
+}
+
+// A chain that gets her through this many look-ahead months, if other children's ages after the
+// year don't count.
+fn way_through(
   school: School,
   take ways: List<Search>,
   newcomer: Child,
   open: Month,
-) -> Blockage? {
+  look_ahead: LookAhead,
+) -> (Search, List<Link>)? {
   // Clearing a path tries rooms that she ends up not using, so its own links can't tell the story.
-  others = Search { school, open, stops_at_year_end: true }
-  if has_detour(school, newcomer) and clear_a_path(others, newcomer) is :found(links) {
+  others = Search { school, open }.lenient(look_ahead)
+  if has_detour(others.school, newcomer) and clear_a_path(others, newcomer) is :found(links) {
     ways.push(search_by_detour(school, others.plan_after(links), newcomer, open))
   }
 
   for way in ways {
-    :found(links) = Search { ..way, stops_at_year_end: true }.run() else continue
-    return blockage_of(way, links)
+    if way.lenient(look_ahead).run() is :found(links) { return (way, links) }
   }
 
   none

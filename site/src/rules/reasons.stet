@@ -4,7 +4,7 @@ import ./calendar { Month }
 import ./child { Child }
 import ./school { School }
 import ./search { Hindrance, Link, Search, ways_out }
-import ./sessions { Session, Trouble, first_trouble }
+import ./sessions { Session, Trouble }
 
 // `claimant` has come into a session and put it in trouble, and `link` would take someone out.
 // `plan` is the year as it stood at that point.
@@ -38,13 +38,13 @@ fn claimant_of(search: Search, links: [Link], trouble: Trouble) -> Size? {
 }
 
 // The position of the latest link that brought into the session someone whom the trouble involves.
-// After the year, being there only counts once the chain has had a hand in it.
+// After the year, an enrolled child's being there only counts once the chain has had a hand in it.
 fn cause_of(search: Search, links: [Link], trouble: Trouble) -> Size? {
   for at, link in reverse links {
     (planned, earlier) =
       (search.school.children[link.child], search.child_after(link.child, links[..at]))
     was_there = trouble.session.has(earlier)
-      and (trouble.misfit is none or is_changed_in(planned, earlier, trouble.session.month))
+      and (trouble.misfit is none or link.child == search.newcomer or is_changed_in(planned, earlier, trouble.session.month))
     is_involved = trouble.involves(search.child_after(link.child, links), search.school)
     if not was_there and is_involved { return at }
   }
@@ -60,8 +60,9 @@ pub type Ending =
   | too_long  // The chain works, but has more moves than the house rules allow.
 
 // The first reason is the newcomer's, and each of the others is caused by the one before it.
-// `plan` is the year at the point where the chain stops.
-pub data Blockage { reasons: List<Reason>, ending: Ending, plan: School }
+// `plan` is the year at the point where the chain stops. For a chain that gets through the
+// look-ahead, `stops_in` is the month after that.
+pub data Blockage { reasons: List<Reason>, ending: Ending, plan: School, stops_in: Month }
 
 // The child at whom the chain stops.
 pub fn Blockage.blocker(self) -> Child? {
@@ -70,11 +71,6 @@ pub fn Blockage.blocker(self) -> Child? {
     :stranded(at) => @plan.children[at]
     :nobody_can_move | :too_long => none
   }
-}
-
-// It's the month after the year, for a chain that gets through the year.
-pub fn Blockage.stops_in(self, open: Month) -> Month {
-  first_trouble(@plan, open)?.session.month else @plan.end_month()
 }
 
 // The search has tried many chains. This follows the one that a director would think of first,
@@ -88,6 +84,7 @@ pub fn blockage_of(search: Search, take links: List<Link>) -> Blockage {
         reasons: causes(search, links, Size.of(links.size - 1)),
         ending: :too_long,
         plan,
+        stops_in: plan.horizon(),
       }
 
     claimant = claimant_of(search, links, trouble)
@@ -100,7 +97,7 @@ pub fn blockage_of(search: Search, take links: List<Link>) -> Blockage {
       }
 
       ending = :hindered(link, hindrance)
-    } else if trouble.misfit is not none and claimant is some(at) {
+    } else if trouble.misfit is not none and claimant is some(at) and at != search.newcomer {
       ending = :stranded(at)
     }
 
@@ -109,6 +106,7 @@ pub fn blockage_of(search: Search, take links: List<Link>) -> Blockage {
       reasons: earlier + [Reason { plan, trouble, claimant, link: nearest }],
       ending,
       plan,
+      stops_in: min(trouble.session.month, plan.horizon()),
     }
   }
 }

@@ -10,20 +10,25 @@ import ./ages { first_misfit, is_too_old, is_too_young, suits }
 import ./calendar { Month }
 import ./chain { may_become, may_redate }
 import ./child { Child }
-import ./school { School }
+import ./school { LookAhead, School }
 import ./sessions { Session, Trouble, first_trouble, new_crowd_in }
 
 // The search runs as the director types, so it gives up after this many plans.
 pub const most_plans = 400
 
 // Here, a child is known by their position in the school's list. A newcomer's own dates are new
-// anyway, so changing them doesn't count as a move. A search that `stops_at_year_end` pays no heed
-// to ages after it, so what it finds can only explain a refusal.
+// anyway, so changing them doesn't count as a move. A search that `ignores_later_ages` pays no
+// heed to enrolled children's ages after the year, so what it finds can only explain a refusal.
 pub data Search {
   school: School,
   open: Month,
   newcomer: Size? = none,
-  stops_at_year_end: Bool = false,
+  ignores_later_ages: Bool = false,
+}
+
+// The same search, with less to keep to after the year.
+pub fn Search.lenient(self, look_ahead: LookAhead) -> Search {
+  Search { ..self, school: School { ..@school, look_ahead }, ignores_later_ages: true }
 }
 
 // One way to take a child out of a session that's in trouble: give this step this month.
@@ -102,7 +107,7 @@ pub fn Search.trouble_from(self, plan: School, from: Month) -> Trouble? {
 
 // The earliest wrong age that the chain has caused, in a plan whose year holds.
 pub fn Search.later_trouble(self, plan: School) -> Trouble? {
-  if @stops_at_year_end { return none }
+  if @ignores_later_ages { return none }
 
   var found: List<Trouble> = []
   for at, child in plan.children {

@@ -6,7 +6,7 @@ import ../state/plan
 import ../state/screen
 import ../state/trial { Inquiry }
 import ../words/phrases { age_text, month_and_year, month_name }
-import ../words/stories { age_advice, blockage_lines, offer_lines, standing_lines }
+import ../words/stories { age_advice, blockage_lines, offer_lines, offer_notes, standing_lines }
 import ./controls { ChainLines, PreviewButton }
 
 // The latest offer to be accepted, whose moves the director still has to tell families about.
@@ -59,11 +59,16 @@ view OfferDetails(offer: Offer) {
     screen.end_preview()
   }
 
-  <ChainLines lines={offer_lines(offer)}/>
+  <OfferLines offer={offer}/>
   <div class="choices">
     <PreviewButton kind={:offer}>"Preview"</PreviewButton>
     <button class="primary" on.click={accept()}>"Accept start{@and_moves}"</button>
   </div>
+}
+
+view OfferLines(offer: Offer) {
+  <ChainLines lines={offer_lines(offer)}/>
+  for note in offer_notes(offer) { <p class="hint note">{note}</p> }
 }
 
 view Enrolled(child: Child) {
@@ -79,7 +84,7 @@ view Enrolled(child: Child) {
   <section>
     <h2 class="verdict" role="status">"{child.name} is on the timetable."</h2>
     if @own_offer is some(offer) and offer.chain.after == plan.school {
-      <ChainLines lines={offer_lines(offer)}/>
+      <OfferLines offer={offer}/>
     } else {
       <p>"{child.name} starts in {month_and_year(child.steps[0].month)}."</p>
       if @own_offer is some(offer) {
@@ -119,7 +124,7 @@ view OtherChoices() {
 
 view WhyNot(applicant: Applicant) {
   live month = month_name(trial.wanted)
-  live advice = age_advice(plan.school, applicant, trial.wanted, plan.open, trial.blockage)
+  live advice = age_advice(plan.school, applicant, trial.wanted, trial.blockage)
 
   <section class="why-not">
     <header>

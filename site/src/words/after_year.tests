@@ -4,11 +4,12 @@ import ../rules/ages { is_too_old, is_too_young }
 import ../rules/calendar { months_from }
 import ../rules/child { Child }
 import ../rules/fixtures { child_named, date, room_named, school_with, sep }
+import ../rules/look_ahead { july, later_question }
 import ../rules/offers { Applicant, blockage_for, verdict_for }
 import ../rules/school { School }
 import ../rules/year_model { every_vacancy, fewest_moves }
 import ./phrases { month_and_year }
-import ./stories { blockage_lines }
+import ./stories { blockage_lines, offer_lines }
 
 test "a start that only later ages block is put down to a child, a room and a month with its year" {
   set_time_limit(240s)
@@ -30,6 +31,33 @@ test "a start that only later ages block is put down to a child, a room and a mo
   }
 
   expect refusals >= 30
+}
+
+test "every answer with a look-ahead can be told, and a refusal begins with the newcomer" {
+  set_time_limit(240s)
+  var put_down_to_later = 0
+  for seed in 0..1500 {
+    (school, applicant) = later_question(seed)
+    if verdict_for(school, applicant, july, july) is :offer(offer) {
+      expect offer_lines(offer)[0].lead.starts_with("Juno starts")
+      continue
+    }
+
+    lines = blockage_lines(blockage_for(school, applicant, july, july) else continue)
+    expect (seed, lines[0].lead.starts_with("Juno needs")) == (seed, true)
+    expect not lines.any(line => line.lead.contains("Somebody"))
+
+    // If only the look-ahead blocks her, the story has a later month, or is of too long a chain.
+    if verdict_for(School { ..school, look_ahead: 0 }, applicant, july, july) is :offer(_) {
+      later = months_from(school.end_month(), school.horizon() + 12).map(month_and_year)
+      is_named = lines.any(line => later.any(month => line.detail.contains(month)))
+      expect (seed, is_named or lines.last()?.lead == "The whole chain is too long.")
+        == (seed, true)
+      if is_named { put_down_to_later += 1 }
+    }
+  }
+
+  expect put_down_to_later >= 100
 }
 
 // Juno needs the place in Threes, so Ada's move there is held back to September. That pushes her

@@ -7,7 +7,7 @@ import ../rules/reasons { Blockage, Reason }
 import ../rules/school { School }
 import ../rules/search { Hindrance, Link }
 import ../rules/sessions { Session, staffed_places, youngest_in }
-import ./phrases { age_text, child_name, month_from, month_name, name_at }
+import ./phrases { age_text, child_name, month_and_year, month_from, month_name, name_at }
 
 pub data Line { lead: Text, detail: Text }
 
@@ -16,8 +16,11 @@ pub fn offer_lines(offer: Offer) -> List<Line> {
   claim result.size == 1 + offer.chain.changes().size and tells_every_move(result, offer.chain)
 
   (plan, child) = (offer.chain.after, offer.newcomer())
-  later = child.steps[1..].filter(step => step.month < plan.end_month())
-  onward = later.map(step => " Moves to {plan.rooms[step.room].name} in {month_name(step.month)}.")
+  later = child.steps[1..].filter(step => step.month < plan.horizon())
+  onward = later.map(step => {
+    " Moves to {plan.rooms[step.room].name} in {month_from(plan.first_month, step.month)}."
+  })
+
   moves = chain_lines(offer.chain, offer.reasons)
   alone = if moves.is_empty() { " Nobody else’s dates change." } else { "" }
   room = plan.rooms[child.steps[0].room]
@@ -31,6 +34,16 @@ pub fn offer_lines(offer: Offer) -> List<Line> {
   }
 
   [start] + moves
+}
+
+// How far past the year the offer has been checked.
+pub fn offer_notes(offer: Offer) -> List<Text> {
+  plan = offer.chain.after
+  if plan.look_ahead == 0 {
+    return ["Later months aren’t checked. Look ahead under House rules."]
+  }
+
+  ["It fits through {month_and_year(plan.horizon() - 1)} too."]
 }
 
 // A line for each move, in the order in which they make room for each other.
@@ -116,7 +129,7 @@ fn purpose(reason: Reason, change: Change) -> Text {
 }
 
 fn caveat(plan: School, change: Change) -> Text {
-  if change.to >= plan.end_month() and plan.children[change.child].is_enrolled(change.to) {
+  if change.to >= plan.horizon() and plan.children[change.child].is_enrolled(change.to) {
     " It’s after this year, so places and ratios aren’t checked then."
   } else {
     ""
@@ -152,11 +165,10 @@ pub fn age_advice(
   school: School,
   applicant: Applicant,
   start: Month,
-  open: Month,
   blockage: Blockage?,
 ) -> Text? {
-  month = blockage?.stops_in(open) else start
-  if not start <= month < school.end_month() { return none }
+  month = blockage?.stops_in else start
+  if not start <= month < school.horizon() { return none }
 
   newcomer = blockage?.plan.children[school.children.size]
     else applicant.placed(school, start, usual_room(school, applicant.born, start))

@@ -201,7 +201,7 @@ test "in an empty school of twos and threes, every blocked start comes with advi
   for start in school.months() {
     expect verdict_for(raised, applicant, start, sep) is :offer(_)
     if verdict_for(school, applicant, start, sep) is :offer(_) { continue }
-    expect age_advice(school, applicant, start, sep, blockage_for(school, applicant, start, sep))
+    expect age_advice(school, applicant, start, blockage_for(school, applicant, start, sep))
       == "Moves are on the 1st. If your license lets Juno finish that month in Twos, raise its until age to 37 months."
   }
 }
