@@ -12,7 +12,7 @@ import ./sessions { Trouble, new_crowd_in, trouble_in }
 
 // Whether her age ever lets her pass over the room that would usually come next.
 pub fn has_detour(school: School, newcomer: Child) -> Bool {
-  months = months_from(newcomer.steps[0].month + 1, school.horizon())
+  months = months_from(newcomer.steps[0].month + 1, first_unchecked(school, newcomer))
   positions = List.filled_by(school.rooms.size, at => at)
   positions.any(from => {
     usual = positions.first_where(to => may_move_up(school, from, to))
@@ -66,7 +66,7 @@ data Stop { month: Month, room: Size, trouble: Trouble? }
 // Where a full stop is among the stops, and the links that would take somebody out of it.
 data Crowd { row: Size, column: Size, links: List<Link> }
 
-// There's a row of stops for each month, from her start to the end of the look-ahead.
+// There's a row of stops for each month, from her start until she leaves or the look-ahead ends.
 fn stops_for(plan: School, newcomer: Child) -> List<List<Stop>> {
   // Rooms don't affect each other, so one plan with a copy of her in each answers for them all.
   start = newcomer.steps[0].month
@@ -75,7 +75,7 @@ fn stops_for(plan: School, newcomer: Child) -> List<List<Stop>> {
   })
 
   joined = School { ..plan, children: plan.children + copies }
-  months_from(start, plan.horizon()).map(month => {
+  months_from(start, first_unchecked(plan, newcomer)).map(month => {
     List
       .filled_by(plan.rooms.size, room => room)
       .filter(room => suits(newcomer, plan.rooms[room], month))
@@ -89,6 +89,11 @@ fn stops_for(plan: School, newcomer: Child) -> List<List<Stop>> {
         },
       })
   })
+}
+
+fn first_unchecked(school: School, newcomer: Child) -> Month {
+  last = newcomer.last_month else return school.horizon()
+  if last < school.horizon() { last + 1 } else { school.horizon() }
 }
 
 fn has_free_path(school: School, stops: [List<Stop>]) -> Bool {
@@ -122,9 +127,10 @@ pub fn clearest_path(plan: School, newcomer: Child) -> Steps? {
   }
 
   // After those, she goes on as any child would.
+  last_month = first_unchecked(plan, newcomer) - 1
   for edit route in routes {
     last_room = route.steps[route.steps.size - 1].room
-    route.steps.extend(usual_path(plan, newcomer.born, plan.horizon() - 1, last_room)[1..])
+    route.steps.extend(usual_path(plan, newcomer.born, last_month, last_room)[1..])
   }
 
   (try routes.min_by(route => route.cost(plan, newcomer.born))).steps

@@ -8,25 +8,25 @@ import ./fixtures { child_named, date, room_named, school_with, sep }
 import ./offers { Applicant, verdict_for }
 import ./problems { mend_for, problems_after_year }
 import ./school { Band, Room, School }
-import ./year_model { every_plan, every_vacancy, fewest_moves, holds }
+import ./year_model { every_plan, fewest_moves_for, holds }
 
 // Only the year's last two months are open.
 pub const july: Month = sep + 10
 
 test "a start takes the fewest moves that make nothing worse later, or else is blocked" {
   set_time_limit(240s)
-  var answers = Set<Size?>(), dearer = 0, despite_trouble = 0
-  for seed in 0..1500 {
+  var answers = Set<Size?>(), dearer = 0, despite_trouble = 0, outgrowing = 0
+  for seed in 0..3000 {
     (school, applicant) = later_question(seed)
-    vacancies = every_vacancy(school, applicant.born, july)
     for start in months_from(july, school.end_month()) {
-      fewest = fewest_moves(school, vacancies, applicant.days, start - july)
+      fewest = fewest_moves_for(school, applicant, start, july)
       answers.add(fewest)
       match verdict_for(school, applicant, start, july) {
         :offer(offer) => {
           expect (seed, some(offer.chain.changes().size)) == (seed, fewest)
           expect (seed, has_slack(offer.chain)) == (seed, false)
           if not problems_after_year(offer.chain.after, july).is_empty() { despite_trouble += 1 }
+          if offer.newcomer().last_month != applicant.last_month { outgrowing += 1 }
         }
         :blocked => expect (seed, fewest) == (seed, none)
         :undecided => panic("this school is too small to give up on")
@@ -41,7 +41,7 @@ test "a start takes the fewest moves that make nothing worse later, or else is b
 
   // The schools are varied enough for the comparison to mean something.
   expect answers.has(none) and every moves in 0..=3 { answers.has(moves) }
-  expect dearer >= 300 and despite_trouble >= 300
+  expect dearer >= 300 and despite_trouble >= 300 and outgrowing >= 10
 }
 
 test "a mend of the year takes the fewest moves that make nothing worse later, or there's none" {
@@ -114,7 +114,8 @@ pub fn later_question(seed: Int) -> (School, Applicant) {
   }
 
   born = Date { ..first_of(july - 29 - dice.below(9)), day: 1 + dice.below(28) }
-  (school, Applicant { name: "Juno", born, days: [:monday, :thursday] })
+  last_month: Month? = if dice.below(3) == 0 { july + dice.below(8) } else { none }
+  (school, Applicant { name: "Juno", born, days: [:monday, :thursday], last_month })
 }
 
 // Each room has one teacher, who may take two of the older children. A room may be outgrown sooner

@@ -1,7 +1,7 @@
 // Whether a new child can start in a given month.
 import unicode
 import ./ages { only_moves_up, suits, suits_later_rooms, usual_path, usual_room }
-import ./calendar { Month }
+import ./calendar { Month, age_on, last_date }
 import ./chain { Chain }
 import ./child { Birthday, Child, Days, Name }
 import ./daily { is_right_age }
@@ -10,7 +10,36 @@ import ./reasons { Blockage, Reason, blockage_of, reasons_for }
 import ./school { LookAhead, Room, School }
 import ./search { Link, Search }
 
-pub data Applicant { name: Name, born: Birthday, days: Days }
+pub data Applicant { name: Name, born: Birthday, days: Days, last_month: Month? = none }
+
+// The last month that the family gave. With none, it's the month before any look-ahead month in
+// which the child is too old for every room.
+pub fn Applicant.last_month_at(self, school: School) -> Month? {
+  claim if @last_month is not none { result == @last_month }
+
+  // She's only made to leave after the year, once no room would have her, and no sooner.
+  claim if @last_month is none and result is some(last) {
+    school.end_month() <= last + 1 < school.horizon() and @has_outgrown(school, last + 1)
+  }
+
+  claim every month in school.end_month()..school.horizon() {
+    if @last_month is none and @has_outgrown(school, month) {
+      result is some(last) and last < month
+    }
+  }
+
+  if @last_month is not none { return @last_month }
+  for month in school.end_month()..school.horizon() {
+    if @has_outgrown(school, month) { return month - 1 }
+  }
+
+  none
+}
+
+fn Applicant.has_outgrown(self, school: School, month: Month) -> Bool {
+  oldest = @days.map(weekday => age_on(@born, last_date(month, weekday)))
+  school.rooms.all(room => oldest.any(age => age >= room.until_age))
+}
 
 // Being a Chain, an offer's plan keeps every rule.
 pub type Offer {
@@ -28,7 +57,9 @@ fn enrolls(chain: Chain, applicant: Applicant, start: Month) -> Bool {
   if chain.after.children.size != chain.before.children.size + 1 { return false }
   added = chain.after.children[chain.before.children.size]
   (added.name == applicant.name and added.born == applicant.born and added.days == applicant.days)
-    and (added.steps[0].month == start and added.last_month is none)
+    and (added.steps[0].month == start
+      and added.last_month == applicant.last_month_at(chain.before))
+    and added.is_enrolled(start)
     and chain.open <= start < chain.after.end_month()
 }
 
@@ -39,9 +70,21 @@ pub proof fn a_family_gets_what_it_asked_for(offer: Offer) {
   spec school = offer.chain.before
   spec child = offer.newcomer()
   claim offer.chain.after.children[school.children.size..] == [child]
-  claim Applicant { name: child.name, born: child.born, days: child.days } == offer.applicant
+  spec asked = offer.applicant
+  claim child.name == asked.name and child.born == asked.born and child.days == asked.days
   claim offer.chain.open <= offer.start < school.first_month + 12
-  claim every month: Month { child.is_enrolled(month) == (month >= offer.start) }
+  claim child.is_enrolled(offer.start)
+  claim every month: Month {
+    child.is_enrolled(month) == (offer.start <= month <= (child.last_month else month))
+  }
+
+  // She leaves when her family said, or else only after the year, when no room suits her any more.
+  claim if asked.last_month is not none { child.last_month == asked.last_month }
+  claim if asked.last_month is none and child.last_month is some(last) {
+    school.first_month + 12 <= last + 1 < school.first_month + 12 + school.look_ahead
+      and every room in school.rooms { not is_right_age(child, room, last + 1) }
+  }
+
   claim every at in 1..child.steps.size {
     (left, joined) = (child.steps[at - 1].room, child.steps[at].room)
     left < joined and school.rooms[left].until_age < school.rooms[joined].until_age
@@ -63,6 +106,7 @@ pub fn verdict_for(school: School, applicant: Applicant, start: Month, open: Mon
   }
 
   if not open <= start < school.end_month() { return :blocked }
+  if applicant.last_month is some(last) and last < start { return :blocked }
 
   var plans: List<(Search, List<Link>)> = [], gave_up = false
   for search in ways_in(school, applicant, start, open) {
@@ -75,7 +119,7 @@ pub fn verdict_for(school: School, applicant: Applicant, start: Month, open: Mon
 
   // She only leaves the usual rooms if that moves fewer children.
   usual_moves = plans.map(plan => plan.0.moves_changed(plan.1)).min()
-  newcomer = applicant.placed(school, start, 0)
+  newcomer = applicant.as_newcomer(school, start, 0)
   if usual_moves != 0 and has_detour(school, newcomer) {
     longest_chain = usual_moves.map(moves => moves - 1) else school.longest_chain
     others = Search { school: School { ..school, longest_chain }, open }
@@ -105,7 +149,7 @@ pub fn verdict_for(school: School, applicant: Applicant, start: Month, open: Mon
 pub fn blockage_for(school: School, applicant: Applicant, start: Month, open: Month) -> Blockage? {
   ways = ways_in(school, applicant, start, open)
   usual = try ways.first()
-  newcomer = applicant.placed(school, start, 0)
+  newcomer = applicant.as_newcomer(school, start, 0)
   if blockage_after_year(school, ways, newcomer, open) is some(blockage) { return blockage }
 
   var searches = ways.filter(way => first_room(way).until_age == first_room(usual).until_age)
@@ -161,7 +205,7 @@ pub fn ways_in(school: School, applicant: Applicant, start: Month, open: Month) 
   usual = usual_room(school, applicant.born, start)
   var searches: List<Search> = []
   for at, room in school.rooms {
-    newcomer = applicant.placed(school, start, at)
+    newcomer = applicant.as_newcomer(school, start, at)
     if not suits(newcomer, room, start) { continue }
     searches.insert(
       if at == usual { 0 } else { searches.size },
@@ -207,6 +251,11 @@ fn Applicant.is_same_as(self, child: Child) -> Bool {
   child.born == @born and unicode.name_key(child.name) == unicode.name_key(@name)
 }
 
+fn Applicant.as_newcomer(self, school: School, start: Month, room: Size) -> Child {
+  Child { ..@placed(school, start, room), last_month: @last_month_at(school) }
+}
+
+// With their usual moves, and no last month.
 pub fn Applicant.placed(self, school: School, start: Month, room: Size) -> Child {
   Child {
     id: (school.children.map(child => child.id).max() else 0) + 1,

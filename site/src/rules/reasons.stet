@@ -44,7 +44,9 @@ fn cause_of(search: Search, links: [Link], trouble: Trouble) -> Size? {
     (planned, earlier) =
       (search.school.children[link.child], search.child_after(link.child, links[..at]))
     was_there = trouble.session.has(earlier)
-      and (trouble.misfit is none or link.child == search.newcomer or is_changed_in(planned, earlier, trouble.session.month))
+      and (trouble.misfit is none
+        or link.child == search.newcomer
+        or is_changed_in(planned, earlier, trouble.session.month))
     is_involved = trouble.involves(search.child_after(link.child, links), search.school)
     if not was_there and is_involved { return at }
   }

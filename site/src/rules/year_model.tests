@@ -2,6 +2,7 @@
 // each. It shares only the types and the calendar with the real one, so keep the two apart.
 import ./calendar { Month, Weekday, age_on, first_date, last_date, month_of, months_from }
 import ./child { Birthday, Child, Step }
+import ./offers { Applicant }
 import ./school { Room, School }
 
 // A plan that holds, and how many dates were changed to reach it.
@@ -182,6 +183,22 @@ pub fn fewest_moves(school: School, vacancies: [Vacancies], week: [Weekday], lat
       if has_path { some(free.moves) } else { none }
     })
     .min()
+}
+
+// The same, for a child who may leave: when her family says, or else before the first look-ahead
+// month in which she'd be too old for every room.
+pub fn fewest_moves_for(school: School, applicant: Applicant, start: Month, open: Month) -> Size? {
+  outgrown = months_from(school.first_month + 12, first_unchecked(school)).first_where(month => {
+    school.rooms.all(room => {
+      applicant.days.any(day => age_on(applicant.born, last_date(month, day)) >= room.until_age)
+    })
+  })
+
+  gone = applicant.last_month.map(last => last + 1) else outgrown else first_unchecked(school)
+  if gone <= start { return none }
+  vacancies = every_vacancy(school, applicant.born, open)
+    .map(free => Vacancies { ..free, days: free.days[..min(gone - open, free.days.size)] })
+  fewest_moves(school, vacancies, applicant.days, start - open)
 }
 
 // Whether she can spend the first of these months in this room, and go on through the rest.

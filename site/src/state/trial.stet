@@ -14,7 +14,13 @@ import ./plan
 const unnamed = "New child"
 
 // The form, as far as it's been filled in.
-pub data Inquiry { name: Text, born: Date?, days: List<Weekday>, wanted: Month }
+pub data Inquiry {
+  name: Text,
+  born: Date?,
+  days: List<Weekday>,
+  wanted: Month,
+  last_month: Month? = none,
+}
 
 // The page opens on a question: can a two-year-old come on Mondays and Thursdays from October?
 pub var inquiry = Inquiry {
@@ -31,6 +37,7 @@ var stand_in = unused_name()
 
 pub fn try_another() {
   @inquiry.name = ""
+  @inquiry.last_month = none
   @stand_in = unused_name()
 }
 
@@ -48,7 +55,14 @@ fn unused_name() -> Name {
 // The year may have moved on since the month was chosen.
 pub live wanted: Month = min(max(@inquiry.wanted, plan.open), plan.school.end_month() - 1)
 
-pub live applicant = applicant_in(@inquiry, @stand_in)
+// It may have moved past the last month too, which is then no longer set.
+pub live last_month: Month? = if @inquiry.last_month is some(last) and @wanted <= last {
+  last
+} else {
+  none
+}
+
+pub live applicant = applicant_in(Inquiry { ..@inquiry, last_month: @last_month }, @stand_in)
 
 // The form keeps its question after an offer is accepted, so that Undo brings the offer back.
 pub live enrolled = @applicant?.enrolled_as(plan.school, @wanted)
@@ -94,5 +108,6 @@ fn applicant_in(form: Inquiry, default_name: Name) -> Applicant? {
     name: Name.of(unicode.trim(form.name)) else default_name,
     born: try Birthday.of(try form.born),
     days: try Days.of(form.days),
+    last_month: form.last_month,
   }
 }

@@ -1,6 +1,6 @@
 // Tells a chain in the director's words, whether it works or is blocked.
 import ../rules/ages { room_to_extend, usual_room }
-import ../rules/calendar { Month, age_on }
+import ../rules/calendar { Month, age_on, months_from }
 import ../rules/chain { Chain, Change }
 import ../rules/offers { Applicant, Offer }
 import ../rules/reasons { Blockage, Reason }
@@ -16,7 +16,8 @@ pub fn offer_lines(offer: Offer) -> List<Line> {
   claim result.size == 1 + offer.chain.changes().size and tells_every_move(result, offer.chain)
 
   (plan, child) = (offer.chain.after, offer.newcomer())
-  later = child.steps[1..].filter(step => step.month < plan.horizon())
+  later =
+    child.steps[1..].filter(step => step.month < plan.horizon() and child.is_enrolled(step.month))
   onward = later.map(step => {
     " Moves to {plan.rooms[step.room].name} in {month_from(plan.first_month, step.month)}."
   })
@@ -36,14 +37,24 @@ pub fn offer_lines(offer: Offer) -> List<Line> {
   [start] + moves
 }
 
-// How far past the year the offer has been checked.
+// How far past the year the offer has been checked, and when the newcomer leaves.
 pub fn offer_notes(offer: Offer) -> List<Text> {
-  plan = offer.chain.after
-  if plan.look_ahead == 0 {
-    return ["Later months aren’t checked. Look ahead under House rules."]
+  (plan, child) = (offer.chain.after, offer.newcomer())
+  later = months_from(plan.end_month(), plan.horizon())
+  var notes: List<Text> = []
+  if later.is_empty() {
+    notes.push("Later months aren’t checked. Look ahead under House rules.")
   }
 
-  ["It fits through {month_and_year(plan.horizon() - 1)} too."]
+  if later.last_where(month => child.is_enrolled(month)) is some(month) {
+    notes.push("It fits through {month_and_year(month)} too.")
+  }
+
+  if child.last_month is some(last) {
+    notes.push("Leaves after {month_from(plan.first_month, last)}.")
+  }
+
+  notes
 }
 
 // A line for each move, in the order in which they make room for each other.
@@ -172,6 +183,7 @@ pub fn age_advice(
 
   newcomer = blockage?.plan.children[school.children.size]
     else applicant.placed(school, start, usual_room(school, applicant.born, start))
+  if not newcomer.is_enrolled(month) { return none }
   room = try room_to_extend(school.rooms, newcomer, month)
   "Moves are on the 1st. If your license lets {child_name(school, newcomer)} finish that month in {room.name}, raise its until age to {room.until_age + 1} months."
 }
