@@ -1,6 +1,8 @@
 import test_tabs { css, open_tab, wait }
 import ./app
-import ./reading { free, has_line, whole_timetable }
+import ./reading { free, has_line, look_ahead, open_school, whole_timetable }
+import ./rules/fixtures { child_named, one_place_in_finches, promised_twice, sep }
+import ./rules/child { Child }
 
 with test_tabs
 
@@ -146,4 +148,59 @@ test "a move isn't said to work in a month that isn't checked, or once the child
   tab.type("Last month", "January 2028")
   expect tab.texts(css(".move option"))[4..6]
     == ["Jan 2028, at 3y: works", "Feb 2028, at 3y 1m: has left"]
+}
+
+test "a look-ahead month is labeled, by whether the move would make anything worse" {
+  tab = open_school(one_place_in_finches(6))
+  tab.type("Born", "2024-01-14")
+  tab.type("Last month", "October 2028")
+  tab.click("Accept start and 1 move")
+  tab.click("Ada in Robins, September to October 2028")
+  expect tab.texts(css(".move option"))[11..19] == [
+    "Aug 2028, at 2y 9m: trouble",
+    "Sep 2028, at 2y 10m: trouble",
+    "Oct 2028, at 2y 11m: trouble",
+    "Nov 2028, at 3y: works",
+    "Dec 2028, at 3y 1m: works",
+    "Jan 2029, at 3y 2m: works",
+    "Feb 2029, at 3y 3m: too late",
+    "Mar 2029, at 3y 4m: too late",
+  ]
+
+  // Her own edits stay free.
+  tab.type("Moves to Finches", "Oct 2028, at 2y 11m: trouble")
+  expect free(tab, "Finches in October 2028") == "−1 0 0 −1 0"
+}
+
+test "a month in the year doesn't work if the move would crowd a room after it" {
+  // Ada was to move in December 2028, once Vi has come and gone.
+  var school = one_place_in_finches(0)
+  school.children[0].steps[1].month = sep + 15
+  vi = child_named("Vi", "2024-01-10", [(sep + 13, 1)])
+  school.children.push(Child { ..vi, id: 1, last_month: sep + 13 })
+  (months, label) = each((1, "works"), (2, "trouble"))
+  tab = open_school(school)
+  look_ahead(tab, months)
+  tab.click(css("#room-0 .name"))
+  expect tab.texts(css(".move option")).has("Aug 2028, at 2y 9m: {label}")
+}
+
+test "trouble that a child is already planned into doesn't count against a month" {
+  tab = open_school(promised_twice(2))
+  tab.click("Uma in Robins, September to August")
+  tab.click("Promised: move to Finches")
+  expect tab.texts(css(".move option"))[12..15]
+    == ["Sep 2028, at 2y 9m: works", "Oct 2028, at 2y 10m: works", "Nov 2028, at 2y 11m"]
+}
+
+test "a move doesn't work if it's into a room that the child outgrows in the look-ahead" {
+  // Ada turns 36 months on October 10, and has no move planned.
+  var school = one_place_in_finches(0)
+  school.children[0].steps = school.children[0].steps[..1]
+  school.rooms[1].until_age = 36
+  (months, label) = each((1, "works"), (2, "trouble"))
+  tab = open_school(school)
+  look_ahead(tab, months)
+  tab.click(css("#room-0 .name"))
+  expect tab.texts(css(".move option")).has("Sep 2028, at 2y 10m: {label}")
 }

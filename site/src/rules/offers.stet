@@ -166,7 +166,7 @@ pub fn blockage_for(school: School, applicant: Applicant, start: Month, open: Mo
 fn blockage_after_year(school: School, ways: [Search], newcomer: Child, open: Month) -> Blockage? {
   var furthest: (Search, List<Link>)? = none
   for look_ahead in 0..=school.look_ahead {
-    furthest = way_through(school, ways, newcomer, open, look_ahead) else break
+    furthest = way_through(school, copy ways, newcomer, open, look_ahead) else break
   }
 
   (way, links) = try furthest
