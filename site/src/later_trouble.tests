@@ -1,9 +1,9 @@
 // Trouble in the months to look ahead is listed under "After the year". Today is in March 2027.
-import test_tabs { BrowserTab, css, open_tab }
+import test_tabs { BrowserTab, css, open_tab, wait }
 import ./app
-import ./reading { headline, look_ahead, open_school }
+import ./reading { free, headline, look_ahead, open_school, whole_timetable }
 import ./rules/calendar { Month }
-import ./rules/child { Child }
+import ./rules/child { Child, Step }
 import ./rules/fixtures { promised_twice, sep }
 import ./rules/school { School }
 
@@ -29,6 +29,81 @@ test "the trouble that Juno's place brings is listed and counted, and the year s
   expect listed(tab) == [
     "Finches is overfull on Thursdays. September 2028 to December 2028. It has 9 children for 8 places.",
   ]
+}
+
+const no_chain = "No chain was found for these."
+
+fn suggested(tab: BrowserTab) -> List<Text> { tab.texts(css(".after-year :is(p, .chain b)")) }
+
+fn with_juno() -> BrowserTab {
+  tab = open_tab("/")
+  tab.click("Accept start and 2 moves")
+  look_ahead(tab, 6)
+  tab.click("1 problem")
+  tab
+}
+
+test "a chain that clears the first months is previewed, accepted, told and undone" {
+  tab = with_juno()
+  before = whole_timetable(tab)
+  wes = "Wes moves to Finches in November 2028, not September 2028."
+  expect suggested(tab) == ["Every day would hold through October 2028.", wes]
+
+  tab.click("Preview")
+  expect free(tab, "Finches in October 2028") == "1 2 2 0 4" and tab.count(css(".gained")) == 2
+  previewed = whole_timetable(tab)
+  tab.click("Accept 1 move")
+  expect whole_timetable(tab) == previewed and headline(tab) == "The year holds."
+  expect listed(tab) == [
+    "Finches is overfull on Thursdays. November 2028 to December 2028. It has 9 children for 8 places.",
+  ]
+  expect suggested(tab) == [no_chain]
+  expect tab.is_visible("Tell the families") and tab.texts(css(".chain b")) == [wes]
+
+  tab.click("Undo")
+  expect whole_timetable(tab) == before and not tab.is_visible("Tell the families")
+}
+
+test "a preview scrolls to the later month that it's about" {
+  tab = with_juno()
+  tab.resize(each(390, 1440), 900)
+  tab.click("Preview")
+  wait(1s)
+  (margin, paper) = (tab.bounding_box(css(".months .margin")), tab.bounding_box(css(".paper")))
+  month = tab.bounding_box("Robins in September 2028")
+  expect margin.x + margin.width - 1.0 <= month.x
+    and month.x + 2.0 * month.width < paper.x + paper.width
+  expect 0.0 < tab.bounding_box("Edit Robins").y < 400.0
+}
+
+test "two promises for one place get no chain, until one is unticked" {
+  tab = open_school(promised_twice(3))
+  tab.click("1 problem")
+  expect listed(tab) == [overfull("September 2028 to November 2028")]
+    and suggested(tab) == [no_chain]
+
+  tab.click("Uma in Robins, September to August")
+  tab.click("Promised: move to Finches")
+  tab.click(css("#back"))
+  expect suggested(tab) == [
+    "Every day would hold through November 2028.",
+    "Uma moves to Finches in December 2028, not September 2028.",
+  ]
+
+  look_ahead(tab, 6)
+  tab.click("1 problem")
+  expect suggested(tab) == [
+    "Every day would hold through January 2029.",
+    "Uma moves to Finches in February 2029, not September 2028.",
+  ]
+}
+
+test "nothing is suggested for later months while the year has trouble" {
+  tab = with_juno()
+  tab.press_in("Hugo’s move to Robins", "left")
+  expect headline(tab) == "1 move would mend it." and listed(tab).size == 1 and suggested(tab) == []
+  tab.click("Accept 1 move")
+  expect suggested(tab).size == 2
 }
 
 // Ada and Uma share the one place from last January, and the year ends just before this month.
@@ -62,4 +137,16 @@ test "once the year is over, later problems are listed from the month under way"
   tab.click("1 problem")
   expect headline(tab) == "" and listed(tab) == [overfull("March 2027 to April 2027")]
   expect tab.is_visible("This year has no months left to plan. Move it on under House rules.")
+}
+
+test "nothing is suggested once the year has no months left" {
+  // Uma's move is in May, and isn't promised.
+  (end_month, is_suggested) = each((march + 2, true), (march + 1, false), (march, false))
+  var school = School { ..year_ending_before(end_month), look_ahead: 4 }
+  school.children[1].steps[1] = Step { month: march + 2, room: 1 }
+  tab = open_school(school)
+  tab.click("1 problem")
+  expect listed(tab).size == 1 and suggested(tab).is_empty() != is_suggested
+  expect tab.is_visible("This year has no months left to plan. Move it on under House rules.")
+    != is_suggested
 }

@@ -6,9 +6,9 @@ import ./chain { Chain }
 import ./child { Child, Step }
 import ./fixtures { child_named, date, room_named, school_with, sep }
 import ./offers { Applicant, verdict_for }
-import ./problems { mend_for, problems_after_year }
+import ./problems { holds_until, later_mend_for, mend_for, problems_after_year }
 import ./school { Band, Room, School }
-import ./year_model { every_plan, fewest_moves_for, holds }
+import ./year_model { every_plan, fewest_moves_for, holds, months_clear }
 
 // Only the year's last two months are open.
 pub const july: Month = sep + 10
@@ -72,6 +72,34 @@ test "a mend of the year takes the fewest moves that make nothing worse later, o
   expect dearer >= 20
 }
 
+test "a later mend clears as many months as any chain can, by the shortest that does" {
+  set_time_limit(240s)
+  var answers = Set<Size?>(), partial = 0
+  for seed in 0..3000 {
+    school = later_question(seed).0
+    at_first = months_clear(school, school.children)
+    expect problems_after_year(school, july).first()?.from
+      == if at_first < school.look_ahead { some(school.end_month() + at_first) } else { none }
+
+    best = every_plan(school, july)
+      .map(plan => (months_clear(school, plan.children), plan.moves))
+      .filter(plan => plan.0 > at_first)
+      .min_by(plan => (-plan.0, plan.1))
+    mend = later_mend_for(school, july)
+    expect (seed, mend?.chain.changes().size) == (seed, best?.1)
+    answers.add(best?.1)
+
+    chain = mend?.chain else continue
+    months = holds_until(chain.after) - school.end_month()
+    expect (seed, some(months)) == (seed, best.map(plan => Int(plan.0)))
+    expect (seed, has_slack(chain, clears: months)) == (seed, false)
+    if months < school.look_ahead { partial += 1 }
+  }
+
+  expect answers.has(none) and every moves in 1..=3 { answers.has(moves) }
+  expect partial >= 100
+}
+
 test "a family isn't moved further just to keep the newcomer to her usual month" {
   // Juno would usually move in September, and is too old for Robins in December.
   rooms = [
@@ -88,14 +116,16 @@ test "a family isn't moved further just to keep the newcomer to her usual month"
   expect offer.newcomer().steps[1].month == sep + 15
 }
 
-// Whether any one of the chain's moves could be nearer to its old month.
-fn has_slack(chain: Chain) -> Bool {
+// Whether any one of the chain's moves could be nearer to its old month, and still clear this many
+// look-ahead months.
+fn has_slack(chain: Chain, clears: Int = 0) -> Bool {
   chain.changes().any(change => {
     months_from(min(change.from, change.to) + 1, max(change.from, change.to)).any(month => {
       var nearer = copy chain.after
       nearer.children[change.child] =
         nearer.children[change.child].redated(change.step, month) else return false
       Chain.checked(chain.before, nearer, chain.open) is not none
+        and months_clear(nearer, nearer.children) >= clears
         and nearer.children[change.child].steps.count(
           step => not chain.after.children[change.child].steps.has(step)
         ) == 1

@@ -3,11 +3,12 @@ import ./ages { is_too_old, is_too_young }
 import ./calendar { Month, Weekday, months_from }
 import ./chain { Chain }
 import ./child { Child }
+import ./daily { holds_all_month }
 import ./figures { Figures, week_of }
 import ./reasons { Reason, reasons_for }
 import ./school { School }
 import ./search { Search }
-import ./sessions { Session, youngest_in }
+import ./sessions { Session, trouble_in, youngest_in }
 
 pub type Cause =
   | too_young(child: Size)
@@ -106,10 +107,58 @@ pub fn mend_for(school: School, open: Month) -> Mend? {
       and mend.chain.after.children.size == school.children.size
   }
 
-  search = Search { school, open }
+  mend_by(Search { school, open })
+}
+
+// The shortest chain that clears as many look-ahead months as any can, counting from the first.
+// It's none if the search finds no chain that clears the first one with trouble.
+pub fn later_mend_for(school: School, open: Month) -> Mend? {
+  // No family is moved for a chain that clears nothing.
+  claim if result is some(mend) {
+    mend.chain.before == school
+      and mend.chain.open == open
+      and mend.chain.after.children.size == school.children.size
+      and holds_until(mend.chain.after) > holds_until(school)
+  }
+
+  // A chain that clears a month clears those before it, so the first that fails ends the search.
+  var best: Mend? = none, cleared = holds_until(school)
+  while cleared < school.horizon() {
+    months_to_clear = cleared + 1 - school.end_month()
+    mend = mend_by(Search { school, open, months_to_clear }) else break
+    reached = holds_until(mend.chain.after)
+    if reached <= cleared { panic("the search's plan doesn't clear its month") }
+    cleared = reached
+    best = mend
+  }
+
+  best
+}
+
+fn mend_by(search: Search) -> Mend? {
   :found(links) = search.run() else return none
   Mend {
-    chain: try Chain.checked(school, search.plan_after(links), open),
+    chain: try Chain.checked(search.school, search.plan_after(links), search.open),
     reasons: reasons_for(search, links),
   }
+}
+
+// The first look-ahead month that has trouble, or else the month after them all.
+pub fn holds_until(school: School) -> Month {
+  claim school.end_month() <= result <= school.horizon()
+  claim every month in school.end_month()..result {
+    every room in 0..school.rooms.size { holds_all_month(school, room, month) }
+  }
+
+  claim if result < school.horizon() {
+    any room in 0..school.rooms.size { not holds_all_month(school, room, result) }
+  }
+
+  for month in school.end_month()..school.horizon() {
+    for room in 0..school.rooms.size {
+      if trouble_in(school, room, month) is not none { return month }
+    }
+  }
+
+  school.horizon()
 }

@@ -11,7 +11,7 @@ import ./calendar { Month }
 import ./chain { may_become, may_redate }
 import ./child { Child }
 import ./school { LookAhead, School }
-import ./sessions { Session, Trouble, first_trouble, new_crowd_in }
+import ./sessions { Session, Trouble, first_trouble, new_crowd_in, trouble_in }
 
 // The search runs as the director types, so it gives up after this many plans.
 pub const most_plans = 400
@@ -24,6 +24,7 @@ pub data Search {
   open: Month,
   newcomer: Size? = none,
   ignores_later_ages: Bool = false,
+  months_to_clear: Size = 0,  // This many look-ahead months have to hold, as the year's do.
 }
 
 // The same search, with less to keep to after the year.
@@ -86,8 +87,8 @@ fn Search.first_unsettled(self, links: [Link]) -> Month {
   max(@open, if link.is_sooner() { link.month - link.step + 1 } else { old_date })
 }
 
-// The earliest trouble in the year, or else in the look-ahead. There, only a crowd that someone has
-// been added to counts, or the newcomer's age.
+// The earliest trouble in the year, or else in the look-ahead. Past the months to clear, all that
+// counts there is a crowd that someone has been added to, or the newcomer's age.
 pub fn Search.trouble_from(self, plan: School, from: Month) -> Trouble? {
   if first_trouble(plan, from) is some(trouble) { return trouble }
 
@@ -98,7 +99,13 @@ pub fn Search.trouble_from(self, plan: School, from: Month) -> Trouble? {
     }
 
     for room in 0..plan.rooms.size {
-      if new_crowd_in(planned, plan, room, month) is some(trouble) { return trouble }
+      found = if month < plan.end_month() + @months_to_clear {
+        trouble_in(plan, room, month)
+      } else {
+        new_crowd_in(planned, plan, room, month)
+      }
+
+      if found is not none { return found }
     }
   }
 

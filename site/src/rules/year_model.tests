@@ -147,6 +147,14 @@ fn holds_on(school: School, class: [Child], at: Size, month: Month, day: Weekday
   })
 }
 
+// How many look-ahead months hold outright, counting from the first.
+pub fn months_clear(school: School, children: [Child]) -> Size {
+  months = months_from(school.first_month + 12, first_unchecked(school))
+  months.find_where(month => any room in 0..school.rooms.size {
+    not holds_in(school, children, room, month)
+  }) else months.size
+}
+
 // The days that one plan leaves free for a newcomer, by open month and then by room.
 pub data Vacancies { moves: Size, days: List<List<List<Weekday>>> }
 

@@ -1,5 +1,6 @@
 // What the director is looking at.
 import ../rules/calendar { Month }
+import ../rules/problems { holds_until }
 import ../rules/school { School }
 import ../rules/stays { first_room_changed }
 import ./plan
@@ -17,7 +18,7 @@ pub table Tab | label: Str {
   rules       | "House rules"
 }
 
-pub type Preview = offer | blockage | mend
+pub type Preview = offer | blockage | mend | later_mend
 
 // Something on the timetable that's been opened, in place of the tabs. It's known by its id.
 pub type Detail = child(Int) | room(Int) | month(room: Int, month: Month)
@@ -34,6 +35,7 @@ pub live previewed: School? = match @preview {
   some(:offer) => trial.offer?.chain.after
   some(:blockage) => trial.blockage?.plan
   some(:mend) => trouble.mend?.chain.after
+  some(:later_mend) => trouble.later_mend?.chain.after
 }
 
 pub live blocker_id: Int? = if @preview == :blockage { trial.blockage?.blocker()?.id } else { none }
@@ -69,8 +71,22 @@ pub fn toggle_preview(kind: Preview) {
   @sheet = :year
 
   after = @previewed else return
+  if month_in_question(kind) is some(month) and after.end_month() <= month < after.horizon() {
+    // This shows as much of the look-ahead as fits after that month.
+    Window.scroll_into_view("month-{after.horizon() - 1}")
+    Window.scroll_into_view("month-{month}")
+  }
+
   room = first_room_changed(plan.school, after) else return
   Window.scroll_to("room-{room}")
+}
+
+fn month_in_question(kind: Preview) -> Month? {
+  match kind {
+    :blockage => trial.blockage?.stops_in
+    :later_mend => holds_until(plan.school)
+    :offer | :mend => none
+  }
 }
 
 pub fn end_preview() { @preview = none }

@@ -18,7 +18,7 @@ pub view Timetable(school: School) {
     <div class="months strip">
       <div class="margin"></div>
       for month in school.months_drawn() {
-        <div class="month" class.begun={month < plan.open}>
+        <div class="month" id="month-{month}" class.begun={month < plan.open}>
           <p>
             <b>{short_month(month)}</b>
             if (month - school.first_month) % 12 == 0 or month % 12 == 0 {

@@ -1,9 +1,9 @@
-import ../rules/problems { Mend, Problem }
+import ../rules/problems { Mend, Problem, holds_until }
 import ../state/plan
-import ../state/screen
+import ../state/screen { Preview }
 import ../state/trouble
 import ../words/complaints { problem_line }
-import ../words/phrases { month_span }
+import ../words/phrases { month_and_year, month_span }
 import ../words/stories { chain_lines, standing_lines }
 import ./controls { ChainLines, PreviewButton }
 
@@ -60,6 +60,14 @@ view AfterYear() {
   <section class="after-year">
     <h3>"After the year"</h3>
     <Problems problems={trouble.after_year}/>
+    if trouble.later_mend is some(mend) {
+      <p>
+        <b>"Every day would hold through {month_and_year(holds_until(mend.chain.after) - 1)}."</b>
+      </p>
+      <Proposal mend={mend} kind={:later_mend}/>
+    } else if trouble.may_mend_later {
+      <p>"No chain was found for these."</p>
+    }
   </section>
 }
 
@@ -81,6 +89,13 @@ view Accepted(mend: Mend) {
 }
 
 view Suggestion(mend: Mend) {
+  <section>
+    <h2 class="verdict">"{mend.chain.changes().size.with_noun("move", "moves")} would mend it."</h2>
+    <Proposal mend={mend} kind={:mend}/>
+  </section>
+}
+
+view Proposal(mend: Mend, kind: Preview) {
   live moves = mend.chain.changes().size.with_noun("move", "moves")
 
   fn accept() {
@@ -89,14 +104,11 @@ view Suggestion(mend: Mend) {
     screen.end_preview()
   }
 
-  <section>
-    <h2 class="verdict">"{@moves} would mend it."</h2>
-    <ChainLines lines={chain_lines(mend.chain, mend.reasons)}/>
-    <div class="choices">
-      <PreviewButton kind={:mend}>"Preview"</PreviewButton>
-      <button class="primary" on.click={accept()}>"Accept {@moves}"</button>
-    </div>
-  </section>
+  <ChainLines lines={chain_lines(mend.chain, mend.reasons)}/>
+  <div class="choices">
+    <PreviewButton kind={kind}>"Preview"</PreviewButton>
+    <button class="primary" on.click={accept()}>"Accept {@moves}"</button>
+  </div>
 }
 
 view NoSuggestion() {

@@ -6,10 +6,11 @@ import ../rules/child { Child }
 import ../rules/fixtures { child_named, date, room_named, school_with, sep }
 import ../rules/look_ahead { july, later_question }
 import ../rules/offers { Applicant, blockage_for, verdict_for }
+import ../rules/problems { later_mend_for }
 import ../rules/school { School }
 import ../rules/year_model { every_vacancy, fewest_moves }
 import ./phrases { month_and_year }
-import ./stories { blockage_lines, offer_lines }
+import ./stories { blockage_lines, chain_lines, offer_lines }
 
 test "a start that only later ages block is put down to a child, a room and a month with its year" {
   set_time_limit(240s)
@@ -38,6 +39,10 @@ test "every answer with a look-ahead can be told, and a refusal begins with the 
   var put_down_to_later = 0
   for seed in 0..1500 {
     (school, applicant) = later_question(seed)
+    if later_mend_for(school, july) is some(mend) {
+      expect not chain_lines(mend.chain, mend.reasons).is_empty()
+    }
+
     if verdict_for(school, applicant, july, july) is :offer(offer) {
       expect offer_lines(offer)[0].lead.starts_with("Juno starts")
       continue
