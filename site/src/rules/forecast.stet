@@ -55,6 +55,12 @@ pub fn forecast_for(
 
 // Whether the child is the wrong age in a look-ahead month that has the move, or that it changes.
 fn is_misplaced_later(school: School, child: Child, moved: Child, move_month: Month) -> Bool {
+  claim if not result and school.end_month() <= move_month < school.horizon() {
+    if moved.room_in(move_month) is some(room) {
+      is_right_age(moved, school.rooms[room], move_month)
+    }
+  }
+
   any month in school.end_month()..school.horizon() {
     moved.room_in(month) is some(room)
       and (month == move_month or child.room_in(month) != room)

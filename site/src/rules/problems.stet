@@ -125,7 +125,7 @@ pub fn later_mend_for(school: School, open: Month) -> Mend? {
   var best: Mend? = none, cleared = holds_until(school)
   while cleared < school.horizon() {
     months_to_clear = cleared + 1 - school.end_month()
-    mend = mend_by(Search { school, open, months_to_clear }) else break
+    mend = mend_by(Search { school: copy school, open, months_to_clear }) else break
     reached = holds_until(mend.chain.after)
     if reached <= cleared { panic("the search's plan doesn't clear its month") }
     cleared = reached
