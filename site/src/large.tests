@@ -44,3 +44,15 @@ test "a month that the search gives up on isn't called blocked" {
   expect tab.texts(css(".starts small"))[1] == "unsure" and tab.is_visible("March works.")
   expect tab.has_text(css(".why-not"), "too many chains to try them all")
 }
+
+test "a school of 96 children can look a whole year ahead" {
+  set_time_limit(240s)
+  tab = open_tab("/")
+  tab.type("Last month", "August 2028")
+  tab.store(:unsent, "school", json.encode(School { ..large_school(), look_ahead: 12 }))
+  expect tab.count(css(".figures .month")) == 4 * 24
+
+  // She has gone by then, so the later months make no difference.
+  expect tab.texts(css(".starts small")).join(", ")
+    == "blocked{", 2 moves".repeat(3)}{", open".repeat(8)}"
+}

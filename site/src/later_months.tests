@@ -79,3 +79,10 @@ test "with no months to look ahead again, the timetable is as it was" {
   look_ahead(tab, 0)
   expect whole_timetable(tab) == before
 }
+
+test "nothing that's clicked or typed makes the page panic while it looks ahead" {
+  set_time_limit(240s)
+  tab = with_juno()
+  tab.click("1 problem")
+  tab.run_random_steps(60)
+}

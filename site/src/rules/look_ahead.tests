@@ -8,7 +8,7 @@ import ./fixtures { child_named, date, room_named, school_with, sep }
 import ./offers { Applicant, verdict_for }
 import ./problems { holds_until, later_mend_for, mend_for, problems_after_year }
 import ./school { Band, Room, School }
-import ./year_model { every_plan, fewest_moves_for, holds, months_clear }
+import ./year_model { every_plan, every_vacancy, fewest_moves_for, holds, months_clear }
 
 // Only the year's last two months are open.
 pub const july: Month = sep + 10
@@ -18,8 +18,9 @@ test "a start takes the fewest moves that make nothing worse later, or else is b
   var answers = Set<Size?>(), dearer = 0, despite_trouble = 0, outgrowing = 0
   for seed in 0..3000 {
     (school, applicant) = later_question(seed)
+    vacancies = every_vacancy(school, applicant.born, july)
     for start in months_from(july, school.end_month()) {
-      fewest = fewest_moves_for(school, applicant, start, july)
+      fewest = fewest_moves_for(school, vacancies, applicant, start, july)
       answers.add(fewest)
       match verdict_for(school, applicant, start, july) {
         :offer(offer) => {

@@ -11,7 +11,7 @@ import ./outlook {
 import ./problems { mend_for, problems_in }
 import ./school { Band, Room, School }
 import ./search { Search }
-import ./year_model { every_plan, every_vacancy, fewest_moves, holds, near_weeks }
+import ./year_model { every_plan, every_vacancy, fewest_moves, fewest_moves_for, holds, near_weeks }
 
 test "each month's mark, the earliest start and the other days are those of a plain planner" {
   set_time_limit(300s)
@@ -46,6 +46,37 @@ test "each month's mark, the earliest start and the other days are those of a pl
   expect answers.has(none) and every moves in 0..=3 { answers.has(moves) }
   expect waits.has(none) and every months in 0..=8 { waits.has(months) }
   expect every weeks in 0..=3 { swaps.has(weeks) }
+}
+
+test "with a look-ahead and a last month, the marks and the other days are a plain planner's too" {
+  set_time_limit(300s)
+  var answers = Set<Size?>(), swaps = 0
+  for seed in 0..200 {
+    question = random_question(seed)
+    (school, open) = (School { ..question.school, look_ahead: 1 + seed % 12 }, question.open)
+    last_month: Month? = if seed % 3 == 0 { school.first_month + 6 + seed % 14 } else { none }
+    applicant = Applicant { ..question.applicant, last_month }
+    vacancies = every_vacancy(school, applicant.born, open)
+    months = months_from(open, school.end_month())
+    fewest = months.map(month => fewest_moves_for(school, vacancies, applicant, month, open))
+    expect (seed, outlook_for(school, applicant, open).map(prospect => prospect.chance))
+      == (seed, fewest.map(chance_of))
+
+    for later, wanted in months {
+      answers.add(fewest[later])
+      if fewest[later] is not none { continue }
+      weeks = near_weeks(applicant.days).filter(days => {
+        fewest_moves_for(school, vacancies, Applicant { ..applicant, days }, wanted, open)
+          is not none
+      })
+
+      suggested = other_days(school, applicant, wanted, open)
+      expect suggested.size == weeks.size and weeks.all(week => suggested.any(days => days == week))
+      swaps += weeks.size
+    }
+  }
+
+  expect swaps > 0 and answers.has(none) and every moves in 0..=2 { answers.has(moves) }
 }
 
 test "a year in trouble is mended if any chain would do it, and by the shortest" {
