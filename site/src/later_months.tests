@@ -50,6 +50,18 @@ test "a name that began long before is still in sight beside the later months" {
   expect tab.bounding_box("Ada in Finches, December to December 2028").x >= margin.x + margin.width
 }
 
+test "an offer's preview scrolls back to the newcomer's start" {
+  tab = open_tab("/")
+  tab.resize(1440, 900)
+  look_ahead(tab, 12)
+  tab.type("Last month", "August 2028")
+  tab.scroll_by(css(".paper"), 2000.0, 0.0)
+  tab.click("Preview")
+  wait(1s)
+  margin = tab.bounding_box(css(".months .margin"))
+  expect tab.bounding_box("Robins in December").x >= margin.x + margin.width - 1.0
+}
+
 test "a move in a later month is traced and dragged like any other" {
   tab = with_juno()
   tab.hover("Wes in Finches, September 2028 to February 2029")

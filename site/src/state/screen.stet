@@ -71,10 +71,10 @@ pub fn toggle_preview(kind: Preview) {
   @sheet = :year
 
   after = @previewed else return
-  if month_in_question(kind) is some(month) and after.end_month() <= month < after.horizon() {
-    // This shows as much of the look-ahead as fits after that month.
-    Window.scroll_into_view("month-{after.horizon() - 1}")
-    Window.scroll_into_view("month-{month}")
+  if after.look_ahead > 0 and month_in_question(kind) is some(month) {
+    // A later month is shown with as much of the look-ahead as fits after it.
+    if month >= after.end_month() { Window.scroll_into_view("month-{after.horizon() - 1}") }
+    if month < after.horizon() { Window.scroll_into_view("month-{month}") }
   }
 
   room = first_room_changed(plan.school, after) else return
@@ -83,9 +83,10 @@ pub fn toggle_preview(kind: Preview) {
 
 fn month_in_question(kind: Preview) -> Month? {
   match kind {
+    :offer => trial.offer?.start
     :blockage => trial.blockage?.stops_in
+    :mend => trouble.ahead.first()?.from
     :later_mend => holds_until(plan.school)
-    :offer | :mend => none
   }
 }
 
