@@ -8,9 +8,10 @@ Can we take a two-year-old on Mondays and Thursdays from October? This page sets
 
 ## Using it
 
-- **Try a child.** Give a birthday, days and a month. Every month is marked open, blocked, or with the number of moves it would take. Preview the chain on the timetable, then accept it. Its moves stay listed, so that you can tell the families, until you try another child or reload. "Show me" draws a blocked chain as far as it goes.
+- **Try a child.** Give a birthday, days and a month, and a last month if she's leaving. Every month is marked open, blocked, or with the number of moves it would take. Preview the chain on the timetable, then accept it. Its moves stay listed, so that you can tell the families, until you try another child or reload. "Show me" draws a blocked chain as far as it goes.
 - **Drag an arrow** to change the month of a move, or focus it and press ← or →. The free places and ratios follow as you drag. Red is only for trouble, and the Trouble tab suggests a chain to mend it, and lists the latest one that you accepted.
 - **Click a name** for a child's days, dates and promises, **a room** for its ages, places and teachers, or **a month's figures** for its register. The ratios, the longest chain and the year's first month are under House rules.
+- **Look ahead** under House rules, and the timetable, the offers and the Trouble tab run on for up to twelve months past the year.
 - **For your own school,** choose File, Remove all children, and add yours under Children. The sample's names and ratios are made up. The plan is kept in this browser, and File saves a copy. A name, a birthday or a number is saved when you leave its field or press Enter, so Escape or a reload before that drops it. Undo lasts until a reload, or until another tab changes the plan.
 
 To see it think, click Ben, untick his promise, and go back to Juno.
@@ -22,9 +23,12 @@ These are proved for every school. The claims are in site/src/rules and words/st
 **Offers and chains.** The search itself isn't proved. Its answer is checked on every call, and what's proved is that no offer or chain can be made that breaks these rules.
 
 - In the plan behind every offer and every suggested chain, age, capacity and ratio hold in every room on every weekday, from the first month that hasn't begun to the year's end. Each child is counted in just one room on each of their days, and the ratio is the youngest child's on that day. The check is exact, so it never reports trouble in a year that has none.
-- An offer adds just the child who was asked about, on all of their days, in a month of the year that's still ahead. Each of their moves goes to a later room with a higher "until" age.
+- After any offer or chain, a room that's over its places or ratio on a look-ahead day has no child that day who wasn't already planned there. That check is exact too.
+- An offer adds just the child who was asked about, on all of their days, in a month of the year that's still ahead. Each of their moves goes to a later room with a higher "until" age, and their room suits their age in each look-ahead month that they attend.
+- A newcomer's last month is the one that was given, and is never before her start. With none given, she only gets one if the month after it is a look-ahead month in which no room suits her.
+- A chain for the problems after the year clears at least the first month that has any. In the months that it's said to clear, age, capacity and ratio hold on every day. The sentence that names the last of them is only tested.
 - A mend adds nobody. A chain changes nothing else but the months of moves, and no more of those than the house rules allow. It never changes a promised date, a start, a month that has begun, or any child's days of care.
-- In any year, a chain never puts or keeps an enrolled child in a room that's wrong for their age where the plan didn't, and never gives a move a new month in which they're the wrong age for its room. That's on every day that they come, so months after they've left don't count. A newcomer's own moves after the year aren't checked.
+- In any year, a chain never puts or keeps an enrolled child in a room that's wrong for their age where the plan didn't, and never gives a move a new month in which they're the wrong age for its room. That's on every day that they come, so months after they've left don't count. A newcomer's own moves beyond the look-ahead aren't checked.
 
 **Telling, accepting and undoing.**
 
@@ -36,7 +40,7 @@ These are proved for every school. The claims are in site/src/rules and words/st
 **Your own edits.**
 
 - Changing a child's start, first room, last month or a move keeps each of their promises, and makes no new one, or else it's refused. Ticking or unticking a promise changes that tick alone. Changing or removing a child changes nobody else.
-- If a month in a child's list says "works", the child would be in that room then, and the year would hold. That the list says so whenever it could is only tested.
+- If a month in a child's list says "works", the child would be in that room then, the year would hold, and nobody would be added to a room that's over its places or ratio in the look-ahead. If it's a look-ahead month, the room would suit their age in it. Their age in the other look-ahead months, and that the list says "works" whenever it could, are only tested.
 - Changing a room changes no child. Adding or removing one keeps every start and every promise, in the same room and month. The only moves that go are unpromised ones into the room that's removed.
 
 **Figures.** The count of free places is negative on each day that's reported as over capacity or ratio, and never on a day that holds. The months worked out for a child's line are just those that they spend in the room.
@@ -46,9 +50,10 @@ These are proved for every school. The claims are in site/src/rules and words/st
 These are only tested.
 
 - That the search finds a start where there is one, and by the shortest chain. So it's only tested that "blocked" means no path works with any chain, and that no earlier start exists. A plain planner, which tries every path under every chain, is compared with it on 100 small schools, over up to twelve open months and all five weekdays. That covers each month's mark, the earliest start and the other days suggested, and 18 of them are read back from the page. One month's verdict is compared on 1,500 more schools, and the mending of trouble on 480. Chains that reach past the year's end are compared on 3,000 schools for starts, and 1,500 for mends.
-- That a search which is cut short never calls a month blocked. It stops after 400 plans for each room that she could start in. The month is then "unsure", or if a chain was already found, that's offered and may not be the shortest. This happens in a large school whose rooms' ages overlap widely, or that has many classes of each age, where the page can also pause for some seconds as it searches.
+- The same with a look-ahead and a last month: on 200 schools over the whole year, and on 3,000 more for starts and 1,500 for mends near its end. On those 3,000, also that a chain for the problems after the year clears as many months as any can, by the fewest moves. Near the year's end, that none of a chain's moves could be nearer its old month.
+- That a search which is cut short never calls a month blocked. It stops after 400 plans for each room that she could start in. The month is then "unsure", or if a chain was already found, that's offered and may not be the shortest. This happens in a school with large rooms, with rooms whose ages overlap widely, or with many classes of each age, where the page can also pause for some seconds as it searches. A long look-ahead or a long chain makes it likelier. A chain for the problems after the year has 400 plans for each month that it tries to clear, so there it may clear fewer months than it could.
 - That the controls pass the right values to the proved rules, record each change as one step, and save the result. sittings.tests mixes edits, chains, Undo and Redo, and checks what's saved after each. Also that Undo goes back through as many as 200 steps in order, that a fair edit isn't refused, and adding a child by hand.
-- The explanations, the lists of problems for this month and those ahead, the other figures, and all that's drawn.
+- The explanations, what an offer says about later months, the lists of problems, the other figures, and all that's drawn.
 - Which month it is today, saving, files, two tabs at once, and that the page doesn't panic. That the plan outlasts a crash of the browser was only tried by hand.
 
 ## Its other rules and limits
@@ -59,7 +64,7 @@ These are only tested.
 - No start is offered while the months ahead have trouble anywhere, even in another room.
 - If the month under way is in the year, its problems are listed first, under "This month", and are counted. They get no chain, and hold up no offer or mend. If they're the only ones, the headline is "The months ahead hold.", even in the year's last month, where the page adds that none are left. One that goes on into the next month is listed and counted in both places. Trouble in a month that's over is still red, but isn't listed.
 - Places and ratios are checked for the year's twelve months, and for the months to look ahead. With none of those, an August start is checked for one month, and may bring trouble in September, so the offer says that later months aren't checked.
-- A chain may hold a move back past the year, to the first month that suits the child's age, or until they've left. The line of a move beyond the look-ahead says that places and ratios aren't checked then. If only a child's age after the year blocks a start, "Why not" follows that chain, in whichever room it begins, and names the child, the room and the month with its year.
+- A chain may hold a move back past the year, to the first month that suits the child's age, or until they've left. The line of a move beyond the look-ahead says that places and ratios aren't checked then. If only a child's age after the year blocks a start, "Why not" follows that chain, in whichever room it begins, and names the child, the room and the month with its year. If some chain gets her through the year but not the look-ahead, it goes on from the one that gets furthest.
 - A newcomer may start in any room that suits her age. Each of her own moves may go to any later room whose "until" age is higher than that of the room she leaves, passing over those between. She takes the path that moves the fewest other children, and her moves go to the first class of each age unless another path moves fewer. If she could as well start in either of two such classes, she takes the first in the younger half of its ages, and the last in the older half. If she's blocked, "Why not" follows a path through a second class where that gets further into the year.
 - A chain has at most three moves unless you change that, and the newcomer's own moves don't count. A later move that's pushed along does, even if it's after the year or after the child has left. It only re-dates moves that are already planned, so enrolled children keep their rooms, and a new room stays empty until you plan someone into it or a newcomer takes it.
 - A promise fixes the room and month of a move. To give the child a last month before it, untick it first. A move after their last month can't be promised. A promise doesn't stop you from removing the child.
@@ -72,7 +77,7 @@ These are only tested.
 
 - House rules has "Months to look ahead", from 0 to 12. It's saved with the plan, and is 0 in the sample and in older plans. The timetable runs on through those months, but starts are offered in the twelve alone. In a sentence, each month after the year has its year.
 - Nothing gets worse there. Trouble that's already in a look-ahead month holds up nothing by itself. But after an offer or a chain, a room that's over its places or ratio on a look-ahead day has no child that day who wasn't already planned there. A chain may re-date moves to keep to that, and shifts none further than needed. Your own edits are free.
-- A newcomer's room suits her age in those months too, and her moves there are chosen and listed as in the year. The offer names the last look-ahead month that she attends.
+- A newcomer's room suits her age in those months too, and her moves there are chosen and listed as in the year, except that she gives way first if that lets a family's move shift less. The offer names the last look-ahead month that she attends.
 - In a child's list of months, "works" also means that nothing gets worse, and that the move puts them in no room of the wrong age in a look-ahead month. So it may be said of a room that's overfull then, if they were already planned there.
 - A newcomer may be given a last month, which can't be before the month asked for. Later months can't be chosen as starts. If the month asked for passes it, as when the year is moved on, it's no longer set. With none set, one who'd be too old for every room in a look-ahead month gets the month before. Outgrowing the school within the year, or before a last month that you gave, blocks her.
 - Problems in look-ahead months are listed last, under "After the year", and are counted, but don't change the headline. One that begins in the year is listed and counted in both places. Once the year's months ahead hold, the page suggests the shortest chain that clears as many look-ahead months as any can, counting from the first.
