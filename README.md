@@ -61,7 +61,7 @@ These are only tested.
 - The page is for schools of up to about 120 children. It stops while it searches, so it may pause with more, or with widely overlapping ages.
 - Starts and moves are on the 1st, but ages are counted on the real dates that a child comes. Every weekday is a school day, and staffing is the same each week.
 - There's no grace and no mid-month move, so rooms whose ages only meet, such as "twos" and "threes", leave most children with no room in their birthday month. A month's overlap does the job. A room's panel warns of it, and when "Why not" stops at such a month, it says which room's until age to raise.
-- No start is offered while the months ahead have trouble anywhere, even in another room.
+- No start is offered while the year's months ahead have trouble anywhere, even in another room.
 - If the month under way is in the year, its problems are listed first, under "This month", and are counted. They get no chain, and hold up no offer or mend. If they're the only ones, the headline is "The months ahead hold.", even in the year's last month, where the page adds that none are left. One that goes on into the next month is listed and counted in both places. Trouble in a month that's over is still red, but isn't listed.
 - Places and ratios are checked for the year's twelve months, and for the months to look ahead. With none of those, an August start is checked for one month, and may bring trouble in September, so the offer says that later months aren't checked.
 - A chain may hold a move back past the year, to the first month that suits the child's age, or until they've left. The line of a move beyond the look-ahead says that places and ratios aren't checked then. If only a child's age after the year blocks a start, "Why not" follows that chain, in whichever room it begins, and names the child, the room and the month with its year. If some chain gets her through the year but not the look-ahead, it goes on from the one that gets furthest.

@@ -195,7 +195,13 @@ pub fn fewest_moves(school: School, vacancies: [Vacancies], week: [Weekday], lat
 
 // The same, for a child who may leave: when her family says, or else before the first look-ahead
 // month in which she'd be too old for every room.
-pub fn fewest_moves_for(school: School, vacancies: [Vacancies], applicant: Applicant, start: Month, open: Month) -> Size? {
+pub fn fewest_moves_for(
+  school: School,
+  vacancies: [Vacancies],
+  applicant: Applicant,
+  start: Month,
+  open: Month,
+) -> Size? {
   outgrown = months_from(school.first_month + 12, first_unchecked(school)).first_where(month => {
     school.rooms.all(room => {
       applicant.days.any(day => age_on(applicant.born, last_date(month, day)) >= room.until_age)
@@ -204,8 +210,8 @@ pub fn fewest_moves_for(school: School, vacancies: [Vacancies], applicant: Appli
 
   gone = applicant.last_month.map(last => last + 1) else outgrown else first_unchecked(school)
   if gone <= start { return none }
-  while_there = vacancies
-    .map(free => Vacancies { ..free, days: free.days[..min(gone - open, free.days.size)] })
+  while_there =
+    vacancies.map(free => Vacancies { ..free, days: free.days[..min(gone - open, free.days.size)] })
   fewest_moves(school, while_there, applicant.days, start - open)
 }
 
