@@ -75,7 +75,7 @@ These are only tested.
 
 ### Looking ahead
 
-- House rules has "Months to look ahead", from 0 to 12. It's saved with the plan, and is 0 in the sample and in older plans. The timetable runs on through those months, but starts are offered in the twelve alone. In a sentence, each month after the year has its year.
+- House rules has "Months to look ahead", from 0 to 12. It's saved with the plan, and is 0 in the sample and in older plans. The timetable runs on through those months, but starts are offered in the twelve alone. A printout shrinks to fit them all. In a sentence, each month after the year has its year.
 - Nothing gets worse there. Trouble that's already in a look-ahead month holds up nothing by itself. But after an offer or a chain, a room that's over its places or ratio on a look-ahead day has no child that day who wasn't already planned there. A chain may re-date moves to keep to that, and shifts none further than needed. Your own edits are free.
 - A newcomer's room suits her age in those months too, and her moves there are chosen and listed as in the year, except that she gives way first if that lets a family's move shift less. The offer names the last look-ahead month that she attends.
 - In a child's list of months, "works" also means that nothing gets worse, and that the move puts them in no room of the wrong age in a look-ahead month. So it may be said of a room that's overfull then, if they were already planned there.
