@@ -71,7 +71,16 @@ These are only tested.
 - A child with the same name and birthday as one who hasn't left by the month asked for is taken to be that child, whatever the capitals. Where two children share just a name, chains and problems give their birthdays.
 - Rooms run from youngest to oldest, nobody moves down, and an older child never needs a stricter ratio.
 - A room can be added after any room, or before the first. It's an empty copy of that room, and is one step to undo. Rooms can't be reordered.
+- As the timetable scrolls sideways, a name stays on the part of its line that's in sight. If the name and the days don't both fit there, the days are dropped.
 - "Places free" is at the day's present ratio, so a younger child may not fit them. An empty room is counted at the youngest age that it takes.
+
+### Correcting a birthday
+
+- Saving a new birthday in a child's panel shifts their moves by as many calendar months as the birthday moved, whatever its day. That includes moves after the year, or after their last month. Their start, last month, days and rooms stay.
+- A move in the month under way, or before it, stays. One that's shifted earlier goes no earlier than next month, even where the year begins later than that, nor than the month after their start or previous move.
+- **A promised move stays too,** since promised dates never move automatically. Moves that are shifted later stop short of it, with a month in each room. To have it follow, untick it before you correct the birthday.
+- Stopping one move short doesn't change how far the others shift. Typing the old birthday again shifts each from where it now is, so use Undo to get the old months back.
+- The birthday is saved even if nothing shifts, and may cause trouble. A message counts the moves whose month changed, if any did. The birthday and its moves are one step to undo.
 
 ### Looking ahead
 
