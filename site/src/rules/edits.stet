@@ -1,8 +1,8 @@
 // The changes that the director makes to a child by hand. Any of them may cause trouble, which the
 // page then shows, but none disturbs a promise on the side.
 import ./ages { usual_path }
-import ./calendar { Month }
-import ./child { Child, Step, Steps }
+import ./calendar { Month, month_of }
+import ./child { Birthday, Child, Step, Steps }
 import ./school { School }
 
 // Replaces the child who has the same id.
@@ -90,6 +90,37 @@ pub fn with_last_month(child: Child, last_month: Month?) -> Child? {
       and not changed.is_enrolled(step.month)
   )
   if cuts_off_a_promise { none } else { changed }
+}
+
+// Corrects the birthday, and shifts each move by as many months, or as far as it can go. The start,
+// the moves that have happened and the promised ones stay.
+pub fn with_birthday(child: Child, born: Birthday, this_month: Month) -> Child {
+  shift = month_of(born) - month_of(child.born)
+  var steps: List<Step> = []
+  for at, step in child.steps {
+    if at == 0 or step.month <= this_month or step.is_promised {
+      steps.push(step)
+    } else if shift < 0 {
+      month = max(step.month + shift, max(this_month, steps[at - 1].month) + 1)
+      steps.push(Step { ..step, month })
+    } else {
+      steps.push(Step { ..step, month: short_of_promise(child.steps, at, step.month + shift) })
+    }
+  }
+
+  Child { ..child, born, steps }
+}
+
+// The month that's wanted for a step, or the latest that leaves a month in each room before the
+// next promised move.
+fn short_of_promise(steps: [Step], at: Size, wanted: Int) -> Int {
+  moves_away = steps[at..].find_where(step => step.is_promised) else return wanted
+  min(wanted, steps[at + moves_away].month - moves_away)
+}
+
+// How many of the child's moves have another month after an edit that keeps their rooms.
+pub fn moves_shifted(before: Child, after: Child) -> Int {
+  after.steps.count(step => not before.steps.has(step))
 }
 
 // Makes or releases the promise of the child's move into a room.
