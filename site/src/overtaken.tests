@@ -48,3 +48,14 @@ test "a change that's turned down isn't announced, and leaves its panel open" {
     == ["The plan has just changed, so that wasn’t done. Have another look. ×"]
   expect tab.texts(css("#panel h2")) == headings
 }
+
+test "a birthday that's turned down isn't said to have shifted any moves" {
+  tab = open_tab("/")
+  tab.click("Ada in Robins, September to December")
+  tab.type("Born", "2025-04-22")
+  rename_elsewhere(tab)
+  tab.press("enter")
+  expect tab.texts(css(".toasts"))
+    == ["The plan has just changed, so that wasn’t done. Have another look. ×"]
+  expect tab.count(css("[aria-label='Ada in Robins, September to December']")) == 1
+}

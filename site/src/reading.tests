@@ -2,12 +2,18 @@
 // year runs from September 2027.
 import json
 import test_tabs { BrowserTab, css, open_tab, wait }
+import ./rules/fixtures { sep }
+import ./rules/sample { sample_school }
 import ./rules/school { School }
 
 pub fn open_school(school: School) -> BrowserTab {
   tab = open_tab("/")
   tab.store(:unsent, "school", json.encode(school))
   tab
+}
+
+pub fn saved_in(tab: BrowserTab) -> School {
+  json.decode<School>(tab.stored(:unsent, "school") else return sample_school(sep - 1))
 }
 
 pub fn headline(tab: BrowserTab) -> Text { tab.texts(css(".verdict")).join("") }

@@ -4,10 +4,9 @@ import json
 import random
 import test_tabs { BrowserTab, css, open_tab }
 import ./app
-import ./reading { enter }
+import ./reading { enter, saved_in }
 import ./rules/child { Child }
 import ./rules/fixtures { sample_with_larks, sep }
-import ./rules/sample { sample_school }
 import ./rules/school { School }
 import ./words/phrases { month_from }
 
@@ -22,6 +21,7 @@ type Deed =
   | change_first_room
   | change_last_month
   | change_days
+  | change_birthday
   | remove_child
   | add_room
   | remove_room
@@ -31,7 +31,7 @@ type Deed =
 test "nothing disturbs a promise on the side, and each deed is one step to undo" {
   set_time_limit(300s)
   var effective = Set<Deed>(), chains = 0
-  for seed in 0..4 {
+  for seed in 0..6 {
     var dice = random.new(seed)
     tab = open_tab("/", browser: "{seed}")
     var versions: List<School> = [saved_in(tab)], at = 0
@@ -76,10 +76,6 @@ test "nothing disturbs a promise on the side, and each deed is one step to undo"
   // Each kind of deed changed the plan at least once, and several chains moved somebody.
   expect chains >= 3
   expect Deed.all.filter(deed => not effective.has(deed)) == []
-}
-
-fn saved_in(tab: BrowserTab) -> School {
-  json.decode<School>(tab.stored(:unsent, "school") else return sample_school(sep - 1))
 }
 
 // The child and the room are known by their ids, which no edit changes.
@@ -135,6 +131,11 @@ fn perform(
     :change_days => {
       open_child(tab, child)
       tab.click("Thursday")
+    }
+    :change_birthday => {
+      open_child(tab, child)
+      born = child.born.plus_days(dice.below(1000) - 500) else panic("that isn't a date")
+      enter(tab, "Born", "{born}")
     }
     :remove_child => {
       open_child(tab, child)

@@ -5,8 +5,8 @@ import time
 import widgets/toasts
 import ../rules/calendar { Month, month_of }
 import ../rules/chain { Chain }
-import ../rules/child { Child }
-import ../rules/edits { with_child }
+import ../rules/child { Birthday, Child }
+import ../rules/edits { moves_shifted, with_birthday, with_child }
 import ../rules/history { History }
 import ../rules/sample { sample_school }
 import ../rules/school { School }
@@ -56,8 +56,17 @@ pub fn change(after: School, description: Str) -> ignorable Bool {
   is_current
 }
 
-pub fn change_child(child: Child, what: Str) {
+pub fn change_child(child: Child, what: Str) -> ignorable Bool {
   change(with_child(@school, child), "the change to {child.name}’s {what}")
+}
+
+pub fn correct_birthday(child: Child, born: Birthday) {
+  @this_month = month_now()
+  corrected = with_birthday(child, born, @this_month)
+  shifted = moves_shifted(child, corrected)
+  if change_child(corrected, "birthday") and shifted > 0 {
+    toasts.show("Shifted {shifted.with_noun("move", "moves")} to follow {child.name}’s birthday.")
+  }
 }
 
 pub fn accept(chain: Chain, description: Str) {

@@ -28,10 +28,7 @@ pub view ChildPanel(child: Child) {
         name={child.name}
         on.rename={plan.change_child(Child { ..child, name: value }, "name")}
       />
-      <BirthdayField
-        born={child.born}
-        on.pick={plan.change_child(Child { ..child, born: value }, "birthday")}
-      />
+      <BirthdayField born={child.born} on.pick={plan.correct_birthday(child, value)}/>
     </div>
     <DayPicker days={child.days} on.pick={set_days(value)}/>
   </section>
