@@ -1,7 +1,7 @@
 // The timetable runs on through the months to look ahead.
 import test_tabs { BrowserTab, css, open_tab, wait }
 import ./app
-import ./reading { free, has_line, lines_up, look_ahead, whole_timetable }
+import ./reading { enter, free, has_line, lines_up, look_ahead, whole_timetable }
 
 with test_tabs
 
@@ -48,6 +48,68 @@ test "a name that began long before is still in sight beside the later months" {
   margin = tab.bounding_box(css(".months .margin"))
   expect tab.bounding_box("Finches in December").x < margin.x
   expect tab.bounding_box("Ada in Finches, December to December 2028").x >= margin.x + margin.width
+}
+
+// Whether the name on a line begins clear of the margin, and whether its days are on the line too.
+fn in_sight(tab: BrowserTab, line: Str) -> (Bool, Bool) {
+  margin = tab.bounding_box(css(".months .margin"))
+  button = "[aria-label^='{line}']"
+  name = tab.bounding_box(css("{button} > :first-child"))
+  days = tab.bounding_box(css("{button} .days"))
+  (
+    name.x >= margin.x + margin.width and name.width > 20.0,
+    days.overlaps(tab.bounding_box(css(button))),
+  )
+}
+
+// March 2028 is the first month in sight, and Gus's last in Finches.
+fn scrolled_to_march(width: Int) -> BrowserTab {
+  tab = open_tab("/")
+  tab.resize(width, 900)
+  look_ahead(tab, 6)
+  tab.scroll_by(css(".paper"), 2000.0, 0.0)
+  wait(1s)
+  tab
+}
+
+test "a line with only its last month in sight shows its name, and its arrow can be dragged" {
+  tab = scrolled_to_march(1440)
+  expect in_sight(tab, "Gus in Finches") == (true, false)
+  expect in_sight(tab, "Hana in Finches") == (true, true)
+  expect not tab.overflows_horizontally(css("[aria-label^='Gus in Finches'] > :first-child"))
+
+  tab.point_at("Gus’s move to Owls", 10.0, 9.0)
+  tab.pointer_down()
+  tab.point_at("Finches in June", 2.0, 5.0)
+  tab.pointer_up()
+  expect has_line(tab, "Gus in Finches, September to May")
+  expect in_sight(tab, "Gus in Finches") == (true, true)
+}
+
+test "a last month keeps its days where both fit, and cuts a long name short of its arrow" {
+  tab = scrolled_to_march(1920)
+  expect in_sight(tab, "Gus in Finches") == (true, true)
+
+  tab.click("Gus in Finches, September to March")
+  enter(tab, "Name", "Gustavo Alejandro Ruiz")
+  expect in_sight(tab, "Gustavo Alejandro Ruiz in Finches") == (true, false)
+  name = tab.bounding_box(css("#room-2 [aria-label^=Gustavo] > span:first-child"))
+  expect name.x + name.width < tab.bounding_box("Gustavo Alejandro Ruiz’s move to Owls").x + 1.0
+}
+
+test "a narrow window shows the name on a last month without any look-ahead" {
+  tab = open_tab("/")
+  tab.resize(390, 800)
+  expect in_sight(tab, "Ada in Robins") == (true, true)
+  tab.scroll_by(css(".paper"), 3.0 * tab.bounding_box("Robins in December").width, 0.0)
+  wait(1s)
+  expect in_sight(tab, "Ada in Robins") == (true, false)
+}
+
+test "a printout has every line's days, however far the timetable was scrolled" {
+  tab = scrolled_to_march(1440)
+  tab.set_printing(true)
+  expect in_sight(tab, "Gus in Finches") == (true, true)
 }
 
 test "an offer's preview scrolls back to the newcomer's start" {

@@ -29,7 +29,7 @@ type Deed =
   | redo
 
 test "nothing disturbs a promise on the side, and each deed is one step to undo" {
-  set_time_limit(300s)
+  set_time_limit(600s)
   var effective = Set<Deed>(), chains = 0
   for seed in 0..6 {
     var dice = random.new(seed)

@@ -7,6 +7,7 @@
   display: flex;
   align-items: end;
   container-type: inline-size;
+  overflow-x: clip;
 }
 
 @media (prefers-reduced-motion: no-preference) {
@@ -26,41 +27,47 @@
 .stay.ends::after { border-right: 2px solid var(--foreground); }
 .stay:hover::after { border-color: var(--foreground); }
 
+/* A name stays in sight as the later months scroll in, and its whole line can still be clicked. */
 .name {
-  position: relative;
+  --month: calc(100cqw / var(--months));
+  position: sticky;
+  left: var(--margin);
   display: flex;
-  flex: 1;
-  gap: 0.25rem;
+  flex-wrap: wrap;
+  gap: var(--line-height) 0.25rem;
   align-items: baseline;
   justify-content: start;
   min-width: 0;
   height: 100%;
   min-height: 0;
+  margin-right: auto;
   padding: 0.2rem 0 0 0.35rem;
+  overflow-y: clip;
   border-radius: 0;
   font-size: 0.8125rem;
   line-height: 1rem;
   white-space: nowrap;
 }
 
-.name > :first-child { min-width: min(2.2rem, 100%); overflow: hidden; text-align: left; text-overflow: ellipsis; }
-.days { display: inline-grid; grid-template-columns: repeat(5, minmax(0, 0.95em)); min-width: 0; font-size: 0.72em; text-align: center; color: var(--muted-foreground); }
+.name::after { content: ""; position: absolute; inset: 0 -100cqw; }
+.name:not(:last-child) { padding-right: 1.25rem; }
+.name + :global(.move) { margin-left: -1.25rem; }
+
+/* It's no wider than the part of its line that's in sight. Days that don't fit wrap out of view. */
+@media screen {
+  .name { max-width: calc((var(--from) + var(--months)) * var(--month) - var(--scrolled)); }
+}
+
+.name > :first-child { min-width: 0; overflow: hidden; text-align: left; text-overflow: ellipsis; }
+.days { display: inline-grid; flex: 1 1 2.2rem; grid-template-columns: repeat(5, minmax(0, 0.95em)); min-width: 0; font-size: 0.72em; text-align: center; color: var(--muted-foreground); }
 
 /* A move is traced along a month's edge, so a name takes whole months and its days fit in the next. */
 .stay:not(.brief) .name > :first-child {
-  --month: calc(100cqw / var(--months));
-  flex: none;
-  width: calc-size(max-content, round(up, size + 0.35rem, var(--month)) - 0.35rem);
-  min-width: calc(var(--month) - 0.35rem);
-  max-width: calc(100cqw - var(--month) - 0.35rem);
+  --whole-months: calc-size(max-content, min(round(up, size + 0.35rem, var(--month)), 100cqw - var(--month)) - 0.35rem);
+  flex: 1000 1 max-content;
+  width: var(--whole-months);
+  max-width: var(--whole-months);
 }
-
-/* A name stays in sight as the later months scroll in, and its whole line can still be clicked. */
-:global(.looks-ahead) .stay { overflow-x: clip; }
-:global(.looks-ahead) .name { position: sticky; left: var(--margin); flex: 0 1 auto; margin-right: auto; }
-:global(.looks-ahead) .name::after { content: ""; position: absolute; inset: 0 -100cqw; }
-:global(.looks-ahead) .name:not(:last-child) { padding-right: 1.25rem; }
-:global(.looks-ahead) .name + :global(.move) { margin-left: -1.25rem; }
 
 /* A stay of one month has room for a name alone. */
 .brief .days { display: none; }
