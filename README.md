@@ -10,7 +10,7 @@ Can we take a two-year-old on Mondays and Thursdays from October? This page sets
 
 - **Try a child.** Give a birthday, days and a month, and a last month if she's leaving. Every month is marked open, blocked, or with the number of moves it would take. Preview the chain on the timetable, then accept it. Its moves stay listed, so that you can tell the families, until you try another child or reload. "Show me" draws a blocked chain as far as it goes.
 - **Drag an arrow** to change the month of a move, or focus it and press ← or →. The free places and ratios follow as you drag. Red is only for trouble, and the Trouble tab suggests a chain to mend it, and lists the latest one that you accepted.
-- **Click a name** for a child's days, dates and promises, **a room** for its ages, places and teachers, or **a month's figures** for its register. The ratios, the longest chain and the year's first month are under House rules.
+- **Click a name** for a child's days, dates and promises, or to correct their birthday, which their moves then follow. Click **a room** for its ages, places and teachers, or **a month's figures** for its register. The ratios, the longest chain and the year's first month are under House rules.
 - **Look ahead** under House rules, and the timetable, the offers and the Trouble tab run on for up to twelve months past the year.
 - **For your own school,** choose File, Remove all children, and add yours under Children. The sample's names and ratios are made up. The plan is kept in this browser, and File saves a copy. A name, a birthday or a number is saved when you leave its field or press Enter, so Escape or a reload before that drops it. Undo lasts until a reload, or until another tab changes the plan.
 
@@ -40,6 +40,7 @@ These are proved for every school. The claims are in site/src/rules and words/st
 **Your own edits.**
 
 - Changing a child's start, first room, last month or a move keeps each of their promises, and makes no new one, or else it's refused. Ticking or unticking a promise changes that tick alone. Changing or removing a child changes nobody else.
+- Correcting a birthday changes nothing else of the child's but the months of their moves. It keeps each promise, and the room that they were in for every month that has begun. Each unpromised move that's still ahead shifts by the birthday's months, or stops at a limit that's given under "Correcting a birthday". That it's always saved, and the count in the message, are only tested.
 - If a month in a child's list says "works", the child would be in that room then, the year would hold, and nobody would be added to a room that's over its places or ratio in the look-ahead. If it's a look-ahead month, the room would suit their age in it. Their age in the other look-ahead months, and that the list says "works" whenever it could, are only tested.
 - Changing a room changes no child. Adding or removing one keeps every start and every promise, in the same room and month. The only moves that go are unpromised ones into the room that's removed.
 
@@ -52,6 +53,7 @@ These are only tested.
 - That the search finds a start where there is one, and by the shortest chain. So it's only tested that "blocked" means no path works with any chain, and that no earlier start exists. A plain planner, which tries every path under every chain, is compared with it on 100 small schools, over up to twelve open months and all five weekdays. That covers each month's mark, the earliest start and the other days suggested, and 18 of them are read back from the page. One month's verdict is compared on 1,500 more schools, and the mending of trouble on 480. Chains that reach past the year's end are compared on 3,000 schools for starts, and 1,500 for mends.
 - The same with a look-ahead and a last month: on 200 schools over the whole year, and on 3,000 more for starts and 1,500 for mends near its end. On those 3,000, also that a chain for the problems after the year clears as many months as any can, by the fewest moves. Near the year's end, that none of a chain's moves could be nearer its old month.
 - That a search which is cut short never calls a month blocked. It stops after 400 plans for each room that she could start in. The month is then "unsure", or if a chain was already found, that's offered and may not be the shortest. This happens in a school with large rooms, with rooms whose ages overlap widely, or with many classes of each age, where the page can also pause for some seconds as it searches. A long look-ahead or a long chain makes it likelier. A chain for the problems after the year has 400 plans for each month that it tries to clear, so there it may clear fewer months than it could.
+- A corrected birthday is also compared with shifting the moves a month at a time, for every way to put moves and promises in six months.
 - That the controls pass the right values to the proved rules, record each change as one step, and save the result. sittings.tests mixes edits, chains, Undo and Redo, and checks what's saved after each. Also that Undo goes back through as many as 200 steps in order, that a fair edit isn't refused, and adding a child by hand.
 - The explanations, what an offer says about later months, the lists of problems, the other figures, and all that's drawn.
 - Which month it is today, saving, files, two tabs at once, and that the page doesn't panic. That the plan outlasts a crash of the browser was only tried by hand.
@@ -94,7 +96,7 @@ These are only tested.
 
 ## The code
 
-site/src/rules has the rules, with no vars or views. There, search.stet and detours.stet propose, and chain.stet decides. words/ turns their answers into sentences, state/ has the vars, and views/ draws. The page tests are beside app.stet.
+site/src/rules has the rules, with no vars or views. There, search.stet and detours.stet propose, and chain.stet decides. words/ turns their answers into sentences, state/ has the vars, and views/ draws. The page tests are beside app.stet. They run in Chromium, since the page listens for scrolling.
 
 It uses Stet's look, icons, tabs, dialog, menus, toasts, tooltips, shortcuts, uploads, extra/undo, and extra/data_table for the list of children. These parts were left:
 

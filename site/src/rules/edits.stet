@@ -95,9 +95,35 @@ pub fn with_last_month(child: Child, last_month: Month?) -> Child? {
 // Corrects the birthday, and shifts each move by as many months, or as far as it can go. The start,
 // the moves that have happened and the promised ones stay.
 pub fn with_birthday(child: Child, born: Birthday, this_month: Month) -> Child {
+  // Only the birthday and the months of moves change, and no promise is disturbed.
+  claim keeps_promises(Child { ..child, born }, result)
+  claim result.steps[0] == child.steps[0]
+  claim result.steps.size == child.steps.size and every at, was in child.steps {
+    result.steps[at] == Step { ..was, month: result.steps[at].month }
+  }
+
+  // The past isn't rewritten.
+  claim every month: Month {
+    if month <= this_month { result.room_in(month) == child.room_in(month) }
+  }
+
+  spec months_later = 12 * (born.year - child.born.year) + born.month - child.born.month
+  claim every at in 1..child.steps.size {
+    follows(child.steps, result.steps, at, months_later, this_month)
+  }
+
   shift = month_of(born) - month_of(child.born)
   var steps: List<Step> = []
   for at, step in child.steps {
+    invariant steps.size == at and every done in 0..at {
+      steps[done] == Step { ..child.steps[done], month: steps[done].month }
+        and if done == 0 {
+          steps[0] == child.steps[0]
+        } else {
+          follows(child.steps, steps, done, shift, this_month)
+        }
+    }
+
     if at == 0 or step.month <= this_month or step.is_promised {
       steps.push(step)
     } else if shift < 0 {
@@ -111,11 +137,33 @@ pub fn with_birthday(child: Child, born: Birthday, this_month: Month) -> Child {
   Child { ..child, born, steps }
 }
 
+// A move that's free to shift goes the birthday's way, and no further. It only falls short where
+// one more month would take it into the month under way, or leave no month in some room.
+spec fn follows(before: [Step], after: [Step], at: Size, shift: Int, this_month: Month) -> Bool {
+  (was, now) = (before[at].month, after[at].month)
+  if was <= this_month or before[at].is_promised { return now == was }
+  is_at_earliest =
+    was + shift < now <= was and (now == this_month + 1 or now == after[at - 1].month + 1)
+  is_at_latest = was <= now < was + shift and any later in at + 1..before.size {
+    before[later].is_promised and now == before[later].month - (later - at)
+  }
+
+  now > this_month and (now == was + shift or is_at_earliest or is_at_latest)
+}
+
 // The month that's wanted for a step, or the latest that leaves a month in each room before the
 // next promised move.
-fn short_of_promise(steps: [Step], at: Size, wanted: Int) -> Int {
+fn short_of_promise(steps: Steps, at: Size, wanted: Int) -> Int {
   moves_away = steps[at..].find_where(step => step.is_promised) else return wanted
+  proof steps_are_a_month_apart(steps, at, moves_away)
   min(wanted, steps[at + moves_away].month - moves_away)
+}
+
+proof fn steps_are_a_month_apart(steps: Steps, at: Size, count: Size) {
+  require at + count < steps.size
+  claim steps[at].month + count <= steps[at + count].month
+
+  if count > 0 { steps_are_a_month_apart(steps, at, count - 1) }
 }
 
 // How many of the child's moves have another month after an edit that keeps their rooms.
