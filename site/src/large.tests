@@ -1,6 +1,7 @@
 import json
 import test_tabs { css, open_tab }
 import ./app
+import ./reading { enter, open_school, saved_in }
 import ./rules/child { Child }
 import ./rules/fixtures { sep }
 import ./rules/sample { sample_school }
@@ -55,4 +56,19 @@ test "a school of 96 children can look a whole year ahead" {
   // She has gone by then, so the later months make no difference.
   expect tab.texts(css(".starts small")).join(", ")
     == "blocked{", 2 moves".repeat(3)}{", open".repeat(8)}"
+}
+
+test "a birthday can be corrected from one end of its range to the other" {
+  set_time_limit(240s)
+  var school = School { ..large_school(), look_ahead: 12 }
+  school.children[0].name = "Zoe"
+  tab = open_school(school)
+  tab.click("Zoe in Wrens, September to October")
+  enter(tab, "Born", "1990-01-01")
+  expect saved_in(tab).children[0].steps.map(step => step.month - sep) == [0, 1, 2, 3]
+
+  // That's a month short of 211 years. A copy of the plan would still open.
+  enter(tab, "Born", "2200-12-31")
+  expect saved_in(tab).children[0].steps.map(step => step.month - sep) == [0, 2532, 2533, 2534]
+  expect saved_in(tab).is_plausible()
 }
