@@ -35,17 +35,11 @@ fn run(shortcut: Shortcut) {
 
 view Page() {
   var listener = shortcuts.Listener()
-  var scrolled = 0.0  // How far sideways, for the timetable to fit names into what's in sight.
 
   <div class="planner" on.keydown={if @listener.press(event, commands) is some(id) { run(id) }}>
     <Masthead/>
     <main id="main">
-      <tabs.Panel
-        id="sheets"
-        class="paper"
-        style.--scrolled="{@scrolled}px"
-        on.scroll={@scrolled = event.left}
-      >
+      <tabs.Panel id="sheets" class="paper" on.scroll={screen.note_scroll(event.left)}>
         match screen.sheet {
           :year => <Timetable school={screen.previewed else dragging.moved else plan.school}/>
           :children => <Roster/>

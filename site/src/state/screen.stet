@@ -27,6 +27,9 @@ pub var sheet = Sheet.year
 pub var tab = Tab.trial
 pub var detail: Detail? = none
 
+// How far the sheet is scrolled sideways, in pixels.
+pub var scrolled = 0.0
+
 // Only the kind of preview is kept. Its plan follows the school and the question.
 pub var preview: Preview? = none
 
@@ -51,6 +54,8 @@ pub fn show_sheet(chosen: Sheet) {
   end_preview()
   Window.scroll_into_view("main")
 }
+
+pub fn note_scroll(left: F64) { @scrolled = left }
 
 pub fn show_tab(chosen: Tab) {
   @tab = chosen

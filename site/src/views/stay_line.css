@@ -29,7 +29,6 @@
 
 /* A name stays in sight as the later months scroll in, and its whole line can still be clicked. */
 .name {
-  --month: calc(100cqw / var(--months));
   position: sticky;
   left: var(--margin);
   display: flex;
@@ -53,9 +52,9 @@
 .name:not(:last-child) { padding-right: 1.25rem; }
 .name + :global(.move) { margin-left: -1.25rem; }
 
-/* It's no wider than the part of its line that's in sight. Days that don't fit wrap out of view. */
-@media screen {
-  .name { max-width: calc((var(--from) + var(--months)) * var(--month) - var(--scrolled)); }
+/* On screen, it's no wider than what's in sight of its line. Days that don't fit wrap out of view. */
+@media print {
+  .name { max-width: none !important; }
 }
 
 .name > :first-child { min-width: 0; overflow: hidden; text-align: left; text-overflow: ellipsis; }
@@ -63,6 +62,7 @@
 
 /* A move is traced along a month's edge, so a name takes whole months and its days fit in the next. */
 .stay:not(.brief) .name > :first-child {
+  --month: calc(100cqw / var(--months));
   --whole-months: calc-size(max-content, min(round(up, size + 0.35rem, var(--month)), 100cqw - var(--month)) - 0.35rem);
   flex: 1000 1 max-content;
   width: var(--whole-months);

@@ -20,6 +20,11 @@ pub view StayLine(school: School, stay: Stay) {
   live is_changed = plan.school.child(stay.child.id) != stay.child
   live is_traced = should_trace(stay.child)
 
+  // From the year's start to the line's end, as a percentage of the line. Less what's scrolled away,
+  // that's the room for a name. It's set on each name, since a style that the whole timetable
+  // inherited would be slow to change.
+  live reach = 100.0 * F64(stay.until - school.first_month) / F64(stay.until - stay.from)
+
   if @is_traced { <Connectors school={school} stay={stay}/> }
   <div
     class="stay"
@@ -40,6 +45,7 @@ pub view StayLine(school: School, stay: Stay) {
     }
     <button
       class="plain name"
+      style.max-width="calc({@reach}% - {screen.scrolled}px)"
       aria-label="{stay.child.name} in {@room.name}, {month_span(school.first_month, stay.from, stay.until - 1)}"
       aria-description={days_text(stay.child.days)}
       disabled={plan.school.child(stay.child.id) is none}
