@@ -106,10 +106,29 @@ test "a narrow window shows the name on a last month without any look-ahead" {
   expect in_sight(tab, "Ada in Robins") == (true, false)
 }
 
+test "names get their room back when the timetable goes back to its start by itself" {
+  set_time_limit(120s)
+  tab = scrolled_to_march(1440)
+  if each(true, false) {
+    look_ahead(tab, 0)
+  } else {
+    tab.click("Children")
+    wait(1s)
+    tab.click("Year")
+  }
+
+  wait(1s)
+  expect in_sight(tab, "Ada in Robins") == (true, true)
+}
+
 test "a printout has every line's days, however far the timetable was scrolled" {
   tab = scrolled_to_march(1440)
   tab.set_printing(true)
   expect in_sight(tab, "Gus in Finches") == (true, true)
+
+  tab.set_printing(false)
+  wait(1s)
+  expect in_sight(tab, "Gus in Finches").0
 }
 
 test "an offer's preview scrolls back to the newcomer's start" {
