@@ -20,8 +20,8 @@ pub view StayLine(school: School, stay: Stay) {
   live is_changed = plan.school.child(stay.child.id) != stay.child
   live is_traced = should_trace(stay.child)
 
-  // From the year's start to the line's end, as a percentage of the line. Less what's scrolled away,
-  // that's the room for a name. It's set on each name, since a style that the whole timetable
+  // From the year's start to the line's end, as a percentage of the line. Less what's scrolled
+  // away, that's the room for a name. It's set on each name, since a style that the whole timetable
   // inherited would be slow to change.
   live reach = 100.0 * F64(stay.until - school.first_month) / F64(stay.until - stay.from)
 
