@@ -18,33 +18,37 @@ To see it think, click Ben, untick his promise, and go back to Juno.
 
 ## The rules it keeps
 
-These are proved for every school. The claims are in site/src/rules and words/stories.stet, and daily.stet says what "holds" means.
+These are proved for every school. The claims are in site/src/rules and words/stories.stet, and daily.stet says what "holds" means. Two limits apply to them all:
+
+- The proofs cover the rules, and not the page around them. That the page gives them the right values and today's month, and shows and saves their answers, is only tested.
+- Places, ratios and a newcomer's age are covered from the first month that hasn't begun to the end of the look-ahead. With no look-ahead, as in the sample, that's the year's end. After that, a room may be overfull, and a newcomer may be the wrong age for her room, even before a last month that you gave.
 
 **Offers and chains.** The search itself isn't proved. Its answer is checked on every call, and what's proved is that no offer or chain can be made that breaks these rules.
 
 - In the plan behind every offer and every suggested chain, age, capacity and ratio hold in every room on every weekday, from the first month that hasn't begun to the year's end. Each child is counted in just one room on each of their days, and the ratio is the youngest child's on that day. The check is exact, so it never reports trouble in a year that has none.
-- After any offer or chain, a room that's over its places or ratio on a look-ahead day has no child that day who wasn't already planned there. That check is exact too.
+- In the look-ahead, no offer or chain puts a child into a room on a day when it would then be over its places or ratio. A room may stay over with children who were already planned there. That check is exact too.
 - An offer adds just the child who was asked about, on all of their days, in a month of the year that's still ahead. Each of their moves goes to a later room with a higher "until" age, and their room suits their age in each look-ahead month that they attend.
 - A newcomer's last month is the one that was given, and is never before her start. With none given, she only gets one if the month after it is a look-ahead month in which no room suits her.
 - A chain for the problems after the year clears at least the first month that has any. In the months that it's said to clear, age, capacity and ratio hold on every day. The sentence that names the last of them is only tested.
-- A mend adds nobody. A chain changes nothing else but the months of moves, and no more of those than the house rules allow. It never changes a promised date, a start, a month that has begun, or any child's days of care.
-- In any year, a chain never puts or keeps an enrolled child in a room that's wrong for their age where the plan didn't, and never gives a move a new month in which they're the wrong age for its room. That's on every day that they come, so months after they've left don't count. A newcomer's own moves beyond the look-ahead aren't checked.
+- A chain that mends trouble adds nobody. Apart from adding an offer's newcomer, a chain changes only the months of moves, and no more of those than the house rules allow. It never changes a promised date, a start, a month that has begun, or any child's days of care.
+- A chain is never the cause of an enrolled child's being the wrong age for their room, even beyond the look-ahead. Their room suits them in the month of each move that it re-dates, and in each month when it has them in another room than was planned. Months after they've left don't count.
 
 **Telling, accepting and undoing.**
 
-- The moves listed for a chain are just the dates that it changes. Each has one line, with the child, the room and both months, or else says that the child leaves without that move, if it now falls after their last month. The months' names, the birthday that tells two namesakes apart, which moves stay listed after Accept, and the reason given after each move, are only tested.
-- Each month's mark is the search's verdict for that month. The start that's chosen is the first month, from the one asked for, that the search found to work. It counts as certain, as in "Not until December", just when the search called each month on the way blocked.
+- A suggested chain lists every move that it changes, once, and no others. Each line has the child, the room and both months. If the new month is after their last, it says that they leave without the move. The list that stays after Accept is only tested, and so are the months' names, the birthday that tells two namesakes apart, and the reason for each move.
+- Each month's mark is the search's verdict for that month. The start that's chosen is the first month, from the one asked for, that the search found to work. The answer is a firm one, such as "Not until December", just when the search called each month on the way blocked.
 - A chain applies whole, or not at all if the plan has changed since it was worked out.
-- Once a chain is recorded in the history, one Undo gives back exactly the plan from before it, and one Redo the plan after it.
+- One Undo gives back exactly the plan from before an accepted chain, and one Redo the plan after it. That Accept records the chain as one step is only tested.
 
 **Your own edits.**
 
 - Changing a child's start, first room, last month or a move keeps each of their promises, and makes no new one, or else it's refused. Ticking or unticking a promise changes that tick alone. Changing or removing a child changes nobody else.
 - Correcting a birthday changes nothing else of the child's but the months of their moves. It keeps each promise, and the room that they were in for every month that has begun. Each unpromised move that's still ahead shifts by the birthday's months, or stops at a limit that's given under "Correcting a birthday". That it's always saved, and the count in the message, are only tested.
-- If a month in a child's list says "works", the child would be in that room then, the year would hold, and nobody would be added to a room that's over its places or ratio in the look-ahead. If it's a look-ahead month, the room would suit their age in it. Their age in the other look-ahead months, and that the list says "works" whenever it could, are only tested.
+- If a month in a child's list says "works", the child would be in that room then, and the year's months ahead would hold. The month under way isn't judged, so putting off a move that has happened may overfill a room today.
+- In the look-ahead, "works" means that nobody would be added to a room that's over its places or ratio. If the move is in one of those months, the room would suit the child's age in it. Their age in the other look-ahead months, and that the list says "works" whenever it could, are only tested.
 - Changing a room changes no child. Adding or removing one keeps every start and every promise, in the same room and month. The only moves that go are unpromised ones into the room that's removed.
 
-**Figures.** The count of free places is negative on each day that's reported as over capacity or ratio, and never on a day that holds. The months worked out for a child's line are just those that they spend in the room.
+**Figures.** The count of free places is never negative on a day that holds. It's negative on a day when the room is over its places or ratio, though the proof leaves out a day that also has a child of the wrong age. The number itself is only tested. A child's line has just the months that they spend in the room.
 
 **Advice.** When "Why not" says to raise a room's until age, no room suits the newcomer in that month, and with one month more that room would. Which month and room it asks about, the sentence, and that the advice is given whenever it should be, are only tested.
 
