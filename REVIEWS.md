@@ -49,3 +49,41 @@ These look deliberate, or are gaps that README.md or a claim leaves. I saw each,
 5. **Should the page say when a start or a first room changes a move?** Set Ada's start to March 2028 and back, and her move to Finches has gone from January to April. Set Cleo's first room to Owls and back, and hers has gone from February to March. Neither gets a message.
 6. **Should "Add an enrolled child" warn of a child who's already there?** Adding Ada, born 2024-12-22, makes a second Ada, who takes a place too. "Try a child" knows her.
 7. **Should a refused value get a message?** Type 70 or 2.5 for a room's places, or the year 0025 for a birthday, and the field just goes back to what it was.
+
+## 2027-01-08, second review, of 1d9a17b
+
+The code is as the first review found it, so its bugs stand and aren't repeated here. I looked where it didn't, in the built page in Chromium: printing, typing into lists, Ctrl+Z in fields, two chains in a row, full names, the list of children, moving the year on, other time zones and calendars, blocked storage, the browser's Back button, and killing the browser a second after an edit. I also put 20,500 random questions to a native build of the rules and the wording, and checked the explanations with a separate model. Each reason given for a move was true, and so was each "Why not" that ended at a child's being too young or too old to move or stay. None panicked.
+
+Each case begins with the sample in March 2027, in a window of 1440 by 900, unless it says otherwise.
+
+### Bugs, worst first
+
+**1. A double click on Accept under "After the year" also accepts a second chain, unseen.**
+- Input: look 12 months ahead, and give Owls 10 places. Set Kit's move to Owls to January 2029, and Felix's to May 2029. Open Trouble, which suggests "Kit moves to Owls in September 2028, not January 2029." Scroll the panel to its end, and double-click "Accept 1 move".
+- Right: Kit's move alone changes, and is listed under "Tell the families". It's the only chain that she was shown.
+- Seen: a chain of 3 moves is accepted too, which re-dates Felix, Ravi and Nell. "Tell the families" lists those three and **not Kit**, whose move is now four months sooner. One Undo leaves Kit moved, and no list at all. It happens when the next chain's button lands under the pointer, as it also did at 1280 by 720, and in 5 of 11 other schools where one chain follows another.
+
+**2. Typing a start into its list puts the child's next move nine months late.**
+- Input: click Nico, who starts in June 2028 and moves to Robins in September 2028. Tab to Starts, and type `May 2028` without opening the list.
+- Right: Nico starts in May 2028, and the move stays in September 2028, as it does if that month is picked directly. One start was entered, and it's earlier than before.
+- Seen: the start is May 2028, but the move is now in **June 2029**, so Nico is too old for Wrens from November 2028 to May 2029. There's no message, and with no look-ahead no problem is shown. One Undo gives a start in May 2029, which she never chose. Typing `April 2028` for Bea likewise puts her move in May 2029.
+
+**3. A printout has no months after its first page.**
+- Input: in Wrens' panel, click "Add a room after this" three times, and print on Letter paper. A school of about 110 children in four rooms does the same, on three pages.
+- Right: each page of the timetable says which column is which month.
+- Seen: Owls is on page 2 with no months, weekdays or year, so its moves and free places can't be read without page 1 beside it.
+
+**4. A name is cut short to keep its days.**
+- Input: rename Ivo "Christopher A." and Theo "Christopher B.", and look at July and August.
+- Right: both names can be read, since each is a little over half as wide as its line. README.md says that if the name and the days don't both fit on the part of a line that's in sight, the days are dropped.
+- Seen: the lines in Finches and Owls both read "Christoph…", followed by their days. "Pia Lindqvist" is cut in the same way in Wrens.
+
+### For the owner to decide
+
+These look deliberate, or are gaps that README.md or a claim leaves. I saw each, and each could hurt.
+
+1. **Should the months between today and the year's start be checked?** Move the year on to begin in December 2027. Pia's list for Robins has "Dec 2027, at 2y 1m: works", and choosing it shows no problem. But Wrens then has 6 children for 5 places on Mondays in November, which is eight months away. README.md says that places are covered "from the first month that hasn't begun", which is only so within the year.
+2. **Should a child's lists offer those months?** With the sample's plan in May 2028, move the year on to September 2028. Dara's last month can't be set to this August, and Ivo's July move can't be put in June or August. She has to move the year back first, and nothing says so.
+3. **Should "Why not" blame a promise when releasing it wouldn't help?** Look 6 months ahead. "Why not October?" ends in red at Ben's promise, so she might ask his family to give it up. Untick it, and every month is still blocked. Only then is she told that Finches is full in November 2028.
+4. **Should "Why not" tell all of a chain that's too long?** Try a child born 2025-02-27, Tuesday to Friday, from December. It names only Theo's place in August, and the January offer above it moves Theo too. What December adds is Ada's and Cleo's moves, which aren't mentioned. Nor is it said that 4 moves would do, and "Show me" draws 5.
+5. **Should a room be removable while children are drawn in it after the year?** Look 6 months ahead, add a room after Owls, and plan Dara into it for September 2028. "Remove this room" then drops her move, with no question or message. Within the year it's refused.
