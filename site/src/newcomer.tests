@@ -1,8 +1,11 @@
 // Once a start is accepted, the page goes on telling of that child and her chain. Today is in
 // March 2027.
+import json
+import random
 import test_tabs { BrowserTab, css, open_tab }
 import ./app
 import ./reading { enter, headline, saved_in }
+import ./rules/edits { with_child }
 import ./rules/fixtures { sep }
 import ./rules/sample { sample_school }
 
@@ -69,4 +72,96 @@ test "a child who's accepted with no name can be named, and then the next one tr
 
   tab.click("Try another child")
   expect makes_offer(tab, next_moves)
+}
+
+type Deed = rename | rebirth | change_days | ask_again | undo | redo
+
+test "whatever is corrected, undone or redone, the page tells of her for as long as she's there" {
+  set_time_limit(600s)
+  for seed in 0..4 {
+    var dice = random.new(seed)
+    var deeds: List<Deed> = Deed.all[..] + [:rename, :rebirth, :undo, :undo]
+    dice.shuffle(edit deeds)
+    tab = open_tab("/", browser: "{seed}")
+    tab.click("Accept start and 2 moves")
+    for count, deed in deeds {
+      name = saved_in(tab).children[32].name
+      match deed {
+        :rename => correct(tab, name, "Name", "Jo {count}")
+        :rebirth => correct(tab, name, "Born", "2025-{(6 + dice.below(5)).zero_pad(2)}-1{count}")
+        :change_days => {
+          tab.click(css("[aria-label^='{name} in Robins']"))
+          tab.click("Friday")
+          tab.click(css("#back"))
+        }
+        :ask_again => for control in ["From May", "Tuesday", "From October", "Tuesday"] {
+          tab.click(control)
+          expect tells_of(tab, name)
+        }
+        :undo => tab.click("Undo")
+        :redo => if tab.is_enabled("Redo") { tab.click("Redo") }
+      }
+
+      if tab.is_disabled("Undo") {
+        expect makes_offer(tab, accepted_moves)
+        tab.click("Redo")
+      }
+
+      expect tells_of(tab, saved_in(tab).children[32].name)
+    }
+
+    tab.close()
+  }
+}
+
+test "she's followed through corrections in another tab" {
+  tab = accept_juno()
+  var juno = copy saved_in(tab).children[32]
+  juno.name = "Juno Lee"
+  tab.store(:unsent, "school", json.encode(with_child(saved_in(tab), juno)))
+  juno.born.day = 15
+  tab.store(:unsent, "school", json.encode(with_child(saved_in(tab), juno)))
+  expect tells_of(tab, "Juno Lee")
+}
+
+test "another name or birthday, or a reload, asks about another child" {
+  set_time_limit(120s)
+  tab = accept_juno()
+  correct(tab, "Juno", "Name", "Zoe")
+  match each("name", "birthday", "reload") {
+    "name" => tab.type("Name", "Sol")
+    "birthday" => tab.type("Born", "2025-08-16")
+    else => tab.reload()
+  }
+
+  expect makes_offer(tab, next_moves)
+}
+
+test "asking about her again lists her chain, which again outlasts a correction" {
+  tab = accept_juno()
+  tab.click("Try another child")
+  tab.type("Name", "juno")
+  expect tells_of(tab, "Juno")
+  correct(tab, "Juno", "Born", "2025-08-15")
+  tab.type("Born", "2025-08-15")
+  correct(tab, "Juno", "Name", "Zoe")
+  expect tells_of(tab, "Zoe")
+}
+
+// A new child takes the next id, which is Juno's once she has gone.
+test "her twin isn't taken for her, and Undo brings her back" {
+  tab = accept_juno()
+  correct(tab, "Juno", "Name", "Zoe")
+  tab.click(css("[aria-label^='Zoe in Robins']"))
+  tab.click("Remove Zoe")
+  tab.click("Children")
+  tab.click("Add an enrolled child")
+  tab.type("Child’s name", "Sol")
+  tab.type("Birthday", "2025-08-14")
+  tab.click("Add")
+  tab.click(css("#back"))
+  expect headline(tab) == "Mend the year first."
+
+  for _ in 0..2 { tab.click("Undo") }
+  expect tells_of(tab, "Zoe")
 }
