@@ -8,7 +8,7 @@ Can we take a two-year-old on Mondays and Thursdays from October? This page sets
 
 ## Using it
 
-- **Try a child.** Give a birthday, days and a month, and a last month if she's leaving. Every month is marked open, blocked, or with the number of moves it would take. Preview the chain on the timetable, then accept it. Its moves stay listed, so that you can tell the families, until you try another child or reload. "Show me" draws a blocked chain as far as it goes.
+- **Try a child.** Give a birthday, days and a month, and a last month if she's leaving. Every month is marked open, blocked, or with the number of moves it would take. Preview the chain on the timetable, then accept it. Its moves stay listed, so that you can tell the families, even if you correct her name or birthday in her panel. They go when you give another name or birthday here, click "Try another child" or reload, and undoing past Accept brings the offer back. "Show me" draws a blocked chain as far as it goes.
 - **Drag an arrow** to change the month of a move, or focus it and press ← or →. The free places and ratios follow as you drag. Red is only for trouble, and the Trouble tab suggests a chain to mend it, and lists the latest one that you accepted.
 - **Click a name** for a child's days, dates and promises, or to correct their birthday, which their moves then follow. Click **a room** for its ages, places and teachers, or **a month's figures** for its register. The ratios, the longest chain and the year's first month are under House rules.
 - **Look ahead** under House rules, and the timetable, the offers and the Trouble tab run on for up to twelve months past the year.

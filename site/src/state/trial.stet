@@ -2,6 +2,7 @@
 // them can be out of date.
 import time { Date }
 import unicode
+import ../rules/admission { Admission }
 import ../rules/calendar { Month, Weekday, first_of }
 import ../rules/child { Birthday, Days, Name }
 import ../rules/offers { Applicant, Offer, blockage_for, verdict_for }
@@ -30,12 +31,36 @@ pub var inquiry = Inquiry {
   wanted: plan.school.first_month + 1,
 }
 
-pub fn ask(take next: Inquiry) { @inquiry = next }
+pub fn ask(take next: Inquiry) {
+  if who_is_in(next) != who_is_in(@inquiry) { @is_about_admitted = false }
+  @inquiry = next
+}
+
+fn who_is_in(form: Inquiry) -> (Text, Date?) {
+  (unicode.name_key(unicode.trim(form.name)), form.born)
+}
+
+// The latest start to be accepted, whose moves the director still has to tell families about.
+pub var admission: Admission? = none
+pub live admitted = @admission?.child_in(plan.school)
+
+// Once the form has named her, it's about her until it's given someone else, though a correction
+// may leave it with her old name or birthday.
+var is_about_admitted = false
+
+pub fn admit(offer: Offer) { @admission = Admission(offer) }
+
+task follow_admitted {
+  restart on @admitted, @named
+  if edit @admission is some(admission) { admission.follow(plan.school) }
+  if @admitted is not none and @admitted == @named { @is_about_admitted = true }
+}
 
 // What a child with no name is called. It stays the same once they're accepted.
 var stand_in = unused_name()
 
 pub fn try_another() {
+  @is_about_admitted = false
   @inquiry.name = ""
   @inquiry.last_month = none
   @stand_in = unused_name()
@@ -64,8 +89,10 @@ pub live last_month: Month? = if @inquiry.last_month is some(last) and @wanted <
 
 pub live applicant = applicant_in(Inquiry { ..@inquiry, last_month: @last_month }, @stand_in)
 
+live named = @applicant?.enrolled_as(plan.school, @wanted)
+
 // The form keeps its question after an offer is accepted, so that Undo brings the offer back.
-pub live enrolled = @applicant?.enrolled_as(plan.school, @wanted)
+pub live enrolled = if @is_about_admitted { @admitted else @named } else { @named }
 
 // A name makes no difference to what fits, so typing one doesn't search the whole year again.
 live nameless = @applicant.map(applicant => Applicant { ..applicant, name: unnamed })

@@ -6,11 +6,8 @@ import ../state/plan
 import ../state/screen
 import ../state/trial { Inquiry }
 import ../words/phrases { age_text, month_and_year, month_name }
-import ../words/stories { age_advice, blockage_lines, offer_lines, offer_notes, standing_lines }
+import ../words/stories { age_advice, blockage_lines, offer_lines, offer_notes, standing_offer_lines }
 import ./controls { ChainLines, PreviewButton }
-
-// The latest offer to be accepted, whose moves the director still has to tell families about.
-var accepted: Offer? = none
 
 pub view Answer() {
   if plan.open >= plan.school.end_month() {
@@ -54,7 +51,7 @@ view OfferDetails(offer: Offer) {
   live and_moves = if offer.chain.changes().is_empty() { "" } else { " and {@moves}" }
 
   fn accept() {
-    @accepted = offer
+    trial.admit(offer)
     plan.accept(offer.chain, "{offer.applicant.name}’s start{@and_moves}")
     screen.end_preview()
   }
@@ -72,7 +69,7 @@ view OfferLines(offer: Offer) {
 }
 
 view Enrolled(child: Child) {
-  live own_offer = if @accepted?.newcomer().id == child.id { @accepted } else { none }
+  live own_offer = if trial.admitted == child { trial.admission?.offer } else { none }
 
   fn try_another(clicks: Int) {
     // This button appears about where Accept was, so it may get the rest of a double click.
@@ -88,7 +85,7 @@ view Enrolled(child: Child) {
     } else {
       <p>"{child.name} starts in {month_and_year(child.steps[0].month)}."</p>
       if @own_offer is some(offer) {
-        lines = standing_lines(offer.chain, offer.reasons, plan.school)
+        lines = standing_offer_lines(offer, child, plan.school)
         if not lines.is_empty() { <ChainLines lines={lines}/> }
       }
     }

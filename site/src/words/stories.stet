@@ -2,6 +2,8 @@
 import ../rules/ages { room_to_extend, usual_room }
 import ../rules/calendar { Month, age_on, months_from }
 import ../rules/chain { Chain, Change }
+import ../rules/child { Child }
+import ../rules/edits { with_child }
 import ../rules/offers { Applicant, Offer }
 import ../rules/reasons { Blockage, Reason }
 import ../rules/school { School }
@@ -67,6 +69,13 @@ pub fn chain_lines(chain: Chain, reasons: [Reason]) -> List<Line> {
 // The lines of an accepted chain, without any move that has since been undone or changed.
 pub fn standing_lines(chain: Chain, reasons: [Reason], school: School) -> List<Line> {
   lines_for(chain.changes().filter(change => chain.still_stands(change, school)), chain, reasons)
+}
+
+// The same for an accepted offer, with the newcomer called by the name that she has now.
+pub fn standing_offer_lines(offer: Offer, newcomer: Child, school: School) -> List<Line> {
+  renamed = Child { ..offer.newcomer(), name: newcomer.name, born: newcomer.born }
+  reasons = offer.reasons.map(reason => Reason { ..reason, plan: with_child(reason.plan, renamed) })
+  standing_lines(offer.chain, reasons, school)
 }
 
 fn lines_for(changes: [Change], chain: Chain, reasons: [Reason]) -> List<Line> {
