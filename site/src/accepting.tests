@@ -1,0 +1,53 @@
+// Accept takes only the chain that was shown. Today is in March 2027.
+import test_tabs { BrowserTab, css, wait }
+import ./app
+import ./reading { open_school, saved_in }
+import ./rules/edits { with_child, with_move }
+import ./rules/fixtures { month, sep }
+import ./rules/sample { sample_school }
+import ./rules/school { School }
+
+with test_tabs
+
+fn moving(school: School, name: Str, room: Size, when: Str) -> School {
+  child = school.children.first_where(child => child.name == name) else panic("no such child")
+  with_child(school, with_move(child, room, month(when)) else panic("that move is promised"))
+}
+
+// After the year, one chain clears the first months, and another then clears more.
+fn two_chains(kit_moves: Str) -> School {
+  var school = School { ..sample_school(sep - 1), look_ahead: 12 }
+  school.rooms[3].capacity = 10
+  moving(moving(school, "Kit", 3, kit_moves), "Felix", 3, "2029-05")
+}
+
+fn open_trouble(school: School) -> BrowserTab {
+  tab = open_school(school)
+  tab.resize(1440, 900)
+  tab.click(css("[role=tab]:has(.count)"))
+  tab
+}
+
+fn families_to_tell(tab: BrowserTab) -> List<Text> {
+  tab.texts(css("#panel section:not(:has(.primary)) .chain b"))
+}
+
+test "a double click accepts Wes's move alone, and a separate click the next chain" {
+  set_time_limit(120s)
+  school = two_chains("2028-10")
+  wes_moved = moving(school, "Wes", 2, "2028-10")
+  tab = open_trouble(school)
+  button = tab.bounding_box("Accept 1 move")
+  tab.point_at("Accept 1 move", button.width / 2.0, button.height - 4.0)
+  tab.double_click("Accept 1 move")
+  expect saved_in(tab) == wes_moved
+  expect families_to_tell(tab) == ["Wes moves to Finches in October 2028, not September 2028."]
+
+  tab.click("Undo")
+  expect saved_in(tab) == school and tab.is_disabled("Undo")
+  tab.click("Redo")
+  expect saved_in(tab) == wes_moved
+  tab.click("Accept 3 moves")
+  expect families_to_tell(tab).map(line => Text(line.cut(' ').0)).sorted()
+    == ["Felix", "Nell", "Ravi"]
+}
