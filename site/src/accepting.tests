@@ -1,4 +1,5 @@
 // Accept takes only the chain that was shown. Today is in March 2027.
+import json
 import test_tabs { BrowserTab, css, wait }
 import ./app
 import ./reading { open_school, saved_in }
@@ -50,4 +51,60 @@ test "a double click accepts Wes's move alone, and a separate click the next cha
   tab.click("Accept 3 moves")
   expect families_to_tell(tab).map(line => Text(line.cut(' ').0)).sorted()
     == ["Felix", "Nell", "Ravi"]
+}
+
+type Subject = offer | mend | later_mend
+type Gesture = double_click | double_tap | enter_twice | hold_through_a_change
+
+const accept = "#panel .primary"
+
+// Whichever is accepted, there's then another chain to suggest.
+fn open_at(subject: Subject) -> (BrowserTab, School) {
+  school = match subject {
+    :offer => sample_school(sep - 1)
+    :mend => moving(two_chains("2028-10"), "Hugo", 1, "2028-01")
+    :later_mend => two_chains("2028-10")
+  }
+
+  (if subject == :offer { open_school(school) } else { open_trouble(school) }, school)
+}
+
+test "no gesture on any Accept takes a chain that wasn't shown as it began" {
+  set_time_limit(600s)
+  (tab, before) = open_at(Subject.all[each(0..3)])
+  tab.click(css(accept))
+  accepted = saved_in(tab)
+  tab.click("Undo")
+  wait(10s)
+
+  // The next chain's button is likeliest to land on the lower edge.
+  button = tab.bounding_box(css(accept))
+  (x, y) = (button.width / 2.0, button.height - 4.0)
+  tab.point_at(css(accept), x, y)
+  match Gesture.all[each(0..4)] {
+    :double_click => tab.double_click(css(accept))
+    :double_tap => {
+      panel = tab.bounding_box(css("#panel"))
+      place = tab.bounding_box(css(accept))
+      for _ in 0..2 {
+        tab.finger_down(css("#panel"), place.x + x - panel.x, place.y + y - panel.y)
+        tab.finger_up()
+      }
+    }
+    :enter_twice => {
+      tab.press_in(css(accept), "enter")
+      tab.press("enter")
+    }
+    :hold_through_a_change => {
+      tab.pointer_down()
+      tab.store(:unsent, "school", json.encode(accepted))
+      tab.pointer_up()
+      expect saved_in(tab) == accepted
+      return
+    }
+  }
+
+  expect saved_in(tab) == accepted
+  tab.click("Undo")
+  expect saved_in(tab) == before and tab.is_disabled("Undo")
 }
