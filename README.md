@@ -9,7 +9,7 @@ Can we take a two-year-old on Mondays and Thursdays from October? This page sets
 ## Using it
 
 - **Try a child.** Give a birthday, days and a month, and a last month if she's leaving. Every month is marked open, blocked, or with the number of moves it would take. Preview the chain on the timetable, then accept it. Its moves stay listed, so that you can tell the families, even if you correct her name or birthday in her panel. They go when you give another name or birthday here, click "Try another child" or reload, and undoing past Accept brings the offer back. "Show me" draws a blocked chain as far as it goes.
-- **Drag an arrow** to change the month of a move, or focus it and press ← or →. The free places and ratios follow as you drag. Red is only for trouble, and the Trouble tab suggests a chain to mend it, and lists the latest one that you accepted.
+- **Drag an arrow** to change the month of a move, or focus it and press ← or →. The free places and ratios follow as you drag. Red is only for trouble, and the Trouble tab suggests a chain to mend it, and lists the latest one that you accepted. A double click on any Accept takes only the chain that was shown.
 - **Click a name** for a child's days, dates and promises, or to correct their birthday, which their moves then follow. Click **a room** for its ages, places and teachers, or **a month's figures** for its register. The ratios, the longest chain and the year's first month are under House rules.
 - **Look ahead** under House rules, and the timetable, the offers and the Trouble tab run on for up to twelve months past the year.
 - **For your own school,** choose File, Remove all children, and add yours under Children. The sample's names and ratios are made up. The plan is kept in this browser, and File saves a copy. A name, a birthday or a number is saved when you leave its field or press Enter, so Escape or a reload before that drops it. Undo lasts until a reload, or until another tab changes the plan.

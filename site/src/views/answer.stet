@@ -7,7 +7,7 @@ import ../state/screen
 import ../state/trial { Inquiry }
 import ../words/phrases { age_text, month_and_year, month_name }
 import ../words/stories { age_advice, blockage_lines, offer_lines, offer_notes, standing_offer_lines }
-import ./controls { ChainLines, PreviewButton }
+import ./controls { AcceptButton, ChainLines, PreviewButton }
 
 pub view Answer() {
   if plan.open >= plan.school.end_month() {
@@ -59,7 +59,7 @@ view OfferDetails(offer: Offer) {
   <OfferLines offer={offer}/>
   <div class="choices">
     <PreviewButton kind={:offer}>"Preview"</PreviewButton>
-    <button class="primary" on.click={accept()}>"Accept start{@and_moves}"</button>
+    <AcceptButton lines={offer_lines(offer)} on.accept={accept()}>"Accept start{@and_moves}"</AcceptButton>
   </div>
 }
 

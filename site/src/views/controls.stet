@@ -45,6 +45,18 @@ pub view PreviewButton(kind: Preview, children: view(), ...button) {
   </button>
 }
 
+// Accepts the chain that `lines` tell. Another chain gets another button, so it doesn't inherit a
+// press or the focus, and the rest of a double click never counts, however slow it is.
+pub view AcceptButton(lines: [Line], children: view(), on.accept) {
+  <button
+    key={lines.map(line => line.lead).join(" ")}
+    class="primary"
+    on.click={if event.click_count <= 1 { on.accept() }}
+  >
+    children()
+  </button>
+}
+
 // The months for a list to offer, which always include the one that's chosen.
 pub fn month_choices(first: Month, until: Month, chosen: Month?) -> List<Month> {
   var months = months_from(first, until)

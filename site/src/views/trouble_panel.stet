@@ -5,7 +5,7 @@ import ../state/trouble
 import ../words/complaints { problem_line }
 import ../words/phrases { month_and_year, month_span }
 import ../words/stories { chain_lines, standing_lines }
-import ./controls { ChainLines, PreviewButton }
+import ./controls { AcceptButton, ChainLines, PreviewButton }
 
 // The latest mend to be accepted, whose moves the director still has to tell families about.
 var accepted: Mend? = none
@@ -97,6 +97,7 @@ view Suggestion(mend: Mend) {
 
 view Proposal(mend: Mend, kind: Preview) {
   live moves = mend.chain.changes().size.with_noun("move", "moves")
+  live lines = chain_lines(mend.chain, mend.reasons)
 
   fn accept() {
     @accepted = mend
@@ -104,10 +105,10 @@ view Proposal(mend: Mend, kind: Preview) {
     screen.end_preview()
   }
 
-  <ChainLines lines={chain_lines(mend.chain, mend.reasons)}/>
+  <ChainLines lines={@lines}/>
   <div class="choices">
     <PreviewButton kind={kind}>"Preview"</PreviewButton>
-    <button class="primary" on.click={accept()}>"Accept {@moves}"</button>
+    <AcceptButton lines={@lines} on.accept={accept()}>"Accept {@moves}"</AcceptButton>
   </div>
 }
 
