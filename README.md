@@ -80,6 +80,11 @@ These are only tested.
 - As the timetable scrolls sideways, a name stays on the part of its line that's in sight. If the name and the days don't both fit there, the days are dropped.
 - "Places free" is at the day's present ratio, so a younger child may not fit them. An empty room is counted at the youngest age that it takes.
 
+### Fields and lists
+
+- In a child's lists and "The year begins", a choice that you reach by typing or by the arrow keys is saved when you press Enter or leave the list. It's one step to undo, or none if you end where you began. Until then the timetable doesn't show it, and Escape or Ctrl+Z drops it.
+- A pick from an open list is saved at once, and Escape there picks nothing, unless it's held for over a quarter of a second. Where the open list is the system's own, as on a Mac or a phone, a pick may take that long.
+
 ### Correcting a birthday
 
 - Saving a new birthday in a child's panel shifts their moves by as many calendar months as the birthday moved, whatever its day. That includes moves after the year, or after their last month. Their start, last month, days and rooms stay.

@@ -24,7 +24,7 @@ fn press_keys(tab: BrowserTab, keys: Str) {
 fn sample_with(name: Str, months: [Str]) -> School {
   var school = sample_school(sep - 1)
   child = school.children.find_where(child => child.name == name) else panic("no such child")
-  for at, when in months { school.children[child].steps[at].month = month(when) }
+  for at, when in reverse months { school.children[child].steps[at].month = month(when) }
   school
 }
 

@@ -27,6 +27,16 @@ test "dragging a move shows its cost on the way, and is one step to undo" {
   expect whole_timetable(tab) == before and tab.is_disabled("Undo")
 }
 
+test "a drag that leaves a list saves the list's choice, and still moves" {
+  tab = open_tab("/")
+  tab.click("Nico in Wrens, June to August")
+  tab.press_in("Starts", "down")
+  drag_hugo(tab)
+  tab.pointer_up()
+  expect has_line(tab, "Nico in Wrens, July to August")
+  expect has_line(tab, "Hugo in Robins, December to August")
+}
+
 test "Escape lets go of a drag" {
   tab = open_tab("/")
   before = whole_timetable(tab)

@@ -8,6 +8,7 @@ import ../rules/school { Room }
 import ../state/plan
 import ../words/phrases { age_text, month_and_year, short_month }
 import ./controls { month_choices }
+import ./fields { ListField }
 
 pub view ChildDates(child: Child) {
   <section>
@@ -33,7 +34,7 @@ view Start(child: Child) {
   <div class="pair">
     <label>
       "Starts"
-      <select value={@start.month} on.change={save(child.redated(0, value), "start")}>
+      <ListField saved={@start.month} on.pick={if value is some(month) { save(child.redated(0, month), "start") }}>
         for month in month_choices(
           plan.school.first_month,
           (child.last_month else plan.school.end_month() + 11) + 1,
@@ -41,16 +42,18 @@ view Start(child: Child) {
         ) {
           <option value="{month}">{month_and_year(month)}</option>
         }
-      </select>
+      </ListField>
     </label>
     <label>
       "First room"
-      <select
-        value={@start.room}
-        on.change={save(with_first_room(plan.school, child, value), "first room")}
+      // A room is chosen by its position, which another tab may give to a different one.
+      <ListField
+        key={plan.school.rooms.size}
+        saved={@start.room}
+        on.pick={if value is some(room) { save(with_first_room(plan.school, child, room), "first room") }}
       >
         for at, room in plan.school.rooms { <option value="{at}">{room.name}</option> }
-      </select>
+      </ListField>
     </label>
   </div>
 }
@@ -69,16 +72,16 @@ view Move(child: Child, room: Room, at: Size) {
   <div class="move">
     <label>
       "Moves to {room.name}"
-      <select
+      <ListField
         disabled={@is_promised}
-        value={@step?.month}
-        on.change={save(with_move(child, at, value), "move")}
+        saved={@step?.month}
+        on.pick={save(with_move(child, at, value), "move")}
       >
         <option value="">"Not planned"</option>
         for month in @months {
           <option value="{month}">{move_option(child, at, month)}</option>
         }
-      </select>
+      </ListField>
     </label>
     <label>
       <input
@@ -106,11 +109,11 @@ view LastMonth(child: Child) {
 
   <label>
     "Last month"
-    <select value={child.last_month} on.change={save(with_last_month(child, value), "last month")}>
+    <ListField saved={child.last_month} on.pick={save(with_last_month(child, value), "last month")}>
       <option value="">"Not set"</option>
       for month in month_choices(@first, month_of(child.born) + @oldest + 1, child.last_month) {
         <option value="{month}">{month_and_year(month)}</option>
       }
-    </select>
+    </ListField>
   </label>
 }

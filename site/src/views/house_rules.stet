@@ -5,6 +5,7 @@ import ../rules/school { Band, Bands, School }
 import ../state/plan
 import ../words/phrases { month_and_year }
 import ./controls { NameField, month_choices }
+import ./fields { ListField }
 
 pub view HouseRules(school: School) {
   <Ratios bands={school.bands}/>
@@ -55,14 +56,14 @@ pub view HouseRules(school: School) {
     />
     <label>
       "The year begins"
-      <select
-        value={school.first_month}
-        on.change={plan.change(School { ..school, first_month: value }, "the change of year")}
+      <ListField
+        saved={school.first_month}
+        on.pick={if value is some(first_month) { plan.change(School { ..school, first_month }, "the change of year") }}
       >
         for month in month_choices(plan.this_month - 11, plan.this_month + 25, school.first_month) {
           <option value="{month}">{month_and_year(month)}</option>
         }
-      </select>
+      </ListField>
     </label>
     <p class="hint">"Everyone keeps their dates, so you can move this on to look further ahead."</p>
   </section>
