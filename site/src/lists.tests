@@ -3,7 +3,7 @@
 import random
 import test_tabs { BrowserTab, css, open_tab, wait }
 import ./app
-import ./reading { saved_in }
+import ./reading { press_keys, saved_in }
 import ./rules/fixtures { month, sep }
 import ./rules/sample { sample_school }
 import ./rules/school { School }
@@ -14,10 +14,6 @@ fn open_child(name: Str) -> BrowserTab {
   tab = open_tab("/")
   tab.click(css("[aria-label^='{name}']"))
   tab
-}
-
-fn press_keys(tab: BrowserTab, keys: Str) {
-  for key in keys.words() { tab.press(key) }
 }
 
 // The sample, but for the months of one child's first steps.

@@ -43,6 +43,10 @@ pub fn enter(tab: BrowserTab, field: Str, text: Str) {
   tab.press("enter")
 }
 
+pub fn press_keys(tab: BrowserTab, keys: Str) {
+  for key in keys.words() { tab.press(key) }
+}
+
 pub fn look_ahead(tab: BrowserTab, months: Int) {
   tab.click("House rules")
   enter(tab, "Months to look ahead", "{months}")
