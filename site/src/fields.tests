@@ -2,7 +2,7 @@
 // March 2027.
 import test_tabs { BrowserTab, css, open_tab, wait }
 import ./app
-import ./reading { press_keys, saved_in }
+import ./reading { enter, has_line, press_keys, saved_in }
 import ./rules/fixtures { date, month, sep }
 import ./rules/sample { sample_school }
 
@@ -39,4 +39,63 @@ test "half a birthday waits while she looks at another tab" {
   expect tab.texts(css(".toasts")) == ["Shifted 2 moves to follow Ada’s birthday. ×"]
   tab.click("Undo")
   expect is_untouched(tab)
+}
+
+// Every kind of field that's typed into the plan, with half an entry and the key that completes it.
+table Field     | panel: Str                           | label: Str                      | half: Str | rest: Str {
+  child_name    | "Wes in Robins, September to August" | "Name"                          | "Jo"      | "e"
+  room_name     | "Edit Robins"                        | "Name"                          | "Be"      | "e"
+  places        | "Edit Robins"                        | "Places"                        | "1"       | "2"
+  from_age      | "Edit Robins"                        | "From age, in months"           | "2"       | "0"
+  until_age     | "Edit Wrens"                         | "Until age, in months"          | "2"       | "8"
+  teachers      | "Edit Robins"                        | "Teachers on Friday"            | "1"       | "0"
+  band_age      | "House rules"                        | "Band 2’s first age"            | "2"       | "3"
+  ratio         | "House rules"                        | "Band 3’s children per teacher" | "1"       | "0"
+  longest_chain | "House rules"                        | "Most moves in one suggestion"  | "0"       | "2"
+  look_ahead    | "House rules"                        | "Months to look ahead"          | "1"       | "2"
+  school_name   | "House rules"                        | "School’s name"                 | "El"      | "m"
+}
+
+test "whatever is being typed waits through a look away, and is then saved as if there'd been none" {
+  set_time_limit(600s)
+  tab = open_tab("/")
+  for at, field in Field.all {
+    whole = "{field.half}{field.rest}"
+    tab.click(field.panel)
+    enter(tab, field.label, whole)
+    expected = saved_in(tab)
+    tab.click("Undo")
+
+    tab.type(field.label, field.half)
+    look_away(tab, field.label)
+    expect is_untouched(tab) and tab.value(field.label) == field.half
+    tab.press(field.rest)
+    look_away(tab, field.label)
+    expect is_untouched(tab) and tab.value(field.label) == whole
+
+    tab.press(if at % 2 == 0 { "enter" } else { "tab" })
+    expect saved_in(tab) == expected
+    tab.click("Undo")
+    expect is_untouched(tab)
+    tab.press("escape")
+  }
+}
+
+test "a list's choice waits through a look away too" {
+  tab = open_tab("/")
+  tab.click("Nico in Wrens, June to August")
+  tab.press_in("Starts", "down")
+  tab.fire_event("Starts", "blur")
+  wait(5s)
+  expect is_untouched(tab) and tab.value("Starts") == "{month("2028-07")}"
+  tab.press("tab")
+  expect has_line(tab, "Nico in Wrens, July to August")
+}
+
+test "a number's arrows still save each step at once" {
+  tab = open_tab("/")
+  tab.click("Edit Robins")
+  tab.type("Places", "9")
+  tab.press("up")
+  expect saved_in(tab).rooms[1].capacity == 10
 }
