@@ -82,6 +82,7 @@ These are only tested.
 
 ### Fields and lists
 
+- Looking at another tab or window isn't leaving a field or a list. What you were entering waits there, unsaved.
 - In a child's lists and "The year begins", a choice that you reach by typing or by the arrow keys is saved when you press Enter or leave the list. It's one step to undo, or none if you end where you began. Until then the timetable doesn't show it, and Escape or Ctrl+Z drops it.
 - A pick from an open list is saved at once, and Escape there picks nothing, unless it's held for over a quarter of a second. Where the open list is the system's own, as on a Mac or a phone, a pick may take that long.
 

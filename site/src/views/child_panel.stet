@@ -8,6 +8,7 @@ import ../state/plan
 import ../state/screen
 import ./child_dates { ChildDates }
 import ./controls { DayPicker, NameField }
+import ./fields { has_left_field }
 
 pub view ChildPanel(child: Child) {
   fn set_days(picked: List<Weekday>) {
@@ -57,6 +58,6 @@ view BirthdayField(born: Birthday, on.pick: Birthday) {
 
   <label>
     "Born"
-    <input type="date" value={edit @typed} on.blur={finish()} on.keydown.enter={finish()}/>
+    <input type="date" value={edit @typed} on.blur={if has_left_field() { finish() }} on.keydown.enter={finish()}/>
   </label>
 }

@@ -5,13 +5,14 @@ import ../rules/calendar { Month, Weekday, months_from }
 import ../rules/child { Name }
 import ../state/screen { Preview }
 import ../words/stories { Line }
+import ./fields { TypedField }
 
 pub view NameField(name: Text, on.rename: Name, label: Str = "Name") {
   fn rename(typed: Str) {
     on.rename(Name.of(unicode.trim(typed)) else return toasts.show("A name can’t be blank."))
   }
 
-  <label>{label} <input autocomplete="off" value={name} on.change={rename(value)}/></label>
+  <label>{label} <TypedField autocomplete="off" value={name} on.change={rename(value)}/></label>
 }
 
 pub view DayPicker(days: [Weekday], on.pick: List<Weekday>) {

@@ -1,6 +1,41 @@
 // Fields whose entries go into the plan. None saves what's only passed through or canceled.
 import browser
+import page
 import widgets/shortcuts
+
+// A field also gets a blur when the director looks at another tab or window, but it stays the
+// active one.
+pub fn has_left_field() -> Bool { not (document.active_element?.matches("input, select") else false) }
+
+// An input for a name or a number. Chromium reports a change when the window loses the focus, so
+// this holds that back until Enter is pressed or the field is left.
+pub view TypedField(...input) {
+  var id = page.uuid()
+  var is_typing = false
+  var is_held = false
+
+  fn listen(field: HTMLElement) {
+    // A number's arrows aren't typing, and save each step.
+    field.on_input(input => @is_typing = input.as<InputEvent>() is not none)
+    field.on_change(change => {
+      @is_held = @is_typing and not has_left_field()
+      if @is_held { change.stop_immediate_propagation() }
+    }, capture: true)
+  }
+
+  fn finish() {
+    @is_typing = false
+    if @is_held { Window.report_change("field-{@id}") }
+  }
+
+  <input
+    id="field-{@id}"
+    on.mount={listen(element)}
+    on.keydown.enter={finish()}
+    on.blur={if has_left_field() { finish() }}
+    ...
+  />
+}
 
 // How long an open list's Escape may be held down, and still be seen to cancel.
 const escape_time = 250ms
@@ -83,7 +118,7 @@ pub view ListField(saved: Int?, children: view(), on.pick: Int?, ...select) {
     on.keydown={press(event)}
     on.keyup={if event.key == "Escape" { cancel() }}
     on.change={reach(value, browser.event_of(event.handle)?.is_trusted else false)}
-    on.blur={finish()}
+    on.blur={if has_left_field() { finish() } else { finish_unless_canceled.stop() }}
     ...
   >
     children()

@@ -5,7 +5,7 @@ import ../rules/school { Band, Bands, School }
 import ../state/plan
 import ../words/phrases { month_and_year }
 import ./controls { NameField, month_choices }
-import ./fields { ListField }
+import ./fields { ListField, TypedField }
 
 pub view HouseRules(school: School) {
   <Ratios bands={school.bands}/>
@@ -13,7 +13,7 @@ pub view HouseRules(school: School) {
     <h3>"Chains"</h3>
     <label>
       "Most moves in one suggestion"
-      <input
+      <TypedField
         type="number"
         min="0"
         max="5"
@@ -32,7 +32,7 @@ pub view HouseRules(school: School) {
     <h3>"Looking ahead"</h3>
     <label>
       "Months to look ahead"
-      <input
+      <TypedField
         type="number"
         min="0"
         max="12"
@@ -100,7 +100,7 @@ view BandFields(band: Band, at: Size) {
     save(bands)
   }
 
-  <input
+  <TypedField
     type="number"
     min="0"
     max="96"
@@ -109,7 +109,7 @@ view BandFields(band: Band, at: Size) {
     value={band.from_age}
     on.change={set_band(Band { ..band, from_age: value })}
   />
-  <input
+  <TypedField
     type="number"
     min="1"
     max="30"

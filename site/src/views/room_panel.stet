@@ -7,6 +7,7 @@ import ../state/plan
 import ../state/screen
 import ../words/phrases { age_text, child_name }
 import ./controls { NameField }
+import ./fields { TypedField }
 
 pub view RoomPanel(room: Room, at: Size) {
   <section>
@@ -15,7 +16,7 @@ pub view RoomPanel(room: Room, at: Size) {
       <NameField name={room.name} on.rename={save(Room { ..room, name: value }, "name")}/>
       <label>
         "Places"
-        <input
+        <TypedField
           type="number"
           min="1"
           max="60"
@@ -46,7 +47,7 @@ view Ages(room: Room, at: Size) {
   <div class="pair">
     <label>
       "From age, in months"
-      <input
+      <TypedField
         type="number"
         min="0"
         max="96"
@@ -56,7 +57,7 @@ view Ages(room: Room, at: Size) {
     </label>
     <label>
       "Until age, in months"
-      <input
+      <TypedField
         type="number"
         min="0"
         max="96"
@@ -88,7 +89,7 @@ view Staffing(room: Room) {
       for weekday in Weekday.all {
         <label>
           {weekday.short}
-          <input
+          <TypedField
             type="number"
             min="0"
             max="20"
