@@ -99,3 +99,20 @@ test "a number's arrows still save each step at once" {
   tab.press("up")
   expect saved_in(tab).rooms[1].capacity == 10
 }
+
+test "Escape drops a ratio, and the months to look ahead" {
+  set_time_limit(120s)
+  tab = open_tab("/")
+  tab.click("House rules")
+  tab.type("Band 1’s children per teacher", "5")
+  tab.press("escape")
+  tab.click("Try a child")
+  expect is_untouched(tab)
+
+  tab.click("House rules")
+  tab.type("Months to look ahead", "7")
+  tab.press("escape")
+  expect tab.value("Months to look ahead") == "0" and tab.count(css(".months .month")) == 12
+  press_keys(tab, "7 enter")
+  expect tab.count(css(".months .month")) == 19 and tab.is_visible("Wrens in March 2029")
+}
