@@ -116,3 +116,36 @@ test "Escape drops a ratio, and the months to look ahead" {
   press_keys(tab, "7 enter")
   expect tab.count(css(".months .month")) == 19 and tab.is_visible("Wrens in March 2029")
 }
+
+test "Escape drops whatever is being typed, in any field, and it shows what's saved again" {
+  set_time_limit(600s)
+  has_looked_away = each(false, true)
+  tab = open_tab("/")
+  for field in Field.all {
+    tab.click(field.panel)
+    saved = tab.value(field.label)
+    for text in ["{field.half}{field.rest}", ""] {
+      tab.type(field.label, text)
+      if has_looked_away { look_away(tab, field.label) }
+      tab.press("escape")
+      if field.panel == "House rules" {
+        expect tab.value(field.label) == saved and tab.is_focused(field.label)
+        tab.press("enter")
+      }
+
+      tab.click(field.panel)
+      expect is_untouched(tab) and tab.value(field.label) == saved
+    }
+
+    tab.press("escape")
+  }
+}
+
+test "Escape goes back to the latest number that was saved, even from one that was refused" {
+  tab = open_tab("/")
+  tab.click("House rules")
+  enter(tab, "Months to look ahead", "3")
+  enter(tab, "Months to look ahead", "13")
+  tab.press("escape")
+  expect tab.value("Months to look ahead") == "3" and saved_in(tab).look_ahead == 3
+}
