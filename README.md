@@ -12,7 +12,7 @@ Can we take a two-year-old on Mondays and Thursdays from October? This page sets
 - **Drag an arrow** to change the month of a move, or focus it and press ← or →. The free places and ratios follow as you drag. Red is only for trouble, and the Trouble tab suggests a chain to mend it, and lists the latest one that you accepted. A double click on any Accept takes only the chain that was shown.
 - **Click a name** for a child's days, dates and promises, or to correct their birthday, which their moves then follow. Click **a room** for its ages, places and teachers, or **a month's figures** for its register. The ratios, the longest chain and the year's first month are under House rules.
 - **Look ahead** under House rules, and the timetable, the offers and the Trouble tab run on for up to twelve months past the year.
-- **For your own school,** choose File, Remove all children, and add yours under Children. The sample's names and ratios are made up. The plan is kept in this browser, and File saves a copy. A name, a birthday or a number is saved when you leave its field or press Enter, so Escape or a reload before that drops it. Undo lasts until a reload, or until another tab changes the plan.
+- **For your own school,** choose File, Remove all children, and add yours under Children. The sample's names and ratios are made up. The plan is kept in this browser, and File saves a copy. Undo lasts until a reload, or until another tab changes the plan.
 
 To see it think, click Ben, untick his promise, and go back to Juno.
 
@@ -82,9 +82,10 @@ These are only tested.
 
 ### Fields and lists
 
-- Looking at another tab or window isn't leaving a field or a list. What you were entering waits there, unsaved.
+- A name, a birthday or a number that you type is saved when you leave its field or press Enter, so Escape or a reload before that drops it. Under House rules, the field then shows what's saved. A number's up and down arrows save each step at once.
 - In a child's lists and "The year begins", a choice that you reach by typing or by the arrow keys is saved when you press Enter or leave the list. It's one step to undo, or none if you end where you began. Until then the timetable doesn't show it, and Escape or Ctrl+Z drops it.
 - A pick from an open list is saved at once, and Escape there picks nothing, unless it's held for over a quarter of a second. Where the open list is the system's own, as on a Mac or a phone, a pick may take that long.
+- Looking at another tab or window isn't leaving a field or a list. What you were entering waits there, unsaved.
 
 ### Correcting a birthday
 

@@ -13,8 +13,11 @@ pub view TypedField(...input) {
   var id = page.uuid()
   var is_typing = false
   var is_held = false
+  var escapes = 0
 
-  fn listen(field: HTMLElement) {
+  fn listen(field: HTMLInputElement) {
+    if @escapes > 0 { field.select() }
+
     // A number's arrows aren't typing, and save each step.
     field.on_input(input => @is_typing = input.as<InputEvent>() is not none)
     field.on_change(change => {
@@ -28,10 +31,19 @@ pub view TypedField(...input) {
     if @is_held { Window.report_change("field-{@id}") }
   }
 
+  // A new input takes this one's place, with what's saved selected to be typed over.
+  fn cancel() {
+    @is_held = false
+    @escapes += 1
+  }
+
   <input
+    key={@escapes}
+    autofocus={@escapes > 0}
     id="field-{@id}"
     on.mount={listen(element)}
     on.keydown.enter={finish()}
+    on.keydown.escape={cancel()}
     on.blur={if has_left_field() { finish() }}
     ...
   />
