@@ -6,11 +6,7 @@ import ./school { School }
 // An id alone doesn't say who she is, since it goes to the next child once she's undone or removed.
 // `known_as` has each name and birthday that she has had, and `was_there` says whether the last
 // plan that was followed had her.
-pub type Admission {
-  pub readonly offer: Offer,
-  known_as: List<(Name, Birthday)>,
-  was_there: Bool,
-}
+pub type Admission { pub readonly offer: Offer, known_as: List<(Name, Birthday)>, was_there: Bool }
 
 pub fn Admission.new(offer: Offer) -> Admission {
   child = offer.newcomer()

@@ -6,7 +6,9 @@ import ../state/plan
 import ../state/screen
 import ../state/trial { Inquiry }
 import ../words/phrases { age_text, month_and_year, month_name }
-import ../words/stories { age_advice, blockage_lines, offer_lines, offer_notes, standing_offer_lines }
+import ../words/stories {
+  age_advice, blockage_lines, offer_lines, offer_notes, standing_offer_lines,
+}
 import ./controls { AcceptButton, ChainLines, PreviewButton }
 
 pub view Answer() {
@@ -59,7 +61,9 @@ view OfferDetails(offer: Offer) {
   <OfferLines offer={offer}/>
   <div class="choices">
     <PreviewButton kind={:offer}>"Preview"</PreviewButton>
-    <AcceptButton lines={offer_lines(offer)} on.accept={accept()}>"Accept start{@and_moves}"</AcceptButton>
+    <AcceptButton lines={offer_lines(offer)} on.accept={accept()}>
+      "Accept start{@and_moves}"
+    </AcceptButton>
   </div>
 }
 

@@ -34,7 +34,10 @@ view Start(child: Child) {
   <div class="pair">
     <label>
       "Starts"
-      <ListField saved={@start.month} on.pick={if value is some(month) { save(child.redated(0, month), "start") }}>
+      <ListField
+        saved={@start.month}
+        on.pick={if value is some(month) { save(child.redated(0, month), "start") }}
+      >
         for month in month_choices(
           plan.school.first_month,
           (child.last_month else plan.school.end_month() + 11) + 1,
@@ -50,7 +53,11 @@ view Start(child: Child) {
       <ListField
         key={plan.school.rooms.size}
         saved={@start.room}
-        on.pick={if value is some(room) { save(with_first_room(plan.school, child, room), "first room") }}
+        on.pick={
+          if value is some(room) {
+            save(with_first_room(plan.school, child, room), "first room")
+          }
+        }
       >
         for at, room in plan.school.rooms { <option value="{at}">{room.name}</option> }
       </ListField>

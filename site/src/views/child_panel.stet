@@ -58,6 +58,11 @@ view BirthdayField(born: Birthday, on.pick: Birthday) {
 
   <label>
     "Born"
-    <input type="date" value={edit @typed} on.blur={if has_left_field() { finish() }} on.keydown.enter={finish()}/>
+    <input
+      type="date"
+      value={edit @typed}
+      on.blur={if has_left_field() { finish() }}
+      on.keydown.enter={finish()}
+    />
   </label>
 }

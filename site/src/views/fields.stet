@@ -5,7 +5,9 @@ import widgets/shortcuts
 
 // A field also gets a blur when the director looks at another tab or window, but it stays the
 // active one.
-pub fn has_left_field() -> Bool { not (document.active_element?.matches("input, select") else false) }
+pub fn has_left_field() -> Bool {
+  not (document.active_element?.matches("input, select") else false)
+}
 
 // An input for a name or a number. Chromium reports a change when the window loses the focus, so
 // this holds that back until Enter is pressed or the field is left.

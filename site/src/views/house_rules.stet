@@ -58,7 +58,11 @@ pub view HouseRules(school: School) {
       "The year begins"
       <ListField
         saved={school.first_month}
-        on.pick={if value is some(first_month) { plan.change(School { ..school, first_month }, "the change of year") }}
+        on.pick={
+          if value is some(first_month) {
+            plan.change(School { ..school, first_month }, "the change of year")
+          }
+        }
       >
         for month in month_choices(plan.this_month - 11, plan.this_month + 25, school.first_month) {
           <option value="{month}">{month_and_year(month)}</option>
