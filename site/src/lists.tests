@@ -1,10 +1,11 @@
 // However a choice in a list is reached, the plan is as if it had been picked directly. Today is in
 // March 2027.
+import json
 import random
 import test_tabs { BrowserTab, css, open_tab, wait }
 import ./app
 import ./reading { press_keys, saved_in }
-import ./rules/fixtures { month, sep }
+import ./rules/fixtures { month, sample_with_larks, sep }
 import ./rules/sample { sample_school }
 import ./rules/school { School }
 
@@ -137,4 +138,18 @@ test "Ctrl+Z takes back a choice that isn't saved yet, and then the edit before 
   expect saved_in(tab) == sample_with("Nico", ["2028-07"])
   press_keys(tab, "ctrl+z tab")
   expect saved_in(tab) == sample_school(sep - 1) and tab.is_disabled("Undo")
+}
+
+test "a waiting choice stays with its room, or is dropped, when another tab adds or removes one" {
+  set_time_limit(120s)
+  tab = open_child("Nico in Wrens")
+  tab.press_in("First room", "down")
+  tab.store(:unsent, "school", json.encode(sample_with_larks(0)))
+  tab.focus("Name")
+  expect saved_in(tab) == sample_with_larks(0)
+
+  tab.press_in("Moves to Robins", "up")
+  tab.store(:unsent, "school", json.encode(sample_school(sep - 1)))
+  tab.press("enter")
+  expect saved_in(tab) == sample_with("Nico", ["2028-06", "2028-08"])
 }

@@ -14,7 +14,7 @@ pub view ChildDates(child: Child) {
   <section>
     <Start child={child}/>
     for at, room in plan.school.rooms {
-      if at > child.steps[0].room { <Move child={child} room={room} at={at}/> }
+      if at > child.steps[0].room { <Move child={child} room={room}/> }
     }
     <p class="hint">
       "The planner never changes a promised date. To change one yourself, untick it first."
@@ -65,13 +65,14 @@ view Start(child: Child) {
   </div>
 }
 
-view Move(child: Child, room: Room, at: Size) {
-  live step = child.steps.first_where(step => step.room == at)
+view Move(child: Child, room: Room) {
+  live at = plan.school.room_position(room.id) else panic("the room has gone")
+  live step = child.steps.first_where(step => step.room == @at)
   live is_promised = @step?.is_promised else false
   live will_happen = @step is some(planned) and child.is_enrolled(planned.month)
   live months = {
-    after = child.steps.last_where(step => step.room < at)?.month else child.steps[0].month
-    before = child.steps.first_where(step => step.room > at)?.month
+    after = child.steps.last_where(step => step.room < @at)?.month else child.steps[0].month
+    before = child.steps.first_where(step => step.room > @at)?.month
       else (month_of(child.born) + room.until_age)
     month_choices(max(after + 1, plan.school.first_month), before, @step?.month)
   }
@@ -82,11 +83,11 @@ view Move(child: Child, room: Room, at: Size) {
       <ListField
         disabled={@is_promised}
         saved={@step?.month}
-        on.pick={save(with_move(child, at, value), "move")}
+        on.pick={save(with_move(child, @at, value), "move")}
       >
         <option value="">"Not planned"</option>
         for month in @months {
-          <option value="{month}">{move_option(child, at, month)}</option>
+          <option value="{month}">{move_option(child, @at, month)}</option>
         }
       </ListField>
     </label>
@@ -96,7 +97,7 @@ view Move(child: Child, room: Room, at: Size) {
         aria-label="Promised: move to {room.name}"
         disabled={not @will_happen and not @is_promised}
         checked={@is_promised}
-        on.change={plan.change_child(with_promise(child, at, checked), "promise")}
+        on.change={plan.change_child(with_promise(child, @at, checked), "promise")}
       />
       "Promised"
     </label>

@@ -78,8 +78,8 @@ pub view ListField(saved: Int?, children: view(), on.pick: Int?, ...select) {
     await sleep(1ms)
   }
 
-  // Chromium reports a change when Escape closes the list too. A click follows a pick at once, and
-  // the key's release follows that. Where the list is the system's own, neither may come.
+  // Chromium reports a change when Escape closes the list too. Only what comes next tells them
+  // apart: a click for a pick, or Escape's release. If the list is the system's own, neither may.
   action finish_unless_canceled() {
     restart if running
     await sleep(escape_time)
@@ -89,6 +89,8 @@ pub view ListField(saved: Int?, children: view(), on.pick: Int?, ...select) {
   fn reach(choice: Int?, is_by_hand: Bool) {
     @reached = choice
     @is_waiting = true
+
+    // A script's choice has no key or click to wait for.
     if not is_by_hand { return finish() }
     if key_press.running { finish_unless_canceled.stop() } else { finish_unless_canceled() }
   }
