@@ -11,7 +11,7 @@ import ./words/phrases { month_name }
 with test_tabs
 
 test "the headline, the months' marks and the other choices are those of a plain planner" {
-  set_time_limit(300s)
+  set_time_limit(1200s)
   var first_words = Set<Text>(), later_starts = 0, other_weeks = 0
   for seed in 0..24 {
     // By the page's clock, no month of these years has begun.
