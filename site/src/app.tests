@@ -1,6 +1,7 @@
+// The timetable as it's drawn: its lines, its figures and its registers.
 import json
 import test_tabs { css, open_tab, wait }
-import ./reading { free, has_line, lines_up, ratio }
+import ./helpers { free, has_line, lines_up, ratio }
 import ./rules/fixtures { sep }
 import ./rules/sample { sample_school }
 

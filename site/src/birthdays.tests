@@ -1,7 +1,7 @@
 // A child's moves follow a corrected birthday. Today is in March 2027.
 import test_tabs { BrowserTab, css, open_tab, wait }
 import ./app
-import ./reading { enter, has_line, headline, open_in_november, open_school, saved_in }
+import ./helpers { enter, has_line, headline, open_in_november, open_school, saved_in }
 import ./rules/fixtures { child_named, month, school_with, sep }
 import ./rules/sample { sample_school }
 import ./rules/school { School }

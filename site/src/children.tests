@@ -1,8 +1,9 @@
+// A child's panel, the list of children, and adding one by hand.
 import test_tabs { css, open_tab, wait }
 import ./app
-import ./reading { free, has_line, look_ahead, open_school, whole_timetable }
-import ./rules/fixtures { child_named, one_place_in_finches, promised_twice, sep }
+import ./helpers { free, has_line, look_ahead, open_school, whole_timetable }
 import ./rules/child { Child }
+import ./rules/fixtures { child_named, one_place_in_finches, promised_twice, sep }
 
 with test_tabs
 

@@ -2,7 +2,7 @@
 // March 2027.
 import test_tabs { BrowserTab, css, open_tab, wait }
 import ./app
-import ./reading { enter, has_line, press_keys, saved_in }
+import ./helpers { enter, has_line, press_keys, saved_in }
 import ./rules/fixtures { date, month, sep }
 import ./rules/sample { sample_school }
 

@@ -1,7 +1,8 @@
+// Saving the plan in the browser, and all that's under File.
 import json
 import test_tabs { BrowserTab, TabStorageArea, css, open_blank_tab, open_tab }
 import ./app
-import ./reading { enter, free, whole_timetable }
+import ./helpers { enter, free, whole_timetable }
 import ./rules/child { Child }
 import ./rules/fixtures { child_named, school_of, sep, dec, mar }
 import ./rules/school { School }

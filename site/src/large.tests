@@ -1,7 +1,8 @@
+// The page's answers and edits in a school of 96 children.
 import json
 import test_tabs { css, open_tab }
 import ./app
-import ./reading { enter, open_school, saved_in }
+import ./helpers { enter, open_school, saved_in }
 import ./rules/child { Child }
 import ./rules/fixtures { sep }
 import ./rules/sample { sample_school }

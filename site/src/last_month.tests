@@ -1,7 +1,7 @@
 // A family that's leaving isn't refused over the months after it.
 import test_tabs { BrowserTab, css, open_tab }
 import ./app
-import ./reading { has_line, headline, look_ahead, marks, open_school, whole_timetable }
+import ./helpers { has_line, headline, look_ahead, marks, open_school, whole_timetable }
 import ./rules/fixtures { one_place_in_finches, room_named, school_with }
 import ./rules/school { School }
 

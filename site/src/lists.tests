@@ -4,7 +4,7 @@ import json
 import random
 import test_tabs { BrowserTab, css, open_tab, wait }
 import ./app
-import ./reading { press_keys, saved_in }
+import ./helpers { press_keys, saved_in }
 import ./rules/fixtures { month, sample_with_larks, sep }
 import ./rules/sample { sample_school }
 import ./rules/school { School }

@@ -1,7 +1,7 @@
 // Rooms whose ages meet, without overlapping, leave a child with no room in their birthday month.
 import test_tabs { BrowserTab, css, open_tab }
 import ./app
-import ./reading { enter, headline, marks, open_school }
+import ./helpers { enter, headline, marks, open_school }
 import ./rules/child { Child }
 import ./rules/fixtures { child_named, room_named, school_with, sep }
 import ./rules/school { Room, School }

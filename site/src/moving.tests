@@ -1,6 +1,7 @@
+// Changing the month of a move on the timetable, by dragging its arrow or by keys.
 import test_tabs { BrowserTab, css, open_blank_tab, open_tab, wait }
 import ./app
-import ./reading { free, has_line, lines_up, open_in_november, ratio, whole_timetable }
+import ./helpers { free, has_line, lines_up, open_in_november, ratio, whole_timetable }
 
 with test_tabs
 

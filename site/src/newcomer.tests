@@ -4,7 +4,7 @@ import json
 import random
 import test_tabs { BrowserTab, css, open_tab }
 import ./app
-import ./reading { enter, headline, saved_in }
+import ./helpers { enter, headline, saved_in }
 import ./rules/edits { with_child }
 import ./rules/fixtures { sep }
 import ./rules/sample { sample_school }

@@ -4,7 +4,7 @@ import json
 import random
 import test_tabs { BrowserTab, css, open_tab }
 import ./app
-import ./reading { enter, saved_in }
+import ./helpers { enter, saved_in }
 import ./rules/child { Child }
 import ./rules/fixtures { sample_with_larks, sep }
 import ./rules/school { School }

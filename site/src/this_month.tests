@@ -4,7 +4,7 @@ import random
 import test_tabs { css, open_tab }
 import time { Date }
 import ./app
-import ./reading { headline, open_school }
+import ./helpers { headline, open_school }
 import ./rules/calendar { Month, Weekday, first_of }
 import ./rules/child { Child }
 import ./rules/fixtures { child_named, room_named, school_with }

@@ -1,6 +1,7 @@
+// Trying a child: the answer, its preview, and accepting it.
 import test_tabs { BrowserTab, css, open_tab, wait }
 import ./app
-import ./reading { enter, free, has_line, lines_up, open_in_november, ratio, whole_timetable }
+import ./helpers { enter, free, has_line, lines_up, open_in_november, ratio, whole_timetable }
 
 with test_tabs
 

@@ -1,11 +1,12 @@
-// "Why not" has to say so when all that blocks a start is a child's age after the year.
-import ../rules/after_year { june, late_question }
+// "Why not" has to say so when all that blocks a start is a child's age past the year, or a
+// month of the look-ahead.
 import ../rules/ages { is_too_old, is_too_young }
 import ../rules/calendar { months_from }
 import ../rules/child { Child }
 import ../rules/fixtures { child_named, date, room_named, school_with, sep }
 import ../rules/look_ahead { july, later_question }
 import ../rules/offers { Applicant, blockage_for, verdict_for }
+import ../rules/past_year { june, late_question }
 import ../rules/problems { later_mend_for }
 import ../rules/school { School }
 import ../rules/year_model { every_vacancy, fewest_moves }

@@ -2,7 +2,7 @@
 import json
 import test_tabs { BrowserTab, css, wait }
 import ./app
-import ./reading { open_school, saved_in }
+import ./helpers { open_school, saved_in }
 import ./rules/edits { with_child, with_move }
 import ./rules/fixtures { month, sep }
 import ./rules/sample { sample_school }

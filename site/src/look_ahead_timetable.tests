@@ -1,7 +1,7 @@
 // The timetable runs on through the months to look ahead.
 import test_tabs { BrowserTab, css, open_tab, wait }
 import ./app
-import ./reading { enter, free, has_line, lines_up, look_ahead, whole_timetable }
+import ./helpers { enter, free, has_line, lines_up, look_ahead, whole_timetable }
 
 with test_tabs
 

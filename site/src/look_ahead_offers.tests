@@ -1,7 +1,7 @@
 // An offer or a mend makes nothing worse in the months to look ahead.
 import test_tabs { BrowserTab, css, open_tab }
 import ./app
-import ./reading { enter, headline, look_ahead, marks, open_school }
+import ./helpers { enter, headline, look_ahead, marks, open_school }
 import ./rules/calendar { Weekday }
 import ./rules/fixtures {
   child_named, month, one_place_in_finches, promised_twice, room_named, school_with, sep, dec,

@@ -1,7 +1,7 @@
 // Trouble in the months to look ahead is listed under "After the year". Today is in March 2027.
 import test_tabs { BrowserTab, css, open_tab, wait }
 import ./app
-import ./reading { free, headline, look_ahead, open_school, whole_timetable }
+import ./helpers { free, headline, look_ahead, open_school, whole_timetable }
 import ./rules/calendar { Month }
 import ./rules/child { Child, Step }
 import ./rules/fixtures { promised_twice, sep }

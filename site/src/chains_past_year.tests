@@ -1,7 +1,7 @@
 // A chain may reach past the year's end, where ages still bind it.
 import test_tabs { css, open_tab }
 import ./app
-import ./reading { headline, marks, open_school }
+import ./helpers { headline, marks, open_school }
 import ./rules/calendar { Weekday }
 import ./rules/fixtures { child_named, month, room_named, school_with, sep, dec }
 import ./rules/school { School }

@@ -1,7 +1,8 @@
+// The ratios, the longest chain, the look-ahead and the year's first month.
 import json
 import test_tabs { css, open_tab }
 import ./app
-import ./reading { enter, free, has_line, look_ahead, ratio }
+import ./helpers { enter, free, has_line, look_ahead, ratio }
 import ./rules/fixtures { school_of }
 
 with test_tabs

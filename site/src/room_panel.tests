@@ -1,7 +1,8 @@
+// A room's ages, places and teachers, and adding or removing a room.
 import json
 import test_tabs { BrowserTab, css, open_tab }
 import ./app
-import ./reading { enter, free, has_line, marks, whole_timetable }
+import ./helpers { enter, free, has_line, marks, whole_timetable }
 import ./rules/school { School }
 
 with test_tabs
