@@ -4,20 +4,19 @@ import test_tabs { BrowserTab, css, wait }
 import ./app
 import ./helpers { open_school, saved_in }
 import ./rules/edits { with_child, with_move }
-import ./rules/fixtures { month, sep }
-import ./rules/sample { sample_school }
+import ./rules/fixtures { find_child, month, the_sample }
 import ./rules/school { School }
 
 with test_tabs
 
 fn moving(school: School, name: Str, room: Size, when: Str) -> School {
-  child = school.children.first_where(child => child.name == name) else panic("no such child")
+  child = find_child(school, name)
   with_child(school, with_move(child, room, month(when)) else panic("that move is promised"))
 }
 
 // After the year, one chain clears the first months, and another then clears more.
 fn two_chains(kit_moves: Str) -> School {
-  var school = School { ..sample_school(sep - 1), look_ahead: 12 }
+  var school = School { ..the_sample(), look_ahead: 12 }
   school.rooms[3].capacity = 10
   moving(moving(school, "Kit", 3, kit_moves), "Felix", 3, "2029-05")
 }
@@ -61,7 +60,7 @@ const accept = "#panel .primary"
 // Whichever is accepted, there's then another chain to suggest.
 fn open_at(subject: Subject) -> (BrowserTab, School) {
   school = match subject {
-    :offer => sample_school(sep - 1)
+    :offer => the_sample()
     :mend => moving(two_chains("2028-10"), "Hugo", 1, "2028-01")
     :later_mend => two_chains("2028-10")
   }

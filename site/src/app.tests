@@ -2,8 +2,7 @@
 import json
 import test_tabs { css, open_tab, wait }
 import ./helpers { free, has_line, lines_up, ratio }
-import ./rules/fixtures { sep }
-import ./rules/sample { sample_school }
+import ./rules/fixtures { the_sample }
 
 with test_tabs
 
@@ -60,7 +59,7 @@ test "pointing at a name traces that child from room to room" {
 }
 
 test "day letters stay off the edges between months, where any move may be traced" {
-  var school = sample_school(sep - 1)
+  var school = the_sample()
   for at in 0..school.children.size {
     school.children[at].name = "{school.children[at].name}{" Li".repeat(at % 9)}"
   }

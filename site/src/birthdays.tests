@@ -2,8 +2,7 @@
 import test_tabs { BrowserTab, css, open_tab, wait }
 import ./app
 import ./helpers { enter, has_line, headline, open_in_november, open_school, saved_in }
-import ./rules/fixtures { child_named, month, school_with, sep }
-import ./rules/sample { sample_school }
+import ./rules/fixtures { child_named, find_child, month, school_with, the_sample }
 import ./rules/school { School }
 import ./words/phrases { month_and_year }
 
@@ -12,7 +11,7 @@ with test_tabs
 // The child's birthday as it's saved, and then their start and each move.
 fn dates_of(tab: BrowserTab, name: Str) -> Text {
   school = saved_in(tab)
-  child = school.children.first_where(child => child.name == name) else panic("no such child")
+  child = find_child(school, name)
   steps = child.steps.map(step => "{school.rooms[step.room].name} {month_and_year(step.month)}")
   "{child.born}: {steps.join(", ")}"
 }
@@ -43,7 +42,7 @@ test "Ada's moves follow her birthday, in one step that outlasts a reload" {
   tab.click("Undo")
   expect dates_of(tab, "Ada")
     == "2024-12-22: Robins September 2027, Finches January 2028, Owls January 2029"
-  expect saved_in(tab) == sample_school(sep - 1) and tab.is_disabled("Undo")
+  expect saved_in(tab) == the_sample() and tab.is_disabled("Undo")
   tab.click("Redo")
   expect dates_of(tab, "Ada") == corrected and tab.is_disabled("Redo")
 
@@ -78,7 +77,7 @@ test "a move that follows a birthday may cause trouble, and moves nobody else" {
   expect problems(tab)
     == ["Finches is overfull on Thursdays. May to August. It has 9 children for 8 places."]
   expect saved_in(tab).children.filter(child => child.name != "Hana")
-    == sample_school(sep - 1).children.filter(child => child.name != "Hana")
+    == the_sample().children.filter(child => child.name != "Hana")
 }
 
 test "moves stop short of the start and of each other, and the rest shift in full" {
@@ -99,7 +98,7 @@ fn under_way(first_month: Str) -> School {
     child_named("Uma", "2025-05-10", [start, (month("2027-06"), 1), (month("2028-06"), 2)]),
   ]
 
-  School { ..school_with(sample_school(sep - 1).rooms, children), first_month: month(first_month) }
+  School { ..school_with(the_sample().rooms, children), first_month: month(first_month) }
 }
 
 test "a move that has happened stays, and none goes earlier than next month" {

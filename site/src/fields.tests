@@ -3,8 +3,7 @@
 import test_tabs { BrowserTab, css, open_tab, wait }
 import ./app
 import ./helpers { enter, has_line, press_keys, saved_in }
-import ./rules/fixtures { date, month, sep }
-import ./rules/sample { sample_school }
+import ./rules/fixtures { date, find_child, month, the_sample, sep }
 
 with test_tabs
 
@@ -19,7 +18,7 @@ fn look_away(tab: BrowserTab, field: Str) {
 }
 
 fn is_untouched(tab: BrowserTab) -> Bool {
-  saved_in(tab) == sample_school(sep - 1) and tab.is_disabled("Undo")
+  saved_in(tab) == the_sample() and tab.is_disabled("Undo")
 }
 
 test "half a birthday waits while she looks at another tab" {
@@ -33,7 +32,7 @@ test "half a birthday waits while she looks at another tab" {
 
   press_keys(tab, "2 0 2 5")
   if each(true, false) { tab.press("enter") } else { tab.click("Name") }
-  ada = saved_in(tab).children.first_where(child => child.name == "Ada") else panic("Ada has gone")
+  ada = find_child(saved_in(tab), "Ada")
   expect ada.born == date("2025-04-22")
   expect ada.steps.map(step => step.month) == [sep, month("2028-05"), month("2029-05")]
   expect tab.texts(css(".toasts")) == ["Shifted 2 moves to follow Ada’s birthday. ×"]

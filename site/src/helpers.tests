@@ -2,8 +2,7 @@
 // year runs from September 2027.
 import json
 import test_tabs { BrowserTab, css, open_tab, wait }
-import ./rules/fixtures { sep }
-import ./rules/sample { sample_school }
+import ./rules/fixtures { the_sample }
 import ./rules/school { School }
 
 pub fn open_school(school: School) -> BrowserTab {
@@ -13,7 +12,7 @@ pub fn open_school(school: School) -> BrowserTab {
 }
 
 pub fn saved_in(tab: BrowserTab) -> School {
-  json.decode<School>(tab.stored(:unsent, "school") else return sample_school(sep - 1))
+  json.decode<School>(tab.stored(:unsent, "school") else return the_sample())
 }
 
 pub fn headline(tab: BrowserTab) -> Text { tab.texts(css(".verdict")).join("") }

@@ -4,15 +4,14 @@ import test_tabs { css, open_tab }
 import ./app
 import ./helpers { enter, open_school, saved_in }
 import ./rules/child { Child }
-import ./rules/fixtures { sep }
-import ./rules/sample { sample_school }
+import ./rules/fixtures { the_sample, sep }
 import ./rules/school { School }
 
 with test_tabs
 
 // Three of every sample child, in rooms whose ages overlap so far that most of them could move.
 fn large_school() -> School {
-  var school = School { ..sample_school(sep - 1), longest_chain: 5 }
+  var school = School { ..the_sample(), longest_chain: 5 }
   few = copy school.children
   school.children = List.filled_by(3 * few.size, id => Child { ..few[id / 3], id })
   for at in 0..school.rooms.size {

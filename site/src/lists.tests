@@ -5,8 +5,7 @@ import random
 import test_tabs { BrowserTab, css, open_tab, wait }
 import ./app
 import ./helpers { press_keys, saved_in }
-import ./rules/fixtures { month, sample_with_larks, sep }
-import ./rules/sample { sample_school }
+import ./rules/fixtures { month, position_of, sample_with_larks, the_sample }
 import ./rules/school { School }
 
 with test_tabs
@@ -19,15 +18,15 @@ fn open_child(name: Str) -> BrowserTab {
 
 // The sample, but for the months of one child's first steps.
 fn sample_with(name: Str, months: [Str]) -> School {
-  var school = sample_school(sep - 1)
-  child = school.children.find_where(child => child.name == name) else panic("no such child")
+  var school = the_sample()
+  child = position_of(school, name)
   for at, when in reverse months { school.children[child].steps[at].month = month(when) }
   school
 }
 
 fn undoes_in_one_step(tab: BrowserTab) -> Bool {
   tab.click("Undo")
-  saved_in(tab) == sample_school(sep - 1) and tab.is_disabled("Undo")
+  saved_in(tab) == the_sample() and tab.is_disabled("Undo")
 }
 
 test "a start that's typed leaves the moves alone" {
@@ -57,7 +56,7 @@ test "ending where the list began changes nothing" {
   tab = open_child("Cleo in Finches")
   tab.focus("First room")
   press_keys(tab, "down up tab")
-  expect saved_in(tab) == sample_school(sep - 1) and tab.is_disabled("Undo")
+  expect saved_in(tab) == the_sample() and tab.is_disabled("Undo")
 }
 
 type Ending = enter | tab | click_away | escape
@@ -90,13 +89,13 @@ test "any walk through any list ends as a direct pick would, or as it began if i
 
     // However long she thinks about it, nothing is saved yet.
     wait(5s)
-    expect saved_in(tab) == sample_school(sep - 1) and tab.is_disabled("Undo")
+    expect saved_in(tab) == the_sample() and tab.is_disabled("Undo")
     if ending == :click_away { tab.click(css("h1")) } else { tab.press(ending.name) }
     if ending == :escape or at == first {
       tab.click(opener)
       tab.focus(list)
       expect tab.texts(css(":focus option:checked")) == [options[first]]
-      expect saved_in(tab) == sample_school(sep - 1) and tab.is_disabled("Undo")
+      expect saved_in(tab) == the_sample() and tab.is_disabled("Undo")
       continue
     }
 
@@ -113,7 +112,7 @@ test "an open list saves what's picked at once, and nothing if it's canceled" {
   if each(true, false) { tab.click("Starts") } else { tab.press_in("Starts", "space") }
   press_keys(tab, "down down down escape")
   wait(5s)
-  expect saved_in(tab) == sample_school(sep - 1) and tab.value("Starts") == "{month("2028-06")}"
+  expect saved_in(tab) == the_sample() and tab.value("Starts") == "{month("2028-06")}"
 
   press_keys(tab, "space down down down up up enter")
   expect saved_in(tab) == sample_with("Nico", ["2028-07", "2028-09"]) and undoes_in_one_step(tab)
@@ -137,7 +136,7 @@ test "Ctrl+Z takes back a choice that isn't saved yet, and then the edit before 
   press_keys(tab, "down enter down ctrl+z")
   expect saved_in(tab) == sample_with("Nico", ["2028-07"])
   press_keys(tab, "ctrl+z tab")
-  expect saved_in(tab) == sample_school(sep - 1) and tab.is_disabled("Undo")
+  expect saved_in(tab) == the_sample() and tab.is_disabled("Undo")
 }
 
 test "a waiting choice stays with its room, or is dropped, when another tab adds or removes one" {
@@ -149,7 +148,7 @@ test "a waiting choice stays with its room, or is dropped, when another tab adds
   expect saved_in(tab) == sample_with_larks(0)
 
   tab.press_in("Moves to Robins", "up")
-  tab.store(:unsent, "school", json.encode(sample_school(sep - 1)))
+  tab.store(:unsent, "school", json.encode(the_sample()))
   tab.press("enter")
   expect saved_in(tab) == sample_with("Nico", ["2028-06", "2028-08"])
 }

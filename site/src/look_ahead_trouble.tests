@@ -4,12 +4,10 @@ import ./app
 import ./helpers { free, headline, look_ahead, open_school, whole_timetable }
 import ./rules/calendar { Month }
 import ./rules/child { Child, Step }
-import ./rules/fixtures { promised_twice, sep }
+import ./rules/fixtures { promised_twice, this_march }
 import ./rules/school { School }
 
 with test_tabs
-
-const march: Month = sep - 6
 
 fn listed(tab: BrowserTab) -> List<Text> { tab.texts(css(".after-year .problems li")) }
 
@@ -119,7 +117,7 @@ fn year_ending_before(end_month: Month) -> School {
 }
 
 test "a problem that runs past the year's end is listed on both sides, with the later part last" {
-  tab = open_school(year_ending_before(march + 2))
+  tab = open_school(year_ending_before(this_march + 2))
   tab.click("3 problems")
   expect headline(tab) == "This one needs you."
   expect tab.texts(css("#panel :is(h3, .problems li)")) == [
@@ -133,7 +131,7 @@ test "a problem that runs past the year's end is listed on both sides, with the 
 }
 
 test "once the year is over, later problems are listed from the month under way" {
-  tab = open_school(year_ending_before(march - 1))
+  tab = open_school(year_ending_before(this_march - 1))
   tab.click("1 problem")
   expect headline(tab) == "" and listed(tab) == [overfull("March 2027 to April 2027")]
   expect tab.is_visible("This year has no months left to plan. Move it on under House rules.")
@@ -141,9 +139,10 @@ test "once the year is over, later problems are listed from the month under way"
 
 test "nothing is suggested once the year has no months left" {
   // Uma's move is in May, and isn't promised.
-  (end_month, is_suggested) = each((march + 2, true), (march + 1, false), (march, false))
+  (end_month, is_suggested) =
+    each((this_march + 2, true), (this_march + 1, false), (this_march, false))
   var school = School { ..year_ending_before(end_month), look_ahead: 4 }
-  school.children[1].steps[1] = Step { month: march + 2, room: 1 }
+  school.children[1].steps[1] = Step { month: this_march + 2, room: 1 }
   tab = open_school(school)
   tab.click("1 problem")
   expect listed(tab).size == 1 and suggested(tab).is_empty() != is_suggested

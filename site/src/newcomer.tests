@@ -6,8 +6,7 @@ import test_tabs { BrowserTab, css, open_tab }
 import ./app
 import ./helpers { enter, headline, saved_in }
 import ./rules/edits { with_child }
-import ./rules/fixtures { sep }
-import ./rules/sample { sample_school }
+import ./rules/fixtures { the_sample }
 
 with test_tabs
 
@@ -59,7 +58,7 @@ test "correcting Juno's birthday and name keeps her chain listed, until it's und
   expect tells_of(tab, "Juno Lee") and saved_in(tab).children.size == 33
 
   for _ in 0..3 { tab.click("Undo") }
-  expect saved_in(tab) == sample_school(sep - 1) and makes_offer(tab, accepted_moves)
+  expect saved_in(tab) == the_sample() and makes_offer(tab, accepted_moves)
 }
 
 test "a child who's accepted with no name can be named, and then the next one tried" {

@@ -3,8 +3,7 @@ import json
 import test_tabs { BrowserTab, css, open_tab }
 import ./app
 import ./rules/child { Child }
-import ./rules/fixtures { child_named, sep, dec }
-import ./rules/sample { sample_school }
+import ./rules/fixtures { child_named, the_sample, dec }
 
 with test_tabs
 
@@ -17,7 +16,7 @@ fn moves_shown(tab: BrowserTab) -> List<Text> {
 
 // Sol has been given a place that takes the same two moves as Juno's.
 fn accept_a_mend() -> BrowserTab {
-  var school = sample_school(sep - 1)
+  var school = the_sample()
   school.children.push(Child { ..child_named("Sol", "2025-08-14", [(dec, 1)]), id: 99 })
   tab = open_tab("/")
   tab.store(:unsent, "school", json.encode(school))

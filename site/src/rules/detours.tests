@@ -1,12 +1,11 @@
 import ./calendar { Weekday }
-import ./fixtures { child_named, date, school_of, sep, dec }
-import ./offers { Applicant, verdict_for, ways_in }
-import ./sample { sample_school }
+import ./fixtures { juno, school_of, the_sample, sep, dec }
+import ./offers { verdict_for, ways_in }
 import ./school { Room }
 
 // The sample, with several classes of each age, all as full as the first.
 fn with_classes(count: Size, wider_by: Int = 0) -> School {
-  sample = sample_school(sep - 1)
+  sample = the_sample()
   rooms = List.filled_by(sample.rooms.size * count, id => {
     room = sample.rooms[id / count]
     Room { ..room, id, from_age: room.from_age - wider_by, until_age: room.until_age + wider_by }
@@ -21,20 +20,18 @@ fn with_classes(count: Size, wider_by: Int = 0) -> School {
   School { ..sample, rooms, children }
 }
 
-fn juno(born: Str) -> Applicant {
-  Applicant { name: "Juno", born: date(born), days: Weekday.all }
-}
-
 test "three full classes of each age still get a definite answer" {
   set_time_limit(120s)
-  expect verdict_for(with_classes(3), juno("2024-09-14"), dec, sep) is :blocked
+  expect verdict_for(with_classes(3), juno(born: "2024-09-14", days: Weekday.all), dec, sep)
+    is :blocked
 }
 
 test "a month is unsure if the usual rooms are blocked, and the other paths weren't all tried" {
   set_time_limit(120s)
   school = with_classes(2, wider_by: 6)
-  expect ways_in(school, juno("2026-04-14"), dec, sep).all(search => search.run() == :impossible)
-  expect verdict_for(school, juno("2026-04-14"), dec, sep) is :undecided
+  expect ways_in(school, juno(born: "2026-04-14", days: Weekday.all), dec, sep)
+    .all(search => search.run() == :impossible)
+  expect verdict_for(school, juno(born: "2026-04-14", days: Weekday.all), dec, sep) is :undecided
 }
 
 test "the one free path among thousands is found" {
@@ -48,6 +45,7 @@ test "the one free path among thousands is found" {
     if at % 5 < 4 { school.rooms[at].teachers = [0; 5] }
   }
 
-  :offer(offer) = verdict_for(school, juno("2025-09-01"), sep, sep) else panic("there's no offer")
+  :offer(offer) = verdict_for(school, juno(born: "2025-09-01", days: Weekday.all), sep, sep)
+    else panic("there's no offer")
   expect offer.newcomer().steps.map(step => step.room) == [4, 9, 14, 19, 24, 29]
 }

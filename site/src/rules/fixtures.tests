@@ -1,10 +1,15 @@
-// A tiny school for the tests of the rules. Its year runs from September 2027 to August 2028.
+// The schools, children and months that tests share. Each year runs from September 2027 to August
+// 2028.
 import time { Date }
 import ./calendar { Month, Weekday, month_of }
 import ./child { Child, Step }
+import ./offers { Applicant }
 import ./rooms { with_empty_room }
 import ./sample { sample_school }
 import ./school { Band, Room, School }
+
+// The month that it is by the page tests' clock.
+pub const this_march: Month = 2027 * 12 + 2
 
 pub const sep: Month = 2027 * 12 + 8
 pub const oct: Month = sep + 1
@@ -17,6 +22,20 @@ pub const mar: Month = sep + 6
 pub fn date(text: Str) -> Date { Date.parse(text) else panic("that isn't a date") }
 
 pub fn month(text: Str) -> Month { month_of(date("{text}-01")) }
+
+// The sample as the page opens with it today. Its year begins in the next September.
+pub fn the_sample() -> School { sample_school(this_march) }
+
+// Unless it's told otherwise, this is the child whom the page opens by asking about.
+pub fn juno(born: Str = "2025-08-14", days: List<Weekday> = [:monday, :thursday]) -> Applicant {
+  Applicant { name: "Juno", born: date(born), days }
+}
+
+pub fn position_of(school: School, name: Str) -> Size {
+  school.children.find_where(child => child.name == name) else panic("no such child")
+}
+
+pub fn find_child(school: School, name: Str) -> Child { school.children[position_of(school, name)] }
 
 // Each step is a month and a room.
 pub fn child_named(
@@ -56,7 +75,7 @@ pub fn school_of(children: [Child], capacity: Int = 1) -> School {
 
 // The sample, with an empty second class after the room at this position.
 pub fn sample_with_larks(after: Size) -> School {
-  sample = sample_school(sep - 1)
+  sample = the_sample()
   var school = with_empty_room(sample, after + 1, sample.rooms[after])
   school.rooms[after + 1].name = "Larks"
   school
@@ -65,7 +84,7 @@ pub fn sample_with_larks(after: Size) -> School {
 // Uma holds the only place in Robins all year, while Larks stands empty.
 pub fn umas_school() -> School {
   School {
-    ..sample_school(sep - 1),
+    ..the_sample(),
     rooms: [
       Room { id: 1, name: "Wrens", from_age: 12, until_age: 27, capacity: 8, teachers: [2; 5] },
       Room { id: 2, name: "Robins", from_age: 21, until_age: 39, capacity: 1, teachers: [2; 5] },
@@ -102,7 +121,7 @@ pub fn promised_twice(look_ahead: Int) -> School {
 // The year, the ratios and the longest chain are the sample's.
 pub fn school_with(rooms: [Room], children: [Child]) -> School {
   School {
-    ..sample_school(sep - 1),
+    ..the_sample(),
     rooms: List.filled_by(rooms.size, id => Room { ..rooms[id], id }),
     children: List.filled_by(children.size, id => Child { ..children[id], id }),
   }

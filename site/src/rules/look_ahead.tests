@@ -4,7 +4,7 @@ import time { Date }
 import ./calendar { Month, Weekday, first_of, months_from }
 import ./chain { Chain }
 import ./child { Child, Step }
-import ./fixtures { child_named, date, room_named, school_with, sep }
+import ./fixtures { child_named, juno, room_named, school_with, sep }
 import ./offers { Applicant, verdict_for }
 import ./problems { holds_until, later_mend_for, mend_for, problems_after_year }
 import ./school { Band, Room, School }
@@ -111,8 +111,8 @@ test "a family isn't moved further just to keep the newcomer to her usual month"
 
   ada = child_named("Ada", "2024-06-10", [(sep, 1), (sep + 17, 2)])
   school = School { ..school_with(rooms, [ada]), look_ahead: 6 }
-  juno = Applicant { name: "Juno", born: date("2025-09-14"), days: [:thursday] }
-  :offer(offer) = verdict_for(school, juno, sep, sep) else panic("there's no offer")
+  applicant = juno(born: "2025-09-14", days: [:thursday])
+  :offer(offer) = verdict_for(school, applicant, sep, sep) else panic("there's no offer")
   expect offer.chain.changes().map(change => change.to) == [sep + 15]
   expect offer.newcomer().steps[1].month == sep + 15
 }

@@ -1,9 +1,4 @@
-import ./fixtures { child_named, date, school_of, sep, oct, nov, dec, jan, feb, mar }
-import ./sample { sample_school }
-
-fn juno() -> Applicant {
-  Applicant { name: "Juno", born: date("2025-08-14"), days: [:monday, :thursday] }
-}
+import ./fixtures { child_named, juno, school_of, the_sample, sep, oct, nov, dec, jan, feb, mar }
 
 fn offer_for(school: School, applicant: Applicant, start: Month) -> Offer? {
   :offer(offer) = verdict_for(school, applicant, start, sep) else return none
@@ -11,7 +6,7 @@ fn offer_for(school: School, applicant: Applicant, start: Month) -> Offer? {
 }
 
 test "in the sample, Juno can start in December with two moves, or in January with none" {
-  school = sample_school(sep - 1)
+  school = the_sample()
   moves = [sep, oct, nov, dec, jan].map(
     start => offer_for(school, juno(), start).map(offer => offer.chain.changes().size)
   )
@@ -40,15 +35,15 @@ test "a child whom two rooms suit starts in the one that moves nobody" {
   school = school_of([child_named("Ada", "2025-01-10", [(sep, 0), (mar, 1)])], capacity: 2)
   var narrow = copy school
   narrow.rooms[0].capacity = 1
-  older = Applicant { ..juno(), born: date("2025-01-10") }
+  older = juno(born: "2025-01-10")
   expect offer_for(school, older, oct)?.newcomer().room_in(oct) == 0
   expect offer_for(narrow, older, oct)?.newcomer().room_in(oct) == 1
 }
 
 test "no start is offered to a child who's too young, in a month that has begun, or after the year" {
   empty = school_of([])
-  expect offer_for(empty, Applicant { ..juno(), born: date("2026-05-10") }, nov) is none
-  expect offer_for(empty, Applicant { ..juno(), born: date("2026-05-10") }, dec) is not none
+  expect offer_for(empty, juno(born: "2026-05-10"), nov) is none
+  expect offer_for(empty, juno(born: "2026-05-10"), dec) is not none
   expect verdict_for(empty, juno(), oct, nov) is :blocked
   expect verdict_for(empty, juno(), sep + 12, sep) is :blocked
 }
@@ -57,7 +52,7 @@ test "a child who's outgrown the next room can be held back in a mixed one only 
   var school = school_of([child_named("Ada", "2024-05-10", [(sep, 0), (oct, 1), (dec, 2)])])
   school.rooms[0].until_age = 54
   school.rooms[1].until_age = 43
-  older = Applicant { ..juno(), born: date("2023-01-14") }
+  older = juno(born: "2023-01-14")
   expect verdict_for(school, older, oct, sep) is :blocked
 
   // She turns 54 months in the November after the year.

@@ -1,16 +1,11 @@
 import ./child { Child, Step }
-import ./fixtures { date, sample_with_larks, umas_school, sep, oct, nov, dec, mar }
+import ./fixtures { juno, sample_with_larks, the_sample, umas_school, sep, oct, nov, dec, mar }
 import ./offers { Offer }
 import ./rooms { without_room }
-import ./sample { sample_school }
-
-fn juno(born: Str) -> Applicant {
-  Applicant { name: "Juno", born: date(born), days: [:monday, :thursday] }
-}
 
 // A mark for each month from September: the number of moves, x for blocked, or ? for unsure.
 fn marks(school: School, born: Str) -> Text {
-  outlook_for(school, juno(born), sep)
+  outlook_for(school, juno(born: born), sep)
     .map(prospect => match prospect.chance {
       :works(moves) => "{moves}"
       :blocked => "x"
@@ -20,7 +15,7 @@ fn marks(school: School, born: Str) -> Text {
 }
 
 fn offer_from(start: Month, school: School, born: Str) -> Offer {
-  :offer(offer) = verdict_for(school, juno(born), start, sep) else panic("there's no offer")
+  :offer(offer) = verdict_for(school, juno(born: born), start, sep) else panic("there's no offer")
   offer
 }
 
@@ -78,14 +73,14 @@ test "a newcomer passes over a full room, if she can stay until she's old enough
 }
 
 test "the sample as it opens has no way round its full rooms" {
-  expect marks(sample_school(sep - 1), "2025-08-14") == "xxx200000000"
+  expect marks(the_sample(), "2025-08-14") == "xxx200000000"
 }
 
 test "the other days that are suggested allow for a second class" {
   var school = umas_school()
   school.rooms[2].teachers = [2, 2, 0, 0, 2]
   expect marks(school, "2026-02-14") == "xxxxxxxxxxxx"
-  expect other_days(school, juno("2026-02-14"), oct, sep)
+  expect other_days(school, juno(born: "2026-02-14"), oct, sep)
     == [[:monday, :tuesday], [:monday, :friday]]
 }
 

@@ -3,9 +3,9 @@
 import ../rules/ages { is_too_old, is_too_young }
 import ../rules/calendar { months_from }
 import ../rules/child { Child }
-import ../rules/fixtures { child_named, date, room_named, school_with, sep }
+import ../rules/fixtures { child_named, juno, room_named, school_with, sep }
 import ../rules/look_ahead { july, later_question }
-import ../rules/offers { Applicant, blockage_for, verdict_for }
+import ../rules/offers { blockage_for, verdict_for }
 import ../rules/past_year { june, late_question }
 import ../rules/problems { later_mend_for }
 import ../rules/school { School }
@@ -89,9 +89,9 @@ fn why_not_with(
     longest_chain,
   }
 
-  juno = Applicant { name: "Juno", born: date("2024-09-20"), days: [:monday, :thursday] }
-  if verdict_for(school, juno, sep + 1, sep) is :offer(_) { return [] }
-  blockage = blockage_for(school, juno, sep + 1, sep) else panic("no room suits")
+  applicant = juno(born: "2024-09-20")
+  if verdict_for(school, applicant, sep + 1, sep) is :offer(_) { return [] }
+  blockage = blockage_for(school, applicant, sep + 1, sep) else panic("no room suits")
   blockage_lines(blockage)[1..].map(line => "{line.lead} {line.detail}")
 }
 

@@ -1,18 +1,13 @@
 import ../rules/calendar { Month, months_from }
 import ../rules/child { Child, Days }
 import ../rules/fixtures {
-  child_named, date, room_named, sample_with_larks, school_of, school_with, umas_school, sep, oct,
-  dec, jan, mar,
+  child_named, date, juno, room_named, sample_with_larks, school_of, school_with, the_sample,
+  umas_school, sep, oct, dec, jan, mar,
 }
 import ../rules/offers { Applicant, blockage_for, verdict_for }
 import ../rules/problems { mend_for }
-import ../rules/sample { sample_school }
 import ../rules/school { ChainLength }
 import ../rules/whole_year { Question, random_question }
-
-fn juno(born: Str = "2025-08-14") -> Applicant {
-  Applicant { name: "Juno", born: date(born), days: [:monday, :thursday] }
-}
 
 fn told(lines: [Line]) -> List<Text> { lines.map(line => "{line.lead} {line.detail}") }
 
@@ -22,7 +17,7 @@ fn why_not(school: School, applicant: Applicant, start: Month) -> List<Text> {
 }
 
 test "a blocked start is traced from the newcomer to the promise that stops it" {
-  expect why_not(sample_school(sep - 1), juno(), oct) == [
+  expect why_not(the_sample(), juno(), oct) == [
     "Juno needs Ada’s place. Robins would have 9 children on Thursdays in October, and has 8 places.",
     "Ada can’t move until Finches has a Thursday free. That would be Ben’s place. Finches would have 9 children on Thursdays in October, and has 8 places.",
     "Ben’s move to Owls is promised for January. Promised dates never move automatically.",
@@ -30,7 +25,7 @@ test "a blocked start is traced from the newcomer to the promise that stops it" 
 }
 
 test "each move of a chain says whom it makes room for" {
-  :offer(offer) = verdict_for(sample_school(sep - 1), juno(), dec, sep) else panic("no offer")
+  :offer(offer) = verdict_for(the_sample(), juno(), dec, sep) else panic("no offer")
   expect told(chain_lines(offer.chain, offer.reasons)) == [
     "Ada moves to Finches in December, not January. That makes room for Juno in Robins on Thursdays.",
     "Cleo moves to Owls in December, not February. That makes room for Ada in Finches on Thursdays.",
@@ -71,7 +66,7 @@ test "a newcomer who'd outgrow the oldest room is told so" {
 }
 
 test "a chain that's over the house rules' limit says so" {
-  school = School { ..sample_school(sep - 1), longest_chain: 1 }
+  school = School { ..the_sample(), longest_chain: 1 }
   expect why_not(school, juno(), dec).last()
     == "The whole chain is too long. The house rules allow 1 move."
 }
@@ -102,7 +97,7 @@ test "every caller gets a story, as the sample fills up" (
   callers: [Caller; 6],
   longest_chain: ChainLength,
 ) {
-  sample = each(sample_school(sep - 1), sample_with_larks(1), sample_with_larks(2))
+  sample = each(the_sample(), sample_with_larks(1), sample_with_larks(2))
   var school = School { ..sample, longest_chain }
   for at, caller in callers {
     born =
