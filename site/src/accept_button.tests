@@ -1,8 +1,7 @@
 // Accept takes only the chain that was shown. Today is in March 2027.
-import json
 import test_tabs { BrowserTab, css, wait }
 import ./app
-import ./helpers { open_school, saved_in }
+import ./helpers { open_school, save_elsewhere, saved_in }
 import ./rules/edits { with_child, with_move }
 import ./rules/fixtures { find_child, month, the_sample }
 import ./rules/school { School }
@@ -96,7 +95,7 @@ test "no gesture on any Accept takes a chain that wasn't shown as it began" {
     }
     :hold_through_a_change => {
       tab.pointer_down()
-      tab.store(:unsent, "school", json.encode(accepted))
+      save_elsewhere(tab, accepted)
       tab.pointer_up()
       expect saved_in(tab) == accepted
       return

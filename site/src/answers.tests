@@ -1,7 +1,7 @@
 // Reads the page's answers back on generated schools, and compares them with the plain planner's.
-import json
-import test_tabs { BrowserTab, css, open_tab }
+import test_tabs { BrowserTab, css }
 import ./app
+import ./helpers { open_school }
 import ./rules/calendar { Weekday }
 import ./rules/offers { Applicant }
 import ./rules/whole_year { Question, random_question }
@@ -17,8 +17,7 @@ test "the headline, the months' marks and the other choices are those of a plain
     // By the page's clock, no month of these years has begun.
     Question { school, applicant, open } = take random_question(seed)
     if open != school.first_month { continue }
-    tab = open_tab("/", browser: "{seed}")
-    tab.store(:unsent, "school", json.encode(school))
+    tab = open_school(school, browser: "{seed}")
     ask_about(tab, applicant)
 
     vacancies = every_vacancy(school, applicant.born, open)

@@ -1,7 +1,6 @@
 // The timetable as it's drawn: its lines, its figures and its registers.
-import json
 import test_tabs { css, open_tab, wait }
-import ./helpers { free, has_line, lines_up, ratio }
+import ./helpers { free, has_line, lines_up, open_school, ratio }
 import ./rules/fixtures { the_sample }
 
 with test_tabs
@@ -64,8 +63,7 @@ test "day letters stay off the edges between months, where any move may be trace
     school.children[at].name = "{school.children[at].name}{" Li".repeat(at % 9)}"
   }
 
-  tab = open_tab("/")
-  tab.store(:unsent, "school", json.encode(school))
+  tab = open_school(school)
   for width in [390, 1280, 1440, 1920] {
     tab.resize(width, 900)
     wait(1s)

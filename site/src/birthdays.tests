@@ -1,7 +1,9 @@
 // A child's moves follow a corrected birthday. Today is in March 2027.
 import test_tabs { BrowserTab, css, open_tab, wait }
 import ./app
-import ./helpers { enter, has_line, headline, open_in_november, open_school, saved_in }
+import ./helpers {
+  enter, has_line, headline, is_untouched, notices, open_in_november, open_school, saved_in,
+}
 import ./rules/fixtures { child_named, find_child, month, school_with, the_sample }
 import ./rules/school { School }
 import ./words/phrases { month_and_year }
@@ -15,8 +17,6 @@ fn dates_of(tab: BrowserTab, name: Str) -> Text {
   steps = child.steps.map(step => "{school.rooms[step.room].name} {month_and_year(step.month)}")
   "{child.born}: {steps.join(", ")}"
 }
-
-fn notices(tab: BrowserTab) -> Text { tab.texts(css(".toasts")).join("") }
 
 fn problems(tab: BrowserTab) -> List<Text> {
   tab.click("Back")
@@ -42,7 +42,7 @@ test "Ada's moves follow her birthday, in one step that outlasts a reload" {
   tab.click("Undo")
   expect dates_of(tab, "Ada")
     == "2024-12-22: Robins September 2027, Finches January 2028, Owls January 2029"
-  expect saved_in(tab) == the_sample() and tab.is_disabled("Undo")
+  expect is_untouched(tab)
   tab.click("Redo")
   expect dates_of(tab, "Ada") == corrected and tab.is_disabled("Redo")
 

@@ -1,7 +1,7 @@
 // A chain may reach past the year's end, where ages still bind it.
 import test_tabs { css, open_tab }
 import ./app
-import ./helpers { headline, marks, open_school }
+import ./helpers { headline, marks, open_and_ask, open_school }
 import ./rules/calendar { Weekday }
 import ./rules/fixtures { child_named, month, room_named, school_with, sep, dec }
 import ./rules/school { School }
@@ -52,8 +52,7 @@ fn one_place_in_threes(threes_until: Int) -> School {
 }
 
 test "no offer sends a child into a room that she has outgrown after the year" {
-  tab = open_school(one_place_in_threes(48))
-  tab.type("Born", "2024-09-20")
+  tab = open_and_ask(one_place_in_threes(48), "2024-09-20")
   expect marks(tab) == "blocked{", blocked".repeat(11)}"
   expect headline(tab) == "Nothing from October on."
   expect tab.texts(css(".why-not li")) == [
@@ -67,8 +66,7 @@ test "no offer sends a child into a room that she has outgrown after the year" {
 }
 
 test "an offer may hold moves back past the year, if their rooms suit then" {
-  tab = open_school(one_place_in_threes(49))
-  tab.type("Born", "2024-09-20")
+  tab = open_and_ask(one_place_in_threes(49), "2024-09-20")
   expect marks(tab) == "blocked{", 2 moves".repeat(11)}"
   expect tab.texts(css(".offer .chain b")) == [
     "Juno starts in Threes in October.",

@@ -1,7 +1,7 @@
 // A child's panel, the list of children, and adding one by hand.
 import test_tabs { css, open_tab, wait }
 import ./app
-import ./helpers { free, has_line, look_ahead, open_school, whole_timetable }
+import ./helpers { free, has_line, look_ahead, open_and_ask, open_school, whole_timetable }
 import ./rules/child { Child }
 import ./rules/fixtures { child_named, one_place_in_finches, promised_twice, sep }
 
@@ -152,8 +152,7 @@ test "a move isn't said to work in a month that isn't checked, or once the child
 }
 
 test "a look-ahead month is labeled, by whether the move would make anything worse" {
-  tab = open_school(one_place_in_finches(6))
-  tab.type("Born", "2024-01-14")
+  tab = open_and_ask(one_place_in_finches(6), "2024-01-14")
   tab.type("Last month", "October 2028")
   tab.click("Accept start and 1 move")
   tab.click("Ada in Robins, September to October 2028")

@@ -2,8 +2,8 @@
 // March 2027.
 import test_tabs { BrowserTab, css, open_tab, wait }
 import ./app
-import ./helpers { enter, has_line, press_keys, saved_in }
-import ./rules/fixtures { date, find_child, month, the_sample, sep }
+import ./helpers { enter, has_line, is_untouched, notices, press_keys, saved_in }
+import ./rules/fixtures { date, find_child, month, sep }
 
 with test_tabs
 
@@ -15,10 +15,6 @@ fn look_away(tab: BrowserTab, field: Str) {
   tab.hide()
   wait(5s)
   tab.show()
-}
-
-fn is_untouched(tab: BrowserTab) -> Bool {
-  saved_in(tab) == the_sample() and tab.is_disabled("Undo")
 }
 
 test "half a birthday waits while she looks at another tab" {
@@ -35,7 +31,7 @@ test "half a birthday waits while she looks at another tab" {
   ada = find_child(saved_in(tab), "Ada")
   expect ada.born == date("2025-04-22")
   expect ada.steps.map(step => step.month) == [sep, month("2028-05"), month("2029-05")]
-  expect tab.texts(css(".toasts")) == ["Shifted 2 moves to follow Ada’s birthday. ×"]
+  expect notices(tab) == "Shifted 2 moves to follow Ada’s birthday. ×"
   tab.click("Undo")
   expect is_untouched(tab)
 }

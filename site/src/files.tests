@@ -2,7 +2,7 @@
 import json
 import test_tabs { BrowserTab, TabStorageArea, css, open_blank_tab, open_tab }
 import ./app
-import ./helpers { enter, free, whole_timetable }
+import ./helpers { accept_juno, enter, free, whole_timetable }
 import ./rules/child { Child }
 import ./rules/fixtures { child_named, school_of, sep, dec, mar }
 import ./rules/school { School }
@@ -127,8 +127,7 @@ test "whichever of a copy's numbers is at a limit, it's turned down or the page 
 
 // A test can't kill its browser, but :unsent is the area that Stet puts back after a crash.
 test "an accepted place is saved where a crash can't take it" {
-  tab = open_tab("/")
-  tab.click("Accept start and 2 moves")
+  tab = accept_juno()
   expect tab.stored(:unsent, "school") == saved_copy(tab)
 }
 

@@ -1,8 +1,7 @@
 // The page's answers and edits in a school of 96 children.
-import json
 import test_tabs { css, open_tab }
 import ./app
-import ./helpers { enter, open_school, saved_in }
+import ./helpers { enter, marks, open_school, save_elsewhere, saved_in }
 import ./rules/child { Child }
 import ./rules/fixtures { the_sample, sep }
 import ./rules/school { School }
@@ -26,14 +25,12 @@ fn large_school() -> School {
 
 test "a school of 96 children gets a definite answer for every month" {
   set_time_limit(120s)
-  tab = open_tab("/")
-  tab.store(:unsent, "school", json.encode(large_school()))
+  tab = open_school(large_school())
   tab.type("Name", "Jo")
 
   // Everyone starts in September, so nobody can move until October. Then it takes a move out of
   // Robins and another out of Finches, until the Adas' own move in January.
-  expect tab.texts(css(".starts small")).join(", ")
-    == "blocked{", 2 moves".repeat(3)}{", open".repeat(8)}"
+  expect marks(tab) == "blocked{", 2 moves".repeat(3)}{", open".repeat(8)}"
 }
 
 test "a month that the search gives up on isn't called blocked" {
@@ -41,7 +38,7 @@ test "a month that the search gives up on isn't called blocked" {
   tab = open_tab("/")
   tab.type("Born", "2026-09-01")
   tab.click("Tuesday")
-  tab.store(:unsent, "school", json.encode(large_school()))
+  save_elsewhere(tab, large_school())
   expect tab.texts(css(".starts small"))[1] == "unsure" and tab.is_visible("March works.")
   expect tab.has_text(css(".why-not"), "too many chains to try them all")
 }
@@ -50,12 +47,11 @@ test "a school of 96 children can look a whole year ahead" {
   set_time_limit(240s)
   tab = open_tab("/")
   tab.type("Last month", "August 2028")
-  tab.store(:unsent, "school", json.encode(School { ..large_school(), look_ahead: 12 }))
+  save_elsewhere(tab, School { ..large_school(), look_ahead: 12 })
   expect tab.count(css(".figures .month")) == 4 * 24
 
   // She has gone by then, so the later months make no difference.
-  expect tab.texts(css(".starts small")).join(", ")
-    == "blocked{", 2 moves".repeat(3)}{", open".repeat(8)}"
+  expect marks(tab) == "blocked{", 2 moves".repeat(3)}{", open".repeat(8)}"
 }
 
 test "a birthday can be corrected from one end of its range to the other" {

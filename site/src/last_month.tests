@@ -1,13 +1,13 @@
 // A family that's leaving isn't refused over the months after it.
 import test_tabs { BrowserTab, css, open_tab }
 import ./app
-import ./helpers { has_line, headline, look_ahead, marks, open_school, whole_timetable }
+import ./helpers {
+  has_line, headline, look_ahead, marks, notes, open_and_ask, open_school, whole_timetable,
+}
 import ./rules/fixtures { one_place_in_finches, room_named, school_with }
 import ./rules/school { School }
 
 with test_tabs
-
-fn notes(tab: BrowserTab) -> List<Text> { tab.texts(css(".note")) }
 
 test "the sample has a place for Juno if she leaves in time" {
   tab = open_tab("/")
@@ -39,9 +39,7 @@ test "a move only waits until the newcomer has left, and her last month is saved
 }
 
 fn ask_of_owls(born: Str) -> BrowserTab {
-  tab = open_school(School { ..school_with([room_named("Owls", 45, 72)], []), look_ahead: 6 })
-  tab.type("Born", born)
-  tab
+  open_and_ask(School { ..school_with([room_named("Owls", 45, 72)], []), look_ahead: 6 }, born)
 }
 
 test "a child who outgrows the school in the look-ahead leaves the month before" {
@@ -98,8 +96,7 @@ test "a last month is never before the month asked for, even once the year has m
 }
 
 test "a move after she has left isn't listed, and the next child has no last month" {
-  tab = open_school(one_place_in_finches(0))
-  tab.type("Born", "2025-01-14")
+  tab = open_and_ask(one_place_in_finches(0), "2025-01-14")
   expect tab.has_text(css(".offer"), "Moves to Finches in February.")
   tab.type("Last month", "January 2028")
   expect not tab.has_text(css(".offer"), "Moves to")

@@ -1,10 +1,9 @@
 // However a choice in a list is reached, the plan is as if it had been picked directly. Today is in
 // March 2027.
-import json
 import random
 import test_tabs { BrowserTab, css, open_tab, wait }
 import ./app
-import ./helpers { press_keys, saved_in }
+import ./helpers { is_untouched, notices, press_keys, save_elsewhere, saved_in }
 import ./rules/fixtures { month, position_of, sample_with_larks, the_sample }
 import ./rules/school { School }
 
@@ -26,7 +25,7 @@ fn sample_with(name: Str, months: [Str]) -> School {
 
 fn undoes_in_one_step(tab: BrowserTab) -> Bool {
   tab.click("Undo")
-  saved_in(tab) == the_sample() and tab.is_disabled("Undo")
+  is_untouched(tab)
 }
 
 test "a start that's typed leaves the moves alone" {
@@ -56,7 +55,7 @@ test "ending where the list began changes nothing" {
   tab = open_child("Cleo in Finches")
   tab.focus("First room")
   press_keys(tab, "down up tab")
-  expect saved_in(tab) == the_sample() and tab.is_disabled("Undo")
+  expect is_untouched(tab)
 }
 
 type Ending = enter | tab | click_away | escape
@@ -89,13 +88,13 @@ test "any walk through any list ends as a direct pick would, or as it began if i
 
     // However long she thinks about it, nothing is saved yet.
     wait(5s)
-    expect saved_in(tab) == the_sample() and tab.is_disabled("Undo")
+    expect is_untouched(tab)
     if ending == :click_away { tab.click(css("h1")) } else { tab.press(ending.name) }
     if ending == :escape or at == first {
       tab.click(opener)
       tab.focus(list)
       expect tab.texts(css(":focus option:checked")) == [options[first]]
-      expect saved_in(tab) == the_sample() and tab.is_disabled("Undo")
+      expect is_untouched(tab)
       continue
     }
 
@@ -122,8 +121,7 @@ test "a choice that would disturb a promise may be passed, and is refused if it'
   tab = open_child("Iris in Wrens")
   tab.focus("Starts")
   press_keys(tab, "end home down enter")
-  expect saved_in(tab) == sample_with("Iris", ["2027-10"])
-    and tab.texts(css(".toasts")).join("") == ""
+  expect saved_in(tab) == sample_with("Iris", ["2027-10"]) and notices(tab) == ""
 
   press_keys(tab, "end tab")
   expect tab.is_visible("That would disturb a promised move.")
@@ -136,19 +134,19 @@ test "Ctrl+Z takes back a choice that isn't saved yet, and then the edit before 
   press_keys(tab, "down enter down ctrl+z")
   expect saved_in(tab) == sample_with("Nico", ["2028-07"])
   press_keys(tab, "ctrl+z tab")
-  expect saved_in(tab) == the_sample() and tab.is_disabled("Undo")
+  expect is_untouched(tab)
 }
 
 test "a waiting choice stays with its room, or is dropped, when another tab adds or removes one" {
   set_time_limit(120s)
   tab = open_child("Nico in Wrens")
   tab.press_in("First room", "down")
-  tab.store(:unsent, "school", json.encode(sample_with_larks(0)))
+  save_elsewhere(tab, sample_with_larks(0))
   tab.focus("Name")
   expect saved_in(tab) == sample_with_larks(0)
 
   tab.press_in("Moves to Robins", "up")
-  tab.store(:unsent, "school", json.encode(the_sample()))
+  save_elsewhere(tab, the_sample())
   tab.press("enter")
   expect saved_in(tab) == sample_with("Nico", ["2028-06", "2028-08"])
 }

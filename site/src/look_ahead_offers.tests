@@ -1,7 +1,9 @@
 // An offer or a mend makes nothing worse in the months to look ahead.
 import test_tabs { BrowserTab, css, open_tab }
 import ./app
-import ./helpers { enter, headline, look_ahead, marks, open_school }
+import ./helpers {
+  enter, headline, look_ahead, marks, moves_shown, notes, open_and_ask, open_school,
+}
 import ./rules/calendar { Weekday }
 import ./rules/fixtures {
   child_named, month, one_place_in_finches, promised_twice, room_named, school_with, sep, dec,
@@ -10,23 +12,13 @@ import ./rules/school { Room, School }
 
 with test_tabs
 
-fn ask(school: School, born: Str) -> BrowserTab {
-  tab = open_school(school)
-  tab.type("Born", born)
-  tab
-}
-
 fn every_month(mark: Str) -> Text { List.filled(12, "{mark}").join(", ") }
-
-fn moves(tab: BrowserTab) -> List<Text> { tab.texts(css(".offer .chain b"))[1..] }
-
-fn notes(tab: BrowserTab) -> List<Text> { tab.texts(css(".note")) }
 
 fn why_not(tab: BrowserTab) -> List<Text> { tab.texts(css(".why-not li")) }
 
 test "with no look-ahead, an offer says that later months aren't checked" {
   tab = open_tab("/")
-  expect headline(tab) == "Not until December." and moves(tab).size == 2
+  expect headline(tab) == "Not until December." and moves_shown(tab).size == 2
   expect notes(tab) == ["Later months aren’t checked. Look ahead under House rules."]
 }
 
@@ -38,16 +30,16 @@ test "the sample has no place for Juno that lasts six months past the year" {
 }
 
 test "a move is held back until the look-ahead is over, for as long as the child can wait" {
-  tab = ask(one_place_in_finches(0), "2024-01-14")
+  tab = open_and_ask(one_place_in_finches(0), "2024-01-14")
   expect marks(tab) == every_month("open")
 
   look_ahead(tab, 2)
   expect marks(tab) == every_month("1 move")
-  expect moves(tab) == ["Ada moves to Finches in November 2028, not September 2028."]
+  expect moves_shown(tab) == ["Ada moves to Finches in November 2028, not September 2028."]
   expect tab.has_text(css(".offer"), "so places and ratios aren’t checked then.")
 
   look_ahead(tab, 4)
-  expect moves(tab) == ["Ada moves to Finches in January 2029, not September 2028."]
+  expect moves_shown(tab) == ["Ada moves to Finches in January 2029, not September 2028."]
   look_ahead(tab, 5)
   expect marks(tab) == every_month("blocked")
   expect why_not(tab) == [
@@ -57,13 +49,13 @@ test "a move is held back until the look-ahead is over, for as long as the child
 }
 
 test "a promise for a look-ahead month blocks a start" {
-  tab = ask(one_place_in_finches(1, is_promised: true), "2024-01-14")
+  tab = open_and_ask(one_place_in_finches(1, is_promised: true), "2024-01-14")
   expect marks(tab) == every_month("blocked")
   expect why_not(tab)[1].starts_with("Ada’s move to Finches is promised for September 2028.")
 }
 
 test "trouble that's already there only blocks a child who'd be in it" {
-  tab = ask(promised_twice(3), "2024-01-14")
+  tab = open_and_ask(promised_twice(3), "2024-01-14")
   expect marks(tab) == every_month("blocked")
   expect tab.texts(css(".offer .link")) == ["Tue+Thu", "Wed+Thu", "Thu+Fri"]
   tab.click("Monday")
@@ -79,11 +71,12 @@ fn one_teacher_in_finches(children: Size, look_ahead: Int) -> School {
 
 test "the ratio that a newcomer would bring to a later room counts" {
   (children, months, mark) = each((5, 1, "open"), (5, 2, "blocked"), (4, 2, "open"))
-  expect marks(ask(one_teacher_in_finches(children, months), "2025-11-14")) == every_month(mark)
+  expect marks(open_and_ask(one_teacher_in_finches(children, months), "2025-11-14"))
+    == every_month(mark)
 }
 
 test "a newcomer's later moves are listed, with how far she fits" {
-  tab = ask(one_teacher_in_finches(4, 2), "2025-11-14")
+  tab = open_and_ask(one_teacher_in_finches(4, 2), "2025-11-14")
   expect tab.texts(css(".offer li")) == [
     "Juno starts in Robins in October. Every day holds through August. Moves to Finches in October 2028. Nobody else’s dates change.",
   ]
@@ -95,7 +88,7 @@ test "a newcomer's later moves are listed, with how far she fits" {
 }
 
 test "ages that only meet in a look-ahead month get the same advice, and it works" {
-  tab = ask(
+  tab = open_and_ask(
     school_with([room_named("Twos", 24, 36), room_named("Threes", 36, 72)], []),
     "2025-09-14",
   )

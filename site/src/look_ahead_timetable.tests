@@ -1,20 +1,14 @@
 // The timetable runs on through the months to look ahead.
 import test_tabs { BrowserTab, css, open_tab, wait }
 import ./app
-import ./helpers { enter, free, has_line, lines_up, look_ahead, whole_timetable }
+import ./helpers {
+  accept_juno_then_look_ahead, enter, free, has_line, lines_up, look_ahead, whole_timetable,
+}
 
 with test_tabs
 
-// Juno has her place from December, and nobody looked past August.
-fn with_juno() -> BrowserTab {
-  tab = open_tab("/")
-  tab.click("Accept start and 2 moves")
-  look_ahead(tab, 6)
-  tab
-}
-
 test "the timetable runs on, with names, figures, red and registers" {
-  tab = with_juno()
+  tab = accept_juno_then_look_ahead()
   expect tab.texts(css(".months p"))[11..]
     == ["Aug", "Sep 2028", "Oct", "Nov", "Dec", "Jan 2029", "Feb"]
   expect free(tab, "Finches in September 2028") == "1 1 2 −1 3"
@@ -41,7 +35,7 @@ test "the twelve months keep their width, and the rest scroll sideways" {
 }
 
 test "a name that began long before is still in sight beside the later months" {
-  tab = with_juno()
+  tab = accept_juno_then_look_ahead()
   tab.resize(1440, 900)
   tab.scroll_by(css(".paper"), 2000.0, 0.0)
   wait(1s)
@@ -144,7 +138,7 @@ test "an offer's preview scrolls back to the newcomer's start" {
 }
 
 test "a move in a later month is traced and dragged like any other" {
-  tab = with_juno()
+  tab = accept_juno_then_look_ahead()
   tab.hover("Wes in Finches, September 2028 to February 2029")
   expect lines_up(tab, css(".leaving"), "Robins in September 2028")
 
@@ -156,7 +150,7 @@ test "a move in a later month is traced and dragged like any other" {
 }
 
 test "a move may be nudged into any trouble, as far as the timetable goes" {
-  tab = with_juno()
+  tab = accept_juno_then_look_ahead()
   for _ in 0..8 { tab.press_in("Wes’s move to Finches", "right") }
   expect has_line(tab, "Wes in Robins, September to February 2029")
 
@@ -175,7 +169,7 @@ test "with no months to look ahead again, the timetable is as it was" {
 
 test "nothing that's clicked or typed makes the page panic while it looks ahead" {
   set_time_limit(240s)
-  tab = with_juno()
+  tab = accept_juno_then_look_ahead()
   tab.click("1 problem")
   tab.run_random_steps(60)
 }

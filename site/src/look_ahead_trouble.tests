@@ -1,7 +1,10 @@
 // Trouble in the months to look ahead is listed under "After the year". Today is in March 2027.
-import test_tabs { BrowserTab, css, open_tab, wait }
+import test_tabs { BrowserTab, css, wait }
 import ./app
-import ./helpers { free, headline, look_ahead, open_school, whole_timetable }
+import ./helpers {
+  accept_juno, accept_juno_then_look_ahead, free, headline, look_ahead, open_school,
+  whole_timetable,
+}
 import ./rules/calendar { Month }
 import ./rules/child { Child, Step }
 import ./rules/fixtures { promised_twice, this_march }
@@ -16,8 +19,7 @@ fn overfull(months: Str) -> Text {
 }
 
 test "the trouble that Juno's place brings is listed and counted, and the year still holds" {
-  tab = open_tab("/")
-  tab.click("Accept start and 2 moves")
+  tab = accept_juno()
   tab.click("Trouble")
   expect not tab.is_visible("After the year") and tab.count(css(".count")) == 0
 
@@ -33,16 +35,14 @@ const no_chain = "No chain was found for these."
 
 fn suggested(tab: BrowserTab) -> List<Text> { tab.texts(css(".after-year :is(p, .chain b)")) }
 
-fn with_juno() -> BrowserTab {
-  tab = open_tab("/")
-  tab.click("Accept start and 2 moves")
-  look_ahead(tab, 6)
+fn open_junos_trouble() -> BrowserTab {
+  tab = accept_juno_then_look_ahead()
   tab.click("1 problem")
   tab
 }
 
 test "a chain that clears the first months is previewed, accepted, told and undone" {
-  tab = with_juno()
+  tab = open_junos_trouble()
   before = whole_timetable(tab)
   wes = "Wes moves to Finches in November 2028, not September 2028."
   expect suggested(tab) == ["Every day would hold through October 2028.", wes]
@@ -63,7 +63,7 @@ test "a chain that clears the first months is previewed, accepted, told and undo
 }
 
 test "a preview scrolls to the later month that it's about" {
-  tab = with_juno()
+  tab = open_junos_trouble()
   tab.resize(each(390, 1440), 900)
   tab.click("Preview")
   wait(1s)
@@ -97,7 +97,7 @@ test "two promises for one place get no chain, until one is unticked" {
 }
 
 test "nothing is suggested for later months while the year has trouble" {
-  tab = with_juno()
+  tab = open_junos_trouble()
   tab.press_in("Hugo’s move to Robins", "left")
   expect headline(tab) == "1 move would mend it." and listed(tab).size == 1 and suggested(tab) == []
   tab.click("Accept 1 move")

@@ -1,7 +1,7 @@
 // Rooms whose ages meet, without overlapping, leave a child with no room in their birthday month.
 import test_tabs { BrowserTab, css, open_tab }
 import ./app
-import ./helpers { enter, headline, marks, open_school }
+import ./helpers { enter, headline, marks, open_and_ask }
 import ./rules/child { Child }
 import ./rules/fixtures { child_named, room_named, school_with, sep }
 import ./rules/school { Room, School }
@@ -14,9 +14,7 @@ fn ones_twos_threes() -> List<Room> {
 
 // Juno turns three on March 14.
 fn ask(rooms: [Room], children: [Child] = []) -> BrowserTab {
-  tab = open_school(school_with(rooms, children))
-  tab.type("Born", "2025-03-14")
-  tab
+  open_and_ask(school_with(rooms, children), "2025-03-14")
 }
 
 fn advice(tab: BrowserTab) -> List<Text> {
@@ -83,8 +81,7 @@ test "there's no advice about a birthday after the year" {
   ]
 
   ada = child_named("Ada", "2025-09-01", [(sep, 0), (sep + 6, 1)])
-  tab = open_school(School { ..school_with(rooms, [ada]), longest_chain: 0 })
-  tab.type("Born", "2025-09-14")
+  tab = open_and_ask(School { ..school_with(rooms, [ada]), longest_chain: 0 }, "2025-09-14")
   expect tab.is_visible("The whole chain is too long.") and advice(tab) == []
 }
 

@@ -1,10 +1,9 @@
 // Once a start is accepted, the page goes on telling of that child and her chain. Today is in
 // March 2027.
-import json
 import random
 import test_tabs { BrowserTab, css, open_tab }
 import ./app
-import ./helpers { enter, headline, saved_in }
+import ./helpers { accept_juno, enter, headline, moves_shown, save_elsewhere, saved_in }
 import ./rules/edits { with_child }
 import ./rules/fixtures { the_sample }
 
@@ -19,16 +18,6 @@ const next_moves: List<Text> = [
   "Nell moves to Finches in December, not March.",
   "Emil moves to Owls in December, not March.",
 ]
-
-fn moves_shown(tab: BrowserTab) -> List<Text> {
-  tab.texts(css(".chain:not(.blocked) b")).filter(line => not line.contains(" starts in "))
-}
-
-fn accept_juno() -> BrowserTab {
-  tab = open_tab("/")
-  tab.click("Accept start and 2 moves")
-  tab
-}
 
 fn correct(tab: BrowserTab, name: Str, field: Str, text: Str) {
   tab.click(css("[aria-label^='{name} in Robins']"))
@@ -81,8 +70,7 @@ test "whatever is corrected, undone or redone, the page tells of her for as long
     var dice = random.new(seed)
     var deeds: List<Deed> = Deed.all[..] + [:rename, :rebirth, :undo, :undo]
     dice.shuffle(edit deeds)
-    tab = open_tab("/", browser: "{seed}")
-    tab.click("Accept start and 2 moves")
+    tab = accept_juno(browser: "{seed}")
     for count, deed in deeds {
       name = saved_in(tab).children[32].name
       match deed {
@@ -117,9 +105,9 @@ test "she's followed through corrections in another tab" {
   tab = accept_juno()
   var juno = copy saved_in(tab).children[32]
   juno.name = "Juno Lee"
-  tab.store(:unsent, "school", json.encode(with_child(saved_in(tab), juno)))
+  save_elsewhere(tab, with_child(saved_in(tab), juno))
   juno.born.day = 15
-  tab.store(:unsent, "school", json.encode(with_child(saved_in(tab), juno)))
+  save_elsewhere(tab, with_child(saved_in(tab), juno))
   expect tells_of(tab, "Juno Lee")
 }
 

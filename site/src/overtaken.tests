@@ -1,7 +1,7 @@
 // A change is turned down if another tab has saved one that this tab hasn't heard of.
-import json
 import test_tabs { BrowserTab, css, open_tab }
 import ./app
+import ./helpers { notices, open_school, save_elsewhere }
 import ./rules/fixtures { sample_with_larks }
 import ./rules/school { School }
 
@@ -9,7 +9,7 @@ with test_tabs
 
 fn rename_elsewhere(tab: BrowserTab) {
   renamed = School { ..sample_with_larks(3), name: "Elm Street" }
-  tab.store(:unsent, "school", json.encode(renamed), is_heard: false)
+  save_elsewhere(tab, renamed, is_heard: false)
 }
 
 test "a child who couldn't be added is still in the form, to try again" {
@@ -38,14 +38,12 @@ test "a change that's turned down isn't announced, and leaves its panel open" {
     ("Try a child", css("#panel .primary")),
   )
 
-  tab = open_tab("/")
-  tab.store(:unsent, "school", json.encode(sample_with_larks(3)))
+  tab = open_school(sample_with_larks(3))
   tab.click(panel)
   headings = tab.texts(css("#panel h2"))
   rename_elsewhere(tab)
   tab.click(control)
-  expect tab.texts(css(".toasts"))
-    == ["The plan has just changed, so that wasn’t done. Have another look. ×"]
+  expect notices(tab) == "The plan has just changed, so that wasn’t done. Have another look. ×"
   expect tab.texts(css("#panel h2")) == headings
 }
 
@@ -55,7 +53,6 @@ test "a birthday that's turned down isn't said to have shifted any moves" {
   tab.type("Born", "2025-04-22")
   rename_elsewhere(tab)
   tab.press("enter")
-  expect tab.texts(css(".toasts"))
-    == ["The plan has just changed, so that wasn’t done. Have another look. ×"]
+  expect notices(tab) == "The plan has just changed, so that wasn’t done. Have another look. ×"
   expect tab.count(css("[aria-label='Ada in Robins, September to December']")) == 1
 }

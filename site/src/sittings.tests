@@ -1,10 +1,9 @@
 // A director's sitting at the page, with edits, chains, Undo and Redo in any order. The rules are
 // proved, so this is about the handlers: what they pass to the rules, and what they save.
-import json
 import random
 import test_tabs { BrowserTab, css, open_tab }
 import ./app
-import ./helpers { enter, saved_in }
+import ./helpers { enter, open_school, saved_in }
 import ./rules/child { Child }
 import ./rules/fixtures { sample_with_larks, sep }
 import ./rules/school { School }
@@ -222,8 +221,7 @@ test "a double click on anything that adds or removes is one step to undo" {
     ("House rules", "Remove band 3"),
   )
 
-  tab = open_tab("/")
-  tab.store(:unsent, "school", json.encode(sample_with_larks(3)))
+  tab = open_school(sample_with_larks(3))
   tab.click(panel)
 
   // Pointing needs a real layout, in which the second click lands on whatever is there by then.

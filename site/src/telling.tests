@@ -1,7 +1,7 @@
 // Once a chain is accepted, the director works down its list of moves and tells each family.
-import json
-import test_tabs { BrowserTab, css, open_tab }
+import test_tabs { BrowserTab, css }
 import ./app
+import ./helpers { accept_juno, moves_shown, open_school }
 import ./rules/child { Child }
 import ./rules/fixtures { child_named, the_sample, dec }
 
@@ -10,24 +10,13 @@ with test_tabs
 const ada = "Ada moves to Finches in December, not January."
 const cleo = "Cleo moves to Owls in December, not February."
 
-fn moves_shown(tab: BrowserTab) -> List<Text> {
-  tab.texts(css(".chain:not(.blocked) b")).filter(line => not line.starts_with("Juno"))
-}
-
 // Sol has been given a place that takes the same two moves as Juno's.
 fn accept_a_mend() -> BrowserTab {
   var school = the_sample()
   school.children.push(Child { ..child_named("Sol", "2025-08-14", [(dec, 1)]), id: 99 })
-  tab = open_tab("/")
-  tab.store(:unsent, "school", json.encode(school))
+  tab = open_school(school)
   tab.click("See the trouble")
   tab.click("Accept 2 moves")
-  tab
-}
-
-fn accept_an_offer() -> BrowserTab {
-  tab = open_tab("/")
-  tab.click("Accept start and 2 moves")
   tab
 }
 
@@ -36,7 +25,7 @@ test "a mend's moves are still listed once it's accepted" {
 }
 
 test "promising one of an offer's moves doesn't hide the other" {
-  tab = accept_an_offer()
+  tab = accept_juno()
   tab.click("Ada in Robins, September to November")
   tab.click("Promised: move to Finches")
   tab.click(css("#back"))
@@ -45,7 +34,7 @@ test "promising one of an offer's moves doesn't hide the other" {
 
 test "whatever is done next, just the moves that are still planned are listed" {
   set_time_limit(240s)
-  tab = if each(true, false) { accept_a_mend() } else { accept_an_offer() }
+  tab = if each(true, false) { accept_a_mend() } else { accept_juno() }
   cases: List<(List<Text>, List<Text>)> = [
     (["Wes in Robins, September to August", "Friday"], [ada, cleo]),
     (["Pia in Wrens, September to October", "Remove Pia"], [ada, cleo]),

@@ -1,10 +1,9 @@
 // Trouble in the month under way is what an inspector would find. Today is in March 2027.
-import json
 import random
 import test_tabs { css, open_tab }
 import time { Date }
 import ./app
-import ./helpers { headline, open_school }
+import ./helpers { headline, open_school, save_elsewhere }
 import ./rules/calendar { Month, Weekday, first_of }
 import ./rules/child { Child }
 import ./rules/fixtures { child_named, room_named, school_with, this_march }
@@ -71,7 +70,7 @@ test "wherever today falls, each room that breaks a rule now is listed, and noth
   tab.click("Trouble")
   for seed in 0..84 {
     school = school_around_march(seed)
-    tab.store(:unsent, "school", json.encode(school))
+    save_elsewhere(tab, school)
     is_in_year = school.first_month <= this_march < school.first_month + 12
     broken_now =
       [0, 1].filter(room => is_in_year and not holds_in(school, school.children, room, this_march))

@@ -1,15 +1,15 @@
 // Trying a child: the answer, its preview, and accepting it.
 import test_tabs { BrowserTab, css, open_tab, wait }
 import ./app
-import ./helpers { enter, free, has_line, lines_up, open_in_november, ratio, whole_timetable }
+import ./helpers {
+  enter, free, has_line, headline, lines_up, marks, open_in_november, ratio, whole_timetable,
+}
 
 with test_tabs
 
-fn verdict(tab: BrowserTab) -> Text { tab.texts(css(".verdict")).join("") }
-
 test "the page opens on the earliest start, and the chain that blocks October" {
   tab = open_tab("/")
-  expect verdict(tab) == "Not until December."
+  expect headline(tab) == "Not until December."
   expect tab.texts(css(".starts small"))[..5]
     == ["blocked", "blocked", "blocked", "2 moves", "open"]
   expect tab.texts(css(".offer .chain b")) == [
@@ -28,11 +28,11 @@ test "the other choices that it suggests do work" {
   tab = open_tab("/")
   expect tab.texts(css(".offer .link")) == ["start in January", "Mon+Tue", "Mon+Wed", "Mon+Fri"]
   tab.click("start in January")
-  expect verdict(tab) == "Yes, from January." and tab.count(css(".chain li")) == 1
+  expect headline(tab) == "Yes, from January." and tab.count(css(".chain li")) == 1
 
   tab.click("From October")
   tab.click("Mon+Fri")
-  expect verdict(tab) == "Yes, from October."
+  expect headline(tab) == "Yes, from October."
   expect tab.texts(css(".day-picker [aria-pressed=true]")) == ["Mon", "Fri"]
 }
 
@@ -40,9 +40,9 @@ test "a form that's half filled in gets no answer" {
   tab = open_tab("/")
   tab.click("Monday")
   tab.click("Thursday")
-  expect verdict(tab) == ""
+  expect headline(tab) == ""
   tab.click("Friday")
-  expect verdict(tab) == "Yes, from October."
+  expect headline(tab) == "Yes, from October."
   tab.type("Born", each("", "0002-08-14"))
   expect tab.is_visible("Give a birthday and at least one day, to see the earliest start.")
 }
@@ -51,10 +51,10 @@ test "a baby waits until she's old enough for a room" {
   tab = open_tab("/")
   tab.type("Name", "Pip")
   tab.type("Born", "2027-06-15")
-  expect verdict(tab) == "Not until July."
+  expect headline(tab) == "Not until July."
   expect tab.has_text(css(".why-not"), "Pip is 3m on October 1")
   tab.type("Born", "2027-11-15")
-  expect verdict(tab) == "Nothing from October on."
+  expect headline(tab) == "Nothing from October on."
 }
 
 test "a preview shows the whole chain, and changes nothing" {
@@ -95,13 +95,13 @@ test "a chain is accepted whole, undone whole and redone whole" {
   previewed = whole_timetable(tab)
   tab.click("Accept start and 2 moves")
   expect whole_timetable(tab) == previewed and tab.count(css(".gained")) == 0
-  expect verdict(tab) == "Juno is on the timetable."
+  expect headline(tab) == "Juno is on the timetable."
   expect tab.is_visible("Cleo moves to Owls in December, not February.")
 
   tab.click("Undo")
   expect whole_timetable(tab) == before and tab.is_disabled("Undo")
   expect tab.is_visible("Undid Juno’s start and 2 moves.")
-  expect verdict(tab) == "Not until December."
+  expect headline(tab) == "Not until December."
 
   tab.press("ctrl+shift+z")
   tab.reload()
@@ -164,11 +164,11 @@ test "a chain that couldn't be saved still undoes whole" {
 
 test "a month that has begun isn't offered, even if it began while the offer was showing" {
   tab = open_in_november()
-  expect tab.is_disabled("From November") and verdict(tab) == "Yes, from December."
+  expect tab.is_disabled("From November") and headline(tab) == "Yes, from December."
 
   wait(6m)
   tab.click("Accept start and 2 moves")
-  expect tab.is_disabled("From December") and verdict(tab) == "Yes, from January."
+  expect tab.is_disabled("From December") and headline(tab) == "Yes, from January."
 }
 
 test "a double click enrolls one child, and the next can then be tried" {
@@ -193,8 +193,8 @@ fn open_with_larks() -> BrowserTab {
 test "an offer, its preview and the accepted year all show the second class" {
   tab = open_with_larks()
   before = whole_timetable(tab)
-  expect verdict(tab) == "Yes, from October."
-  expect tab.texts(css(".starts small")).join(", ") == "blocked, 2 moves{", open".repeat(10)}"
+  expect headline(tab) == "Yes, from October."
+  expect marks(tab) == "blocked, 2 moves{", open".repeat(10)}"
   expect tab.texts(css(".offer .chain b")) == [
     "Juno starts in Wrens in October.",
     "Pia moves to Robins in October, not November.",
@@ -231,7 +231,7 @@ test "with a second class, a blocked start is still traced to the promise that s
   tab.click("Pia in Wrens, September to October")
   tab.click("Promised: move to Robins")
   tab.click(css("#back"))
-  expect verdict(tab) == "Not until November."
+  expect headline(tab) == "Not until November."
   expect tab.texts(css(".why-not .chain b"))
     == ["Juno needs Pia’s place.", "Pia’s move to Robins is promised for November."]
 }
@@ -264,7 +264,7 @@ test "one child with no name can be tried after another" {
   for name in ["New child", "New child 2", "New child 3"] {
     expect tab.count(css("#panel .primary")) == 1
     tab.click(css("#panel .primary"))
-    expect verdict(tab) == "{name} is on the timetable."
+    expect headline(tab) == "{name} is on the timetable."
     tab.click("Try another child")
   }
 }
@@ -276,7 +276,7 @@ test "a child can be tried again for after their last month, but can't have two 
   tab.click(css("#back"))
   tab.type("Name", each("Wes", "wes"))
   tab.type("Born", "2025-08-20")
-  expect verdict(tab) == "Wes is on the timetable."
+  expect headline(tab) == "Wes is on the timetable."
   tab.click("From November")
-  expect verdict(tab) == "Yes, from November."
+  expect headline(tab) == "Yes, from November."
 }
