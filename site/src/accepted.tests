@@ -1,23 +1,69 @@
-// Once a start is accepted, the page goes on telling of that child and her chain. Today is in
-// March 2027.
+// Once a chain is accepted, the director works down its list of moves and tells each family. After
+// a start, the page also goes on telling of that child. Today is in March 2027.
 import random
 import test_tabs { BrowserTab, css, open_tab }
 import ./app
-import ./helpers { accept_juno, enter, headline, moves_shown, save_elsewhere, saved_in }
+import ./helpers {
+  accept_juno, enter, headline, moves_shown, open_school, save_elsewhere, saved_in,
+}
+import ./rules/child { Child }
 import ./rules/edits { with_child }
-import ./rules/fixtures { the_sample }
+import ./rules/fixtures { child_named, the_sample, dec }
 
 with test_tabs
 
-const accepted_moves: List<Text> = [
-  "Ada moves to Finches in December, not January.",
-  "Cleo moves to Owls in December, not February.",
-]
+const ada = "Ada moves to Finches in December, not January."
+const cleo = "Cleo moves to Owls in December, not February."
 
+// What a second child like Juno would be offered.
 const next_moves: List<Text> = [
   "Nell moves to Finches in December, not March.",
   "Emil moves to Owls in December, not March.",
 ]
+
+// Sol has been given a place that takes the same two moves as Juno's.
+fn accept_a_mend() -> BrowserTab {
+  var school = the_sample()
+  school.children.push(Child { ..child_named("Sol", "2025-08-14", [(dec, 1)]), id: 99 })
+  tab = open_school(school)
+  tab.click("See the trouble")
+  tab.click("Accept 2 moves")
+  tab
+}
+
+test "a mend's moves are still listed once it's accepted" {
+  expect moves_shown(accept_a_mend()) == [ada, cleo]
+}
+
+test "promising one of an offer's moves doesn't hide the other" {
+  tab = accept_juno()
+  tab.click("Ada in Robins, September to November")
+  tab.click("Promised: move to Finches")
+  tab.click(css("#back"))
+  expect moves_shown(tab) == [ada, cleo]
+}
+
+test "whatever is done next, just the moves that are still planned are listed" {
+  set_time_limit(240s)
+  tab = if each(true, false) { accept_a_mend() } else { accept_juno() }
+  cases: List<(List<Text>, List<Text>)> = [
+    (["Wes in Robins, September to August", "Friday"], [ada, cleo]),
+    (["Pia in Wrens, September to October", "Remove Pia"], [ada, cleo]),
+    (["Edit Wrens", "Add a room after this"], [ada, cleo]),
+    (["Undo", "Redo"], [ada, cleo]),
+    (["Ada in Robins, September to November", "Remove Ada"], [cleo]),
+    (["Cleo in Finches, September to November", "Remove Cleo"], [ada]),
+    // This overfills Robins, and no chain mends it.
+    (["Otis in Robins, September to October", "Thursday"], [ada, cleo]),
+    // These are the same chain's moves, suggested again, and aren't listed twice.
+    (["Undo"], [ada, cleo]),
+  ]
+
+  (clicks, expected) = cases[each(0..8)]
+  for control in clicks { tab.click(control) }
+  tab.press("escape")
+  expect moves_shown(tab) == expected
+}
 
 fn correct(tab: BrowserTab, name: Str, field: Str, text: Str) {
   tab.click(css("[aria-label^='{name} in Robins']"))
@@ -27,7 +73,7 @@ fn correct(tab: BrowserTab, name: Str, field: Str, text: Str) {
 
 fn tells_of(tab: BrowserTab, name: Str) -> Bool {
   headline(tab) == "{name} is on the timetable."
-    and moves_shown(tab) == accepted_moves
+    and moves_shown(tab) == [ada, cleo]
     and tab.count(css("#panel .primary")) == 0
 }
 
@@ -47,7 +93,7 @@ test "correcting Juno's birthday and name keeps her chain listed, until it's und
   expect tells_of(tab, "Juno Lee") and saved_in(tab).children.size == 33
 
   for _ in 0..3 { tab.click("Undo") }
-  expect saved_in(tab) == the_sample() and makes_offer(tab, accepted_moves)
+  expect saved_in(tab) == the_sample() and makes_offer(tab, [ada, cleo])
 }
 
 test "a child who's accepted with no name can be named, and then the next one tried" {
@@ -90,7 +136,7 @@ test "whatever is corrected, undone or redone, the page tells of her for as long
       }
 
       if tab.is_disabled("Undo") {
-        expect makes_offer(tab, accepted_moves)
+        expect makes_offer(tab, [ada, cleo])
         tab.click("Redo")
       }
 
@@ -103,11 +149,11 @@ test "whatever is corrected, undone or redone, the page tells of her for as long
 
 test "she's followed through corrections in another tab" {
   tab = accept_juno()
-  var juno = copy saved_in(tab).children[32]
-  juno.name = "Juno Lee"
-  save_elsewhere(tab, with_child(saved_in(tab), juno))
-  juno.born.day = 15
-  save_elsewhere(tab, with_child(saved_in(tab), juno))
+  var child = copy saved_in(tab).children[32]
+  child.name = "Juno Lee"
+  save_elsewhere(tab, with_child(saved_in(tab), child))
+  child.born.day = 15
+  save_elsewhere(tab, with_child(saved_in(tab), child))
   expect tells_of(tab, "Juno Lee")
 }
 
