@@ -43,6 +43,23 @@ test "promising one of an offer's moves doesn't hide the other" {
   expect moves_shown(tab) == [ada, cleo]
 }
 
+test "a start's moves and a mend's are listed side by side, each under its own tab" {
+  tab = accept_juno()
+  tab.press_in("Hugo’s move to Robins", "left")
+  tab.click(css("[role=tab]:has(.count)"))
+  tab.click("Accept 1 move")
+  hugo = "Hugo moves to Robins in February, not January."
+  expect moves_shown(tab) == [hugo]
+  tab.click("Try a child")
+  expect moves_shown(tab) == [ada, cleo]
+
+  tab.click("Try another child")
+  tab.click("Accept start and 2 moves")
+  expect moves_shown(tab) == next_moves
+  tab.click("Trouble")
+  expect moves_shown(tab) == [hugo]
+}
+
 test "whatever is done next, just the moves that are still planned are listed" {
   set_time_limit(240s)
   tab = if each(true, false) { accept_a_mend() } else { accept_juno() }
@@ -106,6 +123,17 @@ test "a child who's accepted with no name can be named, and then the next one tr
 
   tab.click("Try another child")
   expect makes_offer(tab, next_moves)
+}
+
+test "other days and another month still ask about Juno, until another child is tried" {
+  tab = accept_juno()
+  tab.click("Tuesday")
+  tab.click("From May")
+  expect tells_of(tab, "Juno")
+
+  tab.click("Try another child")
+  expect headline(tab) == "Yes, from May." and moves_shown(tab) == []
+  expect tab.is_visible("New child starts in Robins in May.")
 }
 
 type Deed = rename | rebirth | change_days | ask_again | undo | redo

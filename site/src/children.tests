@@ -1,9 +1,16 @@
 // A child's panel, the list of children, and adding one by hand.
 import test_tabs { css, open_tab, wait }
 import ./app
-import ./helpers { free, has_line, look_ahead, open_and_ask, open_school, whole_timetable }
+import ./helpers {
+  enter, free, has_line, is_untouched, look_ahead, open_and_ask, open_school, remove_all_children,
+  whole_timetable,
+}
+import ./rules/calendar { Weekday }
 import ./rules/child { Child }
-import ./rules/fixtures { child_named, one_place_in_finches, promised_twice, sep }
+import ./rules/fixtures {
+  child_named, month, one_place_in_finches, promised_twice, school_with, the_sample, sep,
+}
+import ./rules/school { School }
 
 with test_tabs
 
@@ -89,6 +96,19 @@ test "a name that's being typed goes to its own child, and the fields follow an 
   expect whole_timetable(tab) == before
 }
 
+test "a blank name, a removal, its Undo and its Redo each get a message" {
+  tab = open_tab("/")
+  tab.click("Wes in Robins, September to August")
+  enter(tab, "Name", " ")
+  expect tab.is_visible("A name can’t be blank.")
+  tab.click("Remove Wes")
+  expect tab.is_visible("Removed Wes. Undo brings them back.")
+  tab.click("Undo")
+  expect tab.is_visible("Undid removing Wes.")
+  tab.click("Redo")
+  expect tab.is_visible("Redid removing Wes.")
+}
+
 test "the list of children can be searched, and opens a child" {
   tab = open_tab("/")
   tab.click("Children")
@@ -98,6 +118,26 @@ test "the list of children can be searched, and opens a child" {
     == ["Ben", "Dec 13, 2023", "Mon Tue Wed Thu Fri", "Finches", "January 2028, promised"]
   tab.click("Ben")
   expect tab.is_checked("Promised: move to Owls")
+}
+
+test "the list of children says when it's empty" {
+  tab = open_tab("/")
+  remove_all_children(tab)
+  tab.click("Children")
+  expect tab.is_visible("Nobody is enrolled yet.")
+}
+
+test "the list of children says who has left, and gives no move that comes after a last month" {
+  uma = child_named("Uma", "2024-06-10", [(month("2026-09"), 1), (month("2027-07"), 2)])
+  school = school_with(the_sample().rooms, [
+    Child { ..uma, last_month: month("2027-02") },
+    Child { ..uma, name: "Vi", last_month: month("2027-03") },
+  ])
+
+  tab = open_school(School { ..school, first_month: month("2026-09") })
+  tab.click("Children")
+  expect tab.texts(css(".roster tbody td")).chunks(5).map(row => row.join(" | "))
+    == ["Uma | Jun 10, 2024 | Thu | Has left | –", "Vi | Jun 10, 2024 | Thu | Robins | –"]
 }
 
 test "an enrolled child goes into their usual room, even if it's full" {
@@ -117,6 +157,23 @@ test "an enrolled child goes into their usual room, even if it's full" {
   expect has_line(tab, "Sol in Robins, October to March")
     and has_line(tab, "Sol in Finches, April to August")
   expect free(tab, "Robins in October") == "1 0 1 −1 2"
+}
+
+test "a child isn't added with a wild birthday or no days, and Cancel leaves nothing to undo" {
+  tab = open_tab("/")
+  tab.click("Children")
+  tab.click("Add an enrolled child")
+  tab.type("Child’s name", "Sol")
+  tab.type("Birthday", "1985-03-10")
+  tab.click("Add")
+  expect tab.is_visible("Check the birthday’s year.")
+
+  tab.type("Birthday", "2025-03-10")
+  for day in Weekday.all { tab.click(css("dialog [aria-label={day.label}]")) }
+  tab.click("Add")
+  expect tab.is_visible("Choose at least one day.")
+  tab.click("Cancel")
+  expect tab.count(css("dialog form")) == 0 and is_untouched(tab)
 }
 
 test "a last month can't cut off a promised move, until that's unticked" {

@@ -95,6 +95,26 @@ test "a number's arrows still save each step at once" {
   expect saved_in(tab).rooms[1].capacity == 10
 }
 
+test "each number's field has its limits, and says so of a number that's over them" {
+  set_time_limit(120s)
+  cases: List<(Field, Int, Int)> = [
+    (:places, 1, 60), (:from_age, 0, 96), (:until_age, 0, 96), (:teachers, 0, 20),
+    (:band_age, 0, 96), (:ratio, 1, 30), (:longest_chain, 0, 5), (:look_ahead, 0, 12),
+  ]
+
+  tab = open_tab("/")
+  for (field, least, most) in cases {
+    tab.click(field.panel)
+    expect tab.attribute(field.label, "min") == "{least}"
+    expect tab.attribute(field.label, "max") == "{most}"
+    enter(tab, field.label, "{most + 1}")
+    tab.press("tab")
+    expect tab.screen().contains("{field.label}: Value must be less than or equal to {most}.")
+    expect is_untouched(tab)
+    tab.press("escape")
+  }
+}
+
 test "Escape drops a ratio, and the months to look ahead" {
   set_time_limit(120s)
   tab = open_tab("/")
@@ -110,6 +130,16 @@ test "Escape drops a ratio, and the months to look ahead" {
   expect tab.value("Months to look ahead") == "0" and tab.count(css(".months .month")) == 12
   press_keys(tab, "7 enter")
   expect tab.count(css(".months .month")) == 19 and tab.is_visible("Wrens in March 2029")
+}
+
+test "Escape drops a birthday, and closes the panel" {
+  tab = open_tab("/")
+  tab.click("Ada in Robins, September to December")
+  tab.type("Born", "2025-04-22")
+  tab.press("escape")
+  expect not tab.is_visible("Remove Ada")
+  tab.click("Ada in Robins, September to December")
+  expect tab.value("Born") == "2024-12-22" and is_untouched(tab)
 }
 
 test "Escape drops whatever is being typed, in any field, and it shows what's saved again" {

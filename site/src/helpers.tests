@@ -63,6 +63,12 @@ pub fn look_ahead(tab: BrowserTab, months: Int) {
   tab.click("Try a child")
 }
 
+pub fn remove_all_children(tab: BrowserTab) {
+  tab.click("File")
+  tab.click("Remove all children")
+  tab.click("Remove them")
+}
+
 pub fn saved_in(tab: BrowserTab) -> School {
   json.decode<School>(tab.stored(:unsent, "school") else return the_sample())
 }

@@ -20,6 +20,14 @@ test "the ratios can be changed, removed and added to" {
   expect tab.value("Band 4’s first age") == "48"
 }
 
+test "age bands are added a year apart, as far as the oldest age" {
+  tab = open_tab("/")
+  tab.click("House rules")
+  for _ in 0..4 { tab.click("Add an age band") }
+  expect tab.value("Band 5’s first age") == "60" and tab.value("Band 8’s first age") == "96"
+  expect tab.value("Band 8’s children per teacher") == "12" and tab.is_disabled("Add an age band")
+}
+
 test "a band that's out of order is turned down" {
   tab = open_tab("/")
   tab.click("House rules")

@@ -2,7 +2,7 @@
 import json
 import test_tabs { BrowserTab, css, open_tab }
 import ./app
-import ./helpers { enter, free, has_line, marks, whole_timetable }
+import ./helpers { enter, free, has_line, marks, remove_all_children, whole_timetable }
 import ./rules/school { School }
 
 with test_tabs
@@ -41,6 +41,16 @@ test "a narrower age range shows who outgrows it" {
   ]
 }
 
+test "a room's panel warns until its ages overlap the next room's" {
+  warning = "Moves are on the 1st, so let this overlap Robins by a month or more."
+  tab = open_tab("/")
+  tab.click("Edit Wrens")
+  enter(tab, "Until age, in months", "21")
+  expect tab.has_text(css("#panel"), warning)
+  enter(tab, "Until age, in months", "22")
+  expect not tab.has_text(css("#panel"), warning)
+}
+
 test "numbers that make no sense are turned down" {
   tab = open_tab("/")
   tab.click("Edit Robins")
@@ -66,6 +76,36 @@ test "a room can be added, used, emptied and removed" {
   tab.click("Undo")
   tab.click("Remove this room")
   expect whole_timetable(tab) == before
+}
+
+fn stays_because(tab: BrowserTab, reason: Str) -> Bool {
+  tab.is_disabled("Remove this room") and tab.is_visible(reason)
+}
+
+test "a room that's in a child's plan, or promised, says why it can't be removed" {
+  tab = open_tab("/")
+  tab.click("Edit Robins")
+  expect stays_because(tab, "It can’t be removed while Pia’s plan has it.")
+
+  tab.click("Edit Owls")
+  tab.click("Add a room after this")
+  tab.click("Dara in Owls, October to August")
+  tab.type("Moves to Room 5", "Oct 2028, at 5y")
+  tab.click("Promised: move to Room 5")
+  tab.click("Edit Room 5")
+  expect stays_because(tab, "It can’t be removed while it’s promised to Dara.")
+}
+
+test "the only room can't be removed" {
+  tab = open_tab("/")
+  remove_all_children(tab)
+  for room in ["Wrens", "Robins", "Finches"] {
+    tab.click("Edit {room}")
+    tab.click("Remove this room")
+  }
+
+  tab.click("Edit Owls")
+  expect stays_because(tab, "The only room can’t be removed.")
 }
 
 test "undoing a new last room closes its panel" {
