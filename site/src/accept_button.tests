@@ -51,7 +51,7 @@ test "a double click accepts Wes's move alone, and a separate click the next cha
     == ["Felix", "Nell", "Ravi"]
 }
 
-type Subject = offer | mend | later_mend
+type Subject = offer | mend | look_ahead_mend
 type Gesture = double_click | double_tap | enter_twice | hold_through_a_change
 
 const accept = "#panel .primary"
@@ -61,7 +61,7 @@ fn open_at(subject: Subject) -> (BrowserTab, School) {
   school = match subject {
     :offer => the_sample()
     :mend => moving(two_chains("2028-10"), "Hugo", 1, "2028-01")
-    :later_mend => two_chains("2028-10")
+    :look_ahead_mend => two_chains("2028-10")
   }
 
   (if subject == :offer { open_school(school) } else { open_trouble(school) }, school)

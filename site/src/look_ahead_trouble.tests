@@ -12,7 +12,7 @@ import ./rules/school { School }
 
 with test_tabs
 
-fn listed(tab: BrowserTab) -> List<Text> { tab.texts(css(".after-year .problems li")) }
+fn listed(tab: BrowserTab) -> List<Text> { tab.texts(css(".look-ahead .problems li")) }
 
 fn overfull(months: Str) -> Text {
   "Finches is overfull on Mondays. {months}. It has 2 children for 1 place."
@@ -33,7 +33,7 @@ test "the trouble that Juno's place brings is listed and counted, and the year s
 
 const no_chain = "No chain was found for these."
 
-fn suggested(tab: BrowserTab) -> List<Text> { tab.texts(css(".after-year :is(p, .chain b)")) }
+fn suggested(tab: BrowserTab) -> List<Text> { tab.texts(css(".look-ahead :is(p, .chain b)")) }
 
 fn open_junos_trouble() -> BrowserTab {
   tab = accept_juno_then_look_ahead()

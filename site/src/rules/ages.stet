@@ -49,7 +49,7 @@ pub fn first_misfit(rooms: [Room], planned: Child, changed: Child) -> Month? {
 }
 
 // Whether the child's room suits them in each look-ahead month that they attend.
-pub fn suits_later_rooms(school: School, child: Child) -> Bool {
+pub fn suits_look_ahead_rooms(school: School, child: Child) -> Bool {
   every month in school.end_month()..school.horizon() {
     not (child.room_in(month) is some(room) and not suits(child, school.rooms[room], month))
   }

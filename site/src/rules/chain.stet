@@ -6,7 +6,7 @@ import ./calendar { Month, Weekday, age_on, falls_on, month_of }
 import ./child { Child, Step }
 import ./daily { holds_from, is_no_worse, keeps_age_in, keeps_ages }
 import ./school { School }
-import ./sessions { adds_to_a_later_crowd, first_trouble }
+import ./sessions { adds_to_a_look_ahead_crowd, first_trouble }
 
 // `open` is the first month that hasn't begun.
 pub type Chain { pub readonly before: School, pub readonly after: School, pub readonly open: Month }
@@ -67,7 +67,7 @@ pub fn Chain.checked(before: School, after: School, open: Month) -> Chain? {
 
   if first_trouble(after, open) is not none or not only_redates(before, after, open) { return none }
   if not is_short_enough(before, after) { return none }
-  if adds_to_a_later_crowd(before.children, after) { return none }
+  if adds_to_a_look_ahead_crowd(before.children, after) { return none }
   for at, child in before.children {
     if first_misfit(before.rooms, child, after.children[at]) is not none { return none }
   }

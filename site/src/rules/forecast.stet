@@ -5,7 +5,7 @@ import ./child { Child }
 import ./daily { holds_all_month, holds_from, is_no_worse, is_right_age }
 import ./edits { with_child, with_move }
 import ./school { School }
-import ./sessions { adds_to_a_later_crowd, first_trouble }
+import ./sessions { adds_to_a_look_ahead_crowd, first_trouble }
 
 pub table Forecast | label: Str {
   works            | "works"
@@ -26,7 +26,7 @@ pub fn forecast_for(
   require room < school.rooms.size
 
   // A date that "works" can be promised: the child is in the room that month, and the room holds.
-  // After the year it suits them, and is only crowded if they were already planned there.
+  // In the look-ahead it suits them, and is only crowded if they were already planned there.
   claim if result == :works {
     with_move(child, room, month) is some(moved)
       and moved.room_in(month) == room
@@ -48,13 +48,18 @@ pub fn forecast_for(
   moved = try with_move(child, room, month)
   plan = with_child(school, moved)
   if first_trouble(plan, open) is not none { return :trouble }
-  if adds_to_a_later_crowd(school.children, plan) { return :trouble }
-  if is_misplaced_later(school, child, moved, month) { return :trouble }
+  if adds_to_a_look_ahead_crowd(school.children, plan) { return :trouble }
+  if is_misplaced_in_look_ahead(school, child, moved, month) { return :trouble }
   if month < school.horizon() { :works } else { none }
 }
 
 // Whether the child is the wrong age in a look-ahead month that has the move, or that it changes.
-fn is_misplaced_later(school: School, child: Child, moved: Child, move_month: Month) -> Bool {
+fn is_misplaced_in_look_ahead(
+  school: School,
+  child: Child,
+  moved: Child,
+  move_month: Month,
+) -> Bool {
   claim if not result and school.end_month() <= move_month < school.horizon() {
     if moved.room_in(move_month) is some(room) {
       is_right_age(moved, school.rooms[room], move_month)

@@ -6,7 +6,7 @@ import ./chain { Chain }
 import ./child { Child, Step }
 import ./fixtures { child_named, juno, room_named, school_with, sep }
 import ./offers { Applicant, verdict_for }
-import ./problems { holds_until, later_mend_for, mend_for, problems_after_year }
+import ./problems { holds_until, look_ahead_mend_for, look_ahead_problems, mend_for }
 import ./school { Band, Room, School }
 import ./year_model { every_plan, every_vacancy, fewest_moves_for, holds, months_clear }
 
@@ -17,7 +17,7 @@ test "a start takes the fewest moves that make nothing worse later, or else is b
   set_time_limit(240s)
   var answers = Set<Size?>(), dearer = 0, despite_trouble = 0, outgrowing = 0
   for seed in 0..3000 {
-    (school, applicant) = later_question(seed)
+    (school, applicant) = look_ahead_question(seed)
     vacancies = every_vacancy(school, applicant.born, july)
     for start in months_from(july, school.end_month()) {
       fewest = fewest_moves_for(school, vacancies, applicant, start, july)
@@ -26,7 +26,7 @@ test "a start takes the fewest moves that make nothing worse later, or else is b
         :offer(offer) => {
           expect (seed, some(offer.chain.changes().size)) == (seed, fewest)
           expect (seed, has_slack(offer.chain)) == (seed, false)
-          if not problems_after_year(offer.chain.after, july).is_empty() { despite_trouble += 1 }
+          if not look_ahead_problems(offer.chain.after, july).is_empty() { despite_trouble += 1 }
           if offer.newcomer().last_month != applicant.last_month { outgrowing += 1 }
         }
         :blocked => expect (seed, fewest) == (seed, none)
@@ -50,7 +50,7 @@ test "a mend of the year takes the fewest moves that make nothing worse later, o
   var answers = Set<Size?>(), dearer = 0
   for seed in 0..1500 {
     var dice = random.new(seed)
-    var school = later_question(seed).0
+    var school = look_ahead_question(seed).0
 
     // Some moves are brought into the year by hand, whatever trouble that causes.
     for at in 0..school.children.size {
@@ -77,16 +77,16 @@ test "a later mend clears as many months as any chain can, by the shortest that 
   set_time_limit(240s)
   var answers = Set<Size?>(), partial = 0
   for seed in 0..3000 {
-    school = later_question(seed).0
+    school = look_ahead_question(seed).0
     at_first = months_clear(school, school.children)
-    expect problems_after_year(school, july).first()?.from
+    expect look_ahead_problems(school, july).first()?.from
       == if at_first < school.look_ahead { some(school.end_month() + at_first) } else { none }
 
     best = every_plan(school, july)
       .map(plan => (months_clear(school, plan.children), plan.moves))
       .filter(plan => plan.0 > at_first)
       .min_by(plan => (-plan.0, plan.1))
-    mend = later_mend_for(school, july)
+    mend = look_ahead_mend_for(school, july)
     expect (seed, mend?.chain.changes().size) == (seed, best?.1)
     answers.add(best?.1)
 
@@ -135,12 +135,12 @@ fn has_slack(chain: Chain, clears: Int = 0) -> Bool {
 }
 
 // The year holds, and the months after it have whatever trouble comes up.
-pub fn later_question(seed: Int) -> (School, Applicant) {
+pub fn look_ahead_question(seed: Int) -> (School, Applicant) {
   var dice = random.new(seed)
-  var school = later_school(edit dice)
+  var school = look_ahead_school(edit dice)
   most = 2 + dice.below(4)
   for id in 0..20 {
-    children = school.children + [later_child(school, id, edit dice)]
+    children = school.children + [look_ahead_child(school, id, edit dice)]
     if children.size <= most and holds(school, children, july) { school.children = children }
   }
 
@@ -151,7 +151,7 @@ pub fn later_question(seed: Int) -> (School, Applicant) {
 
 // Each room has one teacher, who may take two of the older children. A room may be outgrown sooner
 // than the one before it.
-fn later_school(edit dice: random.Rng) -> School {
+fn look_ahead_school(edit dice: random.Rng) -> School {
   var rooms: List<Room> = []
   for at in 0..4 {
     from_age = 27 + 3 * at + dice.below(3)
@@ -169,7 +169,7 @@ fn later_school(edit dice: random.Rng) -> School {
 }
 
 // Each move is at about the age when its room begins to suit. Some children start after the year.
-fn later_child(school: School, id: Int, edit dice: random.Rng) -> Child {
+fn look_ahead_child(school: School, id: Int, edit dice: random.Rng) -> Child {
   var latest = Step { month: july - 1 + max(0, dice.below(12) - 6), room: dice.below(3) }
   birth_month: Month = latest.month - school.rooms[latest.room].from_age - 1 - dice.below(3)
   var steps: List<Step> = [latest]

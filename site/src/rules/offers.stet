@@ -1,6 +1,6 @@
 // Whether a new child can start in a given month.
 import unicode
-import ./ages { only_moves_up, suits, suits_later_rooms, usual_path, usual_room }
+import ./ages { only_moves_up, suits, suits_look_ahead_rooms, usual_path, usual_room }
 import ./calendar { Month, age_on, last_date }
 import ./chain { Chain }
 import ./child { Birthday, Child, Days, Name }
@@ -17,7 +17,7 @@ pub data Applicant { name: Name, born: Birthday, days: Days, last_month: Month? 
 pub fn Applicant.last_month_at(self, school: School) -> Month? {
   claim if @last_month is not none { result == @last_month }
 
-  // She's only made to leave after the year, once no room would have her, and no sooner.
+  // She's only made to leave for a look-ahead month, once no room would have her, and no sooner.
   claim if @last_month is none and result is some(last) {
     school.end_month() <= last + 1 < school.horizon() and @has_outgrown(school, last + 1)
   }
@@ -50,7 +50,7 @@ pub type Offer {
 }
   claim enrolls(@chain, @applicant, @start)
   claim only_moves_up(@chain.after.rooms, @chain.after.children[@chain.before.children.size].steps)
-  claim suits_later_rooms(@chain.after, @chain.after.children[@chain.before.children.size])
+  claim suits_look_ahead_rooms(@chain.after, @chain.after.children[@chain.before.children.size])
 
 // The chain adds just this child, on all of their days, from a month that's still ahead.
 fn enrolls(chain: Chain, applicant: Applicant, start: Month) -> Bool {
@@ -78,7 +78,7 @@ pub proof fn a_family_gets_what_it_asked_for(offer: Offer) {
     child.is_enrolled(month) == (offer.start <= month <= (child.last_month else month))
   }
 
-  // She leaves when her family said, or else only after the year, when no room suits her any more.
+  // She leaves when her family said, or else only before a look-ahead month that no room suits.
   claim if asked.last_month is not none { child.last_month == asked.last_month }
   claim if asked.last_month is none and child.last_month is some(last) {
     school.first_month + 12 <= last + 1 < school.first_month + 12 + school.look_ahead
@@ -141,7 +141,10 @@ pub fn verdict_for(school: School, applicant: Applicant, start: Month, open: Mon
   if not enrolls(chain, applicant, start) { panic("the search's plan has the wrong newcomer") }
   added = chain.after.children[school.children.size]
   if not only_moves_up(school.rooms, added.steps) { panic("the newcomer's path doesn't move up") }
-  if not suits_later_rooms(chain.after, added) { panic("a later room doesn't suit the newcomer") }
+  if not suits_look_ahead_rooms(chain.after, added) {
+    panic("a look-ahead room doesn't suit the newcomer")
+  }
+
   :offer(Offer { applicant, start, chain, reasons: reasons_for(search, links) })
 }
 
@@ -150,7 +153,7 @@ pub fn blockage_for(school: School, applicant: Applicant, start: Month, open: Mo
   ways = ways_in(school, applicant, start, open)
   usual = try ways.first()
   newcomer = applicant.as_newcomer(school, start, 0)
-  if blockage_after_year(school, ways, newcomer, open) is some(blockage) { return blockage }
+  if blockage_past_year(school, ways, newcomer, open) is some(blockage) { return blockage }
 
   var searches = ways.filter(way => first_room(way).until_age == first_room(usual).until_age)
   if has_detour(school, newcomer) and clearest_path(school, newcomer) is some(steps) {
@@ -163,7 +166,7 @@ pub fn blockage_for(school: School, applicant: Applicant, start: Month, open: Mo
 
 // If any chain gets her through the year, then what blocks her comes after it: a look-ahead month,
 // or a child's age. This goes on from the chain that gets her furthest.
-fn blockage_after_year(school: School, ways: [Search], newcomer: Child, open: Month) -> Blockage? {
+fn blockage_past_year(school: School, ways: [Search], newcomer: Child, open: Month) -> Blockage? {
   var furthest: (Search, List<Link>)? = none
   for look_ahead in 0..=school.look_ahead {
     furthest = way_through(school, copy ways, newcomer, open, look_ahead) else break
@@ -173,7 +176,7 @@ fn blockage_after_year(school: School, ways: [Search], newcomer: Child, open: Mo
   blockage_of(way, links)
 }
 
-// A chain that gets her through this many look-ahead months, if other children's ages after the
+// A chain that gets her through this many look-ahead months, if other children's ages past the
 // year don't count.
 fn way_through(
   school: School,

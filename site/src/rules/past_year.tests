@@ -17,7 +17,7 @@ test "near the year's end, a start takes the fewest moves that keep ages, or els
   set_time_limit(240s)
   var answers = Set<Size?>(), reaches = Set<Int>()
   for seed in 0..3000 {
-    (school, applicant) = late_question(seed)
+    (school, applicant) = year_end_question(seed)
     vacancies = every_vacancy(school, applicant.born, june)
     for start in months_from(june, school.end_month()) {
       fewest = fewest_moves(school, vacancies, applicant.days, start - june)
@@ -43,8 +43,8 @@ test "near the year's end, a mend takes the fewest moves that keep ages, or else
   var answers = Set<Size?>(), reaches = Set<Int>()
   for seed in 0..1500 {
     var dice = random.new(seed)
-    var school = late_school(edit dice)
-    school.children = List.filled_by(2, id => late_child(school, id, edit dice))
+    var school = year_end_school(edit dice)
+    school.children = List.filled_by(2, id => year_end_child(school, id, edit dice))
     fewest = every_plan(school, june).map(plan => plan.moves).min()
     mend = mend_for(school, june)
     expect (seed, mend?.chain.changes().size) == (seed, fewest)
@@ -63,11 +63,11 @@ fn reach_of(chain: Chain) -> Int {
 }
 
 // The year holds, but only just: everyone still has a move to make in it, into a room's one place.
-pub fn late_question(seed: Int) -> (School, Applicant) {
+pub fn year_end_question(seed: Int) -> (School, Applicant) {
   var dice = random.new(seed)
-  var school = late_school(edit dice)
+  var school = year_end_school(edit dice)
   for id in 0..60 {
-    child = late_child(school, id, edit dice)
+    child = year_end_child(school, id, edit dice)
     if not child.steps.any(step => june < step.month < school.end_month()) { continue }
     children = school.children + [child]
     if holds(school, children, june) { school.children = children }
@@ -78,7 +78,7 @@ pub fn late_question(seed: Int) -> (School, Applicant) {
 }
 
 // Each room has one place, and may be outgrown sooner than the one before it.
-fn late_school(edit dice: random.Rng) -> School {
+fn year_end_school(edit dice: random.Rng) -> School {
   var rooms: List<Room> = []
   for at in 0..4 {
     from_age = 28 + 2 * at + dice.below(3)
@@ -89,7 +89,7 @@ fn late_school(edit dice: random.Rng) -> School {
 }
 
 // The moves are planned with no thought for age, and some are promised or come after leaving.
-fn late_child(school: School, id: Int, edit dice: random.Rng) -> Child {
+fn year_end_child(school: School, id: Int, edit dice: random.Rng) -> Child {
   var latest = Step { month: june - 1, room: dice.below(3) }
   age = school.rooms[latest.room].from_age + 1 + dice.below(5)
   var steps: List<Step> = [latest]

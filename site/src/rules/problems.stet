@@ -30,7 +30,7 @@ pub fn problems_during(school: School, month: Month) -> List<Problem> {
 }
 
 // The problems in the look-ahead months that aren't over.
-pub fn problems_after_year(school: School, this_month: Month) -> List<Problem> {
+pub fn look_ahead_problems(school: School, this_month: Month) -> List<Problem> {
   problems_between(school, max(this_month, school.end_month()), school.horizon())
 }
 
@@ -112,7 +112,7 @@ pub fn mend_for(school: School, open: Month) -> Mend? {
 
 // The shortest chain that clears as many look-ahead months as any can, counting from the first.
 // It's none if the search finds no chain that clears the first one with trouble.
-pub fn later_mend_for(school: School, open: Month) -> Mend? {
+pub fn look_ahead_mend_for(school: School, open: Month) -> Mend? {
   // No family is moved for a chain that clears nothing.
   claim if result is some(mend) {
     mend.chain.before == school

@@ -38,7 +38,7 @@ fn claimant_of(search: Search, links: [Link], trouble: Trouble) -> Size? {
 }
 
 // The position of the latest link that brought into the session someone whom the trouble involves.
-// After the year, an enrolled child's being there only counts once the chain has had a hand in it.
+// Past the year, an enrolled child's being there only counts once the chain has had a hand in it.
 fn cause_of(search: Search, links: [Link], trouble: Trouble) -> Size? {
   for at, link in reverse links {
     (planned, earlier) =
@@ -57,7 +57,7 @@ fn cause_of(search: Search, links: [Link], trouble: Trouble) -> Size? {
 pub type Ending =
   | hindered(Link, Hindrance)
   | nobody_can_move
-  // The chain leaves them at the wrong age after the year, with no way out.
+  // The chain leaves them at the wrong age past the year, with no way out.
   | stranded(child: Size)
   | too_long  // The chain works, but has more moves than the house rules allow.
 
@@ -81,7 +81,7 @@ pub fn blockage_of(search: Search, take links: List<Link>) -> Blockage {
   loop {
     plan = search.plan_after(links)
     trouble = search.trouble_from(plan, search.open)
-      else search.later_trouble(plan)
+      else search.wrong_age_past_year(plan)
       else return Blockage {
         reasons: causes(search, links, Size.of(links.size - 1)),
         ending: :too_long,

@@ -72,12 +72,14 @@ pub fn School.is_plausible(self) -> Bool {
   })
 }
 
-// The first month after the year.
+// The first month after the year. The code calls the months from here to the horizon "the
+// look-ahead", and says "past the year" of any month from here on, however far.
 pub fn School.end_month(self) -> Month { @first_month + months_in_year }
 
 pub fn School.months(self) -> List<Month> { months_from(@first_month, @end_month()) }
 
-// The first month after the look-ahead. From here on, no places or ratios are checked.
+// The first month after the look-ahead. From here on, no places or ratios are checked, though a
+// chain still answers for the ages of the children whom it moves.
 pub fn School.horizon(self) -> Month { @end_month() + @look_ahead }
 
 pub fn School.months_drawn(self) -> List<Month> { months_from(@first_month, @horizon()) }

@@ -5,7 +5,7 @@
 // earliest session that's in trouble, by moving them up sooner or moving them in later. The search
 // tries each of those, and goes on from whichever plan has disturbed the fewest families.
 // Once the year holds, it does the same for a look-ahead session that it has made worse, and then
-// for a child whom it has left at the wrong age after the year.
+// for a child whom it has left at the wrong age in any month past the year.
 import ./ages { first_misfit, is_too_old, is_too_young, suits }
 import ./calendar { Month }
 import ./chain { may_become, may_redate }
@@ -17,19 +17,19 @@ import ./sessions { Session, Trouble, first_trouble, new_crowd_in, trouble_in }
 pub const most_plans = 400
 
 // Here, a child is known by their position in the school's list. A newcomer's own dates are new
-// anyway, so changing them doesn't count as a move. A search that `ignores_later_ages` pays no
-// heed to enrolled children's ages after the year, so what it finds can only explain a refusal.
+// anyway, so changing them doesn't count as a move. A search that `ignores_ages_past_year` may
+// leave an enrolled child at the wrong age then, so what it finds can only explain a refusal.
 pub data Search {
   school: School,
   open: Month,
   newcomer: Size? = none,
-  ignores_later_ages: Bool = false,
+  ignores_ages_past_year: Bool = false,
   months_to_clear: Size = 0,  // This many look-ahead months have to hold, as the year's do.
 }
 
-// The same search, with less to keep to after the year.
+// The same search, with less to keep to past the year.
 pub fn Search.lenient(self, look_ahead: LookAhead) -> Search {
-  Search { ..self, school: School { ..@school, look_ahead }, ignores_later_ages: true }
+  Search { ..self, school: School { ..@school, look_ahead }, ignores_ages_past_year: true }
 }
 
 // One way to take a child out of a session that's in trouble: give this step this month.
@@ -61,7 +61,8 @@ pub fn Search.run_until(
     choices = if @trouble_from(plan, @first_unsettled(draft.links)) is some(trouble) {
       ways_out(plan, trouble)
     } else {
-      still_needed(plan) else ways_out(plan, @later_trouble(plan) else return :found(draft.links))
+      still_needed(plan)
+        else ways_out(plan, @wrong_age_past_year(plan) else return :found(draft.links))
     }
 
     for link in choices {
@@ -112,9 +113,10 @@ pub fn Search.trouble_from(self, plan: School, from: Month) -> Trouble? {
   none
 }
 
-// The earliest wrong age that the chain has caused, in a plan whose year holds.
-pub fn Search.later_trouble(self, plan: School) -> Trouble? {
-  if @ignores_later_ages { return none }
+// The earliest wrong age that the chain has caused, however far past the year. The year itself has
+// to hold already.
+pub fn Search.wrong_age_past_year(self, plan: School) -> Trouble? {
+  if @ignores_ages_past_year { return none }
 
   var found: List<Trouble> = []
   for at, child in plan.children {
@@ -159,7 +161,7 @@ pub fn ways_out(plan: School, trouble: Trouble) -> List<Link> {
   links
 }
 
-// The month to hold back the child's move into the troubled room to. For a wrong age after the
+// The month to hold back the child's move into the troubled room to. For a wrong age past the
 // year, it's the first that suits. One who has outgrown the room can only leave without it.
 fn next_chance(plan: School, child: Child, trouble: Trouble) -> Month? {
   session = trouble.session
@@ -245,11 +247,15 @@ pub fn Search.moves_changed(self, links: [Link]) -> Int { @cost_of(@shifts(links
 // look-ahead come last, so that no family is moved further just to keep her to her usual month.
 fn Search.cost_of(self, shifts: [Shift]) -> (Int, Int, Int) {
   (first, last) = (@school.end_month(), @school.horizon())
-  her_later_months = shifts.filter(shift => shift.child == @newcomer).sum(shift => {
+  her_look_ahead_months = shifts.filter(shift => shift.child == @newcomer).sum(shift => {
     was: Int = @school.children[shift.child].steps[shift.step].month
     ((was + shift.months).clamp(first, last) - was.clamp(first, last)).abs()
   })
 
   months = shifts.sum(shift => shift.months.abs())
-  (shifts.count(shift => shift.child != @newcomer), months - her_later_months, her_later_months)
+  (
+    shifts.count(shift => shift.child != @newcomer),
+    months - her_look_ahead_months,
+    her_look_ahead_months,
+  )
 }

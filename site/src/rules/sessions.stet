@@ -12,7 +12,7 @@ pub data Session { room: Size, month: Month, weekday: Weekday }
 
 pub type Fault = too_young | too_old | over_capacity | over_ratio
 
-// After the year, a chain only answers for the age of a newcomer, or of a child whose dates it has
+// Past the year, a chain only answers for the age of a newcomer, or of a child whose dates it has
 // changed. `misfit` is that child's id, since the others in the room aren't the chain's concern.
 pub data Trouble { session: Session, fault: Fault, misfit: Int? = none }
 
@@ -162,7 +162,7 @@ pub fn new_crowd_in(planned: [Child], school: School, room: Size, month: Month) 
   none
 }
 
-pub fn adds_to_a_later_crowd(planned: [Child], school: School) -> Bool {
+pub fn adds_to_a_look_ahead_crowd(planned: [Child], school: School) -> Bool {
   claim result != is_no_worse(planned, school)
 
   any month in school.end_month()..school.horizon() {

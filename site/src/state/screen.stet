@@ -18,7 +18,7 @@ pub table Tab | label: Str {
   rules       | "House rules"
 }
 
-pub type Preview = offer | blockage | mend | later_mend
+pub type Preview = offer | blockage | mend | look_ahead_mend
 
 // Something on the timetable that's been opened, in place of the tabs. It's known by its id.
 pub type Detail = child(Int) | room(Int) | month(room: Int, month: Month)
@@ -38,7 +38,7 @@ pub live previewed: School? = match @preview {
   some(:offer) => trial.offer?.chain.after
   some(:blockage) => trial.blockage?.plan
   some(:mend) => trouble.mend?.chain.after
-  some(:later_mend) => trouble.later_mend?.chain.after
+  some(:look_ahead_mend) => trouble.look_ahead_mend?.chain.after
 }
 
 pub live blocker_id: Int? = if @preview == :blockage { trial.blockage?.blocker()?.id } else { none }
@@ -77,7 +77,7 @@ pub fn toggle_preview(kind: Preview) {
 
   after = @previewed else return
   if after.look_ahead > 0 and month_in_question(kind) is some(month) {
-    // A later month is shown with as much of the look-ahead as fits after it.
+    // A look-ahead month is shown with as much of the look-ahead as fits after it.
     if month >= after.end_month() { Window.scroll_into_view("month-{after.horizon() - 1}") }
     if month < after.horizon() { Window.scroll_into_view("month-{month}") }
   }
@@ -91,7 +91,7 @@ fn month_in_question(kind: Preview) -> Month? {
     :offer => trial.offer?.start
     :blockage => trial.blockage?.stops_in
     :mend => trouble.ahead.first()?.from
-    :later_mend => holds_until(plan.school)
+    :look_ahead_mend => holds_until(plan.school)
   }
 }
 

@@ -3,10 +3,10 @@ import icons { Icon }
 import ../state/screen { Preview }
 
 table caption(preview: Preview) -> Str {
-  :offer      => "The year with this offer. The shaded months are new."
-  :mend       => "The year, mended. The shaded months are new."
-  :later_mend => "The months after the year, with this chain. The shaded months are new."
-  :blockage   => "The blocked chain, as far as it goes. This isn’t on offer."
+  :offer           => "The year with this offer. The shaded months are new."
+  :mend            => "The year, mended. The shaded months are new."
+  :look_ahead_mend => "The months after the year, with this chain. The shaded months are new."
+  :blockage        => "The blocked chain, as far as it goes. This isn’t on offer."
 }
 
 pub view Footnotes() {

@@ -27,7 +27,7 @@
 .stay.ends::after { border-right: 2px solid var(--foreground); }
 .stay:hover::after { border-color: var(--foreground); }
 
-/* A name stays in sight as the later months scroll in, and its whole line can still be clicked. */
+/* A name stays in sight as the look-ahead scrolls in, and its whole line can still be clicked. */
 .name {
   position: sticky;
   left: var(--margin);

@@ -30,7 +30,7 @@ pub view TroublePanel() {
   if plan.has_trouble {
     <section><h3>"What’s wrong"</h3><Problems problems={trouble.ahead}/></section>
   }
-  if not trouble.after_year.is_empty() { <AfterYear/> }
+  if not trouble.in_look_ahead.is_empty() { <LookAhead/> }
   if @accepted is some(mend) { <Accepted mend={mend}/> }
 }
 
@@ -56,16 +56,17 @@ view NothingToMend() {
   </section>
 }
 
-view AfterYear() {
-  <section class="after-year">
+// The page calls the look-ahead "After the year".
+view LookAhead() {
+  <section class="look-ahead">
     <h3>"After the year"</h3>
-    <Problems problems={trouble.after_year}/>
-    if trouble.later_mend is some(mend) {
+    <Problems problems={trouble.in_look_ahead}/>
+    if trouble.look_ahead_mend is some(mend) {
       <p>
         <b>"Every day would hold through {month_and_year(holds_until(mend.chain.after) - 1)}."</b>
       </p>
-      <Proposal mend={mend} kind={:later_mend}/>
-    } else if trouble.may_mend_later {
+      <Proposal mend={mend} kind={:look_ahead_mend}/>
+    } else if trouble.may_mend_look_ahead {
       <p>"No chain was found for these."</p>
     }
   </section>

@@ -4,10 +4,10 @@ import ../rules/ages { is_too_old, is_too_young }
 import ../rules/calendar { months_from }
 import ../rules/child { Child }
 import ../rules/fixtures { child_named, juno, room_named, school_with, sep }
-import ../rules/look_ahead { july, later_question }
+import ../rules/look_ahead { july, look_ahead_question }
 import ../rules/offers { blockage_for, verdict_for }
-import ../rules/past_year { june, late_question }
-import ../rules/problems { later_mend_for }
+import ../rules/past_year { june, year_end_question }
+import ../rules/problems { look_ahead_mend_for }
 import ../rules/school { School }
 import ../rules/year_model { every_vacancy, fewest_moves }
 import ./phrases { month_and_year }
@@ -19,7 +19,7 @@ test "a start that only later ages block is put down to a child, a room and a mo
 
   // In the last school, the chain is found by way of a room that Juno doesn't use.
   for seed in List.filled_by(3000, at => at) + [41_125] {
-    (school, applicant) = late_question(seed)
+    (school, applicant) = year_end_question(seed)
     vacancies = every_vacancy(all_leaving(school), applicant.born, june)
     for start in months_from(june, school.end_month()) {
       if verdict_for(school, applicant, start, june) is not :blocked { continue }
@@ -37,10 +37,10 @@ test "a start that only later ages block is put down to a child, a room and a mo
 
 test "every answer with a look-ahead can be told, and a refusal begins with the newcomer" {
   set_time_limit(240s)
-  var put_down_to_later = 0
+  var put_down_to_look_ahead = 0
   for seed in 0..1500 {
-    (school, applicant) = later_question(seed)
-    if later_mend_for(school, july) is some(mend) {
+    (school, applicant) = look_ahead_question(seed)
+    if look_ahead_mend_for(school, july) is some(mend) {
       expect not chain_lines(mend.chain, mend.reasons).is_empty()
     }
 
@@ -59,11 +59,11 @@ test "every answer with a look-ahead can be told, and a refusal begins with the 
       is_named = lines.any(line => later.any(month => line.detail.contains(month)))
       expect (seed, is_named or lines.last()?.lead == "The whole chain is too long.")
         == (seed, true)
-      if is_named { put_down_to_later += 1 }
+      if is_named { put_down_to_look_ahead += 1 }
     }
   }
 
-  expect put_down_to_later >= 100
+  expect put_down_to_look_ahead >= 100
 }
 
 // Juno needs the place in Threes, so Ada's move there is held back to September. That pushes her

@@ -18,9 +18,9 @@ pub fn offer_lines(offer: Offer) -> List<Line> {
   claim result.size == 1 + offer.chain.changes().size and tells_every_move(result, offer.chain)
 
   (plan, child) = (offer.chain.after, offer.newcomer())
-  later =
+  later_steps =
     child.steps[1..].filter(step => step.month < plan.horizon() and child.is_enrolled(step.month))
-  onward = later.map(step => {
+  onward = later_steps.map(step => {
     " Moves to {plan.rooms[step.room].name} in {month_from(plan.first_month, step.month)}."
   })
 
@@ -42,13 +42,13 @@ pub fn offer_lines(offer: Offer) -> List<Line> {
 // How far past the year the offer has been checked, and when the newcomer leaves.
 pub fn offer_notes(offer: Offer) -> List<Text> {
   (plan, child) = (offer.chain.after, offer.newcomer())
-  later = months_from(plan.end_month(), plan.horizon())
+  look_ahead = months_from(plan.end_month(), plan.horizon())
   var notes: List<Text> = []
-  if later.is_empty() {
+  if look_ahead.is_empty() {
     notes.push("Later months aren’t checked. Look ahead under House rules.")
   }
 
-  if later.last_where(month => child.is_enrolled(month)) is some(month) {
+  if look_ahead.last_where(month => child.is_enrolled(month)) is some(month) {
     notes.push("It fits through {month_and_year(month)} too.")
   }
 
