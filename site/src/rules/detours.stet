@@ -8,7 +8,7 @@ import ./calendar { Month, months_from }
 import ./child { Child, Step, Steps }
 import ./school { School }
 import ./search { Link, Outcome, Search, most_plans, ways_out }
-import ./sessions { Trouble, new_crowd_in, trouble_in }
+import ./sessions { Trouble, trouble_that_counts }
 
 // Whether her age ever lets her pass over the room that would usually come next.
 pub fn has_detour(school: School, newcomer: Child) -> Bool {
@@ -82,11 +82,7 @@ fn stops_for(plan: School, newcomer: Child) -> List<List<Stop>> {
       .map(room => Stop {
         month,
         room,
-        trouble: if month < plan.end_month() {
-          trouble_in(joined, room, month)
-        } else {
-          new_crowd_in(plan.children, joined, room, month)
-        },
+        trouble: trouble_that_counts(plan.children, joined, room, month),
       })
   })
 }

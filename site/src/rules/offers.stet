@@ -186,13 +186,15 @@ fn way_through(
   look_ahead: LookAhead,
 ) -> (Search, List<Link>)? {
   // Clearing a path tries rooms that she ends up not using, so its own links can't tell the story.
-  others = Search { school, open }.lenient(look_ahead)
+  others = Search { school, open }.with_look_ahead(look_ahead).ignoring_ages_past_year()
   if has_detour(others.school, newcomer) and clear_a_path(others, newcomer) is :found(links) {
     ways.push(search_by_detour(school, others.plan_after(links), newcomer, open))
   }
 
   for way in ways {
-    if way.lenient(look_ahead).run() is :found(links) { return (way, links) }
+    if way.with_look_ahead(look_ahead).ignoring_ages_past_year().run() is :found(links) {
+      return (way, links)
+    }
   }
 
   none

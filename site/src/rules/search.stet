@@ -11,7 +11,7 @@ import ./calendar { Month }
 import ./chain { may_become, may_redate }
 import ./child { Child }
 import ./school { LookAhead, School }
-import ./sessions { Session, Trouble, first_trouble, new_crowd_in, trouble_in }
+import ./sessions { Session, Trouble, trouble_that_counts }
 
 // The search runs as the director types, so it gives up after this many plans.
 pub const most_plans = 400
@@ -27,9 +27,13 @@ pub data Search {
   months_to_clear: Size = 0,  // This many look-ahead months have to hold, as the year's do.
 }
 
-// The same search, with less to keep to past the year.
-pub fn Search.lenient(self, look_ahead: LookAhead) -> Search {
-  Search { ..self, school: School { ..@school, look_ahead }, ignores_ages_past_year: true }
+// The same search, as if the house rules looked this many months ahead.
+pub fn Search.with_look_ahead(self, look_ahead: LookAhead) -> Search {
+  Search { ..self, school: School { ..@school, look_ahead } }
+}
+
+pub fn Search.ignoring_ages_past_year(take self) -> Search {
+  Search { ..self, ignores_ages_past_year: true }
 }
 
 // One way to take a child out of a session that's in trouble: give this step this month.
@@ -88,24 +92,17 @@ fn Search.first_unsettled(self, links: [Link]) -> Month {
   max(@open, if link.is_sooner() { link.month - link.step + 1 } else { old_date })
 }
 
-// The earliest trouble in the year, or else in the look-ahead. Past the months to clear, all that
-// counts there is a crowd that someone has been added to, or the newcomer's age.
+// The earliest trouble that counts, in the year or the look-ahead. The year's trouble covers
+// everyone's age, but in the look-ahead the newcomer's needs a check of its own.
 pub fn Search.trouble_from(self, plan: School, from: Month) -> Trouble? {
-  if first_trouble(plan, from) is some(trouble) { return trouble }
-
   planned = @school.children[..(@newcomer else @school.children.size)]
-  for month in max(from, plan.end_month())..plan.horizon() {
-    if @newcomer is some(at) and misfit_in(plan, plan.children[at], month) is some(trouble) {
-      return trouble
+  for month in from..plan.horizon() {
+    if month >= plan.end_month() and @newcomer is some(at) {
+      if misfit_in(plan, plan.children[at], month) is some(trouble) { return trouble }
     }
 
     for room in 0..plan.rooms.size {
-      found = if month < plan.end_month() + @months_to_clear {
-        trouble_in(plan, room, month)
-      } else {
-        new_crowd_in(planned, plan, room, month)
-      }
-
+      found = trouble_that_counts(planned, plan, room, month, months_to_clear: @months_to_clear)
       if found is not none { return found }
     }
   }

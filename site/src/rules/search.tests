@@ -5,6 +5,7 @@ import ./chain { Chain }
 import ./child { Step }
 import ./fixtures { child_named, school_of, sep, oct, nov, dec, jan }
 import ./problems { problems_in }
+import ./sessions { first_trouble }
 
 // Cy arrives in Ada's place, and Ada's next place is Ben's.
 fn queue() -> School {

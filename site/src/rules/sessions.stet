@@ -98,8 +98,12 @@ pub fn fault_in(school: School, session: Session) -> Fault? {
   counted = try tally(school, session)
   if counted.youngest < room.from_age { return :too_young }
   if counted.oldest >= room.until_age { return :too_old }
-  if counted.present > room.capacity { return :over_capacity }
-  if counted.present > staffed_places(school, session, counted.youngest) { return :over_ratio }
+  counted.crowding(school, session)
+}
+
+fn Tally.crowding(self, school: School, session: Session) -> Fault? {
+  if @present > school.rooms[session.room].capacity { return :over_capacity }
+  if @present > staffed_places(school, session, @youngest) { return :over_ratio }
   none
 }
 
@@ -137,14 +141,11 @@ fn crowding_in(school: School, session: Session) -> Fault? {
     }
   }
 
-  counted = try tally(school, session)
-  if counted.present > school.rooms[session.room].capacity { return :over_capacity }
-  if counted.present > staffed_places(school, session, counted.youngest) { return :over_ratio }
-  none
+  (try tally(school, session)).crowding(school, session)
 }
 
 // A crowded session that has someone who wasn't planned there.
-pub fn new_crowd_in(planned: [Child], school: School, room: Size, month: Month) -> Trouble? {
+fn new_crowd_in(planned: [Child], school: School, room: Size, month: Month) -> Trouble? {
   require room < school.rooms.size
   claim (result is none) == is_no_worse_in(planned, school, room, month)
 
@@ -167,5 +168,21 @@ pub fn adds_to_a_look_ahead_crowd(planned: [Child], school: School) -> Bool {
 
   any month in school.end_month()..school.horizon() {
     any room in 0..school.rooms.size { new_crowd_in(planned, school, room, month) is not none }
+  }
+}
+
+// The trouble that a change from `planned` answers for in one room and month. The year has to hold,
+// and so do any look-ahead months that are to be cleared. In the rest, nothing may get worse.
+pub fn trouble_that_counts(
+  planned: [Child],
+  school: School,
+  room: Size,
+  month: Month,
+  months_to_clear: Size = 0,
+) -> Trouble? {
+  if month < school.end_month() + months_to_clear {
+    trouble_in(school, room, month)
+  } else {
+    new_crowd_in(planned, school, room, month)
   }
 }
