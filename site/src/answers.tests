@@ -2,8 +2,8 @@
 import test_tabs { BrowserTab, css }
 import ./app
 import ./helpers { open_school }
+import ./rules/applicant { Applicant }
 import ./rules/calendar { Weekday }
-import ./rules/offers { Applicant }
 import ./rules/whole_year { Question, random_question }
 import ./rules/year_model { every_vacancy, fewest_moves, near_weeks }
 import ./words/phrases { month_name }

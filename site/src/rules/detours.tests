@@ -1,7 +1,7 @@
 import ./calendar { Weekday }
 import ./fixtures { juno, school_of, the_sample, sep, dec }
-import ./offers { verdict_for, ways_in }
 import ./school { Room }
+import ./verdicts { verdict_for, ways_in }
 
 // The sample, with several classes of each age, all as full as the first.
 fn with_classes(count: Size, wider_by: Int = 0) -> School {

@@ -2,12 +2,13 @@
 // that the two share is Chain.checked, which is proved.
 import random
 import time { Date }
+import ./applicant { Applicant }
 import ./calendar { Month, Weekday, first_of, months_from }
 import ./chain { Chain }
 import ./child { Child, Step }
 import ./fixtures { school_of, sep }
-import ./offers { Applicant, verdict_for, ways_in }
 import ./school { Band, Room, School }
+import ./verdicts { verdict_for, ways_in }
 
 // To keep that quick, only the year's last four months are open.
 const may: Month = sep + 8

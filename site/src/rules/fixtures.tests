@@ -1,9 +1,9 @@
 // The schools, children and months that tests share. Each year runs from September 2027 to August
 // 2028.
 import time { Date }
+import ./applicant { Applicant }
 import ./calendar { Month, Weekday, month_of }
 import ./child { Child, Step }
-import ./offers { Applicant }
 import ./rooms { with_empty_room }
 import ./sample { sample_school }
 import ./school { Band, Room, School }

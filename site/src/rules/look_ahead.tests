@@ -1,13 +1,14 @@
 // Compares the planner with year_model.tests in schools that look ahead past the year's end.
 import random
 import time { Date }
+import ./applicant { Applicant }
 import ./calendar { Month, Weekday, first_of, months_from }
 import ./chain { Chain }
 import ./child { Child, Step }
 import ./fixtures { child_named, juno, room_named, school_with, sep }
-import ./offers { Applicant, verdict_for }
 import ./problems { holds_until, look_ahead_mend_for, look_ahead_problems, mend_for }
 import ./school { Band, Room, School }
+import ./verdicts { verdict_for }
 import ./year_model { every_plan, every_vacancy, fewest_moves_for, holds, months_clear }
 
 // Only the year's last two months are open.

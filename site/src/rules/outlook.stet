@@ -1,8 +1,9 @@
 // The answer to a family's question: a verdict for every month that's left, and the choices in it.
+import ./applicant { Applicant }
 import ./calendar { Month, Weekday, months_from }
 import ./child { Days }
-import ./offers { Applicant, verdict_for }
 import ./school { School }
+import ./verdicts { verdict_for }
 
 pub type Chance = works(moves: Size) | blocked | undecided
 

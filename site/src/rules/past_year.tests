@@ -1,13 +1,14 @@
 // Compares the planner with year_model.tests in schools whose chains reach past the year's end.
 import random
 import time { Date }
+import ./applicant { Applicant }
 import ./calendar { Month, Weekday, first_of, months_from }
 import ./chain { Chain }
 import ./child { Child, Step }
 import ./fixtures { room_named, school_with, sep }
-import ./offers { Applicant, verdict_for }
 import ./problems { mend_for }
 import ./school { Room, School }
+import ./verdicts { verdict_for }
 import ./year_model { every_plan, every_vacancy, fewest_moves, holds }
 
 // Only the year's last three months are open.

@@ -1,10 +1,10 @@
 // Compares all that a family is told with what year_model.tests finds, over a whole year and week.
 import random
 import time { Date }
+import ./applicant { Applicant }
 import ./calendar { Month, Weekday, first_of, months_from }
 import ./child { Child, Step }
 import ./fixtures { school_of, sep }
-import ./offers { Applicant }
 import ./outlook {
   Chance, earliest_start, earliest_without_moves, may_miss_a_start, other_days, outlook_for,
 }

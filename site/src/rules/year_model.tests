@@ -1,8 +1,8 @@
 // A slow, plain planner to compare the real one with. It tries every chain, and every path under
 // each. It shares only the types and the calendar with the real one, so keep the two apart.
+import ./applicant { Applicant }
 import ./calendar { Month, Weekday, age_on, first_date, last_date, month_of, months_from }
 import ./child { Birthday, Child, Step }
-import ./offers { Applicant }
 import ./school { Room, School }
 
 // A plan that holds, and how many dates were changed to reach it.

@@ -3,13 +3,16 @@
 import time { Date }
 import unicode
 import ../rules/admission { Admission }
+import ../rules/applicant { Applicant }
 import ../rules/calendar { Month, Weekday, first_of }
 import ../rules/child { Birthday, Days, Name }
-import ../rules/offers { Applicant, Offer, blockage_for, verdict_for }
+import ../rules/offers { Offer }
 import ../rules/outlook {
   Prospect, earliest_start, earliest_without_moves, may_miss_a_start, other_days, outlook_for,
 }
 import ../rules/reasons { Blockage }
+import ../rules/verdicts { verdict_for }
+import ../rules/why_not { blockage_for }
 import ./plan
 
 const unnamed = "New child"

@@ -3,9 +3,9 @@ import time { Date }
 import unicode
 import widgets/dialog
 import ../rules/ages { usual_room }
+import ../rules/applicant { Applicant }
 import ../rules/calendar { Month, Weekday }
 import ../rules/child { Birthday, Days, Name }
-import ../rules/offers { Applicant }
 import ../rules/school { School }
 import ../state/plan
 import ../state/screen

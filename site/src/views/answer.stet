@@ -1,7 +1,8 @@
 // The earliest start that works, and what blocks the one that was asked for.
+import ../rules/applicant { Applicant }
 import ../rules/calendar { age_on, first_of }
 import ../rules/child { Child }
-import ../rules/offers { Applicant, Offer }
+import ../rules/offers { Offer }
 import ../state/plan
 import ../state/screen
 import ../state/trial { Inquiry }

@@ -5,10 +5,11 @@ import ../rules/calendar { months_from }
 import ../rules/child { Child }
 import ../rules/fixtures { child_named, juno, room_named, school_with, sep }
 import ../rules/look_ahead { july, look_ahead_question }
-import ../rules/offers { blockage_for, verdict_for }
 import ../rules/past_year { june, year_end_question }
 import ../rules/problems { look_ahead_mend_for }
 import ../rules/school { School }
+import ../rules/verdicts { verdict_for }
+import ../rules/why_not { blockage_for }
 import ../rules/year_model { every_vacancy, fewest_moves }
 import ./phrases { month_and_year }
 import ./stories { blockage_lines, chain_lines, offer_lines }

@@ -1,10 +1,12 @@
 // Whatever is said about a child has to say which child, even if they all have the same name.
+import ../rules/applicant { Applicant }
 import ../rules/calendar { Month, months_from }
 import ../rules/child { Birthday, Child }
-import ../rules/offers { Applicant, blockage_for, verdict_for }
 import ../rules/problems { mend_for, problems_in }
 import ../rules/school { School }
+import ../rules/verdicts { verdict_for }
 import ../rules/whole_year { Question, random_question, troubled_year }
+import ../rules/why_not { blockage_for }
 import ./complaints { problem_line }
 import ./phrases { date_text }
 import ./stories { Line, blockage_lines, chain_lines, offer_lines }

@@ -1,10 +1,11 @@
 // Tells a chain in the director's words, whether it works or is blocked.
 import ../rules/ages { room_to_extend, usual_room }
+import ../rules/applicant { Applicant }
 import ../rules/calendar { Month, age_on, months_from }
 import ../rules/chain { Chain, Change }
 import ../rules/child { Child }
 import ../rules/edits { with_child }
-import ../rules/offers { Applicant, Offer }
+import ../rules/offers { Offer }
 import ../rules/reasons { Blockage, Reason }
 import ../rules/school { School }
 import ../rules/search { Hindrance, Link }

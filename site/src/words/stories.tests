@@ -1,13 +1,15 @@
+import ../rules/applicant { Applicant }
 import ../rules/calendar { Month, months_from }
 import ../rules/child { Child, Days }
 import ../rules/fixtures {
   child_named, date, juno, room_named, sample_with_larks, school_of, school_with, the_sample,
   umas_school, sep, oct, dec, jan, mar,
 }
-import ../rules/offers { Applicant, blockage_for, verdict_for }
 import ../rules/problems { mend_for }
 import ../rules/school { ChainLength }
+import ../rules/verdicts { verdict_for }
 import ../rules/whole_year { Question, random_question }
+import ../rules/why_not { blockage_for }
 
 fn told(lines: [Line]) -> List<Text> { lines.map(line => "{line.lead} {line.detail}") }
 
