@@ -64,6 +64,12 @@ pub fn Applicant.as_newcomer(self, school: School, start: Month, room: Size) -> 
   Child { ..@placed(school, start, room), last_month: @last_month_at(school) }
 }
 
+// The newcomer for detours.stet, which chooses her rooms, and reads only her start's month from her
+// path. A child has to have a path, so this one begins in room 0, which every school has.
+pub fn Applicant.with_no_room_yet(self, school: School, start: Month) -> Child {
+  @as_newcomer(school, start, 0)
+}
+
 // With their usual moves, and no last month.
 pub fn Applicant.placed(self, school: School, start: Month, room: Size) -> Child {
   Child {

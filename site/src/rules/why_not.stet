@@ -5,14 +5,14 @@ import ./child { Child }
 import ./detours { clear_a_path, clearest_path, has_detour }
 import ./reasons { Blockage, blockage_of }
 import ./school { LookAhead, Room, School }
-import ./search { Link, Search }
-import ./verdicts { search_by_detour, search_with, ways_in }
+import ./search { Search }
+import ./verdicts { Solution, search_by_detour, search_with, ways_in }
 
 // What stands in the way of a start that's blocked. It's none if no room suits the applicant's age.
 pub fn blockage_for(school: School, applicant: Applicant, start: Month, open: Month) -> Blockage? {
   ways = ways_in(school, applicant, start, open)
   usual = try ways.first()
-  newcomer = applicant.as_newcomer(school, start, 0)
+  newcomer = applicant.with_no_room_yet(school, start)
   if blockage_past_year(school, ways, newcomer, open) is some(blockage) { return blockage }
 
   var searches = ways.filter(way => first_room(way).until_age == first_room(usual).until_age)
@@ -27,13 +27,13 @@ pub fn blockage_for(school: School, applicant: Applicant, start: Month, open: Mo
 // If any chain gets her through the year, then what blocks her comes after it: a look-ahead month,
 // or a child's age. This goes on from the chain that gets her furthest.
 fn blockage_past_year(school: School, ways: [Search], newcomer: Child, open: Month) -> Blockage? {
-  var furthest: (Search, List<Link>)? = none
+  var furthest: Solution? = none
   for look_ahead in 0..=school.look_ahead {
     furthest = way_through(school, copy ways, newcomer, open, look_ahead) else break
   }
 
-  (way, links) = try furthest
-  blockage_of(way, links)
+  solution = try furthest
+  blockage_of(solution.search, solution.links)
 }
 
 // A chain that gets her through this many look-ahead months, if other children's ages past the
@@ -44,7 +44,7 @@ fn way_through(
   newcomer: Child,
   open: Month,
   look_ahead: LookAhead,
-) -> (Search, List<Link>)? {
+) -> Solution? {
   // Clearing a path tries rooms that she ends up not using, so its own links can't tell the story.
   others = Search { school, open }.with_look_ahead(look_ahead).ignoring_ages_past_year()
   if has_detour(others.school, newcomer) and clear_a_path(others, newcomer) is :found(links) {
@@ -53,7 +53,7 @@ fn way_through(
 
   for way in ways {
     if way.with_look_ahead(look_ahead).ignoring_ages_past_year().run() is :found(links) {
-      return (way, links)
+      return Solution { search: way, links }
     }
   }
 
