@@ -6,10 +6,9 @@ import ../rules/offers { Offer }
 import ../state/plan
 import ../state/screen
 import ../state/trial { Inquiry }
+import ../words/offer_story { offer_lines, offer_notes, standing_offer_lines }
 import ../words/phrases { age_text, month_and_year, month_name }
-import ../words/stories {
-  age_advice, blockage_lines, offer_lines, offer_notes, standing_offer_lines,
-}
+import ../words/refusal_story { age_advice, blockage_lines }
 import ./controls { AcceptButton, ChainLines, PreviewButton }
 
 pub view Answer() {

@@ -4,7 +4,7 @@ import widgets/toasts
 import ../rules/calendar { Month, Weekday, months_from }
 import ../rules/child { Name }
 import ../state/screen { Preview }
-import ../words/stories { Line }
+import ../words/line { Line }
 import ./fields { TypedField }
 
 pub view NameField(name: Text, on.rename: Name, label: Str = "Name") {

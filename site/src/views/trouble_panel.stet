@@ -2,9 +2,9 @@ import ../rules/problems { Mend, Problem, holds_until }
 import ../state/plan
 import ../state/screen { Preview }
 import ../state/trouble
+import ../words/chain_story { chain_lines, standing_lines }
 import ../words/complaints { problem_line }
 import ../words/phrases { month_and_year, month_span }
-import ../words/stories { chain_lines, standing_lines }
 import ./controls { AcceptButton, ChainLines, PreviewButton }
 
 // The latest mend to be accepted, whose moves the director still has to tell families about.

@@ -11,8 +11,10 @@ import ../rules/school { School }
 import ../rules/verdicts { verdict_for }
 import ../rules/why_not { blockage_for }
 import ../rules/year_model { every_vacancy, fewest_moves }
+import ./chain_story { chain_lines }
+import ./offer_story { offer_lines }
 import ./phrases { month_and_year }
-import ./stories { blockage_lines, chain_lines, offer_lines }
+import ./refusal_story { blockage_lines }
 
 test "a start that only later ages block is put down to a child, a room and a month with its year" {
   set_time_limit(240s)

@@ -1,8 +1,8 @@
 // Says what's wrong with the year as it stands.
 import ../rules/problems { Problem }
 import ../rules/school { School }
+import ./line { Line }
 import ./phrases { age_text, child_name, days_text, month_span, name_at }
-import ./stories { Line }
 
 pub fn problem_line(school: School, problem: Problem) -> Line {
   room = school.rooms[problem.room]

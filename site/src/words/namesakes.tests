@@ -7,9 +7,12 @@ import ../rules/school { School }
 import ../rules/verdicts { verdict_for }
 import ../rules/whole_year { Question, random_question, troubled_year }
 import ../rules/why_not { blockage_for }
+import ./chain_story { chain_lines }
 import ./complaints { problem_line }
+import ./line { Line }
+import ./offer_story { offer_lines }
 import ./phrases { date_text }
-import ./stories { Line, blockage_lines, chain_lines, offer_lines }
+import ./refusal_story { blockage_lines }
 
 test "children who share a name are told apart by their birthdays, in every sentence" {
   set_time_limit(120s)

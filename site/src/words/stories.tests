@@ -1,3 +1,4 @@
+// The sentences that tell offers, chains and refusals, which are the three kinds of story.
 import ../rules/applicant { Applicant }
 import ../rules/calendar { Month, months_from }
 import ../rules/child { Child, Days }
@@ -6,10 +7,15 @@ import ../rules/fixtures {
   umas_school, sep, oct, dec, jan, mar,
 }
 import ../rules/problems { mend_for }
-import ../rules/school { ChainLength }
+import ../rules/school { ChainLength, School }
 import ../rules/verdicts { verdict_for }
 import ../rules/whole_year { Question, random_question }
 import ../rules/why_not { blockage_for }
+import ./chain_story { chain_lines }
+import ./line { Line }
+import ./offer_story { offer_lines }
+import ./phrases { month_from }
+import ./refusal_story { age_advice, blockage_lines }
 
 fn told(lines: [Line]) -> List<Text> { lines.map(line => "{line.lead} {line.detail}") }
 
