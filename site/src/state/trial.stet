@@ -2,10 +2,9 @@
 // them can be out of date.
 import time { Date }
 import unicode
-import ../rules/admission { Admission }
 import ../rules/applicant { Applicant }
 import ../rules/calendar { Month, Weekday, first_of }
-import ../rules/child { Birthday, Days, Name }
+import ../rules/child { Birthday, Child, Days, Name }
 import ../rules/offers { Offer }
 import ../rules/outlook {
   Prospect, earliest_start, earliest_without_moves, may_miss_a_start, other_days, outlook_for,
@@ -13,6 +12,7 @@ import ../rules/outlook {
 import ../rules/reasons { Blockage }
 import ../rules/verdicts { verdict_for }
 import ../rules/why_not { blockage_for }
+import ./accepted
 import ./plan
 
 const unnamed = "New child"
@@ -35,7 +35,7 @@ pub var inquiry = Inquiry {
 }
 
 pub fn ask(take next: Inquiry) {
-  if who_is_in(next) != who_is_in(@inquiry) { @is_about_admitted = false }
+  if who_is_in(next) != who_is_in(@inquiry) { @is_about_newcomer = false }
   @inquiry = next
 }
 
@@ -43,27 +43,11 @@ fn who_is_in(form: Inquiry) -> (Text, Date?) {
   (unicode.name_key(unicode.trim(form.name)), form.born)
 }
 
-// The latest start to be accepted, whose moves the director still has to tell families about.
-pub var admission: Admission? = none
-pub live admitted = @admission?.child_in(plan.school)
-
-// Once the form has named her, it's about her until it's given someone else, though a correction
-// may leave it with her old name or birthday.
-var is_about_admitted = false
-
-pub fn admit(offer: Offer) { @admission = Admission(offer) }
-
-task follow_admitted {
-  restart on @admitted, @named
-  if edit @admission is some(admission) { admission.follow(plan.school) }
-  if @admitted is not none and @admitted == @named { @is_about_admitted = true }
-}
-
 // What a child with no name is called. It stays the same once they're accepted.
 var stand_in = unused_name()
 
 pub fn try_another() {
-  @is_about_admitted = false
+  @is_about_newcomer = false
   @inquiry.name = ""
   @inquiry.last_month = none
   @stand_in = unused_name()
@@ -92,14 +76,30 @@ pub live last_month: Month? = if @inquiry.last_month is some(last) and @wanted <
 
 pub live applicant = applicant_in(Inquiry { ..@inquiry, last_month: @last_month }, @stand_in)
 
-live named = @applicant?.enrolled_as(plan.school, @wanted)
+// The child whom the form is about, if they already have a place, and so get no offer. The form
+// keeps its question after an offer is accepted, so that Undo brings the offer back.
+pub live on_timetable: Child? = if @is_about_newcomer and accepted.newcomer is some(newcomer) {
+  newcomer
+} else {
+  @matching_child
+}
 
-// The form keeps its question after an offer is accepted, so that Undo brings the offer back.
-pub live enrolled = if @is_about_admitted { @admitted else @named } else { @named }
+live matching_child = @applicant?.enrolled_as(plan.school, @wanted)
+
+// A correction may leave the form with the accepted newcomer's old name or birthday. So once it has
+// matched her, it's about her until it's given someone else.
+var is_about_newcomer = false
+
+task notice_newcomer {
+  restart on accepted.newcomer, @matching_child
+  if accepted.newcomer is not none and accepted.newcomer == @matching_child {
+    @is_about_newcomer = true
+  }
+}
 
 // A name makes no difference to what fits, so typing one doesn't search the whole year again.
 live nameless = @applicant.map(applicant => Applicant { ..applicant, name: unnamed })
-live can_offer = @enrolled is none and not plan.has_trouble
+live can_offer = @on_timetable is none and not plan.has_trouble
 
 pub live outlook: List<Prospect> = if @can_offer and @nameless is some(nameless) {
   outlook_for(plan.school, nameless, plan.open)

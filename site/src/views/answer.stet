@@ -3,10 +3,11 @@ import ../rules/applicant { Applicant }
 import ../rules/calendar { age_on, first_of }
 import ../rules/child { Child }
 import ../rules/offers { Offer }
+import ../state/accepted
 import ../state/plan
 import ../state/screen
 import ../state/trial { Inquiry }
-import ../words/offer_story { offer_lines, offer_notes, standing_offer_lines }
+import ../words/offer_story { offer_lines, offer_notes }
 import ../words/phrases { age_text, month_and_year, month_name }
 import ../words/refusal_story { age_advice, blockage_lines }
 import ./controls { AcceptButton, ChainLines, PreviewButton }
@@ -14,8 +15,8 @@ import ./controls { AcceptButton, ChainLines, PreviewButton }
 pub view Answer() {
   if plan.open >= plan.school.end_month() {
     <section><p>"This year has no months left to offer. Move it on under House rules."</p></section>
-  } else if trial.enrolled is some(child) {
-    <Enrolled child={child}/>
+  } else if trial.on_timetable is some(child) {
+    <OnTimetable child={child}/>
   } else if plan.has_trouble {
     <section>
       <h2 class="verdict" role="status">"Mend the year first."</h2>
@@ -53,7 +54,7 @@ view OfferDetails(offer: Offer) {
   live and_moves = if offer.chain.changes().is_empty() { "" } else { " and {@moves}" }
 
   fn accept() {
-    trial.admit(offer)
+    accepted.keep_offer(offer)
     plan.accept(offer.chain, "{offer.applicant.name}’s start{@and_moves}")
     screen.end_preview()
   }
@@ -72,9 +73,7 @@ view OfferLines(offer: Offer) {
   for note in offer_notes(offer) { <p class="hint note">{note}</p> }
 }
 
-view Enrolled(child: Child) {
-  live own_offer = if trial.admitted == child { trial.admission?.offer } else { none }
-
+view OnTimetable(child: Child) {
   fn try_another(clicks: Int) {
     // This button appears about where Accept was, so it may get the rest of a double click.
     if clicks > 1 { return }
@@ -84,14 +83,12 @@ view Enrolled(child: Child) {
 
   <section>
     <h2 class="verdict" role="status">"{child.name} is on the timetable."</h2>
-    if @own_offer is some(offer) and offer.chain.after == plan.school {
+    if accepted.intact_offer(child) is some(offer) {
       <OfferLines offer={offer}/>
     } else {
       <p>"{child.name} starts in {month_and_year(child.steps[0].month)}."</p>
-      if @own_offer is some(offer) {
-        lines = standing_offer_lines(offer, child, plan.school)
-        if not lines.is_empty() { <ChainLines lines={lines}/> }
-      }
+      moves = accepted.offer_moves(child)
+      if not moves.is_empty() { <ChainLines lines={moves}/> }
     }
     <div class="choices">
       <button on.click={try_another(event.click_count)}>"Try another child"</button>

@@ -1,14 +1,12 @@
 import ../rules/problems { Mend, Problem, holds_until }
+import ../state/accepted
 import ../state/plan
 import ../state/screen { Preview }
 import ../state/trouble
-import ../words/chain_story { chain_lines, standing_lines }
+import ../words/chain_story { chain_lines }
 import ../words/complaints { problem_line }
 import ../words/phrases { month_and_year, month_span }
 import ./controls { AcceptButton, ChainLines, PreviewButton }
-
-// The latest mend to be accepted, whose moves the director still has to tell families about.
-var accepted: Mend? = none
 
 pub view TroublePanel() {
   if not plan.has_trouble {
@@ -31,7 +29,7 @@ pub view TroublePanel() {
     <section><h3>"What’s wrong"</h3><Problems problems={trouble.ahead}/></section>
   }
   if not trouble.in_look_ahead.is_empty() { <LookAhead/> }
-  if @accepted is some(mend) { <Accepted mend={mend}/> }
+  <FamiliesToTell/>
 }
 
 view NothingToMend() {
@@ -81,11 +79,11 @@ view Problems(problems: [Problem]) {
   </ul>
 }
 
-view Accepted(mend: Mend) {
-  live lines = standing_lines(mend.chain, mend.reasons, plan.school)
+view FamiliesToTell() {
+  live moves = accepted.mend_moves()
 
-  if not @lines.is_empty() {
-    <section><h3>"Tell the families"</h3><ChainLines lines={@lines}/></section>
+  if not @moves.is_empty() {
+    <section><h3>"Tell the families"</h3><ChainLines lines={@moves}/></section>
   }
 }
 
@@ -101,7 +99,7 @@ view Proposal(mend: Mend, kind: Preview) {
   live lines = chain_lines(mend.chain, mend.reasons)
 
   fn accept() {
-    @accepted = mend
+    accepted.keep_mend(mend)
     plan.accept(mend.chain, "a chain of {@moves}")
     screen.end_preview()
   }
