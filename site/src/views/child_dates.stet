@@ -1,6 +1,6 @@
 // A child's start, their moves and their last month.
 import widgets/toasts
-import ../rules/calendar { Month, age_on, first_of, month_of, months_from }
+import ../rules/calendar { Month, age_on, first_of, month_of }
 import ../rules/child { Child }
 import ../rules/edits { with_first_room, with_last_month, with_move, with_promise }
 import ../rules/forecast { forecast_for }

@@ -1,19 +1,7 @@
 // Small parts that several panels share.
-import unicode
-import widgets/toasts
 import ../rules/calendar { Month, Weekday, months_from }
-import ../rules/child { Name }
 import ../state/screen { Preview }
 import ../words/line { Line }
-import ./fields { TypedField }
-
-pub view NameField(name: Text, on.rename: Name, label: Str = "Name") {
-  fn rename(typed: Str) {
-    on.rename(Name.of(unicode.trim(typed)) else return toasts.show("A name can’t be blank."))
-  }
-
-  <label>{label} <TypedField autocomplete="off" value={name} on.change={rename(value)}/></label>
-}
 
 pub view DayPicker(days: [Weekday], on.pick: List<Weekday>) {
   <fieldset>

@@ -1,12 +1,25 @@
-// Fields whose entries go into the plan. None saves what's only passed through or canceled.
+// Fields whose entries go into the plan. This file alone decides when one is saved: at Enter, or
+// when the field is left. Escape drops it, and a look at another tab leaves it waiting.
 import browser
 import page
+import time { Date }
+import unicode
 import widgets/shortcuts
+import widgets/toasts
+import ../rules/child { Birthday, Name }
 
 // A field also gets a blur when the director looks at another tab or window, but it stays the
 // active one.
-pub fn has_left_field() -> Bool {
+fn has_left_field() -> Bool {
   not (document.active_element?.matches("input, select") else false)
+}
+
+pub view NameField(name: Text, on.rename: Name, label: Str = "Name") {
+  fn rename(typed: Str) {
+    on.rename(Name.of(unicode.trim(typed)) else return toasts.show("A name can’t be blank."))
+  }
+
+  <label>{label} <TypedField autocomplete="off" value={name} on.change={rename(value)}/></label>
 }
 
 // An input for a name or a number. Chromium reports a change when the window loses the focus, so
@@ -49,6 +62,37 @@ pub view TypedField(...input) {
     on.blur={if has_left_field() { finish() }}
     ...
   />
+}
+
+// On the way to the 16th, a date field holds the 1st. So nothing is saved until it's left.
+pub view BirthdayField(born: Birthday, on.pick: Birthday) {
+  var typed: Date? = born
+
+  task follow_saved {
+    restart on born
+    cancel()
+  }
+
+  fn finish() {
+    if @typed is some(date) and Birthday.of(date) is some(valid) {
+      on.pick(valid)
+    } else {
+      cancel()
+    }
+  }
+
+  fn cancel() { @typed = born }
+
+  <label>
+    "Born"
+    <input
+      type="date"
+      value={edit @typed}
+      on.blur={if has_left_field() { finish() }}
+      on.keydown.enter={finish()}
+      on.keydown.escape={cancel()}
+    />
+  </label>
 }
 
 // How long an open list's Escape may be held down, and still be seen to cancel.

@@ -4,8 +4,8 @@ import widgets/toasts
 import ../rules/school { Band, Bands, School }
 import ../state/plan
 import ../words/phrases { month_and_year }
-import ./controls { NameField, month_choices }
-import ./fields { ListField, TypedField }
+import ./controls { month_choices }
+import ./fields { ListField, NameField, TypedField }
 
 pub view HouseRules(school: School) {
   <Ratios bands={school.bands}/>

@@ -6,8 +6,7 @@ import ../rules/school { Age, Room, Teachers }
 import ../state/plan
 import ../state/screen
 import ../words/phrases { age_text, child_name }
-import ./controls { NameField }
-import ./fields { TypedField }
+import ./fields { NameField, TypedField }
 
 pub view RoomPanel(room: Room, at: Size) {
   <section>
