@@ -7,6 +7,7 @@ import unicode
 import widgets/shortcuts
 import widgets/toasts
 import ../rules/child { Birthday, Name }
+import ../rules/limits { Limits }
 
 // A field also gets a blur when the director looks at another tab or window, but it stays the
 // active one.
@@ -22,9 +23,14 @@ pub view NameField(name: Text, on.rename: Name, label: Str = "Name") {
   <label>{label} <TypedField autocomplete="off" value={name} on.change={rename(value)}/></label>
 }
 
+// The caller gives `value` and `on.change`, which then read the entry as the value's own type.
+pub view NumberField(limits: Limits, ...TypedField) {
+  <TypedField type="number" min={limits.least} max={limits.most} .../>
+}
+
 // An input for a name or a number. Chromium reports a change when the window loses the focus, so
 // this holds that back until Enter is pressed or the field is left.
-pub view TypedField(...input) {
+view TypedField(...input) {
   var id = page.uuid()
   var is_typing = false
   var is_held = false

@@ -1,11 +1,12 @@
 // The rules that cover the whole school.
 import icons { Icon }
 import widgets/toasts
+import ../rules/limits
 import ../rules/school { Band, Bands, School }
 import ../state/plan
 import ../words/phrases { month_and_year }
 import ./controls { month_choices }
-import ./fields { ListField, NameField, TypedField }
+import ./fields { ListField, NameField, NumberField }
 
 pub view HouseRules(school: School) {
   <Ratios bands={school.bands}/>
@@ -13,10 +14,8 @@ pub view HouseRules(school: School) {
     <h3>"Chains"</h3>
     <label>
       "Most moves in one suggestion"
-      <TypedField
-        type="number"
-        min="0"
-        max="5"
+      <NumberField
+        limits={limits.chain_length}
         value={school.longest_chain}
         on.change={plan.change(
           School { ..school, longest_chain: value },
@@ -32,10 +31,8 @@ pub view HouseRules(school: School) {
     <h3>"Looking ahead"</h3>
     <label>
       "Months to look ahead"
-      <TypedField
-        type="number"
-        min="0"
-        max="12"
+      <NumberField
+        limits={limits.look_ahead}
         value={school.look_ahead}
         on.change={plan.change(
           School { ..school, look_ahead: value },
@@ -88,7 +85,7 @@ view Ratios(bands: Bands) {
     </div>
     <div class="choices">
       <button
-        disabled={@last.from_age > 84}
+        disabled={@last.from_age + 12 > limits.age.most}
         on.click={save(bands + [Band { ..@last, from_age: @last.from_age + 12 }])}
       >
         "Add an age band"
@@ -104,19 +101,15 @@ view BandFields(band: Band, at: Size) {
     save(bands)
   }
 
-  <TypedField
-    type="number"
-    min="0"
-    max="96"
+  <NumberField
+    limits={limits.age}
     aria-label="Band {at + 1}’s first age"
     disabled={at == 0}
     value={band.from_age}
     on.change={set_band(Band { ..band, from_age: value })}
   />
-  <TypedField
-    type="number"
-    min="1"
-    max="30"
+  <NumberField
+    limits={limits.ratio}
     aria-label="Band {at + 1}’s children per teacher"
     value={band.ratio}
     on.change={set_band(Band { ..band, ratio: value })}

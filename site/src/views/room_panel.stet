@@ -1,12 +1,13 @@
 // One room's ages, places and staffing.
 import widgets/toasts
 import ../rules/calendar { Weekday }
+import ../rules/limits
 import ../rules/rooms { Objection, objection_to_removing, with_empty_room, with_room, without_room }
 import ../rules/school { Age, Room, Teachers }
 import ../state/plan
 import ../state/screen
 import ../words/phrases { age_text, child_name }
-import ./fields { NameField, TypedField }
+import ./fields { NameField, NumberField }
 
 pub view RoomPanel(room: Room, at: Size) {
   <section>
@@ -15,10 +16,8 @@ pub view RoomPanel(room: Room, at: Size) {
       <NameField name={room.name} on.rename={save(Room { ..room, name: value }, "name")}/>
       <label>
         "Places"
-        <TypedField
-          type="number"
-          min="1"
-          max="60"
+        <NumberField
+          limits={limits.places}
           value={room.capacity}
           on.change={save(Room { ..room, capacity: value }, "places")}
         />
@@ -46,20 +45,16 @@ view Ages(room: Room, at: Size) {
   <div class="pair">
     <label>
       "From age, in months"
-      <TypedField
-        type="number"
-        min="0"
-        max="96"
+      <NumberField
+        limits={limits.age}
         value={room.from_age}
         on.change={set_ages(value, room.until_age)}
       />
     </label>
     <label>
       "Until age, in months"
-      <TypedField
-        type="number"
-        min="0"
-        max="96"
+      <NumberField
+        limits={limits.age}
         value={room.until_age}
         on.change={set_ages(room.from_age, value)}
       />
@@ -88,10 +83,8 @@ view Staffing(room: Room) {
       for weekday in Weekday.all {
         <label>
           {weekday.short}
-          <TypedField
-            type="number"
-            min="0"
-            max="20"
+          <NumberField
+            limits={limits.teachers}
             aria-label="Teachers on {weekday.label}"
             value={room.teachers[Int(weekday)]}
             on.change={set_teachers(weekday, value)}
