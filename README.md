@@ -1,120 +1,149 @@
 # Preschool Room Year Planner
 
-Can we take a two-year-old on Mondays and Thursdays from October? This page sets out a preschool's year as a timetable, and answers with the earliest start that works, or the chain that blocks it. It runs in the browser, with no server. It's written in Stet, whose pages are experimental, and it has been tried only in Chromium.
+Can we take a two-year-old on Mondays and Thursdays from October? This page helps a preschool's director to answer. It sets out her year as a timetable, and gives the earliest start that still works as every child gets older, or says what blocks it.
+
+It runs in the browser, with no server. It's written in Stet, whose pages are experimental, and it has been tried only in Chromium.
 
     stet run --watch    # serves it at http://127.0.0.1:8080
     stet prove && stet test
     stet release        # writes the site to site/dist
 
-## Using it
+## Finding a place for Juno
 
-- **Try a child.** Give a birthday, days and a month, and a last month if she's leaving. Every month is marked open, blocked, or with the number of moves it would take. Preview the chain on the timetable, then accept it. Its moves stay listed, so that you can tell the families, even if you correct her name or birthday in her panel. They go when you give another name or birthday here, click "Try another child" or reload, and undoing past Accept brings the offer back. "Show me" draws a blocked chain as far as it goes.
-- **Drag an arrow** to change the month of a move, or focus it and press ← or →. The free places and ratios follow as you drag. Red is only for trouble, and the Trouble tab suggests a chain to mend it, and lists the latest one that you accepted. A double click on any Accept takes only the chain that was shown.
-- **Click a name** for a child's days, dates and promises, or to correct their birthday, which their moves then follow. Click **a room** for its ages, places and teachers, or **a month's figures** for its register. The ratios, the longest chain and the year's first month are under House rules.
-- **Look ahead** under House rules, and the timetable, the offers and the Trouble tab run on for up to twelve months past the year.
-- **For your own school,** choose File, Remove all children, and add yours under Children. The sample's names and ratios are made up. The plan is kept in this browser, and File saves a copy. Undo lasts until a reload, or until another tab changes the plan.
+The page opens on a made-up school, with made-up ratios, and asks about Juno under "Try a child". If you've changed it, choose File, Restore the sample, and reload.
 
-To see it think, click Ben, untick his promise, and go back to Juno.
+1. The answer is "Not until December." Each month is marked as blocked, as open, or with the number of other children's moves that it would take. Such a set of moves is a *chain*.
+2. "Why not October?" gives the chain that's blocked, and "Show me" draws it.
+   > Juno needs Ada’s place.
+   > Ada can’t move until Finches has a Thursday free.
+   > Ben’s move to Owls is promised for January.
+3. Suppose that Ben's family agrees to a change. Click Ben on the timetable, untick Promised, and click Back. The answer is now "Yes, from October."
+   > Juno starts in Robins in October.
+   > Ada moves to Finches in October, not January.
+   > Ben moves to Owls in October, not January.
+4. Click Preview to see that year, and then "Accept start and 2 moves". The page says "Juno is on the timetable.", and keeps the moves listed so that you can tell the families.
+5. Click Undo. The start and both moves are taken back, and the offer returns.
 
-## The rules it keeps
+You can also plan by hand. Drag an arrow to change a move's month, or focus it and press ← or →. Click a name to edit a child, a room's name to edit the room, or a month's figures for its register. Red is only for trouble, which the Trouble tab lists, with a chain to mend it. For your own school, choose File, Remove all children, and then add yours under Children and set your ratios under House rules.
 
-These are proved for every school. The claims are in site/src/rules and words/stories.stet, and daily.stet says what "holds" means. Two limits apply to them all:
+## What's proved
 
-- The proofs cover the rules, and not the page around them. That the page gives them the right values and today's month, and shows and saves their answers, is only tested.
-- Places, ratios and a newcomer's age are covered from the year's first month that hasn't begun to the end of the look-ahead. If the year begins later than next month, the months before it aren't checked. With no look-ahead, as in the sample, the checks stop at the year's end. After they stop, a room may be overfull, and a newcomer may be the wrong age for her room, even before a last month that you gave.
+A room *holds* on a day if its children are the right age for it, within its places, and within the ratio of the youngest one present. The *months ahead* are those of the twelve-month year that haven't begun. The *look-ahead* is up to twelve more, which you can ask for under House rules.
 
-**Offers and chains.** The search itself isn't proved. Its answer is checked on every call, and what's proved is that no offer or chain can be made that breaks these rules.
+These rules are proved for every school. The proofs cover the rules, and not the page around them. The search isn't proved, so its answer is checked on every call, and the proof is that no offer or chain can get past that check and break a rule.
 
-- In the plan behind every offer and every suggested chain, age, capacity and ratio hold in every room on every weekday, in each month of the year that hasn't begun. Each child is counted in just one room on each of their days, and the ratio is the youngest child's on that day. The check is exact, so it never reports trouble in a year that has none.
-- In the look-ahead, no offer or chain puts a child into a room on a day when it would then be over its places or ratio. A room may stay over with children who were already planned there. That check is exact too.
-- An offer adds just the child who was asked about, on all of their days, in a month of the year that's still ahead. Each of their moves goes to a later room with a higher "until" age, and their room suits their age in each look-ahead month that they attend.
-- A newcomer's last month is the one that was given, and is never before her start. With none given, she only gets one if the month after it is a look-ahead month in which no room suits her.
-- A chain for the problems after the year clears at least the first month that has any. In the months that it's said to clear, age, capacity and ratio hold on every day. The sentence that names the last of them is only tested.
-- A chain that mends trouble adds nobody. Apart from adding an offer's newcomer, a chain changes only the months of moves, and no more of those than the house rules allow. It never changes a promised date, a start, a month that has begun, or any child's days of care.
-- A chain is never the cause of an enrolled child's being the wrong age for their room, even beyond the look-ahead. Their room suits them in the month of each move that it re-dates, and in each month when it has them in another room than was planned. Months after they've left don't count.
+**Offers and chains**
 
-**Telling, accepting and undoing.**
+- After any offer or suggested chain, every room holds on every weekday of the months ahead, with each child counted in just one room.
+- In the look-ahead, neither puts a child into a room on a day when it would be over its places or ratio. This check and the one above are exact, so they report no trouble that isn't there.
+- An offer adds just the child who was asked about, on all her days, in one of the months ahead. Each of her moves goes to a later room with a higher "until" age, and her room suits her age in each look-ahead month that she attends.
+- Her last month is the one that was given, and is never before her start. With none given, she only gets one if the next is a look-ahead month in which no room suits her.
+- A mend adds nobody. A mend of the look-ahead clears at least its first month with trouble, and every day holds in the months that it's counted as clearing.
+- Otherwise a chain changes only the months of moves, and no more of them than the house rules allow. It never changes a promise, a start, a month that has begun, or anyone's days.
+- A chain never makes an enrolled child the wrong age for their room, however far past the year.
+- A suggested chain lists each move that it changes, once, and no others. Each line has the child, the room and both months. If the child will have left by then, it says so.
+- A chain applies whole, or not at all if the plan has changed. Once it's recorded, one Undo restores the plan before it, and one Redo the plan after it.
 
-- A suggested chain lists every move that it changes, once, and no others. Each line has the child, the room and both months. If the new month is after their last, it says that they leave without the move. The list that stays after Accept is only tested, and so are the months' names, the birthday that tells two namesakes apart, and the reason for each move.
-- Each month's mark is the search's verdict for that month. The start that's chosen is the first month, from the one asked for, that the search found to work. The answer is a firm one, such as "Not until December", just when the search called each month on the way blocked.
-- A chain applies whole, or not at all if the plan has changed since it was worked out.
-- One Undo gives back exactly the plan from before an accepted chain, and one Redo the plan after it. That Accept records the chain as one step is only tested.
+**Answers and figures**
 
-**Your own edits.**
+- Each month's mark is the search's verdict, and the start that's chosen is the first, from the month asked for, that the search found. The answer is firm, as in "Not until December.", just when the search called each month on the way blocked.
+- When "Why not" says to raise a room's until age, no room suits the newcomer in the month in question, and with one month more that room would.
+- The count of free places is never negative on a day that holds. It's negative if the room is over its places or ratio and everyone there is the right age.
+- A child's line covers just the months that they spend in the room.
 
-- Changing a child's start, first room, last month or a move keeps each of their promises, and makes no new one, or else it's refused. Ticking or unticking a promise changes that tick alone. Changing or removing a child changes nobody else.
-- Correcting a birthday changes nothing else of the child's but the months of their moves. It keeps each promise, and the room that they were in for every month that has begun. Each unpromised move that's still ahead shifts by the birthday's months, or stops at a limit that's given under "Correcting a birthday". That it's always saved, and the count in the message, are only tested.
-- If a month in a child's list says "works", the child would be in that room then, and the year's months ahead would hold. The month under way isn't judged, nor any before the year, so putting off a move may overfill a room today or in one of those months.
-- In the look-ahead, "works" means that nobody would be added to a room that's over its places or ratio. If the move is in one of those months, the room would suit the child's age in it. Their age in the other look-ahead months, and that the list says "works" whenever it could, are only tested.
-- Changing a room changes no child. Adding or removing one keeps every start and every promise, in the same room and month. The only moves that go are unpromised ones into the room that's removed.
+**Your own edits**
 
-**Figures.** The count of free places is never negative on a day that holds. It's negative on a day when the room is over its places or ratio, though the proof leaves out a day that also has a child of the wrong age. The number itself is only tested. A child's line has just the months that they spend in the room.
+- Changing a child's start, first room, last month or a move keeps all their promises and makes no new one, or else it's refused. Ticking a promise changes that tick alone. Changing or removing a child changes nobody else.
+- A corrected birthday shifts each unpromised move that's still ahead by as many months, or as far as the limits under "Correcting a birthday" allow. It changes nothing else, and keeps each promise and the child's room in every month that has begun.
+- If a month in a child's list says "works", they'd be in that room then, the months ahead would hold, and nobody would be added to a crowded room in the look-ahead. If the move is in the look-ahead, the room would suit their age that month.
+- Changing a room changes no child. Adding or removing one keeps every start and promise, and drops only unpromised moves into the room that's removed.
 
-**Advice.** When "Why not" says to raise a room's until age, no room suits the newcomer in that month, and with one month more that room would. Which month and room it asks about, the sentence, and that the advice is given whenever it should be, are only tested.
+## What's only tested
 
-These are only tested.
+- **The search finds what there is to find.** Plain planners, which try every path under every chain, are compared with it on thousands of small schools. They check that "blocked" means no chain works, that no earlier start or shorter chain exists, the other days suggested, and how many look-ahead months a mend can clear. Other tests check that no move near the year's end is shifted further than needed, and that a search that's cut short never says "blocked".
+- **The page uses the proved rules properly.** It gives them the right values and today's month, shows and saves their answers, records each change as one step, and doesn't refuse a fair edit or panic.
+- **The wording is true.** That covers each move's reason, "Why not" and when it gives advice, the list that stays after Accept, the lists of problems, the messages, and how months and namesakes are named.
+- **The figures and the drawing are right,** beyond what's said above. So is "works": it's said whenever it could be, and allows for the child's age in the other look-ahead months.
+- **Saving works,** in fields, in files and with two tabs at once, and so do the other rules below.
 
-- That the search finds a start where there is one, and by the shortest chain. So it's only tested that "blocked" means no path works with any chain, and that no earlier start exists. A plain planner, which tries every path under every chain, is compared with it on 100 small schools, over up to twelve open months and all five weekdays. That covers each month's mark, the earliest start and the other days suggested, and 18 of them are read back from the page. One month's verdict is compared on 1,500 more schools, and the mending of trouble on 480. Chains that reach past the year's end are compared on 3,000 schools for starts, and 1,500 for mends.
-- The same with a look-ahead and a last month: on 200 schools over the whole year, and on 3,000 more for starts and 1,500 for mends near its end. On those 3,000, also that a chain for the problems after the year clears as many months as any can, by the fewest moves. Near the year's end, that none of a chain's moves could be nearer its old month.
-- That a search which is cut short never calls a month blocked. It stops after 400 plans for each room that she could start in. The month is then "unsure", or if a chain was already found, that's offered and may not be the shortest. This happens in a school with large rooms, with rooms whose ages overlap widely, or with many classes of each age, where the page can also pause for seconds or minutes as it searches. A long look-ahead or a long chain makes it likelier. A chain for the problems after the year has 400 plans for each month that it tries to clear, so there it may clear fewer months than it could.
-- A corrected birthday is also compared with shifting the moves a month at a time, for every way to put moves and promises in six months.
-- That the controls pass the right values to the proved rules, record each change as one step, and save the result. sittings.tests mixes edits, chains, Undo and Redo, and checks what's saved after each. Also that Undo goes back through as many as 200 steps in order, that a fair edit isn't refused, and adding a child by hand.
-- That a newcomer's chain stays listed through corrections, that Accept takes only the chain that was shown, and when a field or a list saves. The tests send the events of a look at another tab themselves. A real switch of tabs was only tried by hand, and a list that's the system's own wasn't tried.
-- The explanations, what an offer says about later months, the lists of problems, the other figures, and all that's drawn.
-- Which month it is today, saving, files, two tabs at once, and that the page doesn't panic. That the plan outlasts a crash of the browser was only tried by hand.
+A crash of the browser and a real switch of tabs were only tried by hand. The system's own lists, as on a Mac or a phone, weren't tried.
 
 ## Its other rules and limits
 
-- The page is for schools of up to about 120 children. It stops while it searches, which it does again after each edit. That can take some seconds at that size, and two minutes if the ages also overlap widely and it looks twelve months ahead.
-- Starts and moves are on the 1st, but ages are counted on the real dates that a child comes. Every weekday is a school day, and staffing is the same each week.
-- There's no grace and no mid-month move, so rooms whose ages only meet, such as "twos" and "threes", leave most children with no room in their birthday month. A month's overlap does the job. A room's panel warns of it, and when "Why not" stops at such a month, it says which room's until age to raise.
-- No start is offered while the year's months ahead have trouble anywhere, even in another room.
-- If the month under way is in the year, its problems are listed first, under "This month", and are counted. They get no chain, and hold up no offer or mend. If they're the only ones, the headline is "The months ahead hold.", even in the year's last month, where the page adds that none are left. One that goes on into the next month is listed and counted in both places. Trouble in a month that's over is still red, but isn't listed.
-- Places and ratios are checked for the year's twelve months, and for the months to look ahead. With none of those, an August start is checked for one month, and may bring trouble in September, so the offer says that later months aren't checked.
-- A chain may hold a move back past the year, to the first month that suits the child's age, or until they've left. The line of a move beyond the look-ahead says that places and ratios aren't checked then. If only a child's age after the year blocks a start, "Why not" follows that chain, in whichever room it begins, and names the child, the room and the month with its year. If some chain gets her through the year but not the look-ahead, it goes on from the one that gets furthest.
-- "Why not" tells one chain, as far as the first thing that stops it. Releasing a promise that it ends at may open no start, and of a chain that's too long it may name only some of the moves.
-- The list that stays after Accept has each move that's still planned for that month, even if the child has since been given a last month before it.
-- A newcomer may start in any room that suits her age. Each of her own moves may go to any later room whose "until" age is higher than that of the room she leaves, passing over those between. She takes the path that moves the fewest other children, and her moves go to the first class of each age unless another path moves fewer. If she could as well start in either of two such classes, she takes the first in the younger half of its ages, and the last in the older half. If she's blocked, "Why not" follows a path through a second class where that gets further into the year.
-- A chain has at most three moves unless you change that, and the newcomer's own moves don't count. A later move that's pushed along does, even if it's after the year or after the child has left. It only re-dates moves that are already planned, so enrolled children keep their rooms, and a new room stays empty until you plan someone into it or a newcomer takes it.
-- A promise fixes the room and month of a move. To give the child a last month before it, untick it first. A move after their last month can't be promised. A promise doesn't stop you from removing the child.
-- Under "Try a child", a child with the same name and birthday as one who hasn't left by the month asked for is taken to be that child, whatever the capitals. "Add an enrolled child" doesn't check, and would add her twice. Where two children share just a name, chains and problems give their birthdays.
-- Rooms run from youngest to oldest, nobody moves down, and an older child never needs a stricter ratio.
-- A room can be added after any room, or before the first. It's an empty copy of that room, and is one step to undo. Rooms can't be reordered.
-- As the timetable scrolls sideways, a name stays on the part of its line that's in sight. If the name and the days don't both fit there, the days are dropped. But a line of two months or more always keeps its last month for the days, so a long name may be cut short though it would fit without them.
+### The school
+
+- Starts and moves are on the 1st, but ages count on the real dates that a child comes. Every weekday is a school day, and staffing is the same each week.
+- Rooms whose ages only meet, such as "twos" and "threes", therefore leave most children with no room in their birthday month. A month's overlap cures that, and the room's panel and "Why not" both say so.
+- Rooms run from youngest to oldest, and can't be reordered. Nobody moves down, and an older child never needs a stricter ratio.
+- A room can be added after any room or before the first, as an empty copy of that one. A room can't be removed if it's the only one, or while anyone starts in it, is in it this year, or has been promised it. Moves into it past the year are dropped with no question or message.
 - "Places free" is at the day's present ratio, so a younger child may not fit them. An empty room is counted at the youngest age that it takes.
 
-### Fields and lists
+### Which months are checked
 
-- A name, a birthday or a number that you type is saved when you leave its field or press Enter, so Escape or a reload before that drops it. Under House rules, the field then shows what's saved. A number's up and down arrows save each step at once.
-- In a child's lists and "The year begins", a choice that you reach by typing or by the arrow keys is saved when you press Enter or leave the list. It's one step to undo, or none if you end where you began. Until then the timetable doesn't show it, and Escape or Ctrl+Z drops it.
-- A pick from an open list is saved at once, and Escape there picks nothing, unless it's held for over a quarter of a second. Where the open list is the system's own, as on a Mac or a phone, a pick may take that long.
-- Looking at another tab or window isn't leaving a field or a list. What you were entering waits there, unsaved.
+- Offers, chains and "works" are judged on the months ahead and the look-ahead. They ignore the month under way, and any months between today and the year's start, so an edit that "works" may overfill a room in those.
+- The look-ahead is 0 in the sample and in older plans. The timetable runs on through it, but starts are offered in the year alone.
+- Beyond the look-ahead, places, ratios and a newcomer's age aren't checked. An August start may then bring trouble in September, and a child may be offered a last month long after she's too old. An offer says how far it was checked, and a move's line says if it falls beyond that.
+- Trouble in the months ahead, in any room, stops all offers until it's mended. Trouble that's already in the look-ahead holds up nothing, and may stay, so a move can "work" in a crowded room where the child was already planned.
+
+### Trying a child
+
+- A newcomer may start in any room that suits her age, and her moves may pass over rooms. She takes the path that moves the fewest other children, and keeps to the first class of each age unless another moves fewer. If two classes would do for her start, she takes the first in the younger half of its ages, and the last in the older half. In the look-ahead, her own move gives way before a family's does.
+- A chain has at most three moves, unless you change that. The newcomer's own don't count, but a move that's pushed along does, even past the year or after the child has left.
+- A chain only re-dates moves that are already planned, so a new room stays empty until you or an offer put someone in it. It may hold a move back past the year, to the first month that suits the child's age, or until they've left.
+- Outgrowing the school blocks a newcomer if it's within the year, or in a look-ahead month up to a last month that you gave. With no last month, she leaves just before the look-ahead month in which she'd outgrow it. No start can be chosen after her last month, and that's cleared if moving the year on passes it.
+- "Why not" tells one chain, on the path that gets furthest, up to the first thing that stops it, even past the year. Releasing a promise that it names may open no start. Of a chain that's too long, it may name only some moves and draw more than are needed, and doesn't say how many would do.
+- A child with the same name and birthday as one who hasn't left by the month asked for is taken to be that child, whatever the capitals. "Add an enrolled child" doesn't check, and would add her twice. Children who share just a name are told apart by their birthdays.
+
+### Accepting and mending
+
+- Accept takes only the chain that was shown, even at a double click.
+- The latest offer and the latest mend that you accepted each list their moves until a reload. A move stays listed while it's still planned for that month, even if the child now leaves before it.
+- After Accept, "Try a child" stays on that child, even if you correct her in her panel or ask about other days or months. It moves on when you give it another name or birthday, or click "Try another child".
+- The Trouble tab lists and counts problems under "This month", "What’s wrong" for the months ahead, and "After the year" for the look-ahead. One that spans two of those is in both. Months that are over are still red, but aren't listed.
+- This month's problems get no chain, and if the rest of the year is clear, the headline is "The months ahead hold." The look-ahead's don't change the headline. Once the months ahead hold, they get the shortest chain that clears as many look-ahead months as any can, counting from the first. From the start of the year's last month, nothing is suggested.
+
+### Editing a child
+
+- Your own edits may cause any trouble, but can't disturb a promise, which fixes a move's room and month. Untick it first. A move after a child's last month can't be promised, and a promise doesn't stop you from removing the child.
+- Changing a start, a first room or a move may change the child's other dates, with no message. Changing it back doesn't restore them, but Undo does.
+- A child's lists offer no months before the year, apart from the one that's chosen. To pick one, move the year back first.
 
 ### Correcting a birthday
 
-- Saving a new birthday in a child's panel shifts their moves by as many calendar months as the birthday moved, whatever its day. That includes moves after the year, or after their last month. Their start, last month, days and rooms stay.
-- A move in the month under way, or before it, stays. One that's shifted earlier goes no earlier than next month, even where the year begins later than that, nor than the month after their start or previous move.
-- **A promised move stays too,** since promised dates never move automatically. Moves that are shifted later stop short of it, with a month in each room. To have it follow, untick it before you correct the birthday.
-- Stopping one move short doesn't change how far the others shift. Typing the old birthday again shifts each from where it now is, so use Undo to get the old months back.
-- The birthday is saved even if nothing shifts, and may cause trouble. A message counts the moves whose month changed, if any did. The birthday and its moves are one step to undo.
+- Moves follow the birthday by calendar months, whatever its day, even past the year or after the child's last month. A message counts the moves that changed, if any did.
+- A move that's promised, or whose month has begun, stays with no message. Earlier moves stop short of a promise, leaving a month in each room. No move goes earlier than next month, or than the month after the child's start or previous move.
+- A move that stops short doesn't hold back the others. A second correction shifts each from where it now is, so use Undo to get the old months back.
+- The birthday is saved even if nothing shifts, or if it causes trouble. With its moves, it's one step to undo.
 
-### Looking ahead
+### Saving
 
-- House rules has "Months to look ahead", from 0 to 12. It's saved with the plan, and is 0 in the sample and in older plans. The timetable runs on through those months, but starts are offered in the twelve alone. A printout shrinks to fit them all, and has the months' names on its first page alone. In a sentence, each month after the year has its year.
-- Nothing gets worse there. Trouble that's already in a look-ahead month holds up nothing by itself. But after an offer or a chain, a room that's over its places or ratio on a look-ahead day has no child that day who wasn't already planned there. A chain may re-date moves to keep to that, and shifts none further than needed. Your own edits are free.
-- A newcomer's room suits her age in those months too, and her moves there are chosen and listed as in the year, except that she gives way first if that lets a family's move shift less. The offer names the last look-ahead month that she attends.
-- In a child's list of months, "works" also means that nothing gets worse, and that the move puts them in no room of the wrong age in a look-ahead month. So it may be said of a room that's overfull then, if they were already planned there.
-- A newcomer may be given a last month, which can't be before the month asked for. Later months can't be chosen as starts. If the month asked for passes it, as when the year is moved on, it's no longer set. With none set, one who'd be too old for every room in a look-ahead month gets the month before. Outgrowing the school within the year blocks her. So does outgrowing it in a look-ahead month that's no later than a last month that you gave. Beyond the look-ahead her age isn't checked, so she may be offered a last month long after she's too old.
-- Problems in look-ahead months are listed last, under "After the year", and are counted, but don't change the headline. One that begins in the year is listed and counted in both places. Once the year's months ahead hold, the page suggests the shortest chain that clears as many look-ahead months as any can, counting from the first.
-- Once the year has no months left, which is from the start of its last month, nothing is suggested. Look-ahead problems are still listed, from the month under way.
+- The plan is kept in this browser, and File saves a copy. Undo goes back up to 200 steps, and lasts until a reload, or until another tab changes the plan.
+- What you type, or reach by keys in a list, is saved when you press Enter or leave the field. Until then the timetable doesn't show it, and Escape or a reload drops it, as Ctrl+Z does in a list. Looking at another tab or window leaves it waiting.
+- A number's arrows save each step at once, and so does a pick from an open list. Escape in an open list picks nothing, unless it's held for over a quarter of a second, and a pick from the system's own list may take that long.
+- A number that's out of range is refused with a message. A birthday before 1990 or after 2200 just goes back to what was saved.
+
+### Size, screen and paper
+
+- The page is for schools of up to about 120 children. It stops while it searches, after each edit. That can take some seconds at that size, and two minutes if the rooms' ages overlap widely and it looks twelve months ahead.
+- The search gives up after 400 plans for each room that a newcomer could start in, or for each look-ahead month that a mend tries to clear. A month is then "unsure", a chain may not be the shortest, or a mend may clear fewer months than it could. Large rooms, wide overlaps, many classes of one age, a long look-ahead and a long chain all make that likelier.
+- As the timetable scrolls, a name stays in sight, and its days are dropped if both don't fit. A line of two months or more keeps its last month for the days, so a long name may be cut short.
+- In a sentence, a month outside the year is given with its year.
+- A printout shrinks to fit every month, and names the months on its first page alone.
 
 ## The code
 
-site/src/rules has the rules, with no vars or views. There, search.stet and detours.stet propose, and chain.stet decides. words/ turns their answers into sentences, state/ has the vars, and views/ draws. A control whose entry goes into the plan uses views/fields.stet, which decides when it's saved. The page tests are beside app.stet. They run in Chromium, since the page listens for scrolling.
+It's all in site/src.
 
-It uses Stet's look, icons, tabs, dialog, menus, toasts, tooltips, shortcuts, uploads, extra/undo, and extra/data_table for the list of children. These parts were left:
+- **rules/** has the rules and their claims, with no vars or views. daily.stet says what "holds" means. search.stet and detours.stet propose plans, verdicts.stet picks one, and chain.stet and offers.stet check it. In names and comments, "the look-ahead" ends at the school's `horizon`, and "past the year" is any month after the year, however far.
+- **words/** turns the rules' answers into sentences.
+- **state/** has every var that outlasts a view. plan.stet has the saved school, trial.stet the child who's being tried, and accepted.stet the chains that families are still to be told of.
+- **views/** draws. Anything that's typed or picked from a list into the plan goes through fields.stet, which decides when it's saved.
 
-- extra/data_table, for the timetable and a month's register. One is a drawing, and the other is a fixed grid with five rows of totals and nothing to sort.
-- extra/sortable, since a move is dragged along a scale of months and not into an order.
-- widgets/range_slider, since a room's ages are exact numbers from a license, which are easier to type.
-- extra/panes, since the side panel has one useful width, and stacks on a phone.
+The page tests are beside app.stet, and each file begins by saying what it covers. They share helpers.tests, and all tests share rules/fixtures.tests. They run in Chromium, since the page listens for scrolling. daily.stet, the spec functions, the proofs that restate a rule, and the plain planners in the tests look like copies of the code that they check. Keep them apart from that code, and keep the planners apart from each other, so that one slip can't change both.
+
+The page uses Stet's look, icons, tabs, dialog, menus, toasts, tooltips, shortcuts, uploads, extra/undo, and extra/data_table for the list of children. These parts were left:
+
+- extra/data_table doesn't suit the timetable, which is a drawing, or a month's register, which is a fixed grid with nothing to sort.
+- extra/sortable puts things in order, but a move is dragged along a scale of months.
+- widgets/range_slider isn't used for a room's ages, which are exact numbers from a license and easier to type.
+- extra/panes isn't needed, since the side panel has one useful width, and stacks on a phone.

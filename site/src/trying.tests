@@ -2,7 +2,8 @@
 import test_tabs { BrowserTab, css, open_tab, wait }
 import ./app
 import ./helpers {
-  enter, free, has_line, headline, lines_up, marks, open_in_november, ratio, whole_timetable,
+  enter, free, has_line, headline, lines_up, marks, moves_shown, open_in_november, ratio,
+  whole_timetable,
 }
 
 with test_tabs
@@ -22,6 +23,28 @@ test "the page opens on the earliest start, and the chain that blocks October" {
     "Ada can’t move until Finches has a Thursday free.",
     "Ben’s move to Owls is promised for January.",
   ]
+}
+
+// The test above has the first two steps.
+test "README.md's example goes on as it says" {
+  tab = open_tab("/")
+  tab.click("Ben in Finches, September to December")
+  tab.click("Promised: move to Owls")
+  tab.click("Back")
+  moves: List<Text> = [
+    "Ada moves to Finches in October, not January.",
+    "Ben moves to Owls in October, not January.",
+  ]
+
+  expect headline(tab) == "Yes, from October." and moves_shown(tab) == moves
+  expect tab.is_visible("Juno starts in Robins in October.")
+  before = whole_timetable(tab)
+  tab.click("Preview")
+  tab.click("Accept start and 2 moves")
+  expect headline(tab) == "Juno is on the timetable." and moves_shown(tab) == moves
+
+  tab.click("Undo")
+  expect headline(tab) == "Yes, from October." and whole_timetable(tab) == before
 }
 
 test "the other choices that it suggests do work" {
