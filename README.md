@@ -135,8 +135,8 @@ A crash of the browser and a real switch of tabs were only tried by hand. The sy
 It's all in site/src.
 
 - **rules/** has the rules and their claims, with no vars or views. daily.stet says what "holds" means. search.stet and detours.stet propose plans, verdicts.stet picks one, and chain.stet and offers.stet check it. In names and comments, "the look-ahead" ends at the school's `horizon`, and "past the year" is any month after the year, however far.
-- **words/** turns the rules' answers into sentences.
-- **state/** has every var that outlasts a view. plan.stet has the saved school, trial.stet the child who's being tried, and accepted.stet the chains that families are still to be told of.
+- **words/** turns the rules' answers into sentences, and has the claims about a chain's list of moves.
+- **state/** has the vars, apart from a view's own, such as a half-typed entry or the name under the pointer. plan.stet has the saved school, trial.stet the child who's being tried, and accepted.stet the chains that families are still to be told of.
 - **views/** draws. Anything that's typed or picked from a list into the plan goes through fields.stet, which decides when it's saved.
 
 The page tests are beside app.stet, and each file begins by saying what it covers. They share helpers.tests, and all tests share rules/fixtures.tests. They run in Chromium, since the page listens for scrolling. daily.stet, the spec functions, the proofs that restate a rule, and the plain planners in the tests look like copies of the code that they check. Keep them apart from that code, and keep the planners apart from each other, so that one slip can't change both.
